@@ -1,0 +1,83 @@
+// Everything that an engineer chooses. Memory is counted in MiB, so that all sums are exact.
+
+pub const mib_per_gib = 1024
+
+// These two limits keep the drawing readable.
+pub const max_copies = 100
+pub const max_machines = 24
+
+pub const max_machine_gib = 1024
+pub const max_memory = max_machine_gib * mib_per_gib
+
+pub type Copies = Int where 1 <= it <= max_copies
+pub type CopyMemory = Int where 1 <= it <= max_memory
+pub type Memory = Int where 0 <= it <= max_memory
+pub type MachineGib = Int where 1 <= it <= max_machine_gib
+pub type Amount = Int where 0 <= it <= 100
+
+pub table Zone | letter: Str {
+  a            | "A"
+  b            | "B"
+  c            | "C"
+  d            | "D"
+}
+
+// `reserved` is what the system and other services already take.
+pub data Machine { zone: Zone, gib: MachineGib, reserved: Memory = 0 }
+  where reserved <= gib * mib_per_gib
+
+pub type Machines = List<Machine> where 1 <= it.size <= max_machines
+
+pub fn Machine.capacity(self) -> Int { @gib * mib_per_gib }
+
+pub table Spread | label: Str {
+  anywhere       | "Anywhere"
+  prefer         | "Prefer even"
+  strict         | "Require even"
+}
+
+pub type Unit = copies | percent
+pub data Limit { amount: Amount, unit: Unit = :copies }
+
+pub data Settings {
+  machines: Machines,
+  copies: Copies,
+  old_memory: CopyMemory,
+  new_memory: CopyMemory,
+  spread: Spread = :prefer,
+  // Under a strict spread, this is how many copies a zone may be ahead of the emptiest one.
+  max_lead: Copies = 1,
+  is_one_per_machine: Bool = false,
+  extra: Limit = Limit { amount: 1 },
+  missing: Limit = Limit { amount: 0 },
+}
+
+// A percentage of extra copies rounds up, as it does in Kubernetes.
+pub fn Settings.extra_copies(self) -> Int {
+  claim if @extra.unit == :copies { result == @extra.amount }
+  claim if @extra.unit == :percent { (result - 1) * 100 < @copies * @extra.amount <= result * 100 }
+
+  match @extra.unit {
+    :copies => @extra.amount
+    :percent => (@copies * @extra.amount).ceil_div(100)
+  }
+}
+
+// A percentage of missing copies rounds down, so that no more go missing than were allowed.
+pub fn Settings.missing_copies(self) -> Int {
+  claim if @missing.unit == :copies { result == min(@missing.amount, @copies) }
+  claim if @missing.unit == :percent {
+    result * 100 <= @copies * @missing.amount < (result + 1) * 100
+  }
+
+  match @missing.unit {
+    :copies => min(@missing.amount, @copies)
+    :percent => @copies * @missing.amount / 100
+  }
+}
+
+// The most copies that may be on the machines at once.
+pub fn Settings.ceiling(self) -> Int { @copies + @extra_copies() }
+
+// The fewest copies that must be serving.
+pub fn Settings.floor(self) -> Int { @copies - @missing_copies() }

@@ -1,0 +1,18 @@
+import ./helpers { machine, percent, service, whole }
+
+fn with_limits(copies: Int, limit: Limit) -> Settings {
+  Settings { ..service(copies, [machine(:a, 8)]), extra: limit, missing: limit }
+}
+
+test "a quarter of ten copies is three extra, but two missing" {
+  chosen = with_limits(10, percent(25))
+  expect (chosen.extra_copies(), chosen.missing_copies()) == (3, 2)
+  expect (chosen.ceiling(), chosen.floor()) == (13, 8)
+}
+
+test "an exact share isn't rounded" {
+  chosen = with_limits(8, percent(25))
+  expect (chosen.extra_copies(), chosen.missing_copies()) == (2, 2)
+}
+
+test "no more can be missing than there are" { expect with_limits(3, whole(5)).floor() == 0 }
