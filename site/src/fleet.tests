@@ -1,0 +1,36 @@
+import ./helpers { machine, service }
+
+// Returns how many copies each machine gets.
+fn placement(chosen: Settings) -> List<Int> {
+  var fleet = Fleet.empty(chosen)
+  _ = fleet.place(chosen, :outgoing, chosen.copies)
+  fleet.hosts.map(it => it.copies())
+}
+
+const lopsided = service(6, [machine(:a, 16), machine(:b, 1)])
+
+test "a copy may fill a machine exactly, but not by one MiB more" {
+  expect placement(service(9, [machine(:a, 4, reserved: 1024)])) == [3]
+  expect placement(service(9, [machine(:a, 4, reserved: 1025)])) == [2]
+}
+
+test "with no spread, each copy goes where the most memory is free" {
+  chosen = service(4, [machine(:a, 8), machine(:b, 6)])
+  expect placement(Settings { ..chosen, spread: :anywhere }) == [3, 1]
+  expect placement(chosen) == [2, 2]
+}
+
+test "a preferred spread gives way when a zone is full" { expect placement(lopsided) == [5, 1] }
+
+test "a required spread holds every zone back to the one that's full" {
+  expect placement(Settings { ..lopsided, spread: :strict }) == [2, 1]
+  expect placement(Settings { ..lopsided, spread: :strict, max_lead: 3 }) == [4, 1]
+}
+
+test "a zone with no machines holds nothing back" {
+  expect placement(Settings { ..service(5, [machine(:c, 8)]), spread: :strict }) == [5]
+}
+
+test "one copy per machine leaves the rest unplaced" {
+  expect placement(Settings { ..lopsided, is_one_per_machine: true }) == [1, 1]
+}
