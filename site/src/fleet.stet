@@ -1,10 +1,21 @@
 // All the machines at one moment, and the scheduler that chooses one for each copy.
 import ./host { Host, Version }
-import ./settings { Settings, Zone }
+import ./settings { Settings, Zone, max_machines }
 
-pub data Fleet { hosts: List<Host> }
+pub data Fleet { hosts: List<Host> } where hosts.size <= max_machines
+
+// The hosts are the machines that were chosen, and their copies have the memory that was chosen.
+pub spec fn Fleet.is_built_from(self, chosen: Settings) -> Bool {
+  @hosts.size == chosen.machines.size and every at, it in @hosts {
+    it.machine == chosen.machines[at]
+      and it.old_memory == chosen.old_memory
+      and it.new_memory == chosen.new_memory
+  }
+}
 
 pub fn Fleet.empty(chosen: Settings) -> Fleet {
+  claim result.is_built_from(chosen) and result.copies() == 0
+
   Fleet {
     hosts: chosen.machines.map(machine => Host(machine, chosen.old_memory, chosen.new_memory)),
   }
@@ -61,12 +72,16 @@ pub fn refusal(chosen: Settings, leads: Leads, candidate: Host, version: Version
   }
 }
 
+pub spec fn Fleet.has_no_room(self, chosen: Settings, version: Version) -> Bool {
+  every it in @hosts { not refusal(chosen, @leads(), it, version).is_empty() }
+}
+
 // Picks the machine that has the most free memory, in the emptiest zone if zones matter.
 pub fn Fleet.find_room(self, chosen: Settings, version: Version) -> Int? {
   claim if result is some(at) {
     0 <= at < @hosts.size and refusal(chosen, @leads(), @hosts[at], version).is_empty()
   } else {
-    every it in @hosts { not refusal(chosen, @leads(), it, version).is_empty() }
+    @has_no_room(chosen, version)
   }
 
   leads = @leads()
@@ -83,12 +98,78 @@ pub fn Fleet.find_room(self, chosen: Settings, version: Version) -> Int? {
 
 // Places as many copies as there's room for, up to `wanted`, and returns how many that was.
 pub fn Fleet.place(edit self, chosen: Settings, version: Version, wanted: Int) -> Int {
+  proved require wanted >= 0
+  claim 0 <= result <= wanted and (result == wanted or @has_no_room(chosen, version))
+  claim @old_serving() == old @old_serving() + (if version == :outgoing { result } else { 0 })
+  claim @starting() == old @starting() + (if version == :incoming { result } else { 0 })
+  claim @stopping() == old @stopping() and @new_serving() == old @new_serving()
+  claim if old @is_built_from(chosen) { @is_built_from(chosen) }
+
   var placed = 0
   while placed < wanted {
+    invariant @old_serving() == old @old_serving() + (if version == :outgoing { placed } else { 0 })
+    invariant @starting() == old @starting() + (if version == :incoming { placed } else { 0 })
+
     at = @find_room(chosen, version) else break
     @hosts[at].add(version)
     placed += 1
   }
 
   placed
+}
+
+// Like Kubernetes, this thins out the most crowded machine, whether or not that makes useful room.
+// With bad luck, it picks the copy whose going helps least.
+fn Fleet.next_to_stop(self, is_unlucky: Bool) -> Int? {
+  claim if result is some(at) {
+    0 <= at < @hosts.size and @hosts[at].old_serving > 0
+  } else {
+    @old_serving() == 0
+  }
+
+  leads = @leads()
+  var best: Int? = none, best_rank = (0, 0, 0)
+  for at, candidate in @hosts {
+    invariant if best is some(found) {
+      0 <= found < at and @hosts[found].old_serving > 0
+    } else {
+      every it in @hosts[..at] { it.old_serving == 0 }
+    }
+
+    if candidate.old_serving == 0 { continue }
+    lead = leads.of_zone(candidate.machine.zone)
+    rank = if is_unlucky {
+      (-candidate.places_gained_by_stop(), -candidate.free(), -lead)
+    } else {
+      (candidate.serving(), lead, 0)
+    }
+
+    if best is none or rank > best_rank { (best, best_rank) = (at, rank) }
+  }
+
+  best
+}
+
+// Tells `count` old copies to stop.
+pub fn Fleet.stop_old(edit self, chosen: Settings, count: Int) {
+  proved require 0 <= count <= @old_serving()
+  claim @old_serving() == old @old_serving() - count and @stopping() == old @stopping() + count
+  claim @starting() == old @starting() and @new_serving() == old @new_serving()
+  claim if old @is_built_from(chosen) { @is_built_from(chosen) }
+
+  for done in 0..count {
+    invariant @old_serving() == old @old_serving() - done and @stopping() == old @stopping() + done
+
+    // Those that are already stopping no longer make a machine or a zone crowded.
+    at = @settled().next_to_stop(chosen.is_unlucky) else panic("no old copy is left")
+    @hosts[at].stop_one()
+  }
+}
+
+pub fn Fleet.settled(self) -> Fleet {
+  claim result.stopping() == 0 and result.starting() == 0
+  claim result.old_serving() == @old_serving()
+  claim result.new_serving() == @new_serving() + @starting()
+
+  Fleet { hosts: @hosts.map(it => it.settled()) }
 }

@@ -1,17 +1,20 @@
 // One machine, and the copies that it holds at some moment.
-import ./settings { CopyMemory, Machine }
+import ./settings { CopyMemory, Machine, max_memory }
 
 pub type Version = outgoing | incoming
+
+// Every copy takes at least a MiB, so no machine has room for more than this.
+pub type Count = Int where 0 <= it <= max_memory
 
 // A copy takes its memory from the moment that it starts until it has fully stopped.
 pub type Host {
   pub readonly machine: Machine,
   pub readonly old_memory: CopyMemory,
   pub readonly new_memory: CopyMemory,
-  pub readonly old_serving: Size = 0,
-  pub readonly stopping: Size = 0,
-  pub readonly starting: Size = 0,
-  pub readonly new_serving: Size = 0,
+  pub readonly old_serving: Count = 0,
+  pub readonly stopping: Count = 0,
+  pub readonly starting: Count = 0,
+  pub readonly new_serving: Count = 0,
 }
   // No machine ever holds more than its capacity.
   claim @machine.reserved
@@ -49,4 +52,21 @@ pub fn Host.add(edit self, version: Version) {
     :outgoing => @old_serving += 1
     :incoming => @starting += 1
   }
+}
+
+// How many more new copies would fit if one old copy went.
+pub fn Host.places_gained_by_stop(self) -> Int {
+  (@free() + @old_memory) / @new_memory - @free() / @new_memory
+}
+
+pub fn Host.stop_one(edit self) {
+  proved require @old_serving > 0
+
+  @old_serving -= 1
+  @stopping += 1
+}
+
+// Lets time pass, so that stopping copies are gone and starting ones are ready.
+pub fn Host.settled(self) -> Host {
+  Host { ..self, stopping: 0, starting: 0, new_serving: @new_serving + @starting }
 }

@@ -50,6 +50,8 @@ pub data Settings {
   is_one_per_machine: Bool = false,
   extra: Limit = Limit { amount: 1 },
   missing: Limit = Limit { amount: 0 },
+  // Nobody gets to choose which old copy stops next, so it's worth seeing a bad order too.
+  is_unlucky: Bool = false,
 }
 
 // A percentage of extra copies rounds up, as it does in Kubernetes.

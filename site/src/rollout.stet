@@ -1,0 +1,124 @@
+// Plays an update through. Each wave stops as many old copies as the missing limit allows, starts
+// as many new ones as the extra limit and the machines allow, and waits until those are ready.
+import ./fleet { Fleet }
+import ./settings { Settings }
+
+pub type Step = before | stop | start | ready | end
+
+// With `no_room`, today's copies don't all fit, so there's no update to play.
+pub type Outcome = finishes | stalls | no_room
+
+// One moment of an update. The copies that are `waiting` are allowed, but have nowhere to go.
+pub data Frame { wave: Int, step: Step, fleet: Fleet, waiting: Int = 0 }
+
+spec fn keeps_limits(chosen: Settings, frame: Frame) -> Bool {
+  frame.fleet.copies() + frame.waiting <= chosen.copies + chosen.extra_copies()
+    and frame.fleet.serving() >= chosen.copies - chosen.missing_copies()
+    and frame.waiting >= 0
+}
+
+// No old copy may stop, and no new one may start.
+spec fn is_stuck(chosen: Settings, state: Fleet) -> Bool {
+  (state.old_serving() == 0 or state.serving() == chosen.floor())
+    and state.new_serving() < chosen.copies
+    and (state.copies() == chosen.ceiling() or state.has_no_room(chosen, :incoming))
+}
+
+spec fn ends_in(chosen: Settings, state: Fleet, outcome: Outcome) -> Bool {
+  match outcome {
+    :finishes => state.new_serving() == chosen.copies and state.copies() == chosen.copies
+    :stalls => is_stuck(chosen, state)
+    :no_room => state.copies() < chosen.copies and state.has_no_room(chosen, :outgoing)
+  }
+}
+
+// What holds between one wave and the next.
+spec fn is_at_rest(chosen: Settings, state: Fleet, frames: [Frame]) -> Bool {
+  state.is_built_from(chosen)
+    and state.stopping() == 0
+    and state.starting() == 0
+    and chosen.floor() <= state.serving() <= chosen.ceiling()
+    and state.new_serving() <= chosen.copies
+    and every frame in frames {
+      frame.fleet.is_built_from(chosen) and keeps_limits(chosen, frame)
+    }
+}
+
+pub type Rollout {
+  pub readonly settings: Settings,
+  pub readonly frames: List<Frame>,
+  pub readonly outcome: Outcome,
+}
+  claim @frames.size > 0 and ends_in(@settings, @frames[@frames.size - 1].fleet, @outcome)
+  claim every frame in @frames { frame.fleet.is_built_from(@settings) }
+  claim @outcome == :no_room or every frame in @frames { keeps_limits(@settings, frame) }
+
+pub fn Rollout.new(chosen: Settings) -> Rollout {
+  claim result.settings == chosen
+
+  var state = Fleet.empty(chosen)
+  waiting = chosen.copies - state.place(chosen, :outgoing, chosen.copies)
+  var frames: List<Frame> = [Frame { wave: 0, step: :before, fleet: state, waiting }]
+  if waiting > 0 {
+    return Rollout { settings: chosen, frames, outcome: :no_room }
+  }
+
+  var wave = 1
+  while play_wave(chosen, wave, edit state, edit frames) {
+    invariant is_at_rest(chosen, state, frames)
+
+    wave += 1
+  }
+
+  outcome = if is_replaced(chosen, state) { Outcome.finishes } else { Outcome.stalls }
+  Rollout { settings: chosen, frames, outcome }
+}
+
+fn is_replaced(chosen: Settings, state: Fleet) -> Bool {
+  state.old_serving() == 0 and state.new_serving() == chosen.copies
+}
+
+// Adds one wave's frames, and returns whether there's another wave to come.
+fn play_wave(chosen: Settings, wave: Int, edit state: Fleet, edit frames: List<Frame>) -> Bool {
+  proved require is_at_rest(chosen, state, frames)
+  claim is_at_rest(chosen, state, frames)
+  claim frames.size > 0 and frames[frames.size - 1].fleet == state
+  claim result or is_replaced(chosen, state) or is_stuck(chosen, state)
+
+  spare = min(state.old_serving(), state.serving() - chosen.floor())
+  if spare > 0 {
+    state.stop_old(chosen, spare)
+    frames.push(Frame { wave, step: :stop, fleet: state })
+    state = state.settled()
+  }
+
+  allowed = min(chosen.copies - state.new_serving(), chosen.ceiling() - state.copies())
+  started = state.place(chosen, :incoming, allowed)
+  waiting = allowed - started
+  if started > 0 {
+    frames.push(Frame { wave, step: :start, fleet: state, waiting })
+    state = state.settled()
+  }
+
+  goes_on = started > 0 and not is_replaced(chosen, state)
+  frames.push(Frame { wave, step: if goes_on { :ready } else { :end }, fleet: state, waiting })
+  goes_on
+}
+
+pub fn Rollout.last(self) -> read Frame { @frames[@frames.size - 1] }
+
+// The fewest copies that are serving at any moment.
+pub fn Rollout.lowest(self) -> Int {
+  claim every frame in @frames { result <= frame.fleet.serving() }
+  claim any frame in @frames { result == frame.fleet.serving() }
+
+  @frames.map(frame => frame.fleet.serving()).min() else panic("there's always a frame")
+}
+
+// The most copies that are on the machines at any moment.
+pub fn Rollout.peak(self) -> Int {
+  claim every frame in @frames { result >= frame.fleet.copies() }
+  claim any frame in @frames { result == frame.fleet.copies() }
+
+  @frames.map(frame => frame.fleet.copies()).max() else panic("there's always a frame")
+}

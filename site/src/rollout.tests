@@ -1,0 +1,59 @@
+import ./helpers { machine, percent, service, whole }
+
+// Each frame is its wave and step, and then the old, stopping, starting and new copies.
+fn story(played: Rollout) -> List<Text> {
+  played.frames.map(it => {
+    state = it.fleet
+    counts = "{state.old_serving()} {state.stopping()} {state.starting()} {state.new_serving()}"
+    "{it.wave} {it.step.name}: {counts}"
+  })
+}
+
+test "with one extra and none missing, a copy is ready before an old one stops" {
+  played = Rollout(service(2, [machine(:a, 8)]))
+  expect story(played) == [
+    "0 before: 2 0 0 0", "1 start: 2 0 1 0", "1 ready: 2 0 0 1", "2 stop: 1 1 0 1",
+    "2 start: 1 0 1 1", "2 ready: 1 0 0 2", "3 stop: 0 1 0 2", "3 end: 0 0 0 2",
+  ]
+  expect (played.outcome, played.lowest(), played.peak()) == (:finishes, 2, 3)
+}
+
+test "a full machine stalls, unless a copy may be missing" {
+  full = service(2, [machine(:a, 2)])
+  expect story(Rollout(full)) == ["0 before: 2 0 0 0", "1 end: 2 0 0 0"]
+  expect Rollout(full).outcome == :stalls and Rollout(full).last().waiting == 1
+
+  played = Rollout(Settings { ..full, missing: whole(1) })
+  expect (played.outcome, played.lowest(), played.peak()) == (:finishes, 1, 2)
+}
+
+test "a larger version can stall after every old copy has gone" {
+  played = Rollout(Settings { ..service(3, [machine(:a, 4)]), new_memory: 2048, missing: whole(3) })
+  expect played.outcome == :stalls and played.lowest() == 0
+  expect story(played).last() == "2 end: 0 0 0 2"
+}
+
+test "a missing limit that rounds down to nothing lets no copy go missing" {
+  chosen = Settings { ..service(3, [machine(:a, 8)]), extra: whole(0), missing: percent(25) }
+  expect Rollout(chosen).outcome == :stalls and Rollout(chosen).lowest() == 3
+}
+
+test "there's no update if today's copies don't fit" {
+  played = Rollout(service(5, [machine(:a, 3)]))
+  expect played.outcome == :no_room and played.last().waiting == 2
+  expect story(played) == ["0 before: 3 0 0 0"]
+}
+
+test "old copies stop evenly across the zones" {
+  machines = [machine(:a, 1), machine(:a, 1), machine(:b, 1), machine(:b, 1)]
+  played = Rollout(Settings { ..service(4, machines), missing: whole(2) })
+  expect played.frames[1].fleet.hosts.map(it => it.stopping) == [1, 0, 1, 0]
+}
+
+test "the order in which old copies stop can decide the outcome" {
+  // Only the large machine can take new copies, and its old one has to go before the second fits.
+  machines = [machine(:a, 6), machine(:b, 2)]
+  chosen = Settings { ..service(2, machines), old_memory: 2048, new_memory: 3072 }
+  expect Rollout(chosen).outcome == :finishes
+  expect Rollout(Settings { ..chosen, is_unlucky: true }).outcome == :stalls
+}
