@@ -1,4 +1,5 @@
-import ./helpers { machine, percent, service, whole }
+import ./helpers { Sample, machine, percent, service, whole }
+import ./settings { Zone }
 
 // Each frame is its wave and step, and then the old, stopping, starting and new copies.
 fn story(played: Rollout) -> List<Text> {
@@ -56,4 +57,38 @@ test "the order in which old copies stop can decide the outcome" {
   chosen = Settings { ..service(2, machines), old_memory: 2048, new_memory: 3072 }
   expect Rollout(chosen).outcome == :finishes
   expect Rollout(Settings { ..chosen, is_unlucky: true }).outcome == :stalls
+}
+
+// This counts from the machines themselves, and shares no helper with the scheduler.
+fn zone_total(frame: Frame, zone: Zone) -> Int {
+  frame.fleet.hosts
+    .filter(it => it.machine.zone == zone)
+    .sum(it => it.old_serving + it.stopping + it.starting + it.new_serving)
+}
+
+test "copies change only as their step says, and never move" (sample: Sample) {
+  frames = Rollout(sample.settings()).frames
+  for at in 1..frames.size {
+    for index, now in frames[at].fleet.hosts {
+      before = frames[at - 1].fleet.hosts[index]
+      expect now.old_serving + now.stopping == before.old_serving
+      expect now.new_serving == before.new_serving + before.starting
+      expect now.stopping == 0 or frames[at].step == :stop
+      expect now.starting == 0 or frames[at].step == :start
+    }
+  }
+}
+
+test "every copy is placed within the rules of sharing and spread" (sample: Sample) {
+  chosen = sample.settings()
+  for frame in Rollout(chosen).frames {
+    for it in frame.fleet.hosts {
+      expect not chosen.is_one_per_machine or it.copies() <= 1
+      is_just_placed = it.starting > 0 or frame.step == :before
+      if chosen.spread != :strict or not is_just_placed { continue }
+      for other in chosen.machines {
+        expect zone_total(frame, it.machine.zone) - zone_total(frame, other.zone) <= chosen.max_lead
+      }
+    }
+  }
 }

@@ -1,0 +1,92 @@
+// Works out which settings hold up an update that doesn't finish.
+import ./fleet { Fleet, Refusal, refusal }
+import ./host { Version }
+import ./rollout { Rollout }
+import ./settings { Settings }
+
+pub table Blocker | label: Str {
+  memory          | "Memory and machine sizes"
+  sharing         | "One copy per machine"
+  spread          | "Zone spread"
+  extra           | "Extra copies"
+  missing         | "Missing copies"
+  copies          | "Number of copies"
+}
+
+// The version whose copies are left waiting.
+pub fn waiting_version(played: Rollout) -> Version {
+  if played.outcome == :no_room { :outgoing } else { :incoming }
+}
+
+// Why each machine turns the next copy away at the end, in the order of the machines.
+pub fn refusals(played: Rollout) -> List<Refusal> {
+  state = played.last().fleet
+  leads = state.leads()
+  state.hosts.map(it => refusal(played.settings, leads, it, waiting_version(played)))
+}
+
+// How many new copies the machines would take if every old one were gone.
+pub fn room_for_new(chosen: Settings) -> Int {
+  var state = Fleet.empty(chosen)
+  state.place(chosen, :incoming, chosen.copies)
+}
+
+// Whether `a` has only some of the reasons that `b` has.
+fn is_milder(a: Refusal, b: Refusal) -> Bool {
+  a != b and a.is_full <= b.is_full and a.is_taken <= b.is_taken and a.is_ahead <= b.is_ahead
+}
+
+// If every machine is full, it's no help to hear that some are in the wrong zone too. So this
+// leaves out a machine that has all of another's reasons and more.
+fn mildest(all: [Refusal]) -> Refusal {
+  claim if all.size > 0 and all.all(it => not it.is_empty()) { not result.is_empty() }
+  claim if result.is_full {
+    any it in all { it.is_full }
+  }
+
+  claim if result.is_taken {
+    any it in all { it.is_taken }
+  }
+
+  claim if result.is_ahead {
+    any it in all { it.is_ahead }
+  }
+
+  kept = all.filter(it => not all.any(other => is_milder(other, it)))
+  Refusal {
+    is_full: kept.any(it => it.is_full),
+    is_taken: kept.any(it => it.is_taken),
+    is_ahead: kept.any(it => it.is_ahead),
+  }
+}
+
+pub fn find(played: Rollout) -> List<Blocker> {
+  // An update that doesn't finish always names a setting.
+  claim result.is_empty() == (played.outcome == :finishes)
+
+  // It never sends anyone to change a setting that's refusing nothing.
+  claim if result.has(:sharing) { played.settings.is_one_per_machine }
+  claim if result.has(:spread) { played.settings.spread == :strict }
+  claim if result.has(:extra) { played.last().fleet.copies() == played.settings.ceiling() }
+  claim if result.has(:missing) { played.last().fleet.serving() == played.settings.floor() }
+  claim if result.has(:memory) {
+    any it in played.last().fleet.hosts { it.free() < it.memory_of(waiting_version(played)) }
+  }
+
+  var found = List<Blocker>()
+  if played.outcome == :finishes { return found }
+
+  (chosen, state) = (played.settings, played.last().fleet)
+  if state.copies() == chosen.ceiling() {
+    found.push(:extra)
+  } else {
+    reasons = mildest(refusals(played))
+    if reasons.is_full { found.push(:memory) }
+    if reasons.is_taken { found.push(:sharing) }
+    if reasons.is_ahead { found.push(:spread) }
+  }
+
+  if played.outcome == :stalls and state.old_serving() > 0 { found.push(:missing) }
+  if played.outcome == :no_room or room_for_new(chosen) < chosen.copies { found.push(:copies) }
+  found
+}

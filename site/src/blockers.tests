@@ -1,0 +1,32 @@
+import ./helpers { Sample, machine, service, whole }
+
+fn named(chosen: Settings) -> List<Blocker> { find(Rollout(chosen)) }
+
+test "full machines block, along with the limit that keeps the old copies on them" {
+  expect named(service(2, [machine(:a, 2)])) == [:memory, :missing]
+  expect named(service(2, [machine(:a, 3)])) == []
+}
+
+test "with no extra and none missing, the machines aren't to blame" {
+  expect named(Settings { ..service(2, [machine(:a, 8)]), extra: whole(0) }) == [:extra, :missing]
+}
+
+test "a reason that only adds to another isn't named" {
+  // The small machine is full, but it would be refused for having a copy anyway.
+  chosen = service(2, [machine(:a, 8), machine(:b, 1)])
+  expect named(Settings { ..chosen, is_one_per_machine: true }) == [:sharing, :missing]
+}
+
+test "a full zone and a required spread block together" {
+  chosen = Settings { ..service(3, [machine(:a, 8), machine(:b, 1)]), spread: :strict }
+  expect named(chosen) == [:memory, :spread, :missing]
+}
+
+test "the missing limit isn't named once every old copy has gone" {
+  chosen = Settings { ..service(3, [machine(:a, 4)]), new_memory: 2048, missing: whole(3) }
+  expect named(chosen) == [:memory, :copies] and room_for_new(chosen) == 2
+}
+
+test "copies that don't fit today aren't blamed on the limits" {
+  expect named(service(5, [machine(:a, 3)])) == [:memory, :copies]
+}
