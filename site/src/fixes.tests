@@ -1,0 +1,36 @@
+import ./helpers { Sample, machine, service, whole }
+
+test "a full machine has five ways out, each as small as it can be" {
+  expect find(service(4, [machine(:a, 4), machine(:b, 1, reserved: 512)])) == [
+    :allow_missing(1),
+    :add_machines([machine(:b, 4)]),
+    :grow_machines(2),
+    :shrink_memory(512),
+    :run_fewer(3),
+  ]
+}
+
+test "only the limits are offered when only they block" {
+  chosen = Settings { ..service(4, [machine(:a, 16)]), extra: whole(0) }
+  expect find(chosen) == [:allow_extra(1), :allow_missing(1)]
+}
+
+test "a rule of placement that blocks can be relaxed" {
+  chosen = service(3, [machine(:a, 8), machine(:a, 8), machine(:b, 1)])
+  expect find(Settings { ..chosen, spread: :strict }).has(:prefer_spread)
+  expect find(Settings { ..chosen, is_one_per_machine: true }).has(:share_machines)
+  expect find(chosen) == []
+}
+
+test "sometimes no single change is enough" {
+  chosen = Settings { ..service(2, [machine(:a, 2)]), new_memory: 4096, extra: whole(0) }
+  expect find(chosen) == []
+}
+
+test "one missing copy fewer than is suggested would stall" (sample: Sample) {
+  for change in find(sample.settings()) {
+    if change is :allow_missing(count) {
+      expect Rollout(Settings { ..sample.settings(), missing: whole(count - 1) }).outcome == :stalls
+    }
+  }
+}
