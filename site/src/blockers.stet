@@ -1,7 +1,7 @@
 // Works out which settings hold up an update that doesn't finish.
 import ./fleet { Fleet, Refusal, refusal }
 import ./host { Version }
-import ./rollout { Rollout }
+import ./rollout { Frame, Rollout }
 import ./settings { Settings }
 
 pub table Blocker | label: Str {
@@ -13,16 +13,15 @@ pub table Blocker | label: Str {
   copies          | "Number of copies"
 }
 
-// The version whose copies are left waiting.
-pub fn waiting_version(played: Rollout) -> Version {
-  if played.outcome == :no_room { :outgoing } else { :incoming }
+// The version whose copies are being placed.
+fn version_at(frame: Frame) -> Version {
+  if frame.step == :before { :outgoing } else { :incoming }
 }
 
-// Why each machine turns the next copy away at the end, in the order of the machines.
-pub fn refusals(played: Rollout) -> List<Refusal> {
-  state = played.last().fleet
-  leads = state.leads()
-  state.hosts.map(it => refusal(played.settings, leads, it, waiting_version(played)))
+// Why each machine would turn the next copy away, in the order of the machines.
+pub fn refusals(chosen: Settings, frame: Frame) -> List<Refusal> {
+  leads = frame.fleet.leads()
+  frame.fleet.hosts.map(it => refusal(chosen, leads, it, version_at(frame)))
 }
 
 // How many new copies the machines would take if every old one were gone.
@@ -70,7 +69,7 @@ pub fn find(played: Rollout) -> List<Blocker> {
   claim if result.has(:extra) { played.last().fleet.copies() == played.settings.ceiling() }
   claim if result.has(:missing) { played.last().fleet.serving() == played.settings.floor() }
   claim if result.has(:memory) {
-    any it in played.last().fleet.hosts { it.free() < it.memory_of(waiting_version(played)) }
+    any it in played.last().fleet.hosts { it.free() < it.memory_of(version_at(played.last())) }
   }
 
   var found = List<Blocker>()
@@ -80,7 +79,7 @@ pub fn find(played: Rollout) -> List<Blocker> {
   if state.copies() == chosen.ceiling() {
     found.push(:extra)
   } else {
-    reasons = mildest(refusals(played))
+    reasons = mildest(refusals(chosen, played.last()))
     if reasons.is_full { found.push(:memory) }
     if reasons.is_taken { found.push(:sharing) }
     if reasons.is_ahead { found.push(:spread) }

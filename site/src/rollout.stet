@@ -50,6 +50,7 @@ pub type Rollout {
   pub readonly outcome: Outcome,
 }
   claim @frames.size > 0 and ends_in(@settings, @frames[@frames.size - 1].fleet, @outcome)
+  claim (@frames[@frames.size - 1].step == :before) == (@outcome == :no_room)
   claim every frame in @frames { frame.fleet.is_built_from(@settings) }
   claim @outcome == :no_room or every frame in @frames { keeps_limits(@settings, frame) }
 
@@ -83,6 +84,7 @@ fn play_wave(chosen: Settings, wave: Int, edit state: Fleet, edit frames: List<F
   proved require is_at_rest(chosen, state, frames)
   claim is_at_rest(chosen, state, frames)
   claim frames.size > 0 and frames[frames.size - 1].fleet == state
+  claim frames[frames.size - 1].step != :before
   claim result or is_replaced(chosen, state) or is_stuck(chosen, state)
 
   spare = min(state.old_serving(), state.serving() - chosen.floor())

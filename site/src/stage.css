@@ -1,0 +1,70 @@
+.stage { display: flex; flex-wrap: wrap; gap: 0.625rem }
+
+.zone {
+  flex: 1 1 auto;
+  padding: 0.625rem 0.75rem 0.5rem;
+  border: 1px solid var(--border);
+  border-radius: 0.625rem;
+  background: var(--muted);
+}
+
+h3 { display: flex; justify-content: space-between; gap: 0.75rem; margin: 0 0 0.625rem; font-size: 0.8125rem }
+h3 span { color: var(--muted-foreground); font-weight: 400 }
+
+.machines { display: flex; flex-wrap: wrap; justify-content: center; gap: 0.625rem }
+.machine { flex: 1 1 auto; width: 5.75rem; max-width: 8.5rem; font-size: 0.75rem; text-align: center }
+.machine p { margin: 0; line-height: 1.35 }
+.machine .name { margin-top: 0.375rem }
+.free { color: var(--muted-foreground) }
+.reasons { display: grid; place-content: start center; gap: 2px; min-height: 1.5rem; margin-top: 2px }
+.reasons .badge { justify-content: center; font-size: 0.6875rem; white-space: normal }
+
+.bay { display: flex; align-items: end; height: var(--bay-height, 12.5rem) }
+
+/* The wall is a shadow and not a border, so that all of the height stands for memory. */
+.tank {
+  position: relative;
+  flex: 1;
+  min-height: 1.5rem;
+  margin: 0 2px;
+  padding: 0;
+  border-radius: 0.375rem;
+  background: var(--card);
+  box-shadow: 0 0 0 1px var(--card), 0 0 0 2.5px var(--input);
+  list-style: none;
+  transition: height var(--move);
+}
+
+.block {
+  position: absolute;
+  inset-inline: 1px;
+  display: flex;
+  align-items: center;
+  justify-content: center;
+  overflow: hidden;
+  border-radius: 0.3rem;
+  outline: 1px solid var(--card);
+  outline-offset: -0.5px;
+  line-height: 1;
+  white-space: nowrap;
+  transition: bottom var(--move), height var(--move), background-color var(--move);
+  animation: appear var(--move);
+}
+
+/* In a narrow block, the memory wraps out of sight. */
+.block p { display: flex; flex-wrap: wrap; justify-content: center; gap: 0 0.375rem; height: 1lh; overflow: hidden }
+
+.key { display: flex; flex-wrap: wrap; align-items: center; justify-content: space-between; gap: 0.5rem; min-height: 1.75rem; font-size: 0.75rem }
+.legend { display: flex; flex-wrap: wrap; gap: 0.25rem 0.875rem; margin: 0; padding: 0; color: var(--muted-foreground) }
+.legend li { display: flex; align-items: center; gap: 0.375rem; margin: 0 }
+.swatch { width: 1rem; height: 0.75rem; border-radius: 3px }
+
+.waiting { display: flex; flex-wrap: wrap; align-items: center; gap: 0.375rem; color: var(--destructive) }
+
+.homeless {
+  padding: 0.1875rem 0.875rem;
+  border: 1.5px dashed;
+  border-radius: 0.3rem;
+  background: var(--destructive-soft);
+  animation: appear var(--move);
+}

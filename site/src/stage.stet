@@ -1,0 +1,93 @@
+// Draws one moment of the update: the zones, their machines, and the copies on each.
+import ./blockers
+import ./blocks { Kind }
+import ./host { Host }
+import ./rollout { Frame }
+import ./settings { Settings }
+import ./words
+
+pub view Stage(chosen: Settings, frame: Frame) {
+  live tallest = chosen.machines.map(it => it.capacity()).max() else 1
+  live needed = if frame.step == :before { chosen.old_memory } else { chosen.new_memory }
+  live refusals = blockers.refusals(chosen, frame)
+
+  <div class="stage">
+    for zone in frame.fleet.zones() {
+      <section class="zone" aria-label="Zone {zone.letter}">
+        <h3>"Zone {zone.letter} " <span>{words.copies(frame.fleet.copies_in(zone))}</span></h3>
+        <div class="machines">
+          for at, held in frame.fleet.hosts key at {
+            if held.machine.zone != zone { continue }
+            <MachineTank
+              name={words.machine_name(chosen.machines, at)}
+              held={held}
+              tallest={@tallest}
+              reasons={
+                if frame.waiting > 0 {
+                  words.reasons(@refusals[at], @needed - held.free())
+                } else {
+                  []
+                }
+              }
+            />
+          }
+        </div>
+      </section>
+    }
+  </div>
+  <div class="key">
+    <ul class="legend" aria-label="Colors">
+      for kind in Kind.all {
+        <li><span class="swatch is-{kind.name}"></span>{kind.label}</li>
+      }
+    </ul>
+    if frame.waiting > 0 { <Waiting count={frame.waiting} memory={@needed}/> }
+  </div>
+}
+
+fn percent(part: Int, whole: Int) -> F64 { F64(part * 100) / F64(whole) }
+
+// A block that's lower than this has no room for a line of text.
+const least_labeled_percent = 7.0
+
+// All machines are drawn to one scale, which is set by the `tallest`.
+view MachineTank(name: Str, held: Host, tallest: Int, reasons: List<Text>) {
+  live stack = blocks.stack(held)
+
+  <div class="machine" role="group" aria-label="Machine {name}">
+    <div class="bay">
+      <ul class="tank" style.height="{percent(held.machine.capacity(), tallest)}%">
+        for at, block in @stack key blocks.id_at(@stack, at) {
+          <li
+            class="block is-{block.kind.name}"
+            style.bottom="{percent(block.bottom, held.machine.capacity())}%"
+            style.height="{percent(block.size, held.machine.capacity())}%"
+            aria-label="{block.kind.label}, {words.memory(block.size)}"
+            data-tip="{block.kind.label}, {words.memory(block.size)}"
+          >
+            if block.kind != :reserved and percent(block.size, tallest) >= least_labeled_percent {
+              <p><b>{block.kind.label}</b><span>{words.memory(block.size)}</span></p>
+            }
+          </li>
+        }
+      </ul>
+    </div>
+    <p class="name"><b>{name}</b>" {held.machine.gib} GiB"</p>
+    <p class="free">"{words.memory(held.free())} free"</p>
+    <div class="reasons">
+      for reason in reasons { <span class="badge danger">{reason}</span> }
+    </div>
+  </div>
+}
+
+const most_waiting_drawn = 4
+
+view Waiting(count: Int, memory: Int) {
+  <div class="waiting">
+    <b>"Nowhere to go"</b>
+    for _ in 0..min(count, most_waiting_drawn) {
+      <span class="homeless">{words.memory(memory)}</span>
+    }
+    if count > most_waiting_drawn { <span>"and {count - most_waiting_drawn} more"</span> }
+  </div>
+}

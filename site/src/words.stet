@@ -1,0 +1,50 @@
+// How the page writes amounts, names and the moments of an update.
+import ./fleet { Refusal }
+import ./rollout { Frame, Outcome }
+import ./settings { Machine, mib_per_gib }
+
+// This never rounds, so a machine that's 1 MiB short isn't said to be 0 GiB short.
+pub fn memory(mib: Int) -> Text {
+  is_round = mib >= mib_per_gib and mib % (mib_per_gib / 4) == 0
+  if is_round { "{F64(mib) / F64(mib_per_gib)} GiB" } else { "{mib.with_commas()} MiB" }
+}
+
+expect [memory(0), memory(512), memory(1025)] == ["0 MiB", "512 MiB", "1,025 MiB"]
+expect [memory(1024), memory(1280), memory(2560)] == ["1 GiB", "1.25 GiB", "2.5 GiB"]
+
+pub fn copies(count: Int) -> Text { count.with_noun("copy", "copies") }
+pub fn old_copies(count: Int) -> Text { count.with_noun("old copy", "old copies") }
+pub fn new_copies(count: Int) -> Text { count.with_noun("new copy", "new copies") }
+pub fn machines(count: Int) -> Text { count.with_noun("machine", "machines") }
+
+// Machines are numbered within their zone, as in "B2".
+pub fn machine_name(all: [Machine], at: Int) -> Text {
+  zone = all[at].zone
+  "{zone.letter}{all[..at].count(it => it.zone == zone) + 1}"
+}
+
+pub fn reasons(refused: Refusal, shortfall: Int) -> List<Text> {
+  var found = List<Text>()
+  if refused.is_full { found.push("{memory(shortfall)} short") }
+  if refused.is_taken { found.push("has a copy") }
+  if refused.is_ahead { found.push("zone ahead") }
+  found
+}
+
+pub fn moment_title(frame: Frame) -> Text {
+  if frame.step == :before { "Before the update" } else { "Wave {frame.wave}" }
+}
+
+pub fn caption(frame: Frame, outcome: Outcome) -> Text {
+  state = frame.fleet
+  unplaced = if frame.waiting > 0 { ", and no place for {frame.waiting} more" } else { "" }
+  match frame.step {
+    :before => "{old_copies(state.old_serving())} serving{unplaced}."
+    :stop => "{old_copies(state.stopping())} stopping."
+    :start => "{new_copies(state.starting())} starting{unplaced}."
+    :ready => "{new_copies(state.new_serving())} ready so far{unplaced}."
+    :end if outcome == :finishes => "Finished, with {new_copies(state.new_serving())} serving."
+    :end if frame.waiting > 0 => "Stalled, with no place for {new_copies(frame.waiting)}."
+    :end => "Stalled, since no copy may start or stop."
+  }
+}
