@@ -1,17 +1,16 @@
 import widgets/tooltips
 
-import ./examples
-import ./rollout { Rollout }
+import ./plan
+import ./player
 import ./stage { Stage }
-import ./words
-
-live played = Rollout(examples.larger_version)
+import ./timeline { Timeline, Transport }
 
 view Page() {
   <main class="flow">
     <h1>"Rolling Deployment Settings"</h1>
-    <p>{words.caption(@played.last(), @played.outcome)}</p>
-    <Stage chosen={@played.settings} frame={@played.last()}/>
+    <Transport/>
+    <Stage chosen={plan.chosen} frame={player.frame}/>
+    <Timeline/>
     <tooltips.Tooltips/>
   </main>
 }

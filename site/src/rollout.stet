@@ -124,3 +124,11 @@ pub fn Rollout.peak(self) -> Int {
 
   @frames.map(frame => frame.fleet.copies()).max() else panic("there's always a frame")
 }
+
+// The frame that's most worth seeing. That's where the update stops short, or else the first time
+// that new copies start while capacity is at its lowest.
+pub fn Rollout.key_moment(self) -> Int {
+  if @outcome != :finishes { return @frames.size - 1 }
+  lowest = @lowest()
+  @frames.find_where(it => it.step == :start and it.fleet.serving() == lowest) else 0
+}
