@@ -10,3 +10,16 @@ test "the first screen draws a stall, and says how short each machine is" {
   expect tab.texts(css(".homeless")) == ["4 GiB", "4 GiB"]
   expect tab.count(css(".reasons .badge")) == 6
 }
+
+test "a link opens its own settings" {
+  tab = open_tab("/?copies=5&old=1024&new=1024&machines=a-4-512&extra=1&missing=0")
+  expect tab.texts(css(".caption"))
+    == ["Before the update · 3 old copies serving, and no place for 2 more."]
+  expect tab.texts(css(".reasons")) == ["512 MiB short"]
+  expect not tab.is_visible(css(".bad-link"))
+}
+
+test "a damaged link says so, and shows an example" {
+  tab = open_tab("/?copies=5&old=1024&new=1024&machines=a-4")
+  expect tab.is_visible(css(".bad-link")) and tab.count(css(".machine")) == 6
+}

@@ -15,6 +15,16 @@ pub type Memory = Int where 0 <= it <= max_memory
 pub type MachineGib = Int where 1 <= it <= max_machine_gib
 pub type Amount = Int where 0 <= it <= 100
 
+// A name is one that Kubernetes accepts, which also makes it safe in a link or a file's name.
+pub type Name = Text where is_name(it)
+
+fn is_name(text: Str) -> Bool {
+  1 <= text.size <= 63
+    and not text.starts_with("-")
+    and not text.ends_with("-")
+    and text.bytes.all(it => it is 'a'..='z' | '0'..='9' | '-')
+}
+
 pub table Zone | letter: Str {
   a            | "A"
   b            | "B"
@@ -40,6 +50,7 @@ pub type Unit = copies | percent
 pub data Limit { amount: Amount, unit: Unit = :copies }
 
 pub data Settings {
+  name: Name = "checkout",
   machines: Machines,
   copies: Copies,
   old_memory: CopyMemory,

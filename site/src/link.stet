@@ -1,0 +1,76 @@
+// Writes the settings as the query of an address, and reads them back. Nothing in it needs
+// escaping.
+import ./settings {
+  Amount, Copies, CopyMemory, Limit, Machine, MachineGib, Machines, Memory, Name, Settings, Spread,
+  Zone, mib_per_gib,
+}
+
+pub fn write(chosen: Settings) -> Text {
+  machines = chosen.machines.map(it => "{it.zone.name}-{it.gib}-{it.reserved}").join("_")
+  var query = "name={chosen.name}&copies={chosen.copies}"
+  query += "&old={chosen.old_memory}&new={chosen.new_memory}"
+  query += "&spread={chosen.spread.name}&lead={chosen.max_lead}"
+  if chosen.is_one_per_machine { query += "&alone=yes" }
+  if chosen.is_unlucky { query += "&unlucky=yes" }
+
+  // The limits are required and come last, so a link that's cut among the machines is refused.
+  "{query}&machines={machines}&extra={write_limit(chosen.extra)}&missing={write_limit(chosen.missing)}"
+}
+
+fn write_limit(limit: Limit) -> Text {
+  if limit.unit == :percent { "pc{limit.amount}" } else { "{limit.amount}" }
+}
+
+// Returns none unless every setting is valid, since a guess would show a different update.
+pub fn parse(query: Str) -> Settings? {
+  var parts = Map<Text, Text>()
+  for part in query.split('&') {
+    (name, value) = part.cut('=')
+    parts[name] = value else ""
+  }
+
+  Settings {
+    name: try Name.of(parts.get("name") else "service"),
+    machines: try parse_machines(try parts.get("machines")),
+    copies: try Copies.of(try parts.get("copies")?.to_int()),
+    old_memory: try CopyMemory.of(try parts.get("old")?.to_int()),
+    new_memory: try CopyMemory.of(try parts.get("new")?.to_int()),
+    spread: try Spread.from_name(parts.get("spread") else "prefer"),
+    max_lead: try Copies.of(try (parts.get("lead") else "1").to_int()),
+    is_one_per_machine: try parse_switch(parts.get("alone") else "no"),
+    extra: try parse_limit(try parts.get("extra")),
+    missing: try parse_limit(try parts.get("missing")),
+    is_unlucky: try parse_switch(parts.get("unlucky") else "no"),
+  }
+}
+
+fn parse_switch(text: Str) -> Bool? {
+  match text {
+    "yes" => true
+    "no" => false
+    else => none
+  }
+}
+
+fn parse_limit(text: Str) -> Limit? {
+  if text.strip_prefix("pc") is some(number) {
+    return Limit { amount: try Amount.of(try number.to_int()), unit: :percent }
+  }
+
+  Limit { amount: try Amount.of(try text.to_int()) }
+}
+
+fn parse_machines(text: Str) -> Machines? {
+  var machines = List<Machine>()
+  for part in text.split('_') { machines.push(try parse_machine(part)) }
+  Machines.of(machines)
+}
+
+fn parse_machine(text: Str) -> Machine? {
+  parts = text.split('-').list()
+  [zone, size, taken] = parts else return none
+  gib = try MachineGib.of(try size.to_int())
+  reserved = try Memory.of(try taken.to_int())
+  if reserved > gib * mib_per_gib { return none }
+  Machine { zone: try Zone.from_name(zone), gib, reserved }
+}

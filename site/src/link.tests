@@ -1,0 +1,29 @@
+import ./helpers { Sample }
+
+test "settings read back as they were written" (sample: Sample) {
+  chosen = Settings { ..sample.settings(), name: "api-2" }
+  expect parse(write(chosen)) == chosen
+}
+
+test "a link with any bad setting is refused" {
+  good = "copies=2&old=512&new=768&machines=a-4-0&extra=1&missing=pc25"
+  expect parse(good) is not none
+  bad = each(
+    "copies=0",
+    "copies=101",
+    "old=1.5",
+    "new=",
+    "machines=",
+    "machines=e-4-0",
+    "machines=a-1-1025",
+    "machines=a-4-0{"_a-4-0".repeat(24)}",
+    "extra=-1",
+    "missing=pc101",
+    "spread=even",
+    "lead=0",
+    "alone=maybe",
+    "name=Two%20Words",
+    "name=-a",
+  )
+  expect parse("{good}&{bad}") is none
+}
