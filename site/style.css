@@ -25,3 +25,14 @@
   background-color: color-mix(in srgb, var(--tone) 18%, var(--card));
   background-image: repeating-linear-gradient(135deg, var(--stripe) 0 4px, transparent 4px 8px);
 }
+
+.box {
+  display: grid;
+  grid-template-columns: minmax(0, 1fr);
+  align-content: start;
+  gap: 0.625rem;
+  padding: 0.875rem 1rem;
+  border: 1px solid var(--border);
+  border-radius: 0.75rem;
+  background: var(--card);
+}

@@ -1,21 +1,36 @@
+import icons { Icon }
+import widgets/toasts
 import widgets/tooltips
 
+import ./panel { Panel }
 import ./plan
 import ./player
 import ./stage { Stage }
 import ./timeline { Timeline, Transport }
 
 view Page() {
-  <main class="flow">
-    <h1>"Rolling Deployment Settings"</h1>
-    if plan.has_bad_link {
-      <p class="alert warning bad-link" role="alert">
-        "The settings in this link couldn't be read, so this is an example."
-      </p>
-    }
+  <div class="app">
+    <header>
+      <h1><Icon name={icons.layers}/>"Rolling Deployment Settings"</h1>
+    </header>
+    <Panel/>
+    <main>
+      if plan.has_bad_link {
+        <p class="alert warning bad-link" role="alert">
+          "The settings in this link couldn't be read, so this is an example."
+        </p>
+      }
+      <Update/>
+    </main>
+    <toasts.ToastList/>
+    <tooltips.Tooltips/>
+  </div>
+}
+
+view Update() {
+  <section class="box" aria-label="The update, wave by wave">
     <Transport/>
     <Stage chosen={plan.chosen} frame={player.frame}/>
     <Timeline/>
-    <tooltips.Tooltips/>
-  </main>
+  </section>
 }

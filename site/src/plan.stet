@@ -1,12 +1,36 @@
 // The settings that are being edited, and the update that follows from them. They're kept in the
 // page's address, so a reload or a shared link shows the same update.
 
+import router
+
+import ./blockers
 import ./examples
 import ./link
+import ./player
 import ./rollout { Rollout }
+import ./settings { Settings }
 
 fn query() -> Text { Window.address().cut('#').0.cut('?').1 else "" }
 
 pub var chosen = link.parse(query()) else examples.larger_version
 pub var has_bad_link = query().contains("copies=") and link.parse(query()) is none
 pub live played = Rollout(@chosen)
+pub live blocked_by = blockers.find(@played)
+
+pub fn change(make_change: fn(edit Settings)) {
+  var next = copy @chosen
+  make_change(edit next)
+  choose(next)
+}
+
+pub fn choose(next: Settings) {
+  if next == @chosen { return }
+  @chosen = next
+  show_chosen()
+}
+
+fn show_chosen() {
+  @has_bad_link = false
+  player.reset()
+  router.replace(Href.on_this_site("/?{link.write(@chosen)}") else panic("a link is always plain"))
+}

@@ -94,3 +94,16 @@ pub fn Settings.ceiling(self) -> Int { @copies + @extra_copies() }
 
 // The fewest copies that must be serving.
 pub fn Settings.floor(self) -> Int { @copies - @missing_copies() }
+
+// Changes the unit and keeps the meaning, so that 2 copies don't turn into 2%.
+pub fn Settings.count_extra_in(edit self, unit: Unit) {
+  whole = @extra_copies()
+  amount = if unit == :copies { whole } else { min(whole * 100 / @copies, 100) }
+  @extra = Limit { amount, unit }
+}
+
+pub fn Settings.count_missing_in(edit self, unit: Unit) {
+  whole = @missing_copies()
+  amount = if unit == :copies { whole } else { (whole * 100).ceil_div(@copies) }
+  @missing = Limit { amount, unit }
+}

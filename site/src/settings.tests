@@ -16,3 +16,16 @@ test "an exact share isn't rounded" {
 }
 
 test "no more can be missing than there are" { expect with_limits(3, whole(5)).floor() == 0 }
+
+test "every limit up to the number of copies survives a change of unit" {
+  for copies in 1..=max_copies {
+    for amount in 0..=copies {
+      var chosen = with_limits(copies, whole(amount))
+      for unit in [Unit.percent, Unit.copies] {
+        chosen.count_extra_in(unit)
+        chosen.count_missing_in(unit)
+        expect (chosen.extra_copies(), chosen.missing_copies()) == (amount, amount)
+      }
+    }
+  }
+}

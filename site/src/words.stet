@@ -6,10 +6,10 @@ import ./settings { Machine, mib_per_gib }
 // This never rounds, so a machine that's 1 MiB short isn't said to be 0 GiB short.
 pub fn memory(mib: Int) -> Text {
   is_round = mib >= mib_per_gib and mib % (mib_per_gib / 4) == 0
-  if is_round { "{F64(mib) / F64(mib_per_gib)} GiB" } else { "{mib.with_commas()} MiB" }
+  if is_round { "{F64(mib) / F64(mib_per_gib)} GiB" } else { "{mib} MiB" }
 }
 
-expect [memory(0), memory(512), memory(1025)] == ["0 MiB", "512 MiB", "1,025 MiB"]
+expect [memory(0), memory(512), memory(1025)] == ["0 MiB", "512 MiB", "1025 MiB"]
 expect [memory(1024), memory(1280), memory(2560)] == ["1 GiB", "1.25 GiB", "2.5 GiB"]
 
 pub fn copies(count: Int) -> Text { count.with_noun("copy", "copies") }

@@ -1,0 +1,69 @@
+import test_tabs { css, open_tab, wait }
+
+import ./tab_helpers { enter, full_machine }
+
+with test_tabs
+
+test "a change redraws the update, moves the blocking marks and survives a reload" {
+  tab = open_tab(full_machine)
+  expect tab.texts(css(".blocking .label")) == ["New copy's memory", "Missing"]
+  tab.click("Lower: Extra")
+  expect tab.texts(css(".blocking .label")) == ["Extra", "Missing"]
+  expect tab.is_disabled("Lower: Extra")
+  tab.press_in("Missing", "up")
+  tab.reload()
+  expect tab.count(css(".blocking")) == 0
+  expect tab.texts(css(".caption")) == ["Wave 1 · 1 new copy starting."]
+}
+
+test "a bad entry is refused with the reason, and the field goes back" {
+  tab = open_tab(full_machine)
+  enter(tab, "Number of copies", each("", "0", "101", "2.5", "many"))
+  expect tab.has_text(css(".toast"), "Number of copies: enter a whole number from 1 to 100.")
+  expect tab.value("Number of copies") == "4"
+}
+
+test "memory is typed in either unit, and steps to a round amount" {
+  tab = open_tab(full_machine)
+  enter(tab, "Old copy's memory", "700mi")
+
+  // It stalls with three old copies and one new one.
+  expect tab.value("Old copy's memory") == "700 MiB" and tab.texts(css(".free")) == ["972 MiB free"]
+  tab.click("Raise: Old copy's memory")
+  expect tab.texts(css(".free")) == ["768 MiB free"]
+  enter(tab, "New copy's memory", "1.5")
+  tab.click("Lower: New copy's memory")
+  enter(tab, "New copy's memory", "0")
+  expect tab.value("New copy's memory") == "1.25 GiB"
+  expect tab.texts(css(".reasons")) == ["256 MiB short"]
+}
+
+test "a limit in percent shows how many whole copies it comes to" {
+  tab = open_tab(full_machine)
+  tab.type("Extra is counted in", "%")
+  tab.type("Missing is counted in", "%")
+  expect tab.value("Extra") == "25"
+  enter(tab, "Extra", "30")
+  enter(tab, "Missing", "30")
+  expect tab.texts(css(".changeover small")) == ["up to 2 copies", "up to 1 copy"]
+}
+
+test "the rules of placement show on the machines that they close" {
+  tab = open_tab("/?copies=3&old=1024&new=1024&machines=a-8-0_b-1-0&extra=1&missing=0")
+  tab.type("Zone spread", "Require even")
+  expect tab.texts(css(".reasons .badge")) == ["zone ahead", "1 GiB short"]
+  tab.click("Raise: Largest lead")
+  expect tab.count(css(".blocking")) == 0
+  tab.click("One copy per machine")
+  expect tab.texts(css(".reasons .badge")) == ["has a copy", "1 GiB short", "has a copy"]
+}
+
+test "a change while it's playing stops the playing" {
+  tab = open_tab("/")
+  tab.type("Moment of the update", "15")
+  tab.click("Play")
+  enter(tab, "Number of copies", "40")
+  wait(5s)
+  expect tab.is_disabled("Play") and tab.count(css(".block.is-old_serving")) == 18
+  expect tab.has_text(css(".waiting"), "and 18 more")
+}
