@@ -1,5 +1,6 @@
 // The panel in which the settings are chosen.
-import ./controls { CountField, MemoryField, Setting }
+import ./controls { BlockingMark, CountField, MemoryField, Setting }
+import ./machine_editor { MachineEditor }
 import ./plan
 import ./settings { Limit, Spread, Unit, max_copies, max_memory }
 import ./words
@@ -8,6 +9,12 @@ pub view Panel() {
   <aside aria-label="Settings">
     <Service/>
     <Changeover/>
+    <section tabindex="-1">
+      <h2>
+        "Machines" if plan.blocked_by.has(:memory) { <BlockingMark/> }
+      </h2>
+      <MachineEditor/>
+    </section>
     <Placement/>
   </aside>
 }

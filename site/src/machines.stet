@@ -1,0 +1,23 @@
+// The changes that can be made to the machines. A zone exists for as long as it has a machine.
+import ./settings { Machine, Machines, Zone, max_machines }
+
+// The new machine is like the zone's last one, or in a new zone, like the last of all.
+pub fn add(edit all: Machines, zone: Zone) {
+  if all.size == max_machines { return }
+  model = all.last_where(it => it.zone == zone) else all[all.size - 1]
+
+  // The scheduler breaks ties by position, so the list is kept in the order in which it's drawn.
+  all = (all + [Machine { ..model, zone }]).sorted_by(it => Int(it.zone))
+}
+
+pub fn remove(edit all: Machines, at: Int) {
+  if all.size > 1 { all = all[..at] + all[at + 1..] }
+}
+
+pub fn make_alike(edit all: Machines, model: Machine) {
+  all = all.map(it => Machine { ..model, zone: it.zone })
+}
+
+pub fn unused_zone(all: [Machine]) -> Zone? {
+  Zone.all.first_where(zone => all.all(it => it.zone != zone))
+}
