@@ -5,7 +5,7 @@
 :root {
   --font-size: 0.875rem;
   --spacing: 3.5px;
-  --old: light-dark(#5a63b8, #8f97e8);
+  --old: light-dark(#a5acf2, #565fb5);
   --new: light-dark(#0b8276, #3cc9b5);
   --move: 350ms;
   font-variant-numeric: tabular-nums;
@@ -17,11 +17,12 @@
 /* A copy that's serving is solid, and one that only takes up memory is striped. */
 .is-old_serving, .is-stopping { --tone: var(--old) }
 .is-new_serving, .is-starting { --tone: var(--new) }
-.is-old_serving, .is-new_serving { background-color: var(--tone); color: var(--card) }
+.is-old_serving, .is-new_serving { background-color: var(--tone) }
+.is-new_serving { color: var(--card) }
 .is-reserved { background-color: var(--accent) }
 
 .is-stopping, .is-starting {
-  --stripe: color-mix(in srgb, var(--tone) 22%, transparent);
+  --stripe: color-mix(in srgb, var(--tone) 35%, transparent);
   background-color: color-mix(in srgb, var(--tone) 18%, var(--card));
   background-image: repeating-linear-gradient(135deg, var(--stripe) 0 4px, transparent 4px 8px);
 }

@@ -7,6 +7,7 @@ import ./plan
 import ./player
 import ./stage { Stage }
 import ./timeline { Timeline, Transport }
+import ./verdict { Fixes, Verdict }
 
 view Page() {
   <div class="app">
@@ -28,6 +29,9 @@ view Page() {
 }
 
 view Update() {
+  <Verdict>
+    if plan.played.outcome != :finishes { <Fixes/> }
+  </Verdict>
   <section class="box" aria-label="The update, wave by wave">
     <Transport/>
     <Stage chosen={plan.chosen} frame={player.frame}/>

@@ -1,4 +1,5 @@
 // Looks for single changes that let a blocked update finish, by playing each one through.
+import ./machines
 import ./rollout { Rollout }
 import ./settings { Limit, Machine, Settings, Zone, max_machine_gib, max_machines }
 
@@ -22,7 +23,7 @@ pub fn Change.applied_to(self, chosen: Settings) -> Settings {
     :allow_missing(amount) => Settings { ..chosen, missing: Limit { amount } }
     :prefer_spread => Settings { ..chosen, spread: :prefer }
     :share_machines => Settings { ..chosen, is_one_per_machine: false }
-    :add_machines(added) => Settings { ..chosen, machines: chosen.machines + added }
+    :add_machines(added) => Settings { ..chosen, machines: machines.joined(chosen.machines, added) }
     :grow_machines(gib) => Settings {
       ..chosen,
       machines: chosen.machines.map(it => grown(it, gib)),

@@ -5,9 +5,12 @@ import ./settings { Machine, Machines, Zone, max_machines }
 pub fn add(edit all: Machines, zone: Zone) {
   if all.size == max_machines { return }
   model = all.last_where(it => it.zone == zone) else all[all.size - 1]
+  all = joined(all, [Machine { ..model, zone }])
+}
 
-  // The scheduler breaks ties by position, so the list is kept in the order in which it's drawn.
-  all = (all + [Machine { ..model, zone }]).sorted_by(it => Int(it.zone))
+// The scheduler breaks ties by position, so the list is kept in the order in which it's drawn.
+pub fn joined(all: List<Machine>, added: List<Machine>) -> List<Machine> {
+  (all + added).sorted_by(it => Int(it.zone))
 }
 
 pub fn remove(edit all: Machines, at: Int) {

@@ -132,3 +132,9 @@ pub fn Rollout.key_moment(self) -> Int {
   lowest = @lowest()
   @frames.find_where(it => it.step == :start and it.fleet.serving() == lowest) else 0
 }
+
+// Whether this finishes, but wouldn't if the old copies stopped in the other of the two orders.
+pub fn Rollout.needs_luck(self) -> Bool {
+  other_order = Settings { ..@settings, is_unlucky: not @settings.is_unlucky }
+  @outcome == :finishes and Rollout(other_order).outcome != :finishes
+}

@@ -33,7 +33,7 @@ input::-moz-range-thumb { width: calc(100% / var(--frames)); height: 7rem }
 .moment { position: relative; display: flex; flex: 1 1 0; flex-direction: column-reverse; min-width: 0 }
 .bar { flex: none; margin-inline: min(4%, 2px) }
 .unplaced { background: var(--destructive-soft); outline: 1px dashed var(--destructive); outline-offset: -1px }
-.timeline .moment:not(.current) .bar { opacity: 0.68 }
+.timeline .moment:not(.current) .bar { opacity: 0.8 }
 .current { z-index: 1; border-radius: 2px; outline: 2px solid var(--foreground) }
 .current.stalled { outline-color: var(--destructive) }
 

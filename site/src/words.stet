@@ -1,5 +1,5 @@
 // How the page writes amounts, names and the moments of an update.
-import ./fleet { Refusal }
+import ./fleet { Fleet, Refusal }
 import ./rollout { Frame, Outcome }
 import ./settings { Machine, mib_per_gib }
 
@@ -47,4 +47,18 @@ pub fn caption(frame: Frame, outcome: Outcome) -> Text {
     :end if frame.waiting > 0 => "Stalled, with no place for {new_copies(frame.waiting)}."
     :end => "Stalled, since no copy may start or stop."
   }
+}
+
+// The percentage rounds down, so that it never promises more than there is.
+pub fn capacity(serving: Int, wanted: Int) -> Text {
+  "{serving} of {wanted} ({serving * 100 / wanted}%)"
+}
+
+pub fn listed(items: [Text]) -> Text {
+  if items.size < 2 { return items.join("") }
+  "{items[..items.size - 1].join(", ")} and {items[items.size - 1]}"
+}
+
+pub fn zone_counts(state: Fleet) -> Text {
+  listed(state.zones().map(zone => "{state.copies_in(zone)} in {zone.letter}"))
 }

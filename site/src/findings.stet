@@ -1,0 +1,118 @@
+// Puts an update's outcome into sentences.
+import ./blockers { Blocker }
+import ./fixes { Change }
+import ./rollout { Rollout }
+import ./settings { Machine, Zone }
+import ./words
+
+pub fn headline(played: Rollout) -> Text {
+  end = played.last()
+  match played.outcome {
+    :finishes => "The update finishes in {end.wave.with_noun("wave", "waves")}"
+    :stalls => "The update stalls in wave {end.wave}"
+    :no_room => "The service doesn't fit, even before the update"
+  }
+}
+
+pub data Fact { key label: Text, text: Text }
+
+pub fn figures(played: Rollout) -> List<Fact> {
+  (wanted, lowest) = (played.settings.copies, played.lowest())
+  [
+    Fact { label: "Lowest capacity", text: words.capacity(lowest, wanted) },
+    Fact { label: "Most at once", text: words.copies(played.peak()) },
+    Fact { label: "Updated", text: "{played.last().fleet.new_serving()} of {wanted}" },
+  ]
+}
+
+pub fn blocking(played: Rollout) -> List<Fact> {
+  blockers.find(played).map(it => Fact { label: it.label, text: explain(played, it) })
+}
+
+fn explain(played: Rollout, blocker: Blocker) -> Text {
+  (chosen, state) = (played.settings, played.last().fleet)
+  match blocker {
+    :memory => explain_memory(played)
+    :sharing => "There's already a copy on {words.machines(state.hosts.count(it => it.copies() > 0))} of {state.hosts.size}."
+    :spread => "No zone may lead the emptiest by more than {chosen.max_lead}, and there are {words.zone_counts(state)}."
+    :extra => "None are allowed, so a new copy can't start until an old one stops."
+    :missing =>
+      "{words.copies(chosen.floor())} must keep serving, so no old copy can stop to make room."
+    :copies if played.outcome == :no_room =>
+      "These machines take only {state.copies()} of the {chosen.copies}."
+    :copies => "Even with every old copy gone, these machines take only {blockers.room_for_new(chosen)} of the {chosen.copies}."
+  }
+}
+
+fn explain_memory(played: Rollout) -> Text {
+  (chosen, hosts) = (played.settings, played.last().fleet.hosts)
+  is_today = played.outcome == :no_room
+  needed = if is_today { chosen.old_memory } else { chosen.new_memory }
+  gaps = hosts.map(it => needed - it.free()).filter(gap => gap > 0)
+  smallest = gaps.min() else panic("memory only blocks when a machine is short of it")
+  subject = if is_today { "An old copy" } else { "A new copy" }
+  place = if gaps.size == hosts.size {
+    "any machine"
+  } else {
+    "{words.machines(gaps.size)} of {hosts.size}"
+  }
+
+  "{subject} needs {words.memory(needed)}, which isn't free on {place}. "
+    + "The closest is {words.memory(smallest)} short."
+}
+
+pub fn describe(change: Change) -> Text {
+  match change {
+    :allow_extra(count) => "Allow {count} extra"
+    :allow_missing(count) => "Allow {count} missing"
+    :prefer_spread => "Only prefer an even spread"
+    :share_machines => "Let copies share machines"
+    :add_machines(added) => describe_added(added)
+    :grow_machines(gib) => "Grow small machines to {gib} GiB"
+    :shrink_memory(mib) => "Cut memory to {words.memory(mib)}"
+    :run_fewer(count) => "Run {words.copies(count)}"
+  }
+}
+
+fn describe_added(added: [Machine]) -> Text {
+  letters = Zone.all.filter(zone => added.any(it => it.zone == zone)).map(zone => "{zone.letter}")
+  noun = if letters.size > 1 { "zones" } else { "zone" }
+  "Add {words.machines(added.size)} to {noun} {words.listed(letters)}"
+}
+
+// What's worth knowing beyond the outcome.
+pub fn cautions(played: Rollout) -> List<Text> {
+  (chosen, state) = (played.settings, played.last().fleet)
+  var found = List<Text>()
+  if played.outcome == :no_room { return found }
+
+  if played.lowest() == 0 {
+    found.push("This causes an outage: at its lowest, no copy is serving.")
+  }
+
+  if chosen.ceiling() == chosen.floor() {
+    found.push(
+      if chosen.extra.amount == 0 and chosen.missing.amount == 0 {
+        "Kubernetes refuses a Deployment whose two limits are both zero."
+      } else {
+        "The missing limit rounds down to zero. Kubernetes would let one copy go missing anyway."
+      }
+    )
+  }
+
+  if played.outcome != :finishes { return found }
+
+  leads = state.leads()
+  allowed_lead = if chosen.spread == :strict { chosen.max_lead } else { 1 }
+  if chosen.spread != :anywhere and state.zones().any(zone => leads.of_zone(zone) > allowed_lead) {
+    found.push("The zones end up uneven, with {words.zone_counts(state)}.")
+  }
+
+  if played.needs_luck() {
+    found.push(
+      "It stalls if the old copies stop in another order. Switch “Unlucky order” to see how."
+    )
+  }
+
+  found
+}

@@ -1,0 +1,54 @@
+// Says whether the update finishes, and if it doesn't, why not and what would help.
+import icons { Icon }
+
+import ./findings
+import ./fixes
+import ./plan
+
+pub view Verdict(children: view()) {
+  live finishes = plan.played.outcome == :finishes
+
+  <section class="box verdict" class.finishes={@finishes} aria-label="Verdict" tabindex="-1">
+    <div class="summary">
+      <h2 aria-live="polite">
+        <Icon name={if @finishes { icons.circle_check } else { icons.octagon_alert }}/>
+        {findings.headline(plan.played)}
+      </h2>
+      <dl class="figures">
+        for fact in findings.figures(plan.played) {
+          <div><dt>{fact.label}</dt><dd>{fact.text}</dd></div>
+        }
+      </dl>
+    </div>
+    if not @finishes {
+      <div class="part">
+        <h3>"Blocked by"</h3>
+        <ul class="blockers">
+          for fact in findings.blocking(plan.played) { <li><b>{fact.label}</b>". {fact.text}"</li> }
+        </ul>
+      </div>
+    }
+    children()
+    for caution in findings.cautions(plan.played) {
+      <p class="caution"><Icon name={icons.triangle_alert}/>{caution}</p>
+    }
+  </section>
+}
+
+pub view Fixes() {
+  live changes = fixes.find(plan.chosen)
+
+  <div class="part">
+    <h3>"Fix it"</h3>
+    <div class="fixes">
+      for change in @changes key findings.describe(change) {
+        <button class="small" on.click={plan.choose(change.applied_to(plan.chosen))}>
+          {findings.describe(change)}
+        </button>
+      }
+      if @changes.is_empty() {
+        "No single change was found that's enough. Ease two of these settings together."
+      }
+    </div>
+  </div>
+}

@@ -1,0 +1,68 @@
+import test_tabs { css, open_tab }
+
+import ./tab_helpers { full_machine }
+
+with test_tabs
+
+test "a stall names its settings, and a fix finishes at a lower capacity" {
+  tab = open_tab("/")
+  expect tab.is_visible("The update stalls in wave 7")
+  expect tab.texts(css(".figures dd")) == ["12 of 12 (100%)", "14 copies", "10 of 12"]
+  expect tab.texts(css(".blockers li")) == [
+    "Memory and machine sizes. A new copy needs 4 GiB, which isn't free on any machine. The closest is 512 MiB short.",
+    "Missing copies. 12 copies must keep serving, so no old copy can stop to make room.",
+  ]
+
+  tab.click("Allow 1 missing")
+  expect tab.texts(css(".figures dd")) == ["11 of 12 (91%)", "14 copies", "12 of 12"]
+  expect tab.count(css(".blockers")) == 0 and tab.value("Missing") == "1"
+}
+
+test "each fix on offer lets the update finish" {
+  tab = open_tab("{full_machine}&machines=a-5-512")
+  offered = [
+    "Allow 1 missing", "Add 1 machine to zone A", "Grow small machines to 6 GiB",
+    "Cut memory to 512 MiB", "Run 3 copies",
+  ]
+  expect tab.texts(css(".fixes button")).join("|") == offered.join("|")
+  tab.click(offered[each(0..5)])
+  expect tab.has_text(css(".verdict h2"), "The update finishes")
+}
+
+test "the rules of placement are explained with their numbers" {
+  tab = open_tab("{full_machine}&copies=3&machines=a-8-0_b-1-0&spread=strict")
+  expect tab.has_text(css(".blockers"), "isn't free on 1 machine of 2. The closest is 1 GiB short.")
+  expect tab.has_text(css(".blockers"), "by more than 1, and there are 2 in A and 1 in B.")
+
+  tab.visit("{full_machine}&copies=3&machines=a-8-0_a-8-0_b-1-1&alone=yes")
+  expect tab.is_visible("The service doesn't fit, even before the update")
+  expect tab.texts(css(".blockers li")) == [
+    "Memory and machine sizes. An old copy needs 1 GiB, which isn't free on 1 machine of 3. The closest is 1 MiB short.",
+    "One copy per machine. There's already a copy on 2 machines of 3.",
+    "Number of copies. These machines take only 2 of the 3.",
+  ]
+}
+
+test "it says so when no single change is enough" {
+  tab = open_tab("{full_machine}&new=8192&extra=0")
+  expect tab.has_text(css(".fixes"), "No single change")
+  expect tab.has_text(css(".blockers"), "gone, these machines take only 0 of the 4.")
+}
+
+test "there's a caution for each thing that the outcome hides" {
+  (changed, caution) = each(
+    ("missing=4", "This causes an outage"),
+    ("extra=0", "both zero"),
+    ("extra=0&missing=pc20", "rounds down to zero"),
+    (
+      "copies=3&old=2048&new=3072&machines=a-6-0_b-3-0_c-2-0&lead=2&spread=strict",
+      "in another order",
+    ),
+    // Zone B's old copy is the last to stop, so every new one has gone to A by then.
+    ("machines=a-8-0_b-1-0&missing=1", "uneven, with 4 in A and 0 in B."),
+  )
+  tab = open_tab("{full_machine}&{changed}")
+  expect tab.count(css(".caution")) == 1 and tab.has_text(css(".caution"), caution)
+  tab.visit("{full_machine}&missing=1")
+  expect tab.count(css(".caution")) == 0 and tab.is_visible("The update finishes in 4 waves")
+}
