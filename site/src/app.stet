@@ -7,12 +7,14 @@ import ./plan
 import ./player
 import ./stage { Stage }
 import ./timeline { Timeline, Transport }
+import ./toolbar { Toolbar }
 import ./verdict { Fixes, Verdict }
 
 view Page() {
   <div class="app">
     <header>
       <h1><Icon name={icons.layers}/>"Rolling Deployment Settings"</h1>
+      <Toolbar/>
     </header>
     <Panel/>
     <main>

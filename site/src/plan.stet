@@ -2,6 +2,7 @@
 // page's address, so a reload or a shared link shows the same update.
 
 import router
+import extra/undo
 
 import ./blockers
 import ./examples
@@ -14,6 +15,7 @@ fn query() -> Text { Window.address().cut('#').0.cut('?').1 else "" }
 
 pub var chosen = link.parse(query()) else examples.larger_version
 pub var has_bad_link = query().contains("copies=") and link.parse(query()) is none
+pub var history = undo.History<Settings>.new()
 pub live played = Rollout(@chosen)
 pub live blocked_by = blockers.find(@played)
 
@@ -25,8 +27,17 @@ pub fn change(make_change: fn(edit Settings)) {
 
 pub fn choose(next: Settings) {
   if next == @chosen { return }
+  @history.record(@chosen)
   @chosen = next
   show_chosen()
+}
+
+pub fn go_back() {
+  if @history.undo(edit @chosen) { show_chosen() }
+}
+
+pub fn go_forward() {
+  if @history.redo(edit @chosen) { show_chosen() }
 }
 
 fn show_chosen() {
