@@ -2,6 +2,7 @@ import icons { Icon }
 import widgets/toasts
 import widgets/tooltips
 
+import ./limit_map { LimitMap }
 import ./panel { Panel }
 import ./plan
 import ./player
@@ -39,4 +40,5 @@ view Update() {
     <Stage chosen={plan.chosen} frame={player.frame}/>
     <Timeline/>
   </section>
+  if plan.played.outcome != :no_room { <LimitMap/> }
 }

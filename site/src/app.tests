@@ -1,5 +1,7 @@
 import test_tabs { css, open_tab }
 
+import ./tab_helpers { full_machine }
+
 with test_tabs
 
 test "the first screen draws a stall, and says how short each machine is" {
@@ -22,4 +24,11 @@ test "a link opens its own settings" {
 test "a damaged link says so, and shows an example" {
   tab = open_tab("/?copies=5&old=1024&new=1024&machines=a-4")
   expect tab.is_visible(css(".bad-link")) and tab.count(css(".machine")) == 6
+}
+
+test "the largest service is replaced one copy at a time" {
+  machines = "a-16-0_b-16-0_c-16-0_d-16-0{"_a-16-0_b-16-0_c-16-0_d-16-0".repeat(5)}"
+  tab = open_tab("{full_machine}&copies=99&machines={machines}")
+  tab.click("Raise: Number of copies")
+  expect tab.is_visible("The update finishes in 101 waves")
 }

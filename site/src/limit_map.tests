@@ -1,0 +1,26 @@
+import test_tabs { css, open_tab }
+
+import ./tab_helpers { enter, full_machine }
+
+with test_tabs
+
+test "the map has the outcome of every pair, and picking one sets both limits" {
+  // There's room for one extra copy, so a second extra never helps.
+  tab = open_tab("{full_machine}&copies=2&machines=a-3-0")
+  expect tab.texts(css(".square")).chunks(3).map(row => row.join(", "))
+    == ["stalls, 3 waves, 3 waves", "2 waves, 2 waves, 2 waves", "1 wave, 1 wave, 1 wave"]
+  expect tab.texts(css(".map small")) == ["keeps 100%", "keeps 50%", "keeps 0%"]
+
+  tab.click("2 extra and 1 missing: 2 waves")
+  expect (tab.value("Extra"), tab.value("Missing")) == ("2", "1")
+  expect tab.name_of(css(".square[aria-pressed=true]")) == "2 extra and 1 missing: 2 waves"
+  expect tab.is_visible("The update finishes in 2 waves")
+}
+
+test "a square that needs luck stalls in the unlucky order" {
+  tab = open_tab("/")
+  enter(tab, "Old copy's memory", "2.5")
+  expect tab.is_visible("2 extra and 0 missing: 7 waves, with luck")
+  tab.click("Unlucky order")
+  expect tab.is_visible("2 extra and 0 missing: stalls")
+}
