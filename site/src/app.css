@@ -14,4 +14,6 @@ header {
 
 h1 { display: flex; align-items: center; gap: 0.5rem; width: 19.5rem; margin: 0; font-size: 1.0625rem }
 h1 :global(svg) { color: var(--new) }
-main { display: grid; grid-template-columns: minmax(0, 1fr); align-content: start; gap: 0.75rem; padding: 1rem }
+main { padding: 1rem }
+main, .screen { display: grid; grid-template-columns: minmax(0, 1fr); align-content: start; gap: 0.75rem }
+.screen { margin: 0; padding: 0 }

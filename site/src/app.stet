@@ -1,4 +1,5 @@
 import icons { Icon }
+import widgets/tabs
 import widgets/toasts
 import widgets/tooltips
 
@@ -6,15 +7,32 @@ import ./limit_map { LimitMap }
 import ./panel { Panel }
 import ./plan
 import ./player
+import ./sheet { Sheet }
 import ./stage { Stage }
 import ./timeline { Timeline, Transport }
 import ./toolbar { Toolbar }
 import ./verdict { Fixes, Verdict }
 
+table Screen | label: Str {
+  update     | "The update"
+  sheet      | "Settings sheet"
+}
+
+var screen = Screen.update
+
 view Page() {
   <div class="app">
     <header>
       <h1><Icon name={icons.layers}/>"Rolling Deployment Settings"</h1>
+      <tabs.Tabs
+        id="screens"
+        aria-label="Screens"
+        items={Screen.all}
+        selected={@screen}
+        on.select={@screen = value}
+      >
+        view label(item) { {item.label} }
+      </tabs.Tabs>
       <Toolbar/>
     </header>
     <Panel/>
@@ -24,7 +42,12 @@ view Page() {
           "The settings in this link couldn't be read, so this is an example."
         </p>
       }
-      <Update/>
+      <tabs.Panel id="screens" class="screen">
+        match @screen {
+          :update => <Update/>
+          :sheet => <Sheet/>
+        }
+      </tabs.Panel>
     </main>
     <toasts.ToastList/>
     <tooltips.Tooltips/>

@@ -109,20 +109,31 @@ fn play_wave(chosen: Settings, wave: Int, edit state: Fleet, edit frames: List<F
 
 pub fn Rollout.last(self) -> read Frame { @frames[@frames.size - 1] }
 
-// The fewest copies that are serving at any moment.
+// The lowest capacity that's reached, in copies.
 pub fn Rollout.lowest(self) -> Int {
   claim every frame in @frames { result <= frame.fleet.serving() }
   claim any frame in @frames { result == frame.fleet.serving() }
 
-  @frames.map(frame => frame.fleet.serving()).min() else panic("there's always a frame")
+  // However it's rounded, the service never loses more than the engineer typed.
+  claim @outcome == :no_room or match @settings.missing.unit {
+    :copies => result >= @settings.copies - @settings.missing.amount
+    :percent => result * 100 >= @settings.copies * (100 - @settings.missing.amount)
+  }
+
+  fewest_serving(@frames)
 }
 
-// The most copies that are on the machines at any moment.
-pub fn Rollout.peak(self) -> Int {
-  claim every frame in @frames { result >= frame.fleet.copies() }
-  claim any frame in @frames { result == frame.fleet.copies() }
+pub fn Rollout.peak(self) -> Int { most_copies(@frames) }
 
-  @frames.map(frame => frame.fleet.copies()).max() else panic("there's always a frame")
+pub fn fewest_serving(frames: [Frame]) -> Int {
+  frames.map(frame => frame.fleet.serving()).min() else panic("there's always a frame")
+}
+
+pub fn most_copies(frames: [Frame]) -> Int {
+  claim every frame in frames { result >= frame.fleet.copies() }
+  claim any frame in frames { result == frame.fleet.copies() }
+
+  frames.map(frame => frame.fleet.copies()).max() else panic("there's always a frame")
 }
 
 // The frame that's most worth seeing. That's where the update stops short, or else the first time

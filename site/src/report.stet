@@ -1,0 +1,112 @@
+// What the settings sheet says, for the page to draw and as Markdown.
+import fields
+
+import ./findings { Fact }
+import ./rollout { Frame, Rollout }
+import ./settings { Limit, Settings }
+import ./words
+
+pub data Wave {
+  number: Int,
+  stopped: Int,
+  started: Int,
+  unplaced: Int,
+  lowest: Int,
+  peak: Int,
+  updated: Int,
+}
+
+pub Wave is fields.Fields
+
+pub fn waves(played: Rollout) -> List<Wave> {
+  List.filled_by(played.last().wave, at => summarize(played.frames.filter(it => it.wave == at + 1)))
+}
+
+fn summarize(frames: [Frame]) -> Wave {
+  end = frames[frames.size - 1]
+  Wave {
+    number: end.wave,
+    stopped: frames.sum(it => it.fleet.stopping()),
+    started: frames.sum(it => it.fleet.starting()),
+    unplaced: end.waiting,
+    lowest: rollout.fewest_serving(frames),
+    peak: rollout.most_copies(frames),
+    updated: end.fleet.new_serving(),
+  }
+}
+
+pub fn choices(chosen: Settings) -> List<Fact> {
+  lead = if chosen.spread == :strict { ", leading by at most {chosen.max_lead}" } else { "" }
+  [
+    Fact { label: "Number of copies", text: "{chosen.copies}" },
+    Fact { label: "Old copy's memory", text: words.memory(chosen.old_memory) },
+    Fact { label: "New copy's memory", text: words.memory(chosen.new_memory) },
+    Fact { label: "Extra copies", text: limit_text(chosen.extra, chosen.extra_copies()) },
+    Fact { label: "Missing copies", text: limit_text(chosen.missing, chosen.missing_copies()) },
+    Fact { label: "Zone spread", text: "{chosen.spread.label}{lead}" },
+    Fact { label: "One copy per machine", text: yes_or_no(chosen.is_one_per_machine) },
+    Fact { label: "Unlucky order", text: yes_or_no(chosen.is_unlucky) },
+  ]
+}
+
+fn yes_or_no(is_on: Bool) -> Text {
+  if is_on { "Yes" } else { "No" }
+}
+
+fn limit_text(limit: Limit, whole: Int) -> Text {
+  if limit.unit == :percent { "Up to {whole} ({limit.amount}%)" } else { "Up to {whole}" }
+}
+
+pub fn machines(played: Rollout) -> List<Fact> {
+  var facts = List<Fact>()
+  for at, machine in played.settings.machines {
+    before = played.frames[0].fleet.hosts[at].copies()
+    after = played.last().fleet.hosts[at].copies()
+    size = "{machine.gib} GiB with {words.memory(machine.reserved)} of other work"
+    facts.push(Fact {
+      label: words.machine_name(played.settings.machines, at),
+      text: "{size}, {before} → {words.copies(after)}",
+    })
+  }
+
+  facts
+}
+
+pub const assumptions =
+  "This is a model. It counts only memory, and assumes that every new copy becomes ready, "
+    + "that a wave's copies stop and start together, and that no machine comes or goes."
+
+pub fn markdown(played: Rollout) -> Text {
+  sections = [
+    "# Settings sheet for {played.settings.name}",
+    section(findings.headline(played), findings.figures(played).map(fact_line)),
+    section("Blocked by", findings.blocking(played).map(fact_line)),
+    section("Cautions", findings.cautions(played).map(it => "- {it}")),
+    section("Settings", choices(played.settings).map(fact_line)),
+    section("Machines", machines(played).map(fact_line)),
+    section("Waves", wave_lines(waves(played))),
+    assumptions,
+  ]
+  sections.filter(it => not it.is_empty()).join("\n\n") + "\n"
+}
+
+fn section(title: Str, lines: [Text]) -> Text {
+  if lines.is_empty() { "" } else { "## {title}\n\n{lines.join("\n")}" }
+}
+
+fn fact_line(fact: Fact) -> Text { "- {fact.label}: {fact.text}" }
+
+fn wave_lines(all: [Wave]) -> List<Text> {
+  if all.is_empty() { return [] }
+
+  var lines: List<Text> = [
+    "| Wave | Stopped | Started | No place | Fewest serving | Most at once | Updated |",
+    "|-:|-:|-:|-:|-:|-:|-:|",
+  ]
+  for it in all {
+    cells = [it.number, it.stopped, it.started, it.unplaced, it.lowest, it.peak, it.updated]
+    lines.push("| {cells.map(cell => "{cell}").join(" | ")} |")
+  }
+
+  lines
+}

@@ -1,0 +1,91 @@
+// The settings sheet, to print, copy or download.
+import browser
+import icons { Icon }
+import extra/data_table
+import widgets/toasts
+
+import ./findings { Fact }
+import ./plan
+import ./report
+import ./settings { Name, max_copies }
+import ./timeline { Chart }
+import ./toolbar
+import ./verdict { Verdict }
+
+pub view Sheet() {
+  <Actions/>
+  <article class="box sheet">
+    <h2>"Settings sheet for {plan.chosen.name}"</h2>
+    <Verdict/>
+    <div class="facts">
+      <Facts title="Settings" facts={report.choices(plan.chosen)}/>
+      <Facts title="Machines" facts={report.machines(plan.played)}/>
+    </div>
+    if plan.played.outcome != :no_room {
+      <section>
+        <h3>"Waves"</h3>
+        <Chart/>
+        <WaveTable/>
+      </section>
+    }
+    <p class="muted">{report.assumptions}</p>
+  </article>
+}
+
+view Actions() {
+  fn rename(text: Str) {
+    if Name.of(text.trim()) is some(name) {
+      plan.change(it => it.name = copy name)
+    } else {
+      toasts.show("A name has 1 to 63 lowercase letters, digits and inner hyphens.", kind: :error)
+    }
+  }
+
+  fn download() {
+    Files.download(File([report.markdown(plan.played)], "{plan.chosen.name}-settings.md"))
+  }
+
+  <div class="row actions">
+    <label>"Service name" <input value={"{plan.chosen.name}"} on.change={rename(value)}/></label>
+    <button
+      class="end"
+      on.click={toolbar.copy_text(report.markdown(plan.played), "The sheet is copied.")}
+    >
+      <Icon name={icons.clipboard}/>"Copy as Markdown"
+    </button>
+    <button on.click={Window.print()}><Icon name={icons.printer}/>"Print"</button>
+    <button class="primary" on.click={download()}><Icon name={icons.download}/>"Download"</button>
+  </div>
+}
+
+view Facts(title: Str, facts: List<Fact>) {
+  <section aria-label={title}>
+    <h3>{title}</h3>
+    <dl>
+      for fact in facts { <div><dt>{fact.label}</dt><dd>{fact.text}</dd></div> }
+    </dl>
+  </section>
+}
+
+view WaveTable() {
+  live columns = [
+    data_table.column("number", "Wave", sortable: false),
+    count_column("stopped", "Stopped"),
+    count_column("started", "Started"),
+    count_column("unplaced", "No place"),
+    count_column("lowest", "Fewest serving"),
+    count_column("peak", "Most at once"),
+    count_column("updated", "Updated"),
+  ]
+
+  // All the waves are on one page, so that all of them are printed.
+  live one_page = data_table.Query { page_size: max_copies + 1 }
+  live table =
+    data_table.table(report.waves(plan.played), wave => "{wave.number}", @columns, @one_page)
+
+  <data_table.Table table={@table} label="Waves" cards={false}/>
+}
+
+fn count_column(field: Str, label: Str) -> data_table.Column {
+  data_table.column(field, label, sortable: false, numeric: true)
+}

@@ -1,0 +1,86 @@
+import test_tabs { BrowserTab, css, open_tab }
+
+import ./tab_helpers { enter, full_machine }
+
+with test_tabs
+
+fn open_sheet(address: Str) -> BrowserTab {
+  tab = open_tab(address)
+  tab.click("Settings sheet")
+  tab
+}
+
+// There's room for six copies. Of five, two may be extra and one missing.
+const tight = "/?name=api&copies=5&old=1000&new=1024&machines=a-4-512_b-3-0&extra=pc25&missing=pc25"
+
+test "the sheet has the settings, the lowest capacity and every wave" {
+  tab = open_sheet(tight)
+  expect tab.texts(css(".figures dd")) == ["4 of 5 (80%)", "6 copies", "5 of 5"]
+  expect tab.texts(css(".facts dd")) == [
+    "5",
+    "1000 MiB",
+    "1 GiB",
+    "Up to 2 (25%)",
+    "Up to 1 (25%)",
+    "Prefer even",
+    "No",
+    "No",
+    "4 GiB with 512 MiB of other work, 3 → 3 copies",
+    "3 GiB with 0 MiB of other work, 2 → 2 copies",
+  ]
+  expect tab.texts(css("tbody :is(td, th)")).chunks(7).map(row => row.join(" "))
+    == ["1 1 2 1 4 6 2", "2 2 2 1 4 6 4", "3 2 1 0 4 6 5"]
+}
+
+test "the copy and the download of a stalled sheet name what blocks it" {
+  tab = open_sheet(full_machine)
+  enter(tab, "Service name", "mail-2")
+  enter(tab, "Service name", "Not/Valid")
+  tab.click("Copy as Markdown")
+  tab.click("Download")
+  expected = """
+    # Settings sheet for mail-2
+
+    ## The update stalls in wave 1
+
+    - Lowest capacity: 4 of 4 (100%)
+    - Most at once: 4 copies
+    - Updated: 0 of 4
+
+    ## Blocked by
+
+    - Memory and machine sizes: A new copy needs 1 GiB, which isn't free on any machine. The closest is 1 GiB short.
+    - Missing copies: 4 copies must keep serving, so no old copy can stop to make room.
+
+    ## Settings
+
+    - Number of copies: 4
+    - Old copy's memory: 1 GiB
+    - New copy's memory: 1 GiB
+    - Extra copies: Up to 1
+    - Missing copies: Up to 0
+    - Zone spread: Prefer even
+    - One copy per machine: No
+    - Unlucky order: No
+
+    ## Machines
+
+    - A1: 4 GiB with 0 MiB of other work, 4 → 4 copies
+
+    ## Waves
+
+    | Wave | Stopped | Started | No place | Fewest serving | Most at once | Updated |
+    |-:|-:|-:|-:|-:|-:|-:|
+    | 1 | 0 | 0 | 1 | 4 | 4 | 0 |
+
+    {report.assumptions}
+
+    """
+  expect tab.copied() == expected
+  expect tab.downloads().map(it => (it.name, it.text())) == [("mail-2-settings.md", expected)]
+}
+
+test "the longest update has all of its waves on the sheet, and one that can't begin has none" {
+  expect open_sheet("{full_machine}&copies=100&machines=a-128-0").count(css("tbody tr")) == 101
+  expect open_sheet("{full_machine}&copies=100").count(css("tbody tr")) == 0
+}
