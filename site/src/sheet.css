@@ -1,4 +1,4 @@
-.actions, .sheet { width: 100%; max-width: 62rem; margin-inline: auto }
+.actions, .sheet, .manifest { width: 100%; max-width: 62rem; margin-inline: auto }
 .actions label { display: flex; align-items: center; gap: 0.5rem; white-space: nowrap }
 .sheet { gap: 1.25rem; padding: min(1.75rem, 4vw) }
 h2 { margin: 0; font-size: 1.5rem; overflow-wrap: anywhere }
@@ -12,6 +12,6 @@ dt { color: var(--muted-foreground) }
 dd { margin: 0; text-align: end }
 
 @media print {
-  .actions { display: none }
+  .actions, .manifest { display: none }
   .sheet { padding: 0; border: 0; print-color-adjust: exact }
 }

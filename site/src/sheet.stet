@@ -1,10 +1,12 @@
 // The settings sheet, to print, copy or download.
 import browser
 import icons { Icon }
+import extra/code_view
 import extra/data_table
 import widgets/toasts
 
 import ./findings { Fact }
+import ./manifest
 import ./plan
 import ./report
 import ./settings { Name, max_copies }
@@ -30,6 +32,13 @@ pub view Sheet() {
     }
     <p class="muted">{report.assumptions}</p>
   </article>
+  <div class="manifest">
+    <code_view.Code
+      text={manifest.yaml(plan.chosen)}
+      language="yaml"
+      title="To merge into a Kubernetes Deployment"
+    />
+  </div>
 }
 
 view Actions() {

@@ -15,6 +15,7 @@ const tight = "/?name=api&copies=5&old=1000&new=1024&machines=a-4-512_b-3-0&extr
 
 test "the sheet has the settings, the lowest capacity and every wave" {
   tab = open_sheet(tight)
+  expect tab.has_text(css(".manifest"), "replicas: 5")
   expect tab.texts(css(".figures dd")) == ["4 of 5 (80%)", "6 copies", "5 of 5"]
   expect tab.texts(css(".facts dd")) == [
     "5",
