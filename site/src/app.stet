@@ -3,6 +3,7 @@ import widgets/tabs
 import widgets/toasts
 import widgets/tooltips
 
+import ./keys
 import ./limit_map { LimitMap }
 import ./panel { Panel }
 import ./plan
@@ -21,7 +22,7 @@ table Screen | label: Str {
 var screen = Screen.update
 
 view Page() {
-  <div class="app">
+  <div class="app" on.keydown={keys.press(event)}>
     <header>
       <h1><Icon name={icons.layers}/>"Rolling Deployment Settings"</h1>
       <tabs.Tabs

@@ -8,7 +8,13 @@ import ./words
 
 pub view Transport() {
   <div class="transport">
-    <button class="primary play" disabled={player.last == 0} on.click={player.toggle()}>
+    <button
+      class="primary play"
+      data-tip="Play or pause"
+      data-tip-keys="K"
+      disabled={player.last == 0}
+      on.click={player.toggle()}
+    >
       if player.is_playing {
         <Icon name={icons.pause}/>"Pause"
       } else {
@@ -19,6 +25,7 @@ pub view Transport() {
       class="icon"
       aria-label="Step back"
       data-tip="Step back"
+      data-tip-keys="J"
       disabled={player.position == 0}
       on.click={player.seek(player.position - 1)}
     >
@@ -28,6 +35,7 @@ pub view Transport() {
       class="icon"
       aria-label="Step forward"
       data-tip="Step forward"
+      data-tip-keys="L"
       disabled={player.position == player.last}
       on.click={player.seek(player.position + 1)}
     >

@@ -1,0 +1,28 @@
+// The keyboard's shortcuts. Those of the player are the same as a video player's.
+import widgets/shortcuts { Command }
+
+import ./plan
+import ./player
+
+type Shortcut = step_back | play | step_forward | undo | redo
+
+const commands = [
+  Command { id: Shortcut.step_back, label: "Step back", keys: "j" },
+  Command { id: Shortcut.play, label: "Play or pause", keys: "k" },
+  Command { id: Shortcut.step_forward, label: "Step forward", keys: "l" },
+  Command { id: Shortcut.undo, label: "Undo", keys: "mod+z" },
+  Command { id: Shortcut.redo, label: "Redo", keys: "mod+shift+z" },
+]
+
+var listener = shortcuts.Listener()
+
+pub fn press(event: KeyEvent) {
+  shortcut = @listener.press(event, commands) else return
+  match shortcut {
+    :step_back => player.seek(player.position - 1)
+    :play => player.toggle()
+    :step_forward => player.seek(player.position + 1)
+    :undo => plan.go_back()
+    :redo => plan.go_forward()
+  }
+}
