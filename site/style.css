@@ -19,6 +19,7 @@
 .is-new_serving, .is-starting { --tone: var(--new) }
 .is-old_serving, .is-new_serving { background-color: var(--tone) }
 .is-new_serving { color: var(--card) }
+.is-unplaced { background: var(--destructive-soft); outline: 1px dashed var(--destructive); outline-offset: -1px }
 .is-reserved { background-color: var(--accent) }
 
 .is-stopping, .is-starting {

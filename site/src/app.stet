@@ -1,8 +1,10 @@
 import icons { Icon }
+import widgets/dialog
 import widgets/tabs
 import widgets/toasts
 import widgets/tooltips
 
+import ./findings
 import ./keys
 import ./limit_map { LimitMap }
 import ./panel { Panel }
@@ -36,7 +38,7 @@ view Page() {
       </tabs.Tabs>
       <Toolbar/>
     </header>
-    <Panel/>
+    <aside aria-label="Settings"><Panel/></aside>
     <main>
       if plan.has_bad_link {
         <p class="alert warning bad-link" role="alert">
@@ -50,6 +52,7 @@ view Page() {
         }
       </tabs.Panel>
     </main>
+    <PanelOnPhone/>
     <toasts.ToastList/>
     <tooltips.Tooltips/>
   </div>
@@ -65,4 +68,22 @@ view Update() {
     <Timeline/>
   </section>
   if plan.played.outcome != :no_room { <LimitMap/> }
+}
+
+// A narrow screen has no room for the panel beside the drawing, so there it slides up over it.
+view PanelOnPhone() {
+  var is_open = false
+
+  <button class="primary open-settings" on.click={@is_open = true}>
+    <Icon name={icons.sliders_horizontal}/>"Change settings"
+  </button>
+  if @is_open {
+    <dialog.Sheet class="drawer" side={:bottom} aria-label="Settings" on.close={@is_open = false}>
+      <div class="drawer-bar">
+        <b>{findings.headline(plan.played)}</b>
+        <button on.click={@is_open = false}>"Done"</button>
+      </div>
+      <Panel/>
+    </dialog.Sheet>
+  }
 }

@@ -32,3 +32,23 @@ test "the largest service is replaced one copy at a time" {
   tab.click("Raise: Number of copies")
   expect tab.is_visible("The update finishes in 101 waves")
 }
+
+test "on a phone, both screens fit and the settings open in a drawer" {
+  tab = open_tab("/")
+  tab.resize(390, 800)
+  expect not tab.overflows_horizontally(css("html"))
+  tab.click("Change settings")
+  tab.click(css("dialog [aria-label='Raise: Missing']"))
+  expect tab.texts(css(".drawer-bar b")) == ["The update finishes in 6 waves"]
+  tab.click("Done")
+  tab.click("Settings sheet")
+  expect not tab.overflows_horizontally(css("html"))
+}
+
+test "a printed sheet leaves out the controls" {
+  tab = open_tab("/")
+  tab.click("Settings sheet")
+  tab.set_printing(true)
+  expect tab.is_visible("Settings sheet for checkout")
+  expect not tab.is_visible(css("aside")) and not tab.is_visible("Download")
+}

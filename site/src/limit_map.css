@@ -28,6 +28,6 @@ p { margin: 0; font-size: 0.8125rem }
 
 .stalls { background: var(--destructive-soft); color: var(--destructive) }
 .needs_luck { background: var(--warning-soft); color: var(--warning) }
-.finishes { background: color-mix(in srgb, var(--new) 16%, var(--card)) }
+.finishes { background: color-mix(in srgb, var(--new) calc(6% + 44% * var(--speed)), var(--card)) }
 .square:hover { box-shadow: inset 0 0 0 1px }
 .square[aria-pressed="true"] { box-shadow: inset 0 0 0 2px; font-weight: 700 }

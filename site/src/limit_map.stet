@@ -38,6 +38,7 @@ view Row(missing: Int) {
     <button
       class="plain square {trial.result.name}"
       aria-label="{trial.extra} extra and {missing} missing: {summary(trial)}{if trial.result == :needs_luck { ", with luck" } else { "" }}"
+      style.--speed={1.0 / F64(max(trial.waves, 1))}
       aria-pressed={
         trial.extra == plan.chosen.extra_copies() and missing == plan.chosen.missing_copies()
       }

@@ -1,4 +1,5 @@
-aside { padding: 0 1rem; border-inline-end: 1px solid var(--border); background: var(--sidebar) }
+.panel { padding: 0.875rem 1rem 0 }
+p { margin: 0; font-size: 0.8125rem }
 section { display: grid; gap: 0.5rem; padding-block: 0.875rem }
 section + section { border-top: 1px solid var(--border) }
 

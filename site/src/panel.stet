@@ -6,7 +6,10 @@ import ./settings { Limit, Spread, Unit, max_copies, max_memory }
 import ./words
 
 pub view Panel() {
-  <aside aria-label="Settings">
+  <div class="panel">
+    <p class="muted">
+      "Describe a service and its machines, and see whether its next update can finish."
+    </p>
     <Service/>
     <Changeover/>
     <section tabindex="-1">
@@ -16,7 +19,7 @@ pub view Panel() {
       <MachineEditor/>
     </section>
     <Placement/>
-  </aside>
+  </div>
 }
 
 view Service() {

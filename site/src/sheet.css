@@ -1,6 +1,6 @@
 .actions, .sheet, .manifest { width: 100%; max-width: 62rem; margin-inline: auto }
 .actions label { display: flex; align-items: center; gap: 0.5rem; white-space: nowrap }
-.sheet { gap: 1.25rem; padding: min(1.75rem, 4vw) }
+.sheet { --background: var(--card); gap: 1.25rem; padding: min(1.75rem, 4vw) }
 h2 { margin: 0; font-size: 1.5rem; overflow-wrap: anywhere }
 h3 { margin: 0 0 0.375rem; font-size: 1rem }
 p { margin: 0 }
@@ -13,5 +13,5 @@ dd { margin: 0; text-align: end }
 
 @media print {
   .actions, .manifest { display: none }
-  .sheet { padding: 0; border: 0; print-color-adjust: exact }
+  .sheet { padding: 0; border: 0 }
 }

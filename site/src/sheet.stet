@@ -10,6 +10,7 @@ import ./manifest
 import ./plan
 import ./report
 import ./settings { Name, max_copies }
+import ./stage { Legend }
 import ./timeline { Chart }
 import ./toolbar
 import ./verdict { Verdict }
@@ -26,6 +27,7 @@ pub view Sheet() {
     if plan.played.outcome != :no_room {
       <section>
         <h3>"Waves"</h3>
+        <Legend/>
         <Chart/>
         <WaveTable/>
       </section>

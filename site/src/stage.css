@@ -19,7 +19,7 @@ h3 span { color: var(--muted-foreground); font-weight: 400 }
 .reasons { display: grid; place-content: start center; gap: 2px; min-height: 1.5rem; margin-top: 2px }
 .reasons .badge { justify-content: center; font-size: 0.6875rem; white-space: normal }
 
-.bay { display: flex; align-items: end; height: var(--bay-height, 12.5rem) }
+.bay { display: flex; align-items: end; height: clamp(11.5rem, 100dvh - 38.5rem, 22rem) }
 
 /* The wall is a shadow and not a border, so that all of the height stands for memory. */
 .tank {
@@ -67,4 +67,15 @@ h3 span { color: var(--muted-foreground); font-weight: 400 }
   border-radius: 0.3rem;
   background: var(--destructive-soft);
   animation: appear var(--move);
+}
+
+.dense .machines { gap: 0.25rem }
+.dense .machine { width: 3.875rem; font-size: 0.625rem }
+.dense .bay { height: 11.5rem }
+.dense .reasons .badge { padding-inline: 2px; font-size: inherit }
+
+@media (width < 40rem) {
+  .zone { padding-inline: 0.375rem }
+  .machine { width: 4rem; max-width: 5rem; font-size: 0.6875rem }
+  .bay, .dense .bay { height: 9.5rem }
 }

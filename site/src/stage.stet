@@ -6,12 +6,15 @@ import ./rollout { Frame }
 import ./settings { Settings }
 import ./words
 
+// With more machines than this, each is drawn narrower.
+const most_wide_machines = 7
+
 pub view Stage(chosen: Settings, frame: Frame) {
   live tallest = chosen.machines.map(it => it.capacity()).max() else 1
   live needed = if frame.step == :before { chosen.old_memory } else { chosen.new_memory }
   live refusals = blockers.refusals(chosen, frame)
 
-  <div class="stage">
+  <div class="stage" class.dense={chosen.machines.size > most_wide_machines}>
     for zone in frame.fleet.zones() {
       <section class="zone" aria-label="Zone {zone.letter}">
         <h3>"Zone {zone.letter} " <span>{words.copies(frame.fleet.copies_in(zone))}</span></h3>
@@ -36,13 +39,18 @@ pub view Stage(chosen: Settings, frame: Frame) {
     }
   </div>
   <div class="key">
-    <ul class="legend" aria-label="Colors">
-      for kind in Kind.all {
-        <li><span class="swatch is-{kind.name}"></span>{kind.label}</li>
-      }
-    </ul>
+    <Legend/>
     if frame.waiting > 0 { <Waiting count={frame.waiting} memory={@needed}/> }
   </div>
+}
+
+pub view Legend() {
+  <ul class="legend" aria-label="Colors">
+    for kind in Kind.all {
+      <li><span class="swatch is-{kind.name}"></span>{kind.label}</li>
+    }
+    <li><span class="swatch is-unplaced"></span>"No place"</li>
+  </ul>
 }
 
 fn percent(part: Int, whole: Int) -> F64 { F64(part * 100) / F64(whole) }

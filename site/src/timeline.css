@@ -31,8 +31,7 @@ input::-moz-range-thumb { width: calc(100% / var(--frames)); height: 7rem }
 }
 
 .moment { position: relative; display: flex; flex: 1 1 0; flex-direction: column-reverse; min-width: 0 }
-.bar { flex: none; margin-inline: min(4%, 2px) }
-.unplaced { background: var(--destructive-soft); outline: 1px dashed var(--destructive); outline-offset: -1px }
+.bar { flex: none; margin-inline: clamp(0px, 10% - 0.75px, 1.5px) }
 .timeline .moment:not(.current) .bar { opacity: 0.8 }
 .current { z-index: 1; border-radius: 2px; outline: 2px solid var(--foreground) }
 .current.stalled { outline-color: var(--destructive) }

@@ -106,6 +106,6 @@ view Column(frame: Frame, ceiling: Int) {
   <div class="bar is-stopping" style.height="{share(state.stopping(), ceiling)}%"></div>
   <div class="bar is-starting" style.height="{share(state.starting(), ceiling)}%"></div>
   if frame.waiting > 0 {
-    <div class="bar unplaced" style.height="{share(frame.waiting, ceiling)}%"></div>
+    <div class="bar is-unplaced" style.height="{share(frame.waiting, ceiling)}%"></div>
   }
 }

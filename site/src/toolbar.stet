@@ -9,7 +9,7 @@ import ./link
 import ./plan
 
 pub view Toolbar() {
-  <div class="row end" style.--gap="0.25rem">
+  <div class="row end" style.--gap="0">
     <menus.Menu class="ghost">
       view label() { "Examples"<Icon name={icons.chevron_down}/> }
       for example in examples.all {
@@ -34,8 +34,12 @@ pub view Toolbar() {
     >
       <Icon name={icons.redo_2}/>
     </button>
-    <button class="ghost" on.click={copy_text(share_link(), "The link is copied.")}>
-      <Icon name={icons.link}/>"Copy link"
+    <button
+      class="ghost"
+      aria-label="Copy link"
+      on.click={copy_text(share_link(), "The link is copied.")}
+    >
+      <Icon name={icons.link}/><span class="wide-only">"Copy link"</span>
     </button>
   </div>
 }
