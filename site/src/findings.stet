@@ -34,7 +34,7 @@ fn explain(played: Rollout, blocker: Blocker) -> Text {
   match blocker {
     :memory => explain_memory(played)
     :sharing => "There's already a copy on {words.machines(state.hosts.count(it => it.copies() > 0))} of {state.hosts.size}."
-    :spread => "No zone may lead the emptiest by more than {chosen.max_lead}, and there are {words.zone_counts(state)}."
+    :spread => "A zone that leads the emptiest by {chosen.max_lead} or more takes no copy. There are {words.zone_counts(state)}."
     :extra => "None are allowed, so a new copy can't start until an old one stops."
     :missing =>
       "{words.copies(chosen.floor())} must keep serving, so no old copy can stop to make room."

@@ -70,8 +70,22 @@ fn more_machines(chosen: Settings) -> Change? {
   }
 }
 
-fn proposals(chosen: Settings) -> List<Change?> {
+fn less_memory(chosen: Settings) -> Change? {
   steps = chosen.new_memory.ceil_div(memory_step)
+  if steps == 1 { return none }
+  nearest(chosen, steps, 1, count => :shrink_memory(count * memory_step))
+}
+
+// This tries every count, since a limit in percent can round to nothing for very few copies.
+fn fewer_copies(chosen: Settings) -> Change? {
+  for count in reverse 1..chosen.copies {
+    if works(:run_fewer(count), chosen) { return :run_fewer(count) }
+  }
+
+  none
+}
+
+fn proposals(chosen: Settings) -> List<Change?> {
   [
     nearest(chosen, chosen.extra_copies(), chosen.copies, count => :allow_extra(count)),
     nearest(chosen, chosen.missing_copies(), chosen.copies, count => :allow_missing(count)),
@@ -79,8 +93,8 @@ fn proposals(chosen: Settings) -> List<Change?> {
     :share_machines,
     more_machines(chosen),
     nearest(chosen, 1, max_machine_gib, gib => :grow_machines(gib)),
-    nearest(chosen, steps, 1, count => :shrink_memory(count * memory_step)),
-    nearest(chosen, chosen.copies, 1, count => :run_fewer(count)),
+    less_memory(chosen),
+    fewer_copies(chosen),
   ]
 }
 

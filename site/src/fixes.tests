@@ -1,4 +1,4 @@
-import ./helpers { Sample, machine, service, whole }
+import ./helpers { Sample, machine, percent, service, whole }
 
 test "a full machine has five ways out, each as small as it can be" {
   expect find(service(4, [machine(:a, 4), machine(:b, 1, reserved: 512)])) == [
@@ -20,6 +20,17 @@ test "a rule of placement that blocks can be relaxed" {
   expect find(Settings { ..chosen, spread: :strict }).has(:prefer_spread)
   expect find(Settings { ..chosen, is_one_per_machine: true }).has(:share_machines)
   expect find(chosen) == []
+}
+
+test "fewer copies are offered even where a single one would stall" {
+  chosen = Settings {
+    ..service(6, [machine(:a, 8)]),
+    new_memory: 2048,
+    extra: whole(0),
+    missing: percent(25),
+  }
+
+  expect find(chosen).has(:run_fewer(4))
 }
 
 test "sometimes no single change is enough" {

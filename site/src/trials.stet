@@ -8,7 +8,8 @@ pub data Trial { key extra: Int, result: Result, waves: Int }
 // Small counts matter the most, and beyond those a few shares of the whole are enough.
 pub fn counts_to_try(copies: Int) -> List<Int> {
   var counts = List<Int>()
-  for count in [0, 1, 2, 3, 4, copies / 4, copies / 2, copies] {
+  (twentieth, tenth) = (max(copies / 20, 3), max(copies / 10, 4))
+  for count in [0, 1, 2, twentieth, tenth, copies / 4, copies / 2, copies] {
     if (counts.last() else -1) < count <= copies { counts.push(count) }
   }
 
@@ -17,7 +18,7 @@ pub fn counts_to_try(copies: Int) -> List<Int> {
 
 expect counts_to_try(1) == [0, 1]
 expect counts_to_try(12) == [0, 1, 2, 3, 4, 6, 12]
-expect counts_to_try(100) == [0, 1, 2, 3, 4, 25, 50, 100]
+expect counts_to_try(100) == [0, 1, 2, 5, 10, 25, 50, 100]
 
 pub fn with_limits(chosen: Settings, extra: Int, missing: Int) -> Settings {
   Settings { ..chosen, extra: Limit { amount: extra }, missing: Limit { amount: missing } }

@@ -32,7 +32,7 @@ test "each fix on offer lets the update finish" {
 test "the rules of placement are explained with their numbers" {
   tab = open_tab("{full_machine}&copies=3&machines=a-8-0_b-1-0&spread=strict")
   expect tab.has_text(css(".blockers"), "isn't free on 1 machine of 2. The closest is 1 GiB short.")
-  expect tab.has_text(css(".blockers"), "by more than 1, and there are 2 in A and 1 in B.")
+  expect tab.has_text(css(".blockers"), "by 1 or more takes no copy. There are 2 in A and 1 in B.")
 
   tab.visit("{full_machine}&copies=3&machines=a-8-0_a-8-0_b-1-1&alone=yes")
   expect tab.is_visible("The service doesn't fit, even before the update")
