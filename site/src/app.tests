@@ -10,7 +10,9 @@ test "the first screen draws a stall, and says how short each machine is" {
   expect (tab.count(css(".block.is-old_serving")), tab.count(css(".block.is-new_serving")))
     == (2, 10)
   expect tab.texts(css(".homeless")) == ["4 GiB", "4 GiB"]
-  expect tab.count(css(".reasons .badge")) == 6
+  expect tab.texts(css(".reasons .badge")) == [
+    "2 GiB short", "1 GiB short", "512 MiB short", "512 MiB short", "3 GiB short", "1 GiB short",
+  ]
 }
 
 test "a link opens its own settings" {
@@ -51,4 +53,10 @@ test "a printed sheet leaves out the controls" {
   tab.set_printing(true)
   expect tab.is_visible("Settings sheet for checkout")
   expect not tab.is_visible(css("aside")) and not tab.is_visible("Download")
+}
+
+test "random use never breaks the page" {
+  set_time_limit(120s)
+  tab = open_tab(each("/", full_machine))
+  tab.run_random_steps(120)
 }

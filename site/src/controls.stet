@@ -2,69 +2,67 @@
 import icons { Icon }
 import widgets/toasts
 
-import ./entry
-import ./words
+import ./entry { Scale }
+import ./plan
 
 pub view CountField(label: Str, count: Int, low: Int, high: Int, on.change: Int) {
-  fn enter(text: Str) {
-    if text.trim().to_int() is some(number) and low <= number <= high {
-      on.change(number)
-    } else {
-      toasts.show("{label}: enter a whole number from {low} to {high}.", kind: :error)
-    }
-  }
-
   <Stepper
     label={label}
-    text="{count}"
-    can_lower={count > low}
-    can_raise={count < high}
-    on.enter={enter(value)}
-    on.step={on.change((count + value).clamp(low, high))}
+    number={count}
+    scale={Scale { measure: :count, low, high }}
+    on.change={on.change(value)}
   />
 }
-
-const memory_step = 256
 
 pub view MemoryField(label: Str, mib: Int, low: Int, high: Int, on.change: Int) {
-  live below = (mib - 1).floor_div(memory_step) * memory_step
-  live above = (mib / memory_step + 1) * memory_step
-
-  fn enter(text: Str) {
-    if entry.parse_memory(text) is some(amount) and low <= amount <= high {
-      on.change(amount)
-    } else {
-      range = "from {words.memory(low)} to {words.memory(high)}"
-      toasts.show("{label}: enter an amount in MiB or GiB, {range}.", kind: :error)
-    }
-  }
-
   <Stepper
     label={label}
-    text={words.memory(mib)}
-    can_lower={@below >= low}
-    can_raise={@above <= high}
-    on.enter={enter(value)}
-    on.step={on.change(if value < 0 { @below } else { @above })}
+    number={mib}
+    scale={Scale { measure: :memory, low, high }}
+    on.change={on.change(value)}
   />
 }
 
-// The buttons stay out of the Tab order, since the arrow keys do the same in the field.
-view Stepper(
-  label: Str,
-  text: Str,
-  can_lower: Bool,
-  can_raise: Bool,
-  on.enter: Text,
-  on.step: Int,
-) {
+// An entry takes effect as it's typed. If it waited for the focus to leave, the page would shift
+// under the very click that took the focus.
+view Stepper(label: Str, number: Int, scale: Scale, on.change: Int) {
+  var typed: Text? = none
+  var before_typing: plan.Checkpoint? = none
+
+  // Each key starts again from the checkpoint, so "101" doesn't leave 10 behind, and Undo takes
+  // back the whole entry.
+  fn try_entry(text: Str) {
+    @typed = text
+    if @before_typing is some(saved) {
+      plan.restore(saved)
+    } else {
+      @before_typing = plan.checkpoint()
+    }
+
+    if scale.parse(text) is some(parsed) { on.change(parsed) }
+  }
+
+  fn end_entry() {
+    if @typed is some(text) and scale.parse(text) is none {
+      toasts.show("{label}: enter {scale.advice()}.", kind: :error)
+    }
+
+    (@typed, @before_typing) = (none, none)
+  }
+
+  fn step_to(next: Int?) {
+    end_entry()
+    if next is some(stepped) { on.change(stepped) }
+  }
+
+  // The buttons stay out of the Tab order, since the arrow keys do the same in the field.
   <div class="stepper">
     <button
       class="ghost icon"
       tabindex="-1"
       aria-label="Lower: {label}"
-      disabled={not can_lower}
-      on.click={on.step(-1)}
+      disabled={scale.below(number) is none}
+      on.click={step_to(scale.below(number))}
     >
       <Icon name={icons.minus}/>
     </button>
@@ -72,17 +70,19 @@ view Stepper(
       aria-label={label}
       inputmode="decimal"
       autocomplete="off"
-      value={text}
-      on.change={on.enter(value)}
-      on.keydown.up.prevent={if can_raise { on.step(1) }}
-      on.keydown.down.prevent={if can_lower { on.step(-1) }}
+      value={@typed else scale.text(number)}
+      on.input={try_entry(value)}
+      on.blur={end_entry()}
+      on.keydown.enter={end_entry()}
+      on.keydown.up.prevent={step_to(scale.above(number))}
+      on.keydown.down.prevent={step_to(scale.below(number))}
     />
     <button
       class="ghost icon"
       tabindex="-1"
       aria-label="Raise: {label}"
-      disabled={not can_raise}
-      on.click={on.step(1)}
+      disabled={scale.above(number) is none}
+      on.click={step_to(scale.above(number))}
     >
       <Icon name={icons.plus}/>
     </button>

@@ -67,3 +67,28 @@ test "a change while it's playing stops the playing" {
   expect tab.is_disabled("Play") and tab.count(css(".block.is-old_serving")) == 18
   expect tab.has_text(css(".waiting"), "and 18 more")
 }
+
+test "an entry shows as it's typed, and is one step to undo" {
+  tab = open_tab(full_machine)
+  for text in ["5", "51", "512"] { tab.type("Old copy's memory", text) }
+  expect tab.value("Old copy's memory") == "512" and tab.address().contains("old=512&")
+  tab.click("Undo")
+  expect tab.value("Old copy's memory") == "1 GiB" and tab.is_disabled("Undo")
+}
+
+test "an entry that goes bad partway leaves nothing behind" {
+  tab = open_tab(full_machine)
+  for text in ["1", "10", "101"] { tab.type("Number of copies", text) }
+  tab.press("tab")
+  expect tab.value("Number of copies") == "4"
+  expect tab.is_disabled("Undo") and tab.is_disabled("Redo")
+}
+
+test "Play doesn't move away from a click that ends an entry" {
+  tab = open_tab("/")
+  tab.type("New copy's memory", "0.5")
+  aimed_at = tab.bounding_box(css(".transport")).y
+  tab.click("Play")
+  expect tab.bounding_box(css(".transport")).y == aimed_at
+  expect tab.is_visible("Pause") and tab.value("New copy's memory") == "512 MiB"
+}

@@ -40,6 +40,15 @@ pub fn go_forward() {
   if @history.redo(edit @chosen) { show_chosen() }
 }
 
+pub type Checkpoint { chosen: Settings, history: undo.History<Settings> }
+
+pub fn checkpoint() -> Checkpoint { Checkpoint { chosen: @chosen, history: @history } }
+
+pub fn restore(saved: Checkpoint) {
+  (@chosen, @history) = (saved.chosen, saved.history)
+  show_chosen()
+}
+
 fn show_chosen() {
   @has_bad_link = false
   player.reset()

@@ -7,3 +7,5 @@ pub fn enter(tab: BrowserTab, field: Str, text: Str) {
   tab.type(field, text)
   tab.press("enter")
 }
+
+pub fn nearest(measure: F64) -> Int { measure.round().to_int() else panic("it has no size") }

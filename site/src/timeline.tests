@@ -1,5 +1,7 @@
 import test_tabs { css, open_tab, wait }
 
+import ./tab_helpers { nearest }
+
 with test_tabs
 
 test "Play starts from the beginning, and stops by itself at the stall" {
@@ -34,4 +36,26 @@ test "picking a moment interrupts the playing, and redraws the machines" {
   tab.click("Step forward")
   expect tab.count(css(".block.is-stopping")) == 0 and tab.count(css(".block.is-starting")) == 2
   expect tab.count(css(".reasons .badge")) == 0
+}
+
+test "the chart's bars and limits are to scale, and a click on a column picks its moment" {
+  tab = open_tab("/?copies=2&old=1024&new=1024&machines=a-2-0&extra=1&missing=1")
+  chart = tab.bounding_box(css(".chart"))
+  one_copy = chart.height / 3.0
+  heights = ["old_serving", "stopping", "starting", "new_serving", "unplaced"].map(kind => {
+    bars = tab.bounding_boxes(css(".bar.is-{kind}")).filter(it => it.height > 0.0)
+    bars
+      .map(it => "{nearest((it.x - chart.x) * 7.0 / chart.width)}:{nearest(it.height / one_copy)}")
+      .join(" ")
+  })
+
+  // Each entry is a moment, and its number of copies.
+  expect heights == ["0:2 1:1 2:1 3:1", "1:1 4:1", "2:1 5:1", "3:1 4:1 5:1 6:2", "2:1 3:1"]
+  expect tab.texts(css(".limit")) == ["At most 3", "At least 1"]
+  expect nearest((tab.bounding_box(css(".floor")).y - chart.y) / one_copy) == 2
+
+  tab.point_at("Moment of the update", chart.width * 4.9 / 7.0, 50.0)
+  tab.pointer_down()
+  tab.pointer_up()
+  expect tab.texts(css(".caption")) == ["Wave 2 · 1 old copy stopping."]
 }

@@ -1,0 +1,54 @@
+import test_tabs { BrowserTab, css, open_tab }
+
+import ./tab_helpers { nearest }
+
+with test_tabs
+
+// Measures each block of a machine on the screen, as its bottom and top in quarters of a GiB.
+fn measured(tab: BrowserTab, name: Str, gib: Int) -> List<(Int, Int)> {
+  machine = "[aria-label='Machine {name}']"
+  tank = tab.bounding_box(css("{machine} .tank"))
+  (ground, quarter) = (tank.y + tank.height, tank.height / F64(gib * 4))
+  tab.bounding_boxes(css("{machine} .block"))
+    .map(it => (nearest((ground - it.y - it.height) / quarter), nearest((ground - it.y) / quarter)))
+}
+
+test "blocks and machines are drawn to scale" {
+  tab = open_tab("/")
+  tab.set_reduced_motion(true)
+
+  // These are 2 GiB of other work under three new copies, and 1.5 GiB under an old and a new one.
+  expect measured(tab, "A1", 16) == [(0, 8), (8, 24), (24, 40), (40, 56)]
+  expect measured(tab, "B1", 12) == [(0, 6), (6, 18), (18, 34)]
+
+  tanks = tab.bounding_boxes(css(".tank"))
+  expect tanks.map(it => nearest(16.0 * it.height / tanks[0].height)) == [16, 8, 12, 12, 16, 8]
+}
+
+test "at every moment, each block is inside its machine and the counts keep both limits" {
+  tab = open_tab("/?copies=5&old=1024&new=1536&machines=a-5-512_b-3-0&extra=2&missing=1")
+  tab.set_reduced_motion(true)
+  moments = tab.count(css(".moment"))
+  expect moments > 9
+  for moment in 0..moments {
+    tab.type("Moment of the update", "{moment}")
+    for name in ["A1", "B1"] {
+      tank = tab.bounding_box(css("[aria-label='Machine {name}'] .tank"))
+      for block in tab.bounding_boxes(css("[aria-label='Machine {name}'] .block")) {
+        expect tank.y <= block.y and block.y + block.height <= tank.y + tank.height
+      }
+    }
+
+    expect tab.count(css(".block:not(.is-reserved)")) <= 7
+    expect tab.count(css(".block.is-old_serving, .block.is-new_serving")) >= 4
+  }
+}
+
+test "the labels count a stopping copy until it has gone" {
+  tab = open_tab("/?copies=3&old=1024&new=512&machines=a-4-0_b-2-256&extra=0&missing=1")
+  tab.type("Moment of the update", "1")
+  expect tab.texts(css(".zone h3")) == ["Zone A 2 copies", "Zone B 1 copy"]
+  expect tab.texts(css(".free")) == ["2 GiB free", "768 MiB free"]
+  tab.click("Step forward")
+  expect tab.texts(css(".free")) == ["2.5 GiB free", "768 MiB free"]
+}
