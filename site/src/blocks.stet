@@ -22,8 +22,11 @@ spec fn is_stacked(blocks: [Block], top: Int) -> Bool {
     and blocks.sum(it => it.size) == top
 }
 
+spec fn copies_in(blocks: [Block]) -> Int { blocks.count(it => it.kind != :reserved) }
+
 pub fn stack(held: Host) -> List<Block> {
   claim is_stacked(result, held.used())
+  claim copies_in(result) == held.copies()
 
   // Nothing is drawn above the top of the machine.
   claim every it in result { it.bottom + it.size <= held.machine.gib * 1024 }
@@ -43,9 +46,12 @@ pub fn stack(held: Host) -> List<Block> {
 fn pile(edit blocks: List<Block>, edit top: Int, kind: Kind, count: Int, size: Int) {
   proved require is_stacked(blocks, top) and top >= 0 and count >= 0 and size > 0
   claim is_stacked(blocks, top) and top == old top + count * size
+  claim copies_in(blocks) == old copies_in(blocks) + (if kind == :reserved { 0 } else { count })
 
   for done in 0..count {
     invariant is_stacked(blocks, top) and top == old top + done * size
+    invariant copies_in(blocks)
+      == old copies_in(blocks) + (if kind == :reserved { 0 } else { done })
 
     blocks.push(Block { kind, bottom: top, size })
     top += size

@@ -56,6 +56,7 @@ pub type Rollout {
 
 pub fn Rollout.new(chosen: Settings) -> Rollout {
   claim result.settings == chosen
+  claim terminates
 
   var state = Fleet.empty(chosen)
   waiting = chosen.copies - state.place(chosen, :outgoing, chosen.copies)
@@ -67,6 +68,8 @@ pub fn Rollout.new(chosen: Settings) -> Rollout {
   var wave = 1
   while play_wave(chosen, wave, edit state, edit frames) {
     invariant is_at_rest(chosen, state, frames)
+
+    decreases chosen.copies - state.new_serving()
 
     wave += 1
   }
@@ -85,6 +88,7 @@ fn play_wave(chosen: Settings, wave: Int, edit state: Fleet, edit frames: List<F
   claim is_at_rest(chosen, state, frames)
   claim frames.size > 0 and frames[frames.size - 1].fleet == state
   claim frames[frames.size - 1].step != :before
+  claim if result { state.new_serving() > old state.new_serving() }
   claim result or is_replaced(chosen, state) or is_stuck(chosen, state)
 
   spare = min(state.old_serving(), state.serving() - chosen.floor())
