@@ -11,6 +11,7 @@ test "a change redraws the update, moves the blocking marks and survives a reloa
   expect tab.texts(css(".blocking .label")) == ["Extra", "Missing"]
   expect tab.is_disabled("Lower: Extra")
   tab.press_in("Missing", "up")
+  wait(400ms)
   tab.reload()
   expect tab.count(css(".blocking")) == 0
   expect tab.texts(css(".caption")) == ["Wave 1 · 1 new copy starting."]
@@ -71,6 +72,7 @@ test "a change while it's playing stops the playing" {
 test "an entry shows as it's typed, and is one step to undo" {
   tab = open_tab(full_machine)
   for text in ["5", "51", "512"] { tab.type("Old copy's memory", text) }
+  wait(400ms)
   expect tab.value("Old copy's memory") == "512" and tab.address().contains("old=512&")
   tab.click("Undo")
   expect tab.value("Old copy's memory") == "1 GiB" and tab.is_disabled("Undo")

@@ -52,5 +52,19 @@ pub fn restore(saved: Checkpoint) {
 fn show_chosen() {
   @has_bad_link = false
   player.reset()
-  router.replace(Href.on_this_site("/?{link.write(@chosen)}") else panic("a link is always plain"))
+  update_address()
+}
+
+// Browsers refuse to change the address as fast as a held arrow key changes a setting.
+const address_pause = 350ms
+
+action update_address() {
+  skip if running
+
+  var written = ""
+  while written != link.write(@chosen) {
+    written = link.write(@chosen)
+    router.replace(Href.on_this_site("/?{written}") else panic("a link is always plain"))
+    await sleep(address_pause)
+  }
 }

@@ -1,4 +1,4 @@
-import test_tabs { css, open_tab }
+import test_tabs { css, open_tab, wait }
 
 with test_tabs
 
@@ -23,8 +23,10 @@ test "a fix can be undone and redone, and the address follows" {
   expect tab.is_disabled("Undo")
   tab.click("Run 11 copies")
   tab.click("Undo")
+  wait(400ms)
   expect tab.value("Number of copies") == "12" and tab.address().contains("copies=12")
   tab.click("Redo")
+  wait(400ms)
   expect tab.value("Number of copies") == "11" and tab.address().contains("copies=11")
   expect tab.is_disabled("Redo")
 }
