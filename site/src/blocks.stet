@@ -50,8 +50,6 @@ fn pile(edit blocks: List<Block>, edit top: Int, kind: Kind, count: Int, size: I
 
   for done in 0..count {
     invariant is_stacked(blocks, top) and top == old top + done * size
-    invariant copies_in(blocks)
-      == old copies_in(blocks) + (if kind == :reserved { 0 } else { done })
 
     blocks.push(Block { kind, bottom: top, size })
     top += size

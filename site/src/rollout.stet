@@ -67,6 +67,7 @@ pub fn Rollout.new(chosen: Settings) -> Rollout {
 
   var wave = 1
   while play_wave(chosen, wave, edit state, edit frames) {
+    // Each wave begins within the limits, and only leads to another if it started a new copy.
     invariant is_at_rest(chosen, state, frames)
 
     decreases chosen.copies - state.new_serving()
