@@ -94,7 +94,7 @@ view WaveTable() {
   live table =
     data_table.table(report.waves(plan.played), wave => "{wave.number}", @columns, @one_page)
 
-  <data_table.Table table={@table} label="Waves" cards={false}/>
+  <data_table.Table table={@table} label="Waves"/>
 }
 
 fn count_column(field: Str, label: Str) -> data_table.Column {
