@@ -94,3 +94,10 @@ test "Play doesn't move away from a click that ends an entry" {
   expect tab.bounding_box(css(".transport")).y == aimed_at
   expect tab.is_visible("Pause") and tab.value("New copy's memory") == "512 MiB"
 }
+
+test "if today's copies don't fit, it's the old memory that's marked and measured" {
+  tab = open_tab("{full_machine}&old=1280&new=512")
+  expect tab.texts(css(".blocking .label")) == ["Number of copies", "Old copy's memory"]
+  expect tab.texts(css(".homeless")) == ["1.25 GiB"]
+    and tab.texts(css(".reasons")) == ["1 GiB short"]
+}

@@ -85,3 +85,15 @@ test "the longest update has all of its waves on the sheet, and one that can't b
   expect open_sheet("{full_machine}&copies=100&machines=a-128-0").count(css("tbody tr")) == 101
   expect open_sheet("{full_machine}&copies=100").count(css("tbody tr")) == 0
 }
+
+test "the Markdown follows copies that end up on other machines" {
+  // The new version is too large for zone B.
+  tab = open_sheet(
+    "{full_machine}&copies=2&new=2048&machines=a-8-0_b-1-0&missing=1&spread=strict&lead=5"
+  )
+  tab.click("Copy as Markdown")
+  lines = (tab.copied() else "").lines().map(it => "{it}")
+  expect lines.has("- Zone spread: Require even, leading by at most 5")
+  expect lines.has("- A1: 8 GiB with 0 MiB of other work, 1 → 2 copies")
+  expect lines.has("| 1 | 1 | 2 | 0 | 1 | 3 | 2 |") and lines.has("| 2 | 1 | 0 | 0 | 2 | 3 | 2 |")
+}

@@ -59,3 +59,13 @@ test "the chart's bars and limits are to scale, and a click on a column picks it
   tab.pointer_up()
   expect tab.texts(css(".caption")) == ["Wave 2 · 1 old copy stopping."]
 }
+
+test "an update that finishes plays to its end" {
+  tab = open_tab("/")
+  tab.click("Allow 1 missing")
+  tab.click("Play")
+  wait(30s)
+  expect tab.texts(css(".caption")) == ["Wave 6 · Finished, with 12 new copies serving."]
+  expect tab.count(css(".block.is-new_serving")) == 12
+    and tab.count(css(".block.is-old_serving")) == 0
+}
