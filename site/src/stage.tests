@@ -52,3 +52,41 @@ test "the labels count a stopping copy until it has gone" {
   tab.click("Step forward")
   expect tab.texts(css(".free")) == ["2.5 GiB free", "768 MiB free"]
 }
+
+const small_copies =
+  "/?copies=30&old=256&new=384&machines=a-64-49152_b-64-49152_c-64-49152&extra=pc25&missing=pc25"
+
+fn part_of(name: Str, selector: Str) -> Text { css("[aria-label='Machine {name}'] {selector}") }
+fn tally(tab: BrowserTab, name: Str) -> List<Text> { tab.texts(part_of(name, ".tally li")) }
+
+test "small copies join into a band for each state, and are counted under their machine" {
+  tab = open_tab(small_copies)
+  tab.set_reduced_motion(true)
+  tab.type("Moment of the update", "3")
+  expect tally(tab, "A1") == ["7 old", "5 new"]
+  expect tally(tab, "B1") == ["8 old", "5 new"] and tally(tab, "C1") == ["8 old", "5 new"]
+
+  // In eighths of a GiB, 1.75 GiB is 14 and 1.875 GiB is 15.
+  eighth = tab.bounding_box(part_of("A1", ".tank")).height / 512.0
+  expect nearest(tab.bounding_box(part_of("A1", ".band.is-old_serving")).height / eighth) == 14
+  expect nearest(tab.bounding_box(part_of("A1", ".band.is-new_serving")).height / eighth) == 15
+
+  tab.click("Step forward")
+  expect tally(tab, "A1") == ["2 old", "5 stopping", "5 new"]
+}
+
+test "a hundred tiny copies nearly fill a small machine, and stay inside it" {
+  tab = open_tab("/?copies=100&old=10&new=10&machines=a-1-0_b-64-65536&extra=2&missing=0")
+  tab.set_reduced_motion(true)
+  tab.type("Moment of the update", "0")
+  expect tally(tab, "A1") == ["100 old"] and tab.texts(part_of("A1", ".free")) == ["24 MiB free"]
+  filled = tab.bounding_box(part_of("A1", ".band.is-old_serving")).height
+  expect nearest(100.0 * filled / tab.bounding_box(part_of("A1", ".tank")).height) == 98
+
+  tab.click("Step forward")
+  expect tally(tab, "A1") == ["100 old", "2 starting"]
+  expect tab.texts(part_of("A1", ".free")) == ["4 MiB free"]
+  starting = tab.bounding_box(part_of("A1", ".band.is-starting"))
+  expect starting.height >= 1.0 and starting.y >= tab.bounding_box(part_of("A1", ".tank")).y
+  expect tally(tab, "B1") == [] and tab.count(part_of("B1", ".block:not(.is-reserved)")) == 0
+}
