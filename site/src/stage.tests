@@ -1,5 +1,7 @@
-import test_tabs { BrowserTab, css, open_tab }
+import test_tabs { BoundingBox, BrowserTab, css, open_tab }
 
+import ./link
+import ./rollout { Rollout }
 import ./tab_helpers { nearest }
 
 with test_tabs
@@ -89,4 +91,108 @@ test "a hundred tiny copies nearly fill a small machine, and stay inside it" {
   starting = tab.bounding_box(part_of("A1", ".band.is-starting"))
   expect starting.height >= 1.0 and starting.y >= tab.bounding_box(part_of("A1", ".tank")).y
   expect tally(tab, "B1") == [] and tab.count(part_of("B1", ".block:not(.is-reserved)")) == 0
+}
+
+// A machine gives its counts in a tally, or else each copy has a label that fits inside it.
+fn expect_countable(tab: BrowserTab, name: Str, held: Host) {
+  states = [
+    ("old", held.old_serving),
+    ("stopping", held.stopping),
+    ("starting", held.starting),
+    ("new", held.new_serving),
+  ]
+  counts = tally(tab, name)
+  if not counts.is_empty() or held.copies() == 0 {
+    expect counts == states.filter(it => it.1 > 0).map(((state, count)) => "{count} {state}")
+    return
+  }
+
+  labels = tab.texts(part_of(name, ".block b"))
+  for (state, count) in states {
+    expect labels.count(it => it.lower_ascii() == state) == count
+  }
+
+  copies = tab.bounding_boxes(part_of(name, ".block:not(.is-reserved)"))
+  for at, label in tab.bounding_boxes(part_of(name, ".block b")) {
+    expect label.height <= copies[at].height and label.width <= copies[at].width
+  }
+}
+
+fn boxes(tab: BrowserTab, name: Str, selector: Str) -> List<BoundingBox> {
+  target = part_of(name, selector)
+  if tab.count(target) == 0 { [] } else { tab.bounding_boxes(target) }
+}
+
+// Chromium lays a page out in 64ths of a pixel, and rounds both a block's bottom and its height.
+const rounding = 2.0 / 64.0
+
+// Each block keeps a pixel of color to itself, inside the machine.
+fn expect_visible(tab: BrowserTab, name: Str) {
+  tank = tab.bounding_box(part_of(name, ".tank"))
+  var ground = tank.y + tank.height
+  for block in boxes(tab, name, ".block") {
+    expect block.height >= 1.0 and block.y + block.height <= ground + rounding
+    ground = block.y
+  }
+
+  expect ground >= tank.y
+
+  // A block that isn't a band loses a pixel at each edge to its outline.
+  for block in boxes(tab, name, ".block:not(.band)") { expect block.height >= 5.0 }
+}
+
+// Slivers are thickened so that they show, which may put a state out by a few pixels.
+fn expect_to_scale(tab: BrowserTab, name: Str, held: Host) {
+  scale = tab.bounding_box(part_of(name, ".tank")).height / F64(held.machine.capacity())
+  for (kind, memory) in [
+    ("reserved", Int(held.machine.reserved)),
+    ("old_serving", held.old_serving * held.old_memory),
+    ("stopping", held.stopping * held.old_memory),
+    ("starting", held.starting * held.new_memory),
+    ("new_serving", held.new_serving * held.new_memory),
+  ] {
+    drawn = boxes(tab, name, ".block.is-{kind}")
+    expect drawn.is_empty() == (memory == 0)
+    expect -4.0 < drawn.sum(it => it.height) - F64(memory) * scale < 1.5
+  }
+}
+
+fn expect_legible(query: Str, moments: Int) {
+  chosen = link.parse(query) else panic("the link is mistyped")
+  tab = open_tab("/?{query}")
+  tab.set_reduced_motion(true)
+  tab.resize(each(1280, 360), 800)
+  for moment, frame in Rollout(chosen).frames[..moments] {
+    tab.type("Moment of the update", "{moment}")
+    expect not tab.overflows_horizontally(css("html, .machine"))
+    for at, held in frame.fleet.hosts {
+      name = words.machine_name(chosen.machines, at)
+      expect_visible(tab, name)
+      expect_to_scale(tab, name, held)
+      expect_countable(tab, name, held)
+    }
+  }
+}
+
+test "copies of any size can be seen and counted, on a desktop and on a phone" {
+  set_time_limit(120s)
+  memory = "old={each(1, 600, 2600, 4600, 5000)}&new={each(3, 2500, 5000)}"
+  expect_legible("copies=9&{memory}&machines=a-64-1_b-16-4096&extra=2&missing=2", 6)
+}
+
+test "slivers stay inside a machine that's full, or tiny beside the largest" {
+  set_time_limit(120s)
+  crowded = each(
+    "old=1&new=1&machines=a-1024-1048570",
+    "old=1&new=1&machines=a-1-1018_b-1024-1048576",
+    "old=1&new=1&machines=a-10-10234_b-64-65536",
+    "old=13107&new=1&machines=a-64-0",
+  )
+  expect_legible("copies=5&{crowded}&extra=1&missing=0", 6)
+}
+
+test "small copies can be seen and counted on 24 machines" {
+  set_time_limit(120s)
+  machines = List.filled(6, "a-64-900_b-64-900_c-64-900_d-64-900").join("_")
+  expect_legible("copies=100&old=128&new=192&machines={machines}&extra=pc25&missing=pc25", 5)
 }
