@@ -9,7 +9,9 @@ pub table Kind | label: Str {
   reserved     | "Other work"
 }
 
-pub data Block { kind: Kind, bottom: Int, size: Int }
+// A block stands for `count` copies, each of which takes `memory`. That's one copy, unless they're too
+// thin to tell apart, and all those of a kind join into a band.
+pub data Block { kind: Kind, count: Int, memory: Int, is_band: Bool, bottom: Int, size: Int }
 
 // The blocks fill the space up to `top`, in order and without overlapping.
 spec fn is_stacked(blocks: [Block], top: Int) -> Bool {
@@ -22,37 +24,76 @@ spec fn is_stacked(blocks: [Block], top: Int) -> Bool {
     and blocks.sum(it => it.size) == top
 }
 
-spec fn copies_in(blocks: [Block]) -> Int { blocks.count(it => it.kind != :reserved) }
+spec fn count_of(blocks: [Block], kind: Kind) -> Int {
+  blocks.sum(it => if it.kind == kind { it.count } else { 0 })
+}
 
-pub fn stack(held: Host) -> List<Block> {
-  claim is_stacked(result, held.used())
-  claim copies_in(result) == held.copies()
+spec fn has_every_copy(blocks: [Block], held: Host) -> Bool {
+  count_of(blocks, :old_serving) == held.old_serving
+    and count_of(blocks, :stopping) == held.stopping
+    and count_of(blocks, :starting) == held.starting
+    and count_of(blocks, :new_serving) == held.new_serving
+}
+
+// `height` is the number of MiB that the machine's whole height stands for.
+pub data Layout { blocks: List<Block>, height: Int }
+
+// A block is never drawn thinner than a `sliver`, or it wouldn't show. If a full machine has no
+// room for that, all of its blocks are squeezed a little.
+pub fn lay_out(held: Host, sliver: Int) -> Layout {
+  claim has_every_copy(result.blocks, held)
+  claim is_stacked(result.blocks, result.blocks.sum(it => it.size))
+  claim every it in result.blocks { it.size == max(it.count * it.memory, sliver) }
 
   // Nothing is drawn above the top of the machine.
-  claim every it in result { it.bottom + it.size <= held.machine.gib * 1024 }
+  claim every it in result.blocks { it.bottom + it.size <= result.height }
+
+  // The scale is the machine's capacity, and gives way only to thickened blocks.
+  claim result.height == max(held.machine.gib * 1024, result.blocks.sum(it => it.size))
+  claim memory_in(result.blocks) == held.used() <= held.machine.gib * 1024
 
   var blocks = List<Block>(), top = 0
   if held.machine.reserved > 0 {
-    pile(edit blocks, edit top, :reserved, 1, held.machine.reserved)
+    pile(edit blocks, edit top, :reserved, 1, held.machine.reserved, sliver)
   }
 
-  pile(edit blocks, edit top, :old_serving, held.old_serving, held.old_memory)
-  pile(edit blocks, edit top, :stopping, held.stopping, held.old_memory)
-  pile(edit blocks, edit top, :new_serving, held.new_serving, held.new_memory)
-  pile(edit blocks, edit top, :starting, held.starting, held.new_memory)
-  blocks
+  pile(edit blocks, edit top, :old_serving, held.old_serving, held.old_memory, sliver)
+  pile(edit blocks, edit top, :stopping, held.stopping, held.old_memory, sliver)
+  pile(edit blocks, edit top, :new_serving, held.new_serving, held.new_memory, sliver)
+  pile(edit blocks, edit top, :starting, held.starting, held.new_memory, sliver)
+  Layout { blocks, height: max(held.machine.capacity(), top) }
 }
 
-fn pile(edit blocks: List<Block>, edit top: Int, kind: Kind, count: Int, size: Int) {
-  proved require is_stacked(blocks, top) and top >= 0 and count >= 0 and size > 0
-  claim is_stacked(blocks, top) and top == old top + count * size
-  claim copies_in(blocks) == old copies_in(blocks) + (if kind == :reserved { 0 } else { count })
+spec fn memory_in(blocks: [Block]) -> Int { blocks.sum(it => it.count * it.memory) }
 
-  for done in 0..count {
-    invariant is_stacked(blocks, top) and top == old top + done * size
+// A copy of fewer slivers than this would have little color left inside an outline.
+const least_outlined_slivers = 5
 
-    blocks.push(Block { kind, bottom: top, size })
+fn pile(edit blocks: List<Block>, edit top: Int, kind: Kind, count: Int, memory: Int, sliver: Int) {
+  proved require is_stacked(blocks, top) and top >= 0 and count >= 0 and memory > 0
+  proved require every it in blocks { it.size == max(it.count * it.memory, sliver) }
+  claim is_stacked(blocks, top) and top >= 0
+  claim every it in blocks { it.size == max(it.count * it.memory, sliver) }
+  claim memory_in(blocks) == old memory_in(blocks) + count * memory
+  claim every other: Kind {
+    count_of(blocks, other) == count_of(old blocks, other) + (if other == kind { count } else { 0 })
+  }
+
+  is_band = memory < least_outlined_slivers * sliver
+  var done = 0
+  while done < count {
+    invariant is_stacked(blocks, top) and top >= 0 and 0 <= done <= count
+    invariant every it in blocks { it.size == max(it.count * it.memory, sliver) }
+    invariant memory_in(blocks) == old memory_in(blocks) + done * memory
+    invariant every other: Kind {
+      count_of(blocks, other) == count_of(old blocks, other) + (if other == kind { done } else { 0 })
+    }
+
+    joined = if is_band { count - done } else { 1 }
+    size = max(joined * memory, sliver)
+    blocks.push(Block { kind, count: joined, memory, is_band, bottom: top, size })
     top += size
+    done += joined
   }
 }
 
@@ -67,4 +108,15 @@ table group_of(kind: Kind) -> Str {
   :old_serving or :stopping => "old"
   :starting or :new_serving => "new"
   :reserved                 => "other"
+}
+
+// How many copies are in each state, leaving out the states that have none.
+pub fn tally(held: Host) -> List<(Kind, Int)> {
+  all: List<(Kind, Int)> = [
+    (:old_serving, held.old_serving),
+    (:stopping, held.stopping),
+    (:starting, held.starting),
+    (:new_serving, held.new_serving),
+  ]
+  all.filter(((_, count)) => count > 0)
 }

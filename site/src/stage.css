@@ -19,6 +19,7 @@ h3 span { color: var(--muted-foreground); font-weight: 400 }
 .reasons { display: grid; place-content: start center; gap: 2px; min-height: 1.5rem; margin-top: 2px }
 .reasons .badge { justify-content: center; font-size: 0.6875rem; white-space: normal }
 
+/* `sliver` in stage.stet relies on the least heights of a bay and of a tank. */
 .bay { display: flex; align-items: end; height: clamp(11.5rem, 100dvh - 38.5rem, 22rem) }
 
 /* The wall is a shadow and not a border, so that all of the height stands for memory. */
@@ -28,6 +29,7 @@ h3 span { color: var(--muted-foreground); font-weight: 400 }
   min-height: 1.5rem;
   margin: 0 2px;
   padding: 0;
+  overflow: hidden;
   border-radius: 0.375rem;
   background: var(--card);
   box-shadow: 0 0 0 1px var(--card), 0 0 0 2.5px var(--input);
@@ -44,12 +46,15 @@ h3 span { color: var(--muted-foreground); font-weight: 400 }
   overflow: hidden;
   border-radius: 0.3rem;
   outline: 1px solid var(--card);
-  outline-offset: -0.5px;
+  outline-offset: -1px;
   line-height: 1;
   white-space: nowrap;
   transition: bottom var(--move), height var(--move), background-color var(--move);
   animation: appear var(--move);
 }
+
+/* An outline would cover a thin band, and faint stripes would pass for free memory. */
+.band { --stripe: var(--tone); border-radius: 0; outline: none }
 
 /* In a narrow block, the memory wraps out of sight. */
 .block p { display: flex; flex-wrap: wrap; justify-content: center; gap: 0 0.375rem; height: 1lh; overflow: hidden }
@@ -58,6 +63,11 @@ h3 span { color: var(--muted-foreground); font-weight: 400 }
 .legend { display: flex; flex-wrap: wrap; gap: 0.25rem 0.875rem; margin: 0; padding: 0; color: var(--muted-foreground) }
 .legend li { display: flex; align-items: center; gap: 0.375rem; margin: 0 }
 .swatch { width: 1rem; height: 0.75rem; border-radius: 3px }
+
+/* A machine has up to three states at once. Keeping room for them holds the page still as it plays. */
+.tally { display: grid; place-content: start center; min-height: 3lh; margin: 2px 0 0; padding: 0; line-height: 1.35 }
+.tally li { display: flex; align-items: center; gap: 0.3em; min-width: 0; margin: 0; white-space: nowrap }
+.tally .swatch { width: 0.75em; height: 0.75em; border-radius: 2px }
 
 .waiting { display: flex; flex-wrap: wrap; align-items: center; gap: 0.375rem; color: var(--destructive) }
 

@@ -1,6 +1,6 @@
 // Draws one moment of the update: the zones, their machines, and the copies on each.
 import ./blockers
-import ./blocks { Kind }
+import ./blocks { Block, Kind }
 import ./host { Host }
 import ./rollout { Frame }
 import ./settings { Settings }
@@ -58,23 +58,36 @@ fn percent(part: Int, whole: Int) -> F64 { F64(part * 100) / F64(whole) }
 // A block that's lower than this has no room for a line of text.
 const least_labeled_percent = 7.0
 
+// Below this, a small screen crops the label, so the copies are counted under the machine.
+const least_legible_percent = 10.0
+
+// The MiB that are sure to cover a pixel, even when squeezed. That relies on stage.css, where the
+// tallest machine has at least 152 pixels, and every machine at least 24.
+fn sliver(capacity: Int, tallest: Int) -> Int { min(tallest / 128, capacity.ceil_div(20)) }
+
+fn describe(block: Block) -> Text {
+  times = if block.count > 1 { "{block.count} × " } else { "" }
+  "{block.kind.label}, {times}{words.memory(block.memory)}"
+}
+
 // All machines are drawn to one scale, which is set by the `tallest`.
 view MachineTank(name: Str, held: Host, tallest: Int, reasons: List<Text>) {
-  live stack = blocks.stack(held)
+  live layout = blocks.lay_out(held, sliver(held.machine.capacity(), tallest))
 
   <div class="machine" role="group" aria-label="Machine {name}">
     <div class="bay">
       <ul class="tank" style.height="{percent(held.machine.capacity(), tallest)}%">
-        for at, block in @stack key blocks.id_at(@stack, at) {
+        for at, block in @layout.blocks key blocks.id_at(@layout.blocks, at) {
           <li
             class="block is-{block.kind.name}"
-            style.bottom="{percent(block.bottom, held.machine.capacity())}%"
-            style.height="{percent(block.size, held.machine.capacity())}%"
-            aria-label="{block.kind.label}, {words.memory(block.size)}"
-            data-tip="{block.kind.label}, {words.memory(block.size)}"
+            class.band={block.is_band}
+            style.bottom="{percent(block.bottom, @layout.height)}%"
+            style.height="{percent(block.size, @layout.height)}%"
+            aria-label={describe(block)}
+            data-tip={describe(block)}
           >
-            if block.kind != :reserved and percent(block.size, tallest) >= least_labeled_percent {
-              <p><b>{block.kind.label}</b><span>{words.memory(block.size)}</span></p>
+            if block.kind != :reserved and percent(block.memory, tallest) >= least_labeled_percent {
+              <p><b>{block.kind.label}</b><span>{words.memory(block.memory)}</span></p>
             }
           </li>
         }
@@ -82,10 +95,21 @@ view MachineTank(name: Str, held: Host, tallest: Int, reasons: List<Text>) {
     </div>
     <p class="name"><b>{name}</b>" {held.machine.gib} GiB"</p>
     <p class="free">"{words.memory(held.free())} free"</p>
+    if percent(min(held.old_memory, held.new_memory), tallest) < least_legible_percent {
+      <Tally held={held}/>
+    }
     <div class="reasons">
       for reason in reasons { <span class="badge danger">{reason}</span> }
     </div>
   </div>
+}
+
+view Tally(held: Host) {
+  <ul class="tally" aria-label="Copies">
+    for (kind, count) in blocks.tally(held) key kind {
+      <li><span class="swatch is-{kind.name}"></span>"{count} {kind.label.lower_ascii()}"</li>
+    }
+  </ul>
 }
 
 const most_waiting_drawn = 4

@@ -118,42 +118,56 @@ fn expect_countable(tab: BrowserTab, name: Str, held: Host) {
   }
 }
 
-fn boxes(tab: BrowserTab, name: Str, selector: Str) -> List<BoundingBox> {
-  target = part_of(name, selector)
-  if tab.count(target) == 0 { [] } else { tab.bounding_boxes(target) }
+fn boxes(tab: BrowserTab, selector: Str) -> List<BoundingBox> {
+  if tab.count(css(selector)) == 0 { [] } else { tab.bounding_boxes(css(selector)) }
 }
 
 // Chromium lays a page out in 64ths of a pixel, and rounds both a block's bottom and its height.
 const rounding = 2.0 / 64.0
 
-// Each block keeps a pixel of color to itself, inside the machine.
-fn expect_visible(tab: BrowserTab, name: Str) {
-  tank = tab.bounding_box(part_of(name, ".tank"))
-  var ground = tank.y + tank.height
-  for block in boxes(tab, name, ".block") {
-    expect block.height >= 1.0 and block.y + block.height <= ground + rounding
-    ground = block.y
+// Each block keeps a pixel of color to itself, inside its machine.
+fn expect_visible(tab: BrowserTab, tanks: [BoundingBox]) {
+  all = boxes(tab, ".block")
+  for block in all {
+    expect block.height >= 1.0 and tanks.any(it => it.overlaps(block))
   }
 
-  expect ground >= tank.y
+  for tank in tanks {
+    var ground = tank.y + tank.height
+    for block in all.filter(it => it.overlaps(tank)) {
+      expect block.y + block.height <= ground + rounding
+      ground = block.y
+    }
+
+    expect ground >= tank.y
+  }
 
   // A block that isn't a band loses a pixel at each edge to its outline.
-  for block in boxes(tab, name, ".block:not(.band)") { expect block.height >= 5.0 }
+  for block in boxes(tab, ".block:not(.band)") { expect block.height >= 5.0 }
 }
 
-// Slivers are thickened so that they show, which may put a state out by a few pixels.
-fn expect_to_scale(tab: BrowserTab, name: Str, held: Host) {
-  scale = tab.bounding_box(part_of(name, ".tank")).height / F64(held.machine.capacity())
-  for (kind, memory) in [
-    ("reserved", Int(held.machine.reserved)),
-    ("old_serving", held.old_serving * held.old_memory),
-    ("stopping", held.stopping * held.old_memory),
-    ("starting", held.starting * held.new_memory),
-    ("new_serving", held.new_serving * held.new_memory),
-  ] {
-    drawn = boxes(tab, name, ".block.is-{kind}")
-    expect drawn.is_empty() == (memory == 0)
-    expect -4.0 < drawn.sum(it => it.height) - F64(memory) * scale < 1.5
+fn memory_taken(held: Host, kind: Kind) -> Int {
+  match kind {
+    :reserved => held.machine.reserved
+    :old_serving => held.old_serving * held.old_memory
+    :stopping => held.stopping * held.old_memory
+    :starting => held.starting * held.new_memory
+    :new_serving => held.new_serving * held.new_memory
+  }
+}
+
+// A state that would be thinner than this many pixels may be thickened, at the others' cost.
+const thin = 1.5
+
+fn expect_to_scale(tab: BrowserTab, tanks: [BoundingBox], hosts: [Host], kind: Kind) {
+  all = boxes(tab, ".block.is-{kind.name}")
+  for at, held in hosts {
+    scale = tanks[at].height / F64(held.machine.capacity())
+    exact = F64(memory_taken(held, kind)) * scale
+    thickened = Kind.all.count(it => 0.0 < F64(memory_taken(held, it)) * scale < thin)
+    drawn = all.filter(it => it.overlaps(tanks[at])).sum(it => it.height)
+    expect (drawn > 0.0) == (exact > 0.0)
+    expect exact - F64(thickened) * thin - 0.25 < drawn <= max(exact + rounding, thin)
   }
 }
 
@@ -165,19 +179,21 @@ fn expect_legible(query: Str, moments: Int) {
   for moment, frame in Rollout(chosen).frames[..moments] {
     tab.type("Moment of the update", "{moment}")
     expect not tab.overflows_horizontally(css("html, .machine"))
+    tanks = boxes(tab, ".tank")
+    expect_visible(tab, tanks)
+    as_drawn = frame.fleet.hosts.sorted_by(it => Int(it.machine.zone))
+    for kind in Kind.all { expect_to_scale(tab, tanks, as_drawn, kind) }
     for at, held in frame.fleet.hosts {
-      name = words.machine_name(chosen.machines, at)
-      expect_visible(tab, name)
-      expect_to_scale(tab, name, held)
-      expect_countable(tab, name, held)
+      expect_countable(tab, words.machine_name(chosen.machines, at), held)
     }
   }
 }
 
 test "copies of any size can be seen and counted, on a desktop and on a phone" {
   set_time_limit(120s)
-  memory = "old={each(1, 600, 2600, 4600, 5000)}&new={each(3, 2500, 5000)}"
-  expect_legible("copies=9&{memory}&machines=a-64-1_b-16-4096&extra=2&missing=2", 6)
+  (before, after) =
+    each((1, 3), (1, 6600), (600, 2500), (2600, 3), (4600, 5000), (6600, 3), (6600, 6600))
+  expect_legible("copies=9&old={before}&new={after}&machines=a-64-1_b-16-4096&extra=2&missing=2", 6)
 }
 
 test "slivers stay inside a machine that's full, or tiny beside the largest" {
@@ -195,4 +211,9 @@ test "small copies can be seen and counted on 24 machines" {
   set_time_limit(120s)
   machines = List.filled(6, "a-64-900_b-64-900_c-64-900_d-64-900").join("_")
   expect_legible("copies=100&old=128&new=192&machines={machines}&extra=pc25&missing=pc25", 5)
+}
+
+test "the longest count fits under the narrowest machine" {
+  set_time_limit(120s)
+  expect_legible("copies=100&old=9&new=9&machines=a-9-0{"_a-1-0".repeat(7)}&extra=0&missing=100", 3)
 }
