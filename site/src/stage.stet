@@ -94,7 +94,7 @@ view MachineTank(name: Str, held: Host, tallest: Int, reasons: List<Text>) {
       </ul>
     </div>
     <p class="name"><b>{name}</b>" {held.machine.gib} GiB"</p>
-    <p class="free">"{words.memory(held.free())} free"</p>
+    <p class="free">"{words.free_memory(held.free())} free"</p>
     if percent(min(held.old_memory, held.new_memory), tallest) < least_legible_percent {
       <Tally held={held}/>
     }

@@ -67,6 +67,7 @@ test "small copies join into a band for each state, and are counted under their 
   tab.type("Moment of the update", "3")
   expect tally(tab, "A1") == ["7 old", "5 new"]
   expect tally(tab, "B1") == ["8 old", "5 new"] and tally(tab, "C1") == ["8 old", "5 new"]
+  expect tab.texts(css(".free")) == ["12.37 GiB free", "12.12 GiB free", "12.12 GiB free"]
 
   // In eighths of a GiB, 1.75 GiB is 14 and 1.875 GiB is 15.
   eighth = tab.bounding_box(part_of("A1", ".tank")).height / 512.0

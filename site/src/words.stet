@@ -12,6 +12,15 @@ pub fn memory(mib: Int) -> Text {
 expect [memory(0), memory(512), memory(1025)] == ["0 MiB", "512 MiB", "1025 MiB"]
 expect [memory(1024), memory(1280), memory(2560)] == ["1 GiB", "1.25 GiB", "2.5 GiB"]
 
+// This rounds down, so that it never promises more than there is.
+pub fn free_memory(mib: Int) -> Text {
+  if mib < mib_per_gib { return memory(mib) }
+  "{F64(mib * 100 / mib_per_gib) / 100.0} GiB"
+}
+
+expect [0, 1023, 1024, 1034].map(free_memory) == ["0 MiB", "1023 MiB", "1 GiB", "1 GiB"]
+expect [1035, 1127, 2047].map(free_memory) == ["1.01 GiB", "1.1 GiB", "1.99 GiB"]
+
 pub fn copies(count: Int) -> Text { count.with_noun("copy", "copies") }
 pub fn old_copies(count: Int) -> Text { count.with_noun("old copy", "old copies") }
 pub fn new_copies(count: Int) -> Text { count.with_noun("new copy", "new copies") }
