@@ -66,3 +66,42 @@ test "there's a caution for each thing that the outcome hides" {
   tab.visit("{full_machine}&missing=1")
   expect tab.count(css(".caution")) == 0 and tab.is_visible("The update finishes in 4 waves")
 }
+
+// Zone B takes one new copy, so the spread closes zone A, which has memory for four.
+const small_zone =
+  "/?copies=5&old=2048&new=4096&spread=strict&machines=a-8-1024_a-16-512_b-8-1536&extra=2&missing=1"
+
+const small_third_machine =
+  "/?copies=3&old=1024&new=4096&alone=yes&machines=a-16-0_b-16-0_c-2-0&extra=0&missing=1"
+
+const closed_spare =
+  "{full_machine}&copies=3&spread=strict&alone=yes&machines=a-8-0_a-8-0_a-8-0_b-1-0"
+
+const uneven_today = "{full_machine}&copies=6&spread=strict&machines=a-16-0_b-1-0"
+
+test "the number of copies isn't blamed when the machines can hold them all" {
+  tab = open_tab(small_zone)
+  expect tab.is_visible("The update stalls in wave 5") and tab.is_visible("4 of 5")
+  expect tab.texts(css(".blockers b")) == ["Memory and machine sizes", "Zone spread"]
+  expect tab.texts(css(".blocking .label")) == ["New copy's memory", "Zone spread", "Largest lead"]
+
+  tab.visit(closed_spare)
+  expect tab.is_visible("The update stalls in wave 1")
+  expect tab.texts(css(".blockers b"))
+    == ["Memory and machine sizes", "One copy per machine", "Zone spread", "Missing copies"]
+}
+
+test "a stall says how many new copies the machines can hold" {
+  tab = open_tab("{small_zone}&copies=6")
+  expect tab.is_visible("The update stalls in wave 4") and tab.is_visible("5 of 6")
+  expect tab.has_text(css(".blockers"), "every old copy gone, these machines take only 5 of the 6.")
+  expect tab.texts(css(".blocking .label")).has("Number of copies")
+
+  tab.visit(small_third_machine)
+  expect tab.is_visible("The update stalls in wave 3")
+  expect tab.has_text(css(".blockers"), "these machines take only 2 of the 3.")
+}
+
+test "when today's copies don't fit, it says how many were placed" {
+  expect open_tab(uneven_today).has_text(css(".blockers"), "These machines take only 3 of the 6.")
+}
