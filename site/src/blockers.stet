@@ -30,6 +30,17 @@ pub fn room_for_new(chosen: Settings) -> Int {
   state.place(chosen, :incoming, chosen.copies)
 }
 
+// No update places more new copies than that, whatever its spread, limits, order and old copies.
+pub proof fn never_places_more(chosen: Settings, other: Rollout, moment: Int) {
+  require other.settings.machines == chosen.machines
+  require other.settings.new_memory == chosen.new_memory
+  require other.settings.is_one_per_machine == chosen.is_one_per_machine
+  require 0 <= moment < other.frames.size
+
+  spec state = other.frames[moment].fleet
+  claim state.starting() + state.new_serving() <= room_for_new(chosen)
+}
+
 // Whether `a` has only some of the reasons that `b` has.
 fn is_milder(a: Refusal, b: Refusal) -> Bool {
   a != b and a.is_full <= b.is_full and a.is_taken <= b.is_taken and a.is_ahead <= b.is_ahead
@@ -70,6 +81,10 @@ pub fn find(played: Rollout) -> List<Blocker> {
   claim if result.has(:missing) { played.last().fleet.serving() == played.settings.floor() }
   claim if result.has(:memory) {
     any it in played.last().fleet.hosts { it.free() < it.memory_of(version_at(played.last())) }
+  }
+
+  claim if played.outcome == :stalls {
+    result.has(:copies) == (room_for_new(played.settings) < played.settings.copies)
   }
 
   var found = List<Blocker>()

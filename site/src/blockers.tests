@@ -30,3 +30,10 @@ test "the missing limit isn't named once every old copy has gone" {
 test "copies that don't fit today aren't blamed on the limits" {
   expect named(service(5, [machine(:a, 3)])) == [:memory, :copies]
 }
+
+test "with nothing else in the way, the machines take just as many as is said" (sample: Sample) {
+  chosen = sample.settings()
+  var state = Fleet.empty(chosen)
+  placed = state.place(Settings { ..chosen, spread: :anywhere }, :incoming, 1000)
+  expect min(room_for_new(chosen), chosen.copies) == min(placed, chosen.copies)
+}

@@ -4,12 +4,14 @@ import ./settings { Settings, Zone, max_machines }
 
 pub data Fleet { hosts: List<Host> } where hosts.size <= max_machines
 
-// The hosts are the machines that were chosen, and their copies have the memory that was chosen.
+// The hosts are the machines that were chosen, and their copies have the memory that was chosen
+// and keep the rule of sharing.
 pub spec fn Fleet.is_built_from(self, chosen: Settings) -> Bool {
   @hosts.size == chosen.machines.size and every at, it in @hosts {
     it.machine == chosen.machines[at]
       and it.old_memory == chosen.old_memory
       and it.new_memory == chosen.new_memory
+      and (not chosen.is_one_per_machine or it.copies() <= 1)
   }
 }
 
