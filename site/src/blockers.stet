@@ -2,7 +2,7 @@
 import ./fleet { Fleet, Refusal, refusal }
 import ./host { Version }
 import ./rollout { Frame, Rollout }
-import ./settings { Settings }
+import ./settings { Machine, Settings }
 
 pub table Blocker | label: Str {
   memory          | "Memory and machine sizes"
@@ -24,10 +24,13 @@ pub fn refusals(chosen: Settings, frame: Frame) -> List<Refusal> {
   frame.fleet.hosts.map(it => refusal(chosen, leads, it, version_at(frame)))
 }
 
-// How many new copies the machines would take if every old one were gone.
-pub fn room_for_new(chosen: Settings) -> Int {
-  var state = Fleet.empty(chosen)
-  state.place(chosen, :incoming, chosen.copies)
+// How many new copies the machines can hold once every old one has gone. The spread doesn't lower
+// this, since it's named by itself.
+pub fn room_for_new(chosen: Settings) -> Int { chosen.machines.sum(it => room_on(chosen, it)) }
+
+fn room_on(chosen: Settings, machine: Machine) -> Int {
+  fitting = (machine.capacity() - machine.reserved) / chosen.new_memory
+  if chosen.is_one_per_machine { min(fitting, 1) } else { fitting }
 }
 
 // No update places more new copies than that, whatever its spread, limits, order and old copies.
@@ -39,6 +42,13 @@ pub proof fn never_places_more(chosen: Settings, other: Rollout, moment: Int) {
 
   spec state = other.frames[moment].fleet
   claim state.starting() + state.new_serving() <= room_for_new(chosen)
+
+  prove state.is_built_from(other.settings)
+  prove every it in state.hosts { it.starting + it.new_serving <= room_on(chosen, it.machine) }
+  prove state.hosts.map(it => it.machine) == chosen.machines
+  prove state.hosts.sum(it => room_on(chosen, it.machine)) == room_for_new(chosen)
+  prove state.starting() + state.new_serving()
+    == state.hosts.sum(it => it.starting + it.new_serving)
 }
 
 // Whether `a` has only some of the reasons that `b` has.

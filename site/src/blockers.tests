@@ -35,5 +35,5 @@ test "with nothing else in the way, the machines take just as many as is said" (
   chosen = sample.settings()
   var state = Fleet.empty(chosen)
   placed = state.place(Settings { ..chosen, spread: :anywhere }, :incoming, 1000)
-  expect min(room_for_new(chosen), chosen.copies) == min(placed, chosen.copies)
+  expect room_for_new(chosen) == placed
 }
