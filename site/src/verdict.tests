@@ -9,7 +9,7 @@ test "a stall names its settings, and a fix finishes at a lower capacity" {
   expect tab.is_visible("The update stalls in wave 7")
   expect tab.texts(css(".figures dd")) == ["12 of 12 (100%)", "14 copies", "10 of 12"]
   expect tab.texts(css(".blockers li")) == [
-    "Memory and machine sizes. A new copy needs 4 GiB, which isn't free on any machine. The closest is 512 MiB short.",
+    "Memory and machine sizes. A new copy needs 4 GiB, which isn't free on any machine. B1 would take it with 512 MiB more.",
     "Missing copies. 12 copies must keep serving, so no old copy can stop to make room.",
   ]
 
@@ -31,13 +31,16 @@ test "each fix on offer lets the update finish" {
 
 test "the rules of placement are explained with their numbers" {
   tab = open_tab("{full_machine}&copies=3&machines=a-8-0_b-1-0&spread=strict")
-  expect tab.has_text(css(".blockers"), "isn't free on 1 machine of 2. The closest is 1 GiB short.")
+  expect tab.has_text(
+    css(".blockers"),
+    "isn't free on 1 machine of 2. B1 would take it with 1 GiB more.",
+  )
   expect tab.has_text(css(".blockers"), "by 1 or more takes no copy. There are 2 in A and 1 in B.")
 
   tab.visit("{full_machine}&copies=3&machines=a-8-0_a-8-0_b-1-1&alone=yes")
   expect tab.is_visible("The service doesn't fit, even before the update")
   expect tab.texts(css(".blockers li")) == [
-    "Memory and machine sizes. An old copy needs 1 GiB, which isn't free on 1 machine of 3. The closest is 1 MiB short.",
+    "Memory and machine sizes. An old copy needs 1 GiB, which isn't free on 1 machine of 3. B1 would take it with 1 MiB more.",
     "One copy per machine. There's already a copy on 2 machines of 3.",
     "Number of copies. These machines take only 2 of the 3.",
   ]
@@ -104,4 +107,28 @@ test "a stall says how many new copies the machines can hold" {
 
 test "when today's copies don't fit, it says how many were placed" {
   expect open_tab(uneven_today).has_text(css(".blockers"), "These machines take only 3 of the 6.")
+}
+
+test "the page, the sheet and its Markdown name the machine that lacks only memory" {
+  (address, ending) = each(
+    (small_zone, "2 machines of 3. B1 would take it with 1.5 GiB more."),
+    ("{small_zone}&copies=6", "any machine. B1 would take it with 1.5 GiB more."),
+    (small_third_machine, "1 machine of 3. C1 would take it with 2 GiB more."),
+    (uneven_today, "1 machine of 2. B1 would take it with 1 GiB more."),
+    // The only machine that's short of memory already has a copy.
+    (closed_spare, "1 machine of 4."),
+    // These two tie, and zone A is drawn first though it's listed last.
+    ("{full_machine}&machines=b-2-0_a-2-0", "any machine. A1 would take it with 1 GiB more."),
+  )
+  tab = open_tab(address)
+  lines = tab.texts(css(".blockers li"))
+  expect lines[0].cut_text("isn't free on ").1 == ending
+
+  tab.click("Settings sheet")
+  expect tab.texts(css(".blockers li")) == lines
+  tab.click("Copy as Markdown")
+  for line in lines {
+    (label, text) = line.cut_text(". ")
+    expect (tab.copied() else "").contains("- {label}: {text else ""}\n")
+  }
 }
