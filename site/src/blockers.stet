@@ -1,8 +1,8 @@
 // Works out which settings hold up an update that doesn't finish.
 import ./fleet { Fleet, Refusal, refusal }
-import ./host { Version }
+import ./host { Host, Version }
 import ./rollout { Frame, Rollout }
-import ./settings { Machine, Settings }
+import ./settings { Machine, Settings, max_memory }
 
 pub table Blocker | label: Str {
   memory          | "Memory and machine sizes"
@@ -22,6 +22,50 @@ fn version_at(frame: Frame) -> Version {
 pub fn refusals(chosen: Settings, frame: Frame) -> List<Refusal> {
   leads = frame.fleet.leads()
   frame.fleet.hosts.map(it => refusal(chosen, leads, it, version_at(frame)))
+}
+
+// Whether a machine would accept the next copy if it had `more` MiB free.
+spec fn would_accept(chosen: Settings, frame: Frame, held: Host, more: Int) -> Bool {
+  refused = refusal(chosen, frame.fleet.leads(), held, version_at(frame))
+  held.free() + more >= held.memory_of(version_at(frame)) and not refused.is_taken and not refused.is_ahead
+}
+
+pub data NearMiss { at: Int, shortfall: Int }
+
+// Of the machines that refuse the next copy for memory alone, the one that's least short. A tie goes
+// to the first as they're drawn, which is zone by zone.
+pub fn nearest_miss(chosen: Settings, frame: Frame) -> NearMiss? {
+  spec hosts = frame.fleet.hosts
+
+  // That machine would accept the copy with that much more, and not with less.
+  claim if result is some(miss) {
+    0 <= miss.at < hosts.size and miss.shortfall > 0 and every more: Int {
+      would_accept(chosen, frame, hosts[miss.at], more) == (more >= miss.shortfall)
+    }
+  }
+
+  // Any less changes no machine's answer, and if none is named, no amount does.
+  claim every held in hosts { gains_nothing(chosen, frame, held, result) }
+
+  leads = frame.fleet.leads()
+  var best: NearMiss? = none, best_rank = (0, 0)
+  for at, held in frame.fleet.hosts {
+    invariant if best is some(miss) { best_rank.0 == miss.shortfall }
+    invariant every it in hosts[..at] { gains_nothing(chosen, frame, it, best) }
+
+    refused = refusal(chosen, leads, held, version_at(frame))
+    if not refused.is_full or refused.is_taken or refused.is_ahead { continue }
+    shortfall = held.memory_of(version_at(frame)) - held.free()
+    rank = (shortfall, Int(held.machine.zone))
+    if best is none or rank < best_rank { (best, best_rank) = (NearMiss { at, shortfall }, rank) }
+  }
+
+  best
+}
+
+spec fn gains_nothing(chosen: Settings, frame: Frame, held: Host, below: NearMiss?) -> Bool {
+  more = if below is some(miss) { miss.shortfall - 1 } else { max_memory }
+  would_accept(chosen, frame, held, more) == would_accept(chosen, frame, held, 0)
 }
 
 // How many new copies the machines can hold once every old one has gone. The spread doesn't lower

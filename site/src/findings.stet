@@ -48,17 +48,18 @@ fn explain_memory(played: Rollout) -> Text {
   (chosen, hosts) = (played.settings, played.last().fleet.hosts)
   is_today = played.outcome == :no_room
   needed = if is_today { chosen.old_memory } else { chosen.new_memory }
-  gaps = hosts.map(it => needed - it.free()).filter(gap => gap > 0)
-  smallest = gaps.min() else panic("memory only blocks when a machine is short of it")
+  short = hosts.count(it => it.free() < needed)
   subject = if is_today { "An old copy" } else { "A new copy" }
-  place = if gaps.size == hosts.size {
+  place = if short == hosts.size {
     "any machine"
   } else {
-    "{words.machines(gaps.size)} of {hosts.size}"
+    "{words.machines(short)} of {hosts.size}"
   }
 
-  "{subject} needs {words.memory(needed)}, which isn't free on {place}. "
-    + "The closest is {words.memory(smallest)} short."
+  problem = "{subject} needs {words.memory(needed)}, which isn't free on {place}."
+  miss = blockers.nearest_miss(chosen, played.last()) else return problem
+  name = words.machine_name(chosen.machines, miss.at)
+  "{problem} {name} would take it with {words.memory(miss.shortfall)} more."
 }
 
 pub fn describe(change: Change) -> Text {
