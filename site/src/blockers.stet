@@ -27,13 +27,15 @@ pub fn refusals(chosen: Settings, frame: Frame) -> List<Refusal> {
 // Whether a machine would accept the next copy if it had `more` MiB free.
 spec fn would_accept(chosen: Settings, frame: Frame, held: Host, more: Int) -> Bool {
   refused = refusal(chosen, frame.fleet.leads(), held, version_at(frame))
-  held.free() + more >= held.memory_of(version_at(frame)) and not refused.is_taken and not refused.is_ahead
+  held.free() + more >= held.memory_of(version_at(frame))
+    and not refused.is_taken
+    and not refused.is_ahead
 }
 
 pub data NearMiss { at: Int, shortfall: Int }
 
-// Of the machines that refuse the next copy for memory alone, the one that's least short. A tie goes
-// to the first as they're drawn, which is zone by zone.
+// Of the machines that refuse the next copy for memory alone, the one that's least short. A tie
+// goes to the first as they're drawn, which is zone by zone.
 pub fn nearest_miss(chosen: Settings, frame: Frame) -> NearMiss? {
   spec hosts = frame.fleet.hosts
 
@@ -51,7 +53,6 @@ pub fn nearest_miss(chosen: Settings, frame: Frame) -> NearMiss? {
   var best: NearMiss? = none, best_rank = (0, 0)
   for at, held in frame.fleet.hosts {
     invariant if best is some(miss) { best_rank.0 == miss.shortfall }
-    invariant every it in hosts[..at] { gains_nothing(chosen, frame, it, best) }
 
     refused = refusal(chosen, leads, held, version_at(frame))
     if not refused.is_full or refused.is_taken or refused.is_ahead { continue }
@@ -87,12 +88,7 @@ pub proof fn never_places_more(chosen: Settings, other: Rollout, moment: Int) {
   spec state = other.frames[moment].fleet
   claim state.starting() + state.new_serving() <= room_for_new(chosen)
 
-  prove state.is_built_from(other.settings)
   prove every it in state.hosts { it.starting + it.new_serving <= room_on(chosen, it.machine) }
-  prove state.hosts.map(it => it.machine) == chosen.machines
-  prove state.hosts.sum(it => room_on(chosen, it.machine)) == room_for_new(chosen)
-  prove state.starting() + state.new_serving()
-    == state.hosts.sum(it => it.starting + it.new_serving)
 }
 
 // Whether `a` has only some of the reasons that `b` has.

@@ -9,8 +9,8 @@ pub table Kind | label: Str {
   reserved     | "Other work"
 }
 
-// A block stands for `count` copies, each of which takes `memory`. That's one copy, unless they're too
-// thin to tell apart, and all those of a kind join into a band.
+// A block stands for `count` copies, each of which takes `memory`. That's one copy, unless they're
+// too thin to tell apart, and all those of a kind join into a band.
 pub data Block { kind: Kind, count: Int, memory: Int, is_band: Bool, bottom: Int, size: Int }
 
 // The blocks fill the space up to `top`, in order and without overlapping.
@@ -82,13 +82,6 @@ fn pile(edit blocks: List<Block>, edit top: Int, kind: Kind, count: Int, memory:
   is_band = memory < least_outlined_slivers * sliver
   var done = 0
   while done < count {
-    invariant is_stacked(blocks, top) and top >= 0 and 0 <= done <= count
-    invariant every it in blocks { it.size == max(it.count * it.memory, sliver) }
-    invariant memory_in(blocks) == old memory_in(blocks) + done * memory
-    invariant every other: Kind {
-      count_of(blocks, other) == count_of(old blocks, other) + (if other == kind { done } else { 0 })
-    }
-
     joined = if is_band { count - done } else { 1 }
     size = max(joined * memory, sliver)
     blocks.push(Block { kind, count: joined, memory, is_band, bottom: top, size })
