@@ -1,6 +1,7 @@
 // Works out which settings hold up an update that doesn't finish.
 import ./fleet { Fleet, Refusal, refusal }
 import ./host { Host, Version }
+import ./placement { left_over, sharing_allows, spread_allows }
 import ./rollout { Frame, Rollout }
 import ./settings { Machine, Settings, max_memory }
 
@@ -18,18 +19,33 @@ fn version_at(frame: Frame) -> Version {
   if frame.step == :before { :outgoing } else { :incoming }
 }
 
+// The rules that the next copy would break on a machine.
+spec fn broken_rules(chosen: Settings, frame: Frame, held: Host) -> Refusal {
+  Refusal {
+    is_full: left_after_next(frame, held) < 0,
+    is_taken: not sharing_allows(chosen, held),
+    is_ahead: not spread_allows(chosen, frame.fleet.hosts, held.machine.zone, 1),
+  }
+}
+
+spec fn left_after_next(frame: Frame, held: Host) -> Int {
+  left_over(held, if frame.step == :before { :outgoing } else { :incoming })
+}
+
 // Why each machine would turn the next copy away, in the order of the machines.
 pub fn refusals(chosen: Settings, frame: Frame) -> List<Refusal> {
+  claim result.size == frame.fleet.hosts.size
+  claim every at, held in frame.fleet.hosts { result[at] == broken_rules(chosen, frame, held) }
+
   leads = frame.fleet.leads()
   frame.fleet.hosts.map(it => refusal(chosen, leads, it, version_at(frame)))
 }
 
 // Whether a machine would accept the next copy if it had `more` MiB free.
 spec fn would_accept(chosen: Settings, frame: Frame, held: Host, more: Int) -> Bool {
-  refused = refusal(chosen, frame.fleet.leads(), held, version_at(frame))
-  held.free() + more >= held.memory_of(version_at(frame))
-    and not refused.is_taken
-    and not refused.is_ahead
+  left_after_next(frame, held) + more >= 0
+    and sharing_allows(chosen, held)
+    and spread_allows(chosen, frame.fleet.hosts, held.machine.zone, 1)
 }
 
 pub data NearMiss { at: Int, shortfall: Int }

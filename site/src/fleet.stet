@@ -1,5 +1,6 @@
 // All the machines at one moment, and the scheduler that chooses one for each copy.
 import ./host { Host, Version }
+import ./placement { may_take, zone_total }
 import ./settings { Settings, Zone, max_machines }
 
 pub data Fleet { hosts: List<Host> } where hosts.size <= max_machines
@@ -31,11 +32,18 @@ pub fn Fleet.serving(self) -> Int { @old_serving() + @new_serving() }
 pub fn Fleet.copies(self) -> Int { @serving() + @stopping() + @starting() }
 
 pub fn Fleet.copies_in(self, zone: Zone) -> Int {
+  claim result == zone_total(@hosts, zone)
+
   @hosts.sum(it => if it.machine.zone == zone { it.copies() } else { 0 })
 }
 
 // A zone that has no machines doesn't count.
 pub fn Fleet.zones(self) -> List<Zone> {
+  claim every it in @hosts { result.has(it.machine.zone) }
+  claim every zone in result {
+    any it in @hosts { it.machine.zone == zone }
+  }
+
   Zone.all.filter(zone => @hosts.any(it => it.machine.zone == zone))
 }
 
@@ -52,6 +60,14 @@ pub fn Leads.of_zone(self, zone: Zone) -> Int {
 }
 
 pub fn Fleet.leads(self) -> Leads {
+  // The leads differ just as the zones' totals do, and the least of a zone with machines is 0.
+  claim every zone: Zone {
+    result.of_zone(zone) - result.a == zone_total(@hosts, zone) - zone_total(@hosts, :a)
+  }
+
+  claim every it in @hosts { result.of_zone(it.machine.zone) >= 0 }
+  claim @hosts.is_empty() or any it in @hosts { result.of_zone(it.machine.zone) == 0 }
+
   fewest = @zones().map(zone => @copies_in(zone)).min() else 0
   Leads {
     a: @copies_in(:a) - fewest,
@@ -75,13 +91,13 @@ pub fn refusal(chosen: Settings, leads: Leads, candidate: Host, version: Version
 }
 
 pub spec fn Fleet.has_no_room(self, chosen: Settings, version: Version) -> Bool {
-  every it in @hosts { not refusal(chosen, @leads(), it, version).is_empty() }
+  every it in @hosts { not may_take(chosen, @hosts, it, version) }
 }
 
 // Picks the machine that has the most free memory, in the emptiest zone if zones matter.
 pub fn Fleet.find_room(self, chosen: Settings, version: Version) -> Int? {
   claim if result is some(at) {
-    0 <= at < @hosts.size and refusal(chosen, @leads(), @hosts[at], version).is_empty()
+    0 <= at < @hosts.size and may_take(chosen, @hosts, @hosts[at], version)
   } else {
     @has_no_room(chosen, version)
   }

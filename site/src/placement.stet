@@ -1,0 +1,39 @@
+// The three rules of placement, as README.md gives them. Claims judge the scheduler by these, so
+// they read only fields. If they called its code, one slip would change both.
+import ./host { Host, Version }
+import ./settings { Settings, Zone }
+
+pub spec fn copies_on(held: Host) -> Int {
+  held.old_serving + held.stopping + held.starting + held.new_serving
+}
+
+pub spec fn zone_total(hosts: [Host], zone: Zone) -> Int {
+  hosts.sum(it => if it.machine.zone == zone { copies_on(it) } else { 0 })
+}
+
+// The MiB that would be left with one more copy, which is negative if that doesn't fit.
+pub spec fn left_over(held: Host, version: Version) -> Int {
+  held.machine.gib * 1024
+    - held.machine.reserved
+    - (held.old_serving + held.stopping) * held.old_memory
+    - (held.starting + held.new_serving) * held.new_memory
+    - (if version == :outgoing { held.old_memory } else { held.new_memory })
+}
+
+pub spec fn sharing_allows(chosen: Settings, held: Host) -> Bool {
+  not chosen.is_one_per_machine or copies_on(held) == 0
+}
+
+// Whether a zone, with `added` more copies, is within the largest lead of every machine's zone.
+pub spec fn spread_allows(chosen: Settings, hosts: [Host], zone: Zone, added: Int) -> Bool {
+  chosen.spread != :strict or every other in hosts {
+    zone_total(hosts, zone) + added - zone_total(hosts, other.machine.zone) <= chosen.max_lead
+  }
+}
+
+// Whether one more copy on a machine would keep all three rules.
+pub spec fn may_take(chosen: Settings, hosts: [Host], held: Host, version: Version) -> Bool {
+  left_over(held, version) >= 0
+    and sharing_allows(chosen, held)
+    and spread_allows(chosen, hosts, held.machine.zone, 1)
+}
