@@ -1,6 +1,6 @@
 // All the machines at one moment, and the scheduler that chooses one for each copy.
 import ./host { Host, Version }
-import ./placement { may_take, zone_total }
+import ./placement { copies_on, may_take, spread_allows, zone_total }
 import ./settings { Settings, Zone, max_machines }
 
 pub data Fleet { hosts: List<Host> } where hosts.size <= max_machines
@@ -114,6 +114,17 @@ pub fn Fleet.find_room(self, chosen: Settings, version: Version) -> Int? {
   best
 }
 
+// Whether a machine is as it was, but for any copies of this version that it has gained.
+spec fn only_gains(before: Host, now: Host, version: Version) -> Bool {
+  now.machine == before.machine
+    and now.stopping == before.stopping
+    and now.new_serving == before.new_serving
+    and match version {
+      :outgoing => now.old_serving >= before.old_serving and now.starting == before.starting
+      :incoming => now.starting >= before.starting and now.old_serving == before.old_serving
+    }
+}
+
 // Places as many copies as there's room for, up to `wanted`, and returns how many that was.
 pub fn Fleet.place(edit self, chosen: Settings, version: Version, wanted: Int) -> Int {
   proved require wanted >= 0
@@ -122,6 +133,14 @@ pub fn Fleet.place(edit self, chosen: Settings, version: Version, wanted: Int) -
   claim @starting() == old @starting() + (if version == :incoming { result } else { 0 })
   claim @stopping() == old @stopping() and @new_serving() == old @new_serving()
   claim if old @is_built_from(chosen) { @is_built_from(chosen) }
+  claim @hosts.size == old @hosts.size
+  claim every at, it in @hosts { only_gains((old @hosts)[at], it, version) }
+
+  // A zone that gets a copy ends up within the largest lead.
+  claim every at, it in @hosts {
+    copies_on(it) == copies_on((old @hosts)[at])
+      or spread_allows(chosen, @hosts, it.machine.zone, 0)
+  }
 
   var placed = 0
   while placed < wanted {
@@ -168,12 +187,21 @@ fn Fleet.next_to_stop(self, is_unlucky: Bool) -> Int? {
   best
 }
 
+// Whether a machine is as it was, but for any old copies that have been told to stop.
+spec fn only_stops(before: Host, now: Host) -> Bool {
+  now.old_serving + now.stopping == before.old_serving + before.stopping
+    and now.starting == before.starting
+    and now.new_serving == before.new_serving
+}
+
 // Tells `count` old copies to stop.
 pub fn Fleet.stop_old(edit self, chosen: Settings, count: Int) {
   proved require 0 <= count <= @old_serving()
   claim @old_serving() == old @old_serving() - count and @stopping() == old @stopping() + count
   claim @starting() == old @starting() and @new_serving() == old @new_serving()
   claim if old @is_built_from(chosen) { @is_built_from(chosen) }
+  claim @hosts.size == old @hosts.size
+  claim every at, it in @hosts { only_stops((old @hosts)[at], it) }
 
   for done in 0..count {
     invariant @old_serving() == old @old_serving() - done and @stopping() == old @stopping() + done

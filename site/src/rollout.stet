@@ -1,6 +1,7 @@
 // Plays an update through. Each wave stops as many old copies as the missing limit allows, starts
 // as many new ones as the extra limit and the machines allow, and waits until those are ready.
 import ./fleet { Fleet }
+import ./placement { copies_on, spread_allows }
 import ./settings { Settings }
 
 pub type Step = before | stop | start | ready | end
@@ -15,6 +16,25 @@ spec fn keeps_limits(chosen: Settings, frame: Frame) -> Bool {
   frame.fleet.copies() + frame.waiting <= chosen.copies + chosen.extra_copies()
     and frame.fleet.serving() >= chosen.copies - chosen.missing_copies()
     and frame.waiting >= 0
+}
+
+// A zone that has just been given a copy is within the largest lead. It can pass that later, as old
+// copies stop in other zones.
+spec fn keeps_spread(chosen: Settings, frame: Frame) -> Bool {
+  every it in frame.fleet.hosts {
+    if it.starting > 0 or (frame.step == :before and copies_on(it) > 0) {
+      spread_allows(chosen, frame.fleet.hosts, it.machine.zone, 0)
+    }
+  }
+}
+
+// Copies never move. On each machine, the old ones that were serving still are or are stopping,
+// those that were stopping have gone, and the new ones are all serving.
+spec fn stays_put(before: Fleet, now: Fleet) -> Bool {
+  now.hosts.size == before.hosts.size and every at, it in now.hosts {
+    it.old_serving + it.stopping == before.hosts[at].old_serving
+      and it.new_serving == before.hosts[at].new_serving + before.hosts[at].starting
+  }
 }
 
 // No old copy may stop, and no new one may start.
@@ -32,6 +52,16 @@ spec fn ends_in(chosen: Settings, state: Fleet, outcome: Outcome) -> Bool {
   }
 }
 
+spec fn keeps_rules(chosen: Settings, frame: Frame) -> Bool {
+  frame.fleet.is_built_from(chosen) and keeps_limits(chosen, frame) and keeps_spread(chosen, frame)
+}
+
+spec fn is_history(chosen: Settings, frames: [Frame]) -> Bool {
+  frames.size > 0
+    and (every frame in frames { keeps_rules(chosen, frame) })
+    and (every at in 1..frames.size { stays_put(frames[at - 1].fleet, frames[at].fleet) })
+}
+
 // What holds between one wave and the next.
 spec fn is_at_rest(chosen: Settings, state: Fleet, frames: [Frame]) -> Bool {
   state.is_built_from(chosen)
@@ -39,9 +69,8 @@ spec fn is_at_rest(chosen: Settings, state: Fleet, frames: [Frame]) -> Bool {
     and state.starting() == 0
     and chosen.floor() <= state.serving() <= chosen.ceiling()
     and state.new_serving() <= chosen.copies
-    and every frame in frames {
-      frame.fleet.is_built_from(chosen) and keeps_limits(chosen, frame)
-    }
+    and is_history(chosen, frames)
+    and frames[frames.size - 1].fleet == state
 }
 
 pub type Rollout {
@@ -53,6 +82,8 @@ pub type Rollout {
   claim (@frames[@frames.size - 1].step == :before) == (@outcome == :no_room)
   claim every frame in @frames { frame.fleet.is_built_from(@settings) }
   claim @outcome == :no_room or every frame in @frames { keeps_limits(@settings, frame) }
+  claim every frame in @frames { keeps_spread(@settings, frame) }
+  claim every at in 1..@frames.size { stays_put(@frames[at - 1].fleet, @frames[at].fleet) }
 
 pub fn Rollout.new(chosen: Settings) -> Rollout {
   claim result.settings == chosen
@@ -87,7 +118,6 @@ fn is_replaced(chosen: Settings, state: Fleet) -> Bool {
 fn play_wave(chosen: Settings, wave: Int, edit state: Fleet, edit frames: List<Frame>) -> Bool {
   proved require is_at_rest(chosen, state, frames)
   claim is_at_rest(chosen, state, frames)
-  claim frames.size > 0 and frames[frames.size - 1].fleet == state
   claim frames[frames.size - 1].step != :before
   claim if result { state.new_serving() > old state.new_serving() }
   claim result or is_replaced(chosen, state) or is_stuck(chosen, state)
@@ -95,7 +125,7 @@ fn play_wave(chosen: Settings, wave: Int, edit state: Fleet, edit frames: List<F
   spare = min(state.old_serving(), state.serving() - chosen.floor())
   if spare > 0 {
     state.stop_old(chosen, spare)
-    frames.push(Frame { wave, step: :stop, fleet: state })
+    record(chosen, edit frames, Frame { wave, step: :stop, fleet: state })
     state = state.settled()
   }
 
@@ -103,13 +133,28 @@ fn play_wave(chosen: Settings, wave: Int, edit state: Fleet, edit frames: List<F
   started = state.place(chosen, :incoming, allowed)
   waiting = allowed - started
   if started > 0 {
-    frames.push(Frame { wave, step: :start, fleet: state, waiting })
+    record(chosen, edit frames, Frame { wave, step: :start, fleet: state, waiting })
     state = state.settled()
   }
 
   goes_on = started > 0 and not is_replaced(chosen, state)
-  frames.push(Frame { wave, step: if goes_on { :ready } else { :end }, fleet: state, waiting })
+  record(chosen, edit frames, Frame {
+    wave,
+    step: if goes_on { :ready } else { :end },
+    fleet: state,
+    waiting,
+  })
+
   goes_on
+}
+
+// Every moment after the first is added here, and has to be shown to keep the rules.
+fn record(chosen: Settings, edit frames: List<Frame>, take next: Frame) {
+  proved require is_history(chosen, frames) and keeps_rules(chosen, next)
+  proved require stays_put(frames[frames.size - 1].fleet, next.fleet)
+  claim is_history(chosen, frames) and frames == old frames + [old next]
+
+  frames.push(next)
 }
 
 pub fn Rollout.last(self) -> read Frame { @frames[@frames.size - 1] }
