@@ -2,7 +2,9 @@
 // as many new ones as the extra limit and the machines allow, and waits until those are ready.
 import ./fleet { Fleet }
 import ./settings { Settings }
-import ./update_rules { ends_in, is_stuck, keeps_limits, keeps_spread, stays_put }
+import ./update_rules {
+  ends_in, is_beginning, is_next_step, is_stuck, keeps_limits, keeps_spread, stays_put,
+}
 
 pub type Step = before | stop | start | ready | end
 
@@ -16,10 +18,15 @@ spec fn keeps_rules(chosen: Settings, frame: Frame) -> Bool {
   frame.fleet.is_built_from(chosen) and keeps_limits(chosen, frame) and keeps_spread(chosen, frame)
 }
 
+spec fn follows(chosen: Settings, before: Frame, now: Frame) -> Bool {
+  stays_put(before.fleet, now.fleet) and is_next_step(chosen, before, now)
+}
+
 spec fn is_history(chosen: Settings, frames: [Frame]) -> Bool {
   frames.size > 0
+    and is_beginning(chosen, frames[0])
     and (every frame in frames { keeps_rules(chosen, frame) })
-    and (every at in 1..frames.size { stays_put(frames[at - 1].fleet, frames[at].fleet) })
+    and (every at in 1..frames.size { follows(chosen, frames[at - 1], frames[at]) })
 }
 
 // What holds between one wave and the next.
@@ -33,17 +40,23 @@ spec fn is_at_rest(chosen: Settings, state: Fleet, frames: [Frame]) -> Bool {
     and frames[frames.size - 1].fleet == state
 }
 
+spec fn is_due(wave: Int, last: Frame) -> Bool {
+  last.step is :before | :ready and last.wave == wave - 1
+}
+
 pub type Rollout {
   pub readonly settings: Settings,
   pub readonly frames: List<Frame>,
   pub readonly outcome: Outcome,
 }
   claim @frames.size > 0 and ends_in(@settings, @frames[@frames.size - 1].fleet, @outcome)
-  claim (@frames[@frames.size - 1].step == :before) == (@outcome == :no_room)
+  claim is_beginning(@settings, @frames[0])
+  claim @frames[@frames.size - 1].step == (if @outcome == :no_room { :before } else { :end })
   claim every frame in @frames { frame.fleet.is_built_from(@settings) }
   claim @outcome == :no_room or every frame in @frames { keeps_limits(@settings, frame) }
   claim every frame in @frames { keeps_spread(@settings, frame) }
   claim every at in 1..@frames.size { stays_put(@frames[at - 1].fleet, @frames[at].fleet) }
+  claim every at in 1..@frames.size { is_next_step(@settings, @frames[at - 1], @frames[at]) }
 
 pub fn Rollout.new(chosen: Settings) -> Rollout {
   claim result.settings == chosen
@@ -59,7 +72,7 @@ pub fn Rollout.new(chosen: Settings) -> Rollout {
   var wave = 1
   while play_wave(chosen, wave, edit state, edit frames) {
     // Each wave begins within the limits, and only leads to another if it started a new copy.
-    invariant is_at_rest(chosen, state, frames)
+    invariant is_at_rest(chosen, state, frames) and is_due(wave, frames[frames.size - 1])
 
     decreases chosen.copies - state.new_serving()
 
@@ -77,8 +90,9 @@ fn is_replaced(chosen: Settings, state: Fleet) -> Bool {
 // Adds one wave's frames, and returns whether there's another wave to come.
 fn play_wave(chosen: Settings, wave: Int, edit state: Fleet, edit frames: List<Frame>) -> Bool {
   proved require is_at_rest(chosen, state, frames)
+  proved require is_due(wave, frames[frames.size - 1])
   claim is_at_rest(chosen, state, frames)
-  claim frames[frames.size - 1].step != :before
+  claim frames[frames.size - 1].step == (if result { :ready } else { :end })
   claim if result { state.new_serving() > old state.new_serving() }
   claim result or is_replaced(chosen, state) or is_stuck(chosen, state)
 
@@ -111,7 +125,7 @@ fn play_wave(chosen: Settings, wave: Int, edit state: Fleet, edit frames: List<F
 // Every moment after the first is added here, and has to be shown to keep the rules.
 fn record(chosen: Settings, edit frames: List<Frame>, take next: Frame) {
   proved require is_history(chosen, frames) and keeps_rules(chosen, next)
-  proved require stays_put(frames[frames.size - 1].fleet, next.fleet)
+  proved require follows(chosen, frames[frames.size - 1], next)
   claim is_history(chosen, frames) and frames == old frames + [old next]
 
   frames.push(next)

@@ -45,6 +45,22 @@ test "there's no update if today's copies don't fit" {
   expect story(played) == ["0 before: 3 0 0 0"]
 }
 
+test "with room to spare, the number of waves follows from the limits alone" {
+  for copies in [1, 2, 7, 12, 100] {
+    for extra in [0, 1, 2, 5, 100] {
+      for missing in [0, 1, 3, copies].filter(it => it <= copies and extra + it > 0) {
+        roomy = service(copies, [machine(:a, 200)])
+        played = Rollout(Settings { ..roomy, extra: whole(extra), missing: whole(missing) })
+
+        // Each wave replaces as many as both limits allow, but the first stops only the missing.
+        pace = extra + missing
+        waves = max(copies.ceil_div(pace), 1 + (copies - missing).ceil_div(pace))
+        expect (played.outcome, played.last().wave) == (:finishes, waves)
+      }
+    }
+  }
+}
+
 test "old copies stop evenly across the zones" {
   machines = [machine(:a, 1), machine(:a, 1), machine(:b, 1), machine(:b, 1)]
   played = Rollout(Settings { ..service(4, machines), missing: whole(2) })

@@ -29,16 +29,66 @@ pub spec fn stays_put(before: Fleet, now: Fleet) -> Bool {
   }
 }
 
+// No old copy is left, or stopping one more would break the missing limit.
+spec fn none_may_stop(chosen: Settings, state: Fleet) -> Bool {
+  state.old_serving() == 0 or state.serving() == chosen.copies - chosen.missing_copies()
+}
+
+// Every new copy that's wanted and that the extra limit allows has started, or waits because no
+// machine may take it.
+spec fn none_may_start(chosen: Settings, frame: Frame) -> Bool {
+  state = frame.fleet
+  wanted = chosen.copies - state.new_serving() - state.starting()
+  allowed = chosen.copies + chosen.extra_copies() - state.copies()
+  frame.waiting == min(wanted, allowed)
+    and (frame.waiting == 0 or state.has_no_room(chosen, :incoming))
+}
+
+spec fn is_finished(chosen: Settings, state: Fleet) -> Bool {
+  state.new_serving() == chosen.copies and state.copies() == chosen.copies
+}
+
+// An update begins with just today's copies, each of which is serving or has no place.
+pub spec fn is_beginning(chosen: Settings, frame: Frame) -> Bool {
+  frame.wave == 0
+    and frame.step == :before
+    and frame.fleet.copies() == frame.fleet.old_serving()
+    and frame.fleet.copies() + frame.waiting == chosen.copies
+}
+
+// A wave stops all the old copies that it may, starts all the new ones that it may, and waits for
+// those. It leaves out a step that has nothing to do. It's the last exactly if it starts nothing or
+// finishes the update, so there's no choice in how many waves there are.
+pub spec fn is_next_step(chosen: Settings, before: Frame, now: Frame) -> Bool {
+  state = now.fleet
+  opens_wave = before.step is :before | :ready
+  before.step != :end
+    and now.wave == before.wave + (if opens_wave { 1 } else { 0 })
+    and (state.stopping() > 0) == (now.step == :stop)
+    and (state.starting() > 0) == (now.step == :start)
+    and if before.step == :start {
+      now.step == (if is_finished(chosen, state) { :end } else { :ready })
+        and now.waiting == before.waiting
+    } else {
+      none_may_stop(chosen, state) and match now.step {
+        :stop => opens_wave and now.waiting == 0
+        :start | :end => none_may_start(chosen, now)
+        :before | :ready => false
+      }
+    }
+}
+
 // No old copy may stop, and no new one may start.
 pub spec fn is_stuck(chosen: Settings, state: Fleet) -> Bool {
-  (state.old_serving() == 0 or state.serving() == chosen.floor())
+  none_may_stop(chosen, state)
     and state.new_serving() < chosen.copies
-    and (state.copies() == chosen.ceiling() or state.has_no_room(chosen, :incoming))
+    and (state.copies() == chosen.copies + chosen.extra_copies()
+      or state.has_no_room(chosen, :incoming))
 }
 
 pub spec fn ends_in(chosen: Settings, state: Fleet, outcome: Outcome) -> Bool {
   match outcome {
-    :finishes => state.new_serving() == chosen.copies and state.copies() == chosen.copies
+    :finishes => is_finished(chosen, state)
     :stalls => is_stuck(chosen, state)
     :no_room => state.copies() < chosen.copies and state.has_no_room(chosen, :outgoing)
   }
