@@ -31,6 +31,12 @@ pub fn Fleet.new_serving(self) -> Int { @hosts.sum(it => it.new_serving) }
 pub fn Fleet.serving(self) -> Int { @old_serving() + @new_serving() }
 pub fn Fleet.copies(self) -> Int { @serving() + @stopping() + @starting() }
 
+// The claims on the limits use those totals, so this ties them to what the machines hold.
+pub proof fn totals_count_every_copy(state: Fleet) {
+  claim state.copies() == state.hosts.sum(copies_on)
+  claim state.serving() == state.hosts.sum(it => it.old_serving + it.new_serving)
+}
+
 pub fn Fleet.copies_in(self, zone: Zone) -> Int {
   claim result == zone_total(@hosts, zone)
 

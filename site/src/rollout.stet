@@ -61,6 +61,7 @@ pub type Rollout {
 pub fn Rollout.new(chosen: Settings) -> Rollout {
   claim result.settings == chosen
   claim terminates
+  claim never panics
 
   var state = Fleet.empty(chosen)
   waiting = chosen.copies - state.place(chosen, :outgoing, chosen.copies)
