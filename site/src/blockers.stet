@@ -107,28 +107,78 @@ pub proof fn never_places_more(chosen: Settings, other: Rollout, moment: Int) {
   prove every it in state.hosts { it.starting + it.new_serving <= room_on(chosen, it.machine) }
 }
 
+spec fn is_within(refused: Refusal, waived: Refusal) -> Bool {
+  (waived.is_full or not refused.is_full)
+    and (waived.is_taken or not refused.is_taken)
+    and (waived.is_ahead or not refused.is_ahead)
+}
+
+// Whether some machine would take the copy, if the rules that are true in `waived` were off.
+spec fn has_room_without(all: [Refusal], waived: Refusal) -> Bool {
+  any refused in all { is_within(refused, waived) }
+}
+
+spec fn also_waiving(waived: Refusal, rule: Blocker) -> Refusal {
+  Refusal {
+    is_full: waived.is_full or rule == :memory,
+    is_taken: waived.is_taken or rule == :sharing,
+    is_ahead: waived.is_ahead or rule == :spread,
+  }
+}
+
+// A rule of placement is in the way if waiving it would make room, either alone or along with
+// others that wouldn't be enough without it.
+spec fn is_in_the_way(all: [Refusal], rule: Blocker) -> Bool {
+  any others: Refusal {
+    not has_room_without(all, others) and has_room_without(all, also_waiving(others, rule))
+  }
+}
+
 // Whether `a` has only some of the reasons that `b` has.
 fn is_milder(a: Refusal, b: Refusal) -> Bool {
   a != b and a.is_full <= b.is_full and a.is_taken <= b.is_taken and a.is_ahead <= b.is_ahead
 }
 
+spec fn is_all_in_the_way(all: [Refusal], refused: Refusal) -> Bool {
+  (not refused.is_full or is_in_the_way(all, :memory))
+    and (not refused.is_taken or is_in_the_way(all, :sharing))
+    and (not refused.is_ahead or is_in_the_way(all, :spread))
+}
+
+proof fn mildest_is_in_the_way(all: [Refusal], refused: Refusal) {
+  require all.has(refused) and every other in all { not is_milder(other, refused) }
+  claim is_all_in_the_way(all, refused)
+
+  // Waiving all but one of this machine's reasons would only open a machine with milder ones.
+  prove if refused.is_full {
+    not has_room_without(all, Refusal { ..refused, is_full: false })
+  }
+
+  prove if refused.is_taken {
+    not has_room_without(all, Refusal { ..refused, is_taken: false })
+  }
+
+  prove if refused.is_ahead {
+    not has_room_without(all, Refusal { ..refused, is_ahead: false })
+  }
+}
+
 // If every machine is full, it's no help to hear that some are in the wrong zone too. So this
 // leaves out a machine that has all of another's reasons and more.
 fn mildest(all: [Refusal]) -> Refusal {
-  claim if all.size > 0 and all.all(it => not it.is_empty()) { not result.is_empty() }
-  claim if result.is_full {
-    any it in all { it.is_full }
-  }
-
-  claim if result.is_taken {
-    any it in all { it.is_taken }
-  }
-
-  claim if result.is_ahead {
-    any it in all { it.is_ahead }
+  claim result.is_full == is_in_the_way(all, :memory)
+  claim result.is_taken == is_in_the_way(all, :sharing)
+  claim result.is_ahead == is_in_the_way(all, :spread)
+  claim if all.all(it => not it.is_empty()) {
+    every it in all {
+      (it.is_full and result.is_full)
+        or (it.is_taken and result.is_taken)
+        or (it.is_ahead and result.is_ahead)
+    }
   }
 
   kept = all.filter(it => not all.any(other => is_milder(other, it)))
+  prove every it in kept { is_all_in_the_way(all, it) } by { mildest_is_in_the_way(all, it) }
   Refusal {
     is_full: kept.any(it => it.is_full),
     is_taken: kept.any(it => it.is_taken),
@@ -137,35 +187,55 @@ fn mildest(all: [Refusal]) -> Refusal {
 }
 
 pub fn find(played: Rollout) -> List<Blocker> {
+  spec end = played.frames[played.frames.size - 1]
+  spec refused = refusals(played.settings, end)
+
   // An update that doesn't finish always names a setting.
   claim result.is_empty() == (played.outcome == :finishes)
+
+  // It names each setting that's in the way at its last moment, and no other.
+  claim if played.outcome != :finishes {
+    result.has(:memory) == is_in_the_way(refused, :memory)
+      and result.has(:sharing) == is_in_the_way(refused, :sharing)
+      and result.has(:spread) == is_in_the_way(refused, :spread)
+  }
+
+  claim result.has(:extra)
+    == (played.outcome == :stalls
+      and end.fleet.copies() == played.settings.copies + played.settings.extra_copies())
+  claim result.has(:missing) == (played.outcome == :stalls and end.fleet.old_serving() > 0)
+  claim if played.outcome == :no_room { result.has(:copies) }
+  claim if played.outcome == :stalls {
+    result.has(:copies) == (room_for_new(played.settings) < played.settings.copies)
+  }
+
+  // Nothing is hidden. If no machine may take the copy, each breaks a rule that's named.
+  claim if played.outcome != :finishes and refused.all(it => not it.is_empty()) {
+    every it in refused {
+      (it.is_full and result.has(:memory))
+        or (it.is_taken and result.has(:sharing))
+        or (it.is_ahead and result.has(:spread))
+    }
+  }
 
   // It never sends anyone to change a setting that's refusing nothing.
   claim if result.has(:sharing) { played.settings.is_one_per_machine }
   claim if result.has(:spread) { played.settings.spread == :strict }
-  claim if result.has(:extra) { played.last().fleet.copies() == played.settings.ceiling() }
-  claim if result.has(:missing) { played.last().fleet.serving() == played.settings.floor() }
+  claim if result.has(:extra) { played.settings.extra_copies() == 0 }
+  claim if result.has(:missing) { end.fleet.serving() == played.settings.floor() }
   claim if result.has(:memory) {
-    any it in played.last().fleet.hosts { it.free() < it.memory_of(version_at(played.last())) }
-  }
-
-  claim if played.outcome == :stalls {
-    result.has(:copies) == (room_for_new(played.settings) < played.settings.copies)
+    any it in end.fleet.hosts { left_after_next(end, it) < 0 }
   }
 
   var found = List<Blocker>()
   if played.outcome == :finishes { return found }
 
   (chosen, state) = (played.settings, played.last().fleet)
-  if state.copies() == chosen.ceiling() {
-    found.push(:extra)
-  } else {
-    reasons = mildest(refusals(chosen, played.last()))
-    if reasons.is_full { found.push(:memory) }
-    if reasons.is_taken { found.push(:sharing) }
-    if reasons.is_ahead { found.push(:spread) }
-  }
-
+  reasons = mildest(refusals(chosen, played.last()))
+  if reasons.is_full { found.push(:memory) }
+  if reasons.is_taken { found.push(:sharing) }
+  if reasons.is_ahead { found.push(:spread) }
+  if state.copies() == chosen.ceiling() { found.push(:extra) }
   if played.outcome == :stalls and state.old_serving() > 0 { found.push(:missing) }
   if played.outcome == :no_room or room_for_new(chosen) < chosen.copies { found.push(:copies) }
   found

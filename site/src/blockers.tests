@@ -11,6 +11,14 @@ test "with no extra and none missing, the machines aren't to blame" {
   expect named(Settings { ..service(2, [machine(:a, 8)]), extra: whole(0) }) == [:extra, :missing]
 }
 
+test "limits of zero don't hide what every machine would refuse the copy for" {
+  chosen = Settings { ..service(2, [machine(:a, 4), machine(:b, 4)]), extra: whole(0) }
+
+  // No change to the limits or the number of copies could let this one finish.
+  expect named(Settings { ..chosen, new_memory: 8192 }) == [:memory, :extra, :missing, :copies]
+  expect named(Settings { ..chosen, is_one_per_machine: true }) == [:sharing, :extra, :missing]
+}
+
 test "a reason that only adds to another isn't named" {
   // The small machine is full, but it would be refused for having a copy anyway.
   chosen = service(2, [machine(:a, 8), machine(:b, 1)])

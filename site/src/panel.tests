@@ -8,7 +8,7 @@ test "a change redraws the update, moves the blocking marks and survives a reloa
   tab = open_tab(full_machine)
   expect tab.texts(css(".blocking .label")) == ["New copy's memory", "Missing"]
   tab.click("Lower: Extra")
-  expect tab.texts(css(".blocking .label")) == ["Extra", "Missing"]
+  expect tab.texts(css(".blocking .label")) == ["New copy's memory", "Extra", "Missing"]
   expect tab.is_disabled("Lower: Extra")
   tab.press_in("Missing", "up")
   wait(400ms)

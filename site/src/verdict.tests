@@ -49,6 +49,7 @@ test "the rules of placement are explained with their numbers" {
 test "it says so when no single change is enough" {
   tab = open_tab("{full_machine}&new=8192&extra=0")
   expect tab.has_text(css(".fixes"), "No single change")
+  expect tab.has_text(css(".blockers"), "A new copy needs 8 GiB, which isn't free on any machine.")
   expect tab.has_text(css(".blockers"), "gone, these machines take only 0 of the 4.")
 }
 
