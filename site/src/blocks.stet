@@ -38,20 +38,53 @@ spec fn has_every_copy(blocks: [Block], held: Host) -> Bool {
 // `height` is the number of MiB that the machine's whole height stands for.
 pub data Layout { blocks: List<Block>, height: Int }
 
-// A block is never drawn thinner than a `sliver`, or it wouldn't show. If a full machine has no
-// room for that, all of its blocks are squeezed a little.
-pub fn lay_out(held: Host, sliver: Int) -> Layout {
+spec fn memory_each(held: Host, kind: Kind) -> Int {
+  match kind {
+    :old_serving | :stopping => held.old_memory
+    :starting | :new_serving => held.new_memory
+    :reserved => held.machine.reserved
+  }
+}
+
+// The MiB that are sure to cover a pixel, even when squeezed. That relies on stage.css, where the
+// tallest machine has at least 152 pixels, and every machine at least 24.
+fn sliver_of(capacity: Int, tallest: Int) -> Int { min(tallest / 128, capacity.ceil_div(20)) }
+
+// A block is never drawn thinner than a sliver, or it wouldn't show. If a full machine has no
+// room for that, all of its blocks are squeezed a little. `tallest` is the largest machine's MiB.
+pub fn lay_out(held: Host, tallest: Int) -> Layout {
+  spec capacity = held.machine.gib * 1024
+  spec filled = result.blocks.sum(it => it.size)
+
   claim has_every_copy(result.blocks, held)
-  claim is_stacked(result.blocks, result.blocks.sum(it => it.size))
-  claim every it in result.blocks { it.size == max(it.count * it.memory, sliver) }
+  claim is_stacked(result.blocks, filled)
+  claim every it in result.blocks { it.count > 0 and it.memory == memory_each(held, it.kind) }
+
+  // A block is as thick as its memory, or is thickened to at most a 128th of the largest machine
+  // and a 20th of its own. No block is thinner than both of those.
+  claim every it in result.blocks {
+    it.size == it.count * it.memory
+      or (it.size > it.count * it.memory
+        and it.size * 128 <= tallest
+        and (it.size - 1) * 20 < capacity)
+  }
+
+  claim every it in result.blocks { (it.size + 1) * 128 > tallest or it.size * 20 >= capacity }
 
   // Nothing is drawn above the top of the machine.
   claim every it in result.blocks { it.bottom + it.size <= result.height }
 
   // The scale is the machine's capacity, and gives way only to thickened blocks.
-  claim result.height == max(held.machine.gib * 1024, result.blocks.sum(it => it.size))
-  claim memory_in(result.blocks) == held.used() <= held.machine.gib * 1024
+  claim result.height == max(capacity, filled)
+  claim memory_in(result.blocks) == held.used() <= capacity
 
+  // However many copies there are, it gives way by less than a fifth, and by no more than a 32nd of
+  // the largest machine.
+  claim if result.height > capacity {
+    (result.height - capacity) * 5 < capacity and (result.height - capacity) * 32 <= tallest
+  }
+
+  sliver = sliver_of(held.machine.capacity(), tallest)
   var blocks = List<Block>(), top = 0
   if held.machine.reserved > 0 {
     pile(edit blocks, edit top, :reserved, 1, held.machine.reserved, sliver)
@@ -66,14 +99,25 @@ pub fn lay_out(held: Host, sliver: Int) -> Layout {
 
 spec fn memory_in(blocks: [Block]) -> Int { blocks.sum(it => it.count * it.memory) }
 
+spec fn thickness(count: Int, memory: Int, sliver: Int) -> Int {
+  if count == 0 { 0 } else { max(count * memory, sliver) }
+}
+
 // A copy of fewer slivers than this would have little color left inside an outline.
 const least_outlined_slivers = 5
 
 fn pile(edit blocks: List<Block>, edit top: Int, kind: Kind, count: Int, memory: Int, sliver: Int) {
   proved require is_stacked(blocks, top) and top >= 0 and count >= 0 and memory > 0
-  proved require every it in blocks { it.size == max(it.count * it.memory, sliver) }
   claim is_stacked(blocks, top) and top >= 0
-  claim every it in blocks { it.size == max(it.count * it.memory, sliver) }
+  claim every it in blocks {
+    (old blocks).has(it)
+      or (it.kind == kind
+        and it.count > 0
+        and it.memory == memory
+        and it.size == max(it.count * memory, sliver))
+  }
+
+  claim top == old top + thickness(count, memory, sliver)
   claim memory_in(blocks) == old memory_in(blocks) + count * memory
   claim every other: Kind {
     count_of(blocks, other) == count_of(old blocks, other) + (if other == kind { count } else { 0 })
@@ -82,6 +126,9 @@ fn pile(edit blocks: List<Block>, edit top: Int, kind: Kind, count: Int, memory:
   is_band = memory < least_outlined_slivers * sliver
   var done = 0
   while done < count {
+    invariant top == old top + thickness(done, memory, sliver)
+    invariant not is_band or done == 0 or done == count
+
     joined = if is_band { count - done } else { 1 }
     size = max(joined * memory, sliver)
     blocks.push(Block { kind, count: joined, memory, is_band, bottom: top, size })

@@ -19,7 +19,7 @@ h3 span { color: var(--muted-foreground); font-weight: 400 }
 .reasons { display: grid; place-content: start center; gap: 2px; min-height: 1.5rem; margin-top: 2px }
 .reasons .badge { justify-content: center; font-size: 0.6875rem; white-space: normal }
 
-/* `sliver` in stage.stet relies on the least heights of a bay and of a tank. */
+/* `sliver_of` in blocks.stet relies on the least heights of a bay and of a tank. */
 .bay { display: flex; align-items: end; height: clamp(11.5rem, 100dvh - 38.5rem, 22rem) }
 
 /* The wall is a shadow and not a border, so that all of the height stands for memory. */

@@ -61,10 +61,6 @@ const least_labeled_percent = 7.0
 // Below this, a small screen crops the label, so the copies are counted under the machine.
 const least_legible_percent = 10.0
 
-// The MiB that are sure to cover a pixel, even when squeezed. That relies on stage.css, where the
-// tallest machine has at least 152 pixels, and every machine at least 24.
-fn sliver(capacity: Int, tallest: Int) -> Int { min(tallest / 128, capacity.ceil_div(20)) }
-
 fn describe(block: Block) -> Text {
   times = if block.count > 1 { "{block.count} × " } else { "" }
   "{block.kind.label}, {times}{words.memory(block.memory)}"
@@ -72,7 +68,7 @@ fn describe(block: Block) -> Text {
 
 // All machines are drawn to one scale, which is set by the `tallest`.
 view MachineTank(name: Str, held: Host, tallest: Int, reasons: List<Text>) {
-  live layout = blocks.lay_out(held, sliver(held.machine.capacity(), tallest))
+  live layout = blocks.lay_out(held, tallest)
 
   <div class="machine" role="group" aria-label="Machine {name}">
     <div class="bay">
