@@ -71,6 +71,9 @@ pub fn lay_out(held: Host, tallest: Int) -> Layout {
 
   claim every it in result.blocks { (it.size + 1) * 128 > tallest or it.size * 20 >= capacity }
 
+  // Copies only join into a band if each is under a 25th of the largest machine.
+  claim every it in result.blocks { it.count == 1 or it.memory * 25 < tallest }
+
   // Nothing is drawn above the top of the machine.
   claim every it in result.blocks { it.bottom + it.size <= result.height }
 
@@ -117,6 +120,10 @@ fn pile(edit blocks: List<Block>, edit top: Int, kind: Kind, count: Int, memory:
         and it.size == max(it.count * memory, sliver))
   }
 
+  claim if memory >= least_outlined_slivers * sliver {
+    every it in blocks { (old blocks).has(it) or it.count == 1 }
+  }
+
   claim top == old top + thickness(count, memory, sliver)
   claim memory_in(blocks) == old memory_in(blocks) + count * memory
   claim every other: Kind {
@@ -150,8 +157,45 @@ table group_of(kind: Kind) -> Str {
   :reserved                 => "other"
 }
 
+// A block that's lower than this has no room for a line of text.
+const least_labeled_percent = 7
+
+// Below this, a small screen crops the label, so the copies are counted under the machine.
+const least_legible_percent = 10
+
+pub fn Block.has_label(self, tallest: Int) -> Bool {
+  @kind != :reserved and @memory * 100 >= tallest * least_labeled_percent
+}
+
+pub fn needs_tally(held: Host, tallest: Int) -> Bool {
+  claim result == (held.old_memory * 10 < tallest or held.new_memory * 10 < tallest)
+
+  min(held.old_memory, held.new_memory) * 100 < tallest * least_legible_percent
+}
+
+// Where a machine has no counts under it, each of its copies has a block and a label to itself.
+pub proof fn copies_can_be_counted(held: Host, tallest: Int) {
+  require not needs_tally(held, tallest)
+  claim every it in lay_out(held, tallest).blocks {
+    it.kind == :reserved or (it.count == 1 and it.has_label(tallest))
+  }
+}
+
+spec fn copies_of(held: Host, kind: Kind) -> Int {
+  match kind {
+    :old_serving => held.old_serving
+    :stopping => held.stopping
+    :starting => held.starting
+    :new_serving => held.new_serving
+    :reserved => 0
+  }
+}
+
 // How many copies are in each state, leaving out the states that have none.
 pub fn tally(held: Host) -> List<(Kind, Int)> {
+  claim result
+    == Kind.all.filter(kind => copies_of(held, kind) > 0).map(kind => (kind, copies_of(held, kind)))
+
   all: List<(Kind, Int)> = [
     (:old_serving, held.old_serving),
     (:stopping, held.stopping),

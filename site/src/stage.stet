@@ -55,12 +55,6 @@ pub view Legend() {
 
 fn percent(part: Int, whole: Int) -> F64 { F64(part * 100) / F64(whole) }
 
-// A block that's lower than this has no room for a line of text.
-const least_labeled_percent = 7.0
-
-// Below this, a small screen crops the label, so the copies are counted under the machine.
-const least_legible_percent = 10.0
-
 fn describe(block: Block) -> Text {
   times = if block.count > 1 { "{block.count} × " } else { "" }
   "{block.kind.label}, {times}{words.memory(block.memory)}"
@@ -82,7 +76,7 @@ view MachineTank(name: Str, held: Host, tallest: Int, reasons: List<Text>) {
             aria-label={describe(block)}
             data-tip={describe(block)}
           >
-            if block.kind != :reserved and percent(block.memory, tallest) >= least_labeled_percent {
+            if block.has_label(tallest) {
               <p><b>{block.kind.label}</b><span>{words.memory(block.memory)}</span></p>
             }
           </li>
@@ -91,7 +85,7 @@ view MachineTank(name: Str, held: Host, tallest: Int, reasons: List<Text>) {
     </div>
     <p class="name"><b>{name}</b>" {held.machine.gib} GiB"</p>
     <p class="free">"{words.free_memory(held.free())} free"</p>
-    if percent(min(held.old_memory, held.new_memory), tallest) < least_legible_percent {
+    if blocks.needs_tally(held, tallest) {
       <Tally held={held}/>
     }
     <div class="reasons">
