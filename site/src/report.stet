@@ -18,11 +18,44 @@ pub data Wave {
 
 pub Wave is fields.Fields
 
+// Whether a row gives the figures of these moments, which are all those of one wave.
+spec fn sums_up(row: Wave, frames: [Frame]) -> Bool {
+  frames.size > 0
+    and row.stopped == frames.sum(it => it.fleet.stopping())
+    and row.started == frames.sum(it => it.fleet.starting())
+    and (every it in frames {
+      row.lowest <= it.fleet.serving() and it.fleet.copies() <= row.peak
+    })
+    and (any it in frames { row.lowest == it.fleet.serving() })
+    and (any it in frames { row.peak == it.fleet.copies() })
+    and row.unplaced == frames[frames.size - 1].waiting
+    and row.updated == frames[frames.size - 1].fleet.new_serving()
+}
+
 pub fn waves(played: Rollout) -> List<Wave> {
+  spec chosen = played.settings
+
+  // There's a row for each wave, in order, and none is left out.
+  claim every at, row in result {
+    row.number == at + 1 and sums_up(row, played.frames.filter(it => it.wave == at + 1))
+  }
+
+  claim every frame in played.frames { frame.wave <= result.size }
+
+  // No row shows a limit broken, and the sheet's table has room for all of them on one page.
+  claim every row in result {
+    row.lowest >= chosen.copies - chosen.missing_copies()
+      and row.peak <= chosen.copies + chosen.extra_copies()
+  }
+
+  claim result.size <= chosen.copies + 1
+
   List.filled_by(played.last().wave, at => summarize(played.frames.filter(it => it.wave == at + 1)))
 }
 
 fn summarize(frames: [Frame]) -> Wave {
+  claim sums_up(result, frames) and result.number == frames[frames.size - 1].wave
+
   end = frames[frames.size - 1]
   Wave {
     number: end.wave,

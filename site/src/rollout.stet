@@ -40,6 +40,7 @@ spec fn is_at_rest(chosen: Settings, state: Fleet, frames: [Frame]) -> Bool {
     and frames[frames.size - 1].fleet == state
 }
 
+// Whether this is the wave that comes after the `last` moment.
 spec fn is_due(wave: Int, last: Frame) -> Bool {
   last.step is :before | :ready and last.wave == wave - 1
 }
@@ -57,6 +58,7 @@ pub type Rollout {
   claim every frame in @frames { keeps_spread(@settings, frame) }
   claim every at in 1..@frames.size { stays_put(@frames[at - 1].fleet, @frames[at].fleet) }
   claim every at in 1..@frames.size { is_next_step(@settings, @frames[at - 1], @frames[at]) }
+  claim @frames[@frames.size - 1].wave <= @settings.copies + 1
 
 pub fn Rollout.new(chosen: Settings) -> Rollout {
   claim result.settings == chosen
@@ -74,6 +76,7 @@ pub fn Rollout.new(chosen: Settings) -> Rollout {
   while play_wave(chosen, wave, edit state, edit frames) {
     // Each wave begins within the limits, and only leads to another if it started a new copy.
     invariant is_at_rest(chosen, state, frames) and is_due(wave, frames[frames.size - 1])
+    invariant wave <= state.new_serving() + 1
 
     decreases chosen.copies - state.new_serving()
 
@@ -94,6 +97,7 @@ fn play_wave(chosen: Settings, wave: Int, edit state: Fleet, edit frames: List<F
   proved require is_due(wave, frames[frames.size - 1])
   claim is_at_rest(chosen, state, frames)
   claim frames[frames.size - 1].step == (if result { :ready } else { :end })
+  claim frames[frames.size - 1].wave == wave
   claim if result { state.new_serving() > old state.new_serving() }
   claim result or is_replaced(chosen, state) or is_stuck(chosen, state)
 
