@@ -1,4 +1,6 @@
-import ./settings { Limit, Machine, Settings, Spread, Zone }
+import random
+
+import ./settings { Limit, Machine, Settings, Spread, Zone, max_copies, max_machines, max_memory }
 
 pub fn machine(zone: Zone, gib: Int, reserved: Int = 0) -> Machine {
   Machine { zone, gib, reserved }
@@ -45,4 +47,38 @@ pub fn Sample.settings(self) -> Settings {
     missing: if @is_percent { percent(@limits.1 * 25) } else { whole(@limits.1) },
     is_unlucky: @is_unlucky,
   }
+}
+
+// Settings of any size that the page takes, often the largest. The copies' memory is chosen to
+// nearly fill the machines, since an update with room to spare never stalls.
+pub fn full_size(seed: u32) -> Settings {
+  var rng = random.new(seed)
+  (zones, largest) = (1 + rng.below(4), [2, 16, 64, 1024][rng.below(4)])
+  machines = List.filled_by(often_the_most(edit rng, max_machines), _ => {
+    gib = 1 + rng.below(largest)
+    machine(Zone.all[rng.below(zones)], gib, reserved: rng.below(gib * 512))
+  })
+
+  is_one_per_machine = rng.below(5) == 0
+  copies = often_the_most(edit rng, if is_one_per_machine { machines.size } else { max_copies })
+  share = machines.sum(it => it.gib * 1024 - it.reserved) / copies
+  Settings {
+    machines,
+    copies,
+    old_memory: (share * (20 + rng.below(90)) / 100).clamp(1, max_memory),
+    new_memory: (share * (30 + rng.below(80)) / 100).clamp(1, max_memory),
+    spread: Spread.all[rng.below(3)],
+    max_lead: [1, 2, 5, 100][rng.below(4)],
+    is_one_per_machine,
+    extra: any_limit(edit rng),
+    missing: any_limit(edit rng),
+    is_unlucky: rng.below(2) == 0,
+  }
+}
+
+fn often_the_most(edit rng: random.Rng, most: Int) -> Int { min(1 + rng.below(2 * most), most) }
+
+fn any_limit(edit rng: random.Rng) -> Limit {
+  amount = rng.below([2, 4, 30, 101][rng.below(4)])
+  if rng.below(2) == 0 { whole(amount) } else { percent(amount) }
 }

@@ -1,4 +1,5 @@
-import ./helpers { Sample, machine, percent, service, whole }
+import ./helpers { Sample, full_size, machine, percent, service, whole }
+import ./model { Placed, State }
 import ./settings { Zone }
 
 // Each frame is its wave and step, and then the old, stopping, starting and new copies.
@@ -107,4 +108,41 @@ test "every copy is placed within the rules of sharing and spread" (sample: Samp
       }
     }
   }
+}
+
+fn expect_as_modeled(played: Rollout) {
+  modeled = model.play(played.settings)
+  expect (played.outcome.name, played.frames.size) == (modeled.outcome, modeled.moments.size)
+  for moment, frame in played.frames {
+    expected = modeled.moments[moment]
+    expect (frame.wave, frame.step.name, frame.waiting)
+      == (expected.wave, expected.step, expected.waiting)
+    for at, it in frame.fleet.hosts {
+      counts = State.all.map(
+        state => expected.copies.count(placed => placed == Placed { machine: at, state })
+      )
+      expect counts == [it.old_serving, it.stopping, it.starting, it.new_serving]
+    }
+  }
+}
+
+test "every moment of a small update is as the plain model has it" (sample: Sample) {
+  expect_as_modeled(Rollout(sample.settings()))
+}
+
+test "every moment of a large update is as the plain model has it" (seed: u32) {
+  expect_as_modeled(Rollout(full_size(seed)))
+}
+
+test "100 copies on 24 machines are as modeled, with each outcome, spread and order" {
+  var seen = Set<(Outcome, settings.Spread, Bool)>()
+  for seed in 0..600 {
+    chosen = full_size(u32(seed))
+    if chosen.copies < 100 or chosen.machines.size < 24 { continue }
+    played = Rollout(chosen)
+    expect_as_modeled(played)
+    seen.add((played.outcome, chosen.spread, chosen.is_unlucky))
+  }
+
+  expect seen.size == 3 * 3 * 2
 }
