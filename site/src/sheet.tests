@@ -1,5 +1,7 @@
 import test_tabs { BrowserTab, css, open_tab }
 
+import ./link
+import ./model
 import ./tab_helpers { enter, full_machine }
 
 with test_tabs
@@ -84,6 +86,16 @@ test "the copy and the download of a stalled sheet name what blocks it" {
 test "the longest update has all of its waves on the sheet, and one that can't begin has none" {
   expect open_sheet("{full_machine}&copies=100&machines=a-128-0").count(css("tbody tr")) == 101
   expect open_sheet("{full_machine}&copies=100").count(css("tbody tr")) == 0
+}
+
+test "the table has the plain model's rows, for 100 copies on 24 machines" {
+  machines = List.filled(6, "a-16-900_b-12-700_c-16-3000_d-8-0").join("_")
+  (memory, outcome) = each((2500, "finishes"), (2900, "stalls"))
+  query = "copies=100&old=2300&new={memory}&machines={machines}&extra=pc15&missing=3"
+  modeled = model.play(link.parse(query) else panic("the link is mistyped"))
+  expect modeled.outcome == outcome
+  expect open_sheet("/?{query}").texts(css("tbody :is(td, th)"))
+    == modeled.rows.flat_map(row => row.map(it => "{it}"))
 }
 
 test "the Markdown follows copies that end up on other machines" {

@@ -1,0 +1,29 @@
+import ./helpers { Sample, full_size }
+import ./model
+
+fn expect_rows_as_modeled(chosen: Settings) {
+  (text, rows) = (markdown(Rollout(chosen)), model.play(chosen).rows)
+  written = text.lines().filter(it => it.starts_with("| ") and not it.starts_with("| Wave"))
+  expect written.map(it => "{it}") == rows.map(row => "| {row.map(it => "{it}").join(" | ")} |")
+
+  // The figures at the top agree with the rows.
+  if rows.last() is some(last) {
+    (lowest, peak) =
+      (rows.map(row => row[4]).sorted()[0], rows.map(row => row[5]).sorted()[rows.size - 1])
+    expect text.contains("- Lowest capacity: {lowest} of {chosen.copies} (")
+    expect text.contains("- Most at once: {peak} cop")
+    expect text.contains("- Updated: {last[6]} of {chosen.copies}\n")
+  }
+}
+
+test "a small update's sheet has the plain model's figures" (sample: Sample) {
+  expect_rows_as_modeled(sample.settings())
+}
+
+test "a large update's sheet has the plain model's figures" (seed: u32) {
+  expect_rows_as_modeled(full_size(seed))
+}
+
+test "the sheet has the plain model's figures for any settings at all" (chosen: Settings) {
+  expect_rows_as_modeled(chosen)
+}
