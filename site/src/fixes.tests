@@ -1,4 +1,5 @@
-import ./helpers { Sample, machine, percent, service, whole }
+import ./helpers { Sample, full_size, machine, percent, service, whole }
+import ./model
 
 test "a full machine has five ways out, each as small as it can be" {
   expect find(service(4, [machine(:a, 4), machine(:b, 1, reserved: 512)])) == [
@@ -44,4 +45,23 @@ test "one missing copy fewer than is suggested would stall" (sample: Sample) {
       expect Rollout(Settings { ..sample.settings(), missing: whole(count - 1) }).outcome == :stalls
     }
   }
+}
+
+fn finishes(chosen: Settings) -> Bool { model.play(chosen).outcome == "finishes" }
+
+test "at full size, each fix works, and a setting is offered if easing it fully would" (seed: u32) {
+  chosen = full_size(seed)
+  offered = find(chosen)
+  if finishes(chosen) {
+    expect offered == []
+    return
+  }
+
+  expect offered.all(change => finishes(change.applied_to(chosen)))
+  expect offered.any(it => it is :allow_extra(_))
+    == finishes(Settings { ..chosen, extra: percent(100) })
+  expect offered.any(it => it is :allow_missing(_))
+    == finishes(Settings { ..chosen, missing: percent(100) })
+  expect offered.has(:prefer_spread) == finishes(Settings { ..chosen, spread: :prefer })
+  expect offered.has(:share_machines) == finishes(Settings { ..chosen, is_one_per_machine: false })
 }
