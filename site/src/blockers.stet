@@ -89,7 +89,15 @@ spec fn gains_nothing(chosen: Settings, frame: Frame, held: Host, below: NearMis
 // this, since it's named by itself.
 pub fn room_for_new(chosen: Settings) -> Int { chosen.machines.sum(it => room_on(chosen, it)) }
 
+spec fn can_hold(chosen: Settings, machine: Machine, count: Int) -> Bool {
+  machine.reserved + count * chosen.new_memory <= machine.gib * 1024
+    and (count <= 1 or not chosen.is_one_per_machine)
+}
+
 fn room_on(chosen: Settings, machine: Machine) -> Int {
+  // That many do fit, and one more wouldn't.
+  claim can_hold(chosen, machine, result) and not can_hold(chosen, machine, result + 1)
+
   fitting = (machine.capacity() - machine.reserved) / chosen.new_memory
   if chosen.is_one_per_machine { min(fitting, 1) } else { fitting }
 }
