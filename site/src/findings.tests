@@ -1,6 +1,8 @@
 import ./fleet { Fleet }
-import ./helpers { Sample, machine }
+import ./helpers { Sample, machine, service }
 import ./host { Host, Version }
+import ./model
+import ./settings { Settings }
 
 fn refill(edit held: Host, version: Version, count: Int) {
   for _ in 0..count {
@@ -46,4 +48,33 @@ test "the machine that's named would take the copy, and none would with less" (s
   for fact in blocking(played).filter(it => it.label == Blocker.memory.label) {
     expect fact.text.cut_text(". ").1 == advice_by_trial(played)
   }
+}
+
+test "a machine with just enough memory isn't counted among those that lack it" {
+  chosen = Settings { ..service(3, [machine(:a, 3), machine(:b, 1)]), spread: :strict }
+  expect blocking(Rollout(chosen))[0].text.contains("which isn't free on 1 machine of 2.")
+}
+
+test "there's a caution exactly when this order finishes and the other one doesn't" {
+  var warned_orders = Set<Bool>()
+  for first in 1..=8 {
+    for second in 1..=8 {
+      growing = Settings {
+        ..service(4, [machine(:a, first), machine(:b, second)]),
+        new_memory: 2048,
+      }
+
+      for is_unlucky in [false, true] {
+        chosen = Settings { ..growing, is_unlucky }
+        other = Settings { ..growing, is_unlucky: not is_unlucky }
+        is_warned = cautions(Rollout(chosen)).any(it => it.contains("in another order"))
+        expect is_warned
+          == (model.play(chosen).outcome == "finishes" and model.play(other).outcome == "stalls")
+        if is_warned { warned_orders.add(is_unlucky) }
+      }
+    }
+  }
+
+  // Either order can be the one that finishes.
+  expect warned_orders.size == 2
 }

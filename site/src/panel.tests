@@ -59,6 +59,20 @@ test "the rules of placement show on the machines that they close" {
   expect tab.texts(css(".reasons .badge")) == ["has a copy", "1 GiB short", "has a copy"]
 }
 
+test "each setting that a stall names is marked, and no other" {
+  (changed, marked) = each(
+    ("copies=1&alone=yes", "Missing, One copy per machine"),
+    ("copies=1&extra=0", "Extra, Missing"),
+    ("new=2048&missing=4", "Number of copies, New copy's memory, Machines"),
+    (
+      "copies=3&machines=a-8-0_b-1-0&spread=strict",
+      "New copy's memory, Missing, Machines, Zone spread, Largest lead",
+    ),
+  )
+  tab = open_tab("{full_machine}&{changed}")
+  expect tab.texts(css(".panel :is(.label, h2):has(.mark)")).join(", ") == marked
+}
+
 test "a change while it's playing stops the playing" {
   tab = open_tab("/")
   tab.type("Moment of the update", "15")

@@ -61,6 +61,11 @@ const small_copies =
 fn part_of(name: Str, selector: Str) -> Text { css("[aria-label='Machine {name}'] {selector}") }
 fn tally(tab: BrowserTab, name: Str) -> List<Text> { tab.texts(part_of(name, ".tally li")) }
 
+test "a copy's label gives its own state and memory" {
+  expect open_tab("/").texts(part_of("B1", ".block :is(b, span)"))
+    == ["Old", "3 GiB", "New", "4 GiB"]
+}
+
 test "small copies join into a band for each state, and are counted under their machine" {
   tab = open_tab(small_copies)
   tab.set_reduced_motion(true)
@@ -68,6 +73,7 @@ test "small copies join into a band for each state, and are counted under their 
   expect tally(tab, "A1") == ["7 old", "5 new"]
   expect tally(tab, "B1") == ["8 old", "5 new"] and tally(tab, "C1") == ["8 old", "5 new"]
   expect tab.texts(css(".free")) == ["12.37 GiB free", "12.12 GiB free", "12.12 GiB free"]
+  expect tab.name_of(part_of("A1", ".band.is-old_serving")) == "Old, 7 × 256 MiB"
 
   // In eighths of a GiB, 1.75 GiB is 14 and 1.875 GiB is 15.
   eighth = tab.bounding_box(part_of("A1", ".tank")).height / 512.0
