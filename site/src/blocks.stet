@@ -133,6 +133,7 @@ fn pile(edit blocks: List<Block>, edit top: Int, kind: Kind, count: Int, memory:
   is_band = memory < least_outlined_slivers * sliver
   var done = 0
   while done < count {
+    // Only a band is ever thickened, and it takes all the copies at once.
     invariant top == old top + thickness(done, memory, sliver)
     invariant not is_band or done == 0 or done == count
 

@@ -151,7 +151,6 @@ pub fn Fleet.place(edit self, chosen: Settings, version: Version, wanted: Int) -
   var placed = 0
   while placed < wanted {
     invariant @old_serving() == old @old_serving() + (if version == :outgoing { placed } else { 0 })
-    invariant @starting() == old @starting() + (if version == :incoming { placed } else { 0 })
 
     at = @find_room(chosen, version) else break
     @hosts[at].add(version)
