@@ -34,6 +34,35 @@ test "fewer copies are offered even where a single one would stall" {
   expect find(chosen).has(:run_fewer(4))
 }
 
+test "one missing copy is offered even where letting them all go would stall" {
+  chosen = Settings {
+    ..service(6, [
+      machine(:b, 16, reserved: 1536),
+      machine(:c, 8, reserved: 1536),
+      machine(:c, 6, reserved: 1536),
+    ]),
+    old_memory: 1536,
+    new_memory: 3584,
+    spread: :strict,
+    extra: whole(2),
+  }
+
+  expect find(chosen).has(:allow_missing(1))
+}
+
+test "two extra copies are offered even where six would stall" {
+  chosen = Settings {
+    ..service(6, [machine(:a, 6, reserved: 1024), machine(:b, 16, reserved: 1024), machine(:c, 6)]),
+    old_memory: 512,
+    new_memory: 3072,
+    spread: :strict,
+    max_lead: 2,
+    extra: whole(0),
+  }
+
+  expect find(chosen).has(:allow_extra(2))
+}
+
 test "sometimes no single change is enough" {
   chosen = Settings { ..service(2, [machine(:a, 2)]), new_memory: 4096, extra: whole(0) }
   expect find(chosen) == []
