@@ -99,7 +99,29 @@ fn proposals(chosen: Settings) -> List<Change?> {
 }
 
 pub fn find(chosen: Settings) -> List<Change> {
+  spec is_blocked = Rollout(chosen).outcome != :finishes
+
   claim every change in result { Rollout(change.applied_to(chosen)).outcome == :finishes }
+
+  // If a higher limit or fewer copies would do, that's offered, or a smaller change of the same
+  // kind.
+  claim every count in chosen.extra_copies() + 1..=chosen.copies {
+    if is_blocked and works(:allow_extra(count), chosen) {
+      any it in result { it is :allow_extra(offered) and offered <= count }
+    }
+  }
+
+  claim every count in chosen.missing_copies() + 1..=chosen.copies {
+    if is_blocked and works(:allow_missing(count), chosen) {
+      any it in result { it is :allow_missing(offered) and offered <= count }
+    }
+  }
+
+  claim every count in 1..chosen.copies {
+    if is_blocked and works(:run_fewer(count), chosen) {
+      any it in result { it is :run_fewer(offered) and offered >= count }
+    }
+  }
 
   if Rollout(chosen).outcome == :finishes { return [] }
   proposals(chosen).filter_map(it => it).filter(change => works(change, chosen))

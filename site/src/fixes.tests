@@ -94,3 +94,35 @@ test "at full size, each fix works, and a setting is offered if easing it fully 
   expect offered.has(:prefer_spread) == finishes(Settings { ..chosen, spread: :prefer })
   expect offered.has(:share_machines) == finishes(Settings { ..chosen, is_one_per_machine: false })
 }
+
+test "the least growth and the least cut are offered, even where a little more would stall" {
+  machines: List<Machine> = each(
+    [
+      machine(:a, 16, reserved: 1536),
+      machine(:a, 4, reserved: 1536),
+      machine(:c, 4, reserved: 1536),
+    ],
+    [
+      machine(:a, 6, reserved: 1024),
+      machine(:b, 6, reserved: 512),
+      machine(:b, 12, reserved: 1536),
+    ],
+  )
+  chosen = Settings {
+    ..service(each(6..12), machines),
+    old_memory: 512,
+    new_memory: each(3072, 4096),
+    spread: :strict,
+    max_lead: each(1, 2),
+    extra: whole(2),
+    missing: whole(each(0, 1)),
+    is_unlucky: each(false, true),
+  }
+
+  if finishes(chosen) { return }
+  growths = List.filled_by(64, at => Change.grow_machines(at + 1))
+  cuts =
+    List.filled_by(chosen.new_memory / 64, at => Change.shrink_memory(chosen.new_memory - at * 64))
+  expect find(chosen).filter(it => it is :grow_machines(_) | :shrink_memory(_))
+    == [growths, cuts].filter_map(all => all.first_where(it => finishes(it.applied_to(chosen))))
+}
