@@ -1,4 +1,5 @@
 // Looks for single changes that let a blocked update finish, by playing each one through.
+import ./blockers
 import ./machines
 import ./rollout { Rollout }
 import ./settings { Limit, Machine, Settings, Zone, max_machine_gib, max_machines }
@@ -37,17 +38,51 @@ fn grown(machine: Machine, gib: Int) -> Machine {
   Machine { ..machine, gib: max(machine.gib, gib) }
 }
 
-fn works(change: Change, chosen: Settings) -> Bool {
-  Rollout(change.applied_to(chosen)).outcome == :finishes
+proof fn finishing_needs_room(played: Rollout) {
+  claim if played.outcome == :finishes {
+    blockers.room_for_new(played.settings) >= played.settings.copies
+  }
+
+  blockers.never_places_more(played.settings, played, played.frames.size - 1)
 }
 
-// Closes in from a number that works toward one that doesn't. Placing copies isn't quite monotonic,
-// so a nearer number may work too, but the one that's returned always does.
-fn nearest(chosen: Settings, failing: Int, furthest: Int, make: fn(Int) -> Change) -> Change? {
-  if not works(make(furthest), chosen) { return none }
+fn works(change: Change, chosen: Settings) -> Bool {
+  claim if Rollout.new(change.applied_to(chosen)) returns played {
+    result == (played.outcome == :finishes)
+  }
 
-  var bad = failing, good = furthest
-  while (good - bad).abs() > 1 {
+  // Most changes that fail leave too little room, and that's much quicker to see than to play.
+  changed = change.applied_to(chosen)
+  proof finishing_needs_room(Rollout(changed))
+  blockers.room_for_new(changed) >= changed.copies and Rollout(changed).outcome == :finishes
+}
+
+// Tries each number in turn, from the one after `current` up to `last`. None can be skipped, since
+// a larger change may stall where a smaller one finishes.
+fn first_above(chosen: Settings, current: Int, last: Int, make: fn(Int) -> Change) -> Change? {
+  claim every number in current + 1..=last {
+    if works(make(number), chosen) {
+      any least in current + 1..=number { result == make(least) and works(make(least), chosen) }
+    }
+  }
+
+  for number in current + 1..=last {
+    if works(make(number), chosen) { return make(number) }
+  }
+
+  none
+}
+
+// Memory can be changed by thousands of steps, which is too many to play at each key.
+const most_steps_tried = 100
+
+// Past those steps, this closes in from the last one, so there it may miss a change that works.
+fn fewest_steps(chosen: Settings, last: Int, make: fn(Int) -> Change) -> Change? {
+  if first_above(chosen, 0, min(last, most_steps_tried), make) is some(change) { return change }
+  if last <= most_steps_tried or not works(make(last), chosen) { return none }
+
+  var bad = most_steps_tried, good = last
+  while good - bad > 1 {
     middle = (good + bad) / 2
     if works(make(middle), chosen) { good = middle } else { bad = middle }
   }
@@ -70,14 +105,24 @@ fn more_machines(chosen: Settings) -> Change? {
   }
 }
 
+fn larger_machines(chosen: Settings) -> Change? {
+  smallest: Int = chosen.machines.map(it => it.gib).min() else panic("there's always a machine")
+  fewest_steps(chosen, max_machine_gib - smallest, more => :grow_machines(smallest + more))
+}
+
 fn less_memory(chosen: Settings) -> Change? {
   steps = chosen.new_memory.ceil_div(memory_step)
-  if steps == 1 { return none }
-  nearest(chosen, steps, 1, count => :shrink_memory(count * memory_step))
+  fewest_steps(chosen, steps - 1, fewer => :shrink_memory((steps - fewer) * memory_step))
 }
 
 // This tries every count, since a limit in percent can round to nothing for very few copies.
 fn fewer_copies(chosen: Settings) -> Change? {
+  claim every count in 1..chosen.copies {
+    if works(:run_fewer(count), chosen) {
+      result is some(:run_fewer(most)) and most >= count and works(:run_fewer(most), chosen)
+    }
+  }
+
   for count in reverse 1..chosen.copies {
     if works(:run_fewer(count), chosen) { return :run_fewer(count) }
   }
@@ -87,12 +132,12 @@ fn fewer_copies(chosen: Settings) -> Change? {
 
 fn proposals(chosen: Settings) -> List<Change?> {
   [
-    nearest(chosen, chosen.extra_copies(), chosen.copies, count => :allow_extra(count)),
-    nearest(chosen, chosen.missing_copies(), chosen.copies, count => :allow_missing(count)),
+    first_above(chosen, chosen.extra_copies(), chosen.copies, count => :allow_extra(count)),
+    first_above(chosen, chosen.missing_copies(), chosen.copies, count => :allow_missing(count)),
     :prefer_spread,
     :share_machines,
     more_machines(chosen),
-    nearest(chosen, 1, max_machine_gib, gib => :grow_machines(gib)),
+    larger_machines(chosen),
     less_memory(chosen),
     fewer_copies(chosen),
   ]
@@ -124,5 +169,11 @@ pub fn find(chosen: Settings) -> List<Change> {
   }
 
   if Rollout(chosen).outcome == :finishes { return [] }
-  proposals(chosen).filter_map(it => it).filter(change => works(change, chosen))
+  proposed = proposals(chosen)
+  offered = proposed.filter_map(it => it).filter(change => works(change, chosen))
+  prove every it in proposed {
+    if it is some(change) and works(change, chosen) { offered.has(change) }
+  }
+
+  offered
 }

@@ -88,9 +88,9 @@ test "at full size, each fix works, and a setting is offered if easing it fully 
 
   expect offered.all(change => finishes(change.applied_to(chosen)))
   expect offered.any(it => it is :allow_extra(_))
-    == finishes(Settings { ..chosen, extra: percent(100) })
+    or not finishes(Settings { ..chosen, extra: percent(100) })
   expect offered.any(it => it is :allow_missing(_))
-    == finishes(Settings { ..chosen, missing: percent(100) })
+    or not finishes(Settings { ..chosen, missing: percent(100) })
   expect offered.has(:prefer_spread) == finishes(Settings { ..chosen, spread: :prefer })
   expect offered.has(:share_machines) == finishes(Settings { ..chosen, is_one_per_machine: false })
 }
