@@ -133,3 +133,8 @@ test "the page, the sheet and its Markdown name the machine that lacks only memo
     expect (tab.copied() else "").contains("- {label}: {text else ""}\n")
   }
 }
+
+test "a machine says why it would refuse the copy, even when the limits let none start" {
+  tab = open_tab("{full_machine}&new=8192&extra=0")
+  expect tab.texts(css(".reasons .badge")) == ["8 GiB short"]
+}
