@@ -1,5 +1,8 @@
 import test_tabs { css, open_tab }
 
+import ./helpers { Sample, whole }
+import ./link
+import ./settings { Settings }
 import ./tab_helpers { full_machine }
 
 with test_tabs
@@ -137,4 +140,25 @@ test "the page, the sheet and its Markdown name the machine that lacks only memo
 test "a machine says why it would refuse the copy, even when the limits let none start" {
   tab = open_tab("{full_machine}&new=8192&extra=0")
   expect tab.texts(css(".reasons .badge")) == ["8 GiB short"]
+}
+
+test "the machines' badges bear out the rules of placement that a stall names" (sample: Sample) {
+  drawn = sample.settings()
+  tab = open_tab("/")
+  for chosen in [drawn, Settings { ..drawn, extra: whole(0), missing: whole(0) }] {
+    tab.visit("/?{link.write(chosen)}")
+    named = tab.texts(css(".blockers b"))
+    if named.is_empty() { continue }
+
+    badges = [
+      ("Memory and machine sizes", "short"),
+      ("One copy per machine", "has a copy"),
+      ("Zone spread", "zone ahead"),
+    ]
+      .filter(it => named.has(it.0))
+      .map(it => it.1)
+    for badge in badges { expect tab.has_text(css(".reasons .badge"), badge) }
+    expect tab.count(css(".machine:has(.badge)"))
+      == (if badges.is_empty() { 0 } else { chosen.machines.size })
+  }
 }
