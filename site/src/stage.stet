@@ -14,6 +14,10 @@ pub view Stage(chosen: Settings, frame: Frame) {
   live needed = if frame.step == :before { chosen.old_memory } else { chosen.new_memory }
   live refusals = blockers.refusals(chosen, frame)
 
+  // At limits of zero, an update stalls with no copy waiting.
+  live is_stalled = frame.step == :end and frame.fleet.new_serving() < chosen.copies
+  live is_refused = (frame.waiting > 0 or @is_stalled) and @refusals.all(it => not it.is_empty())
+
   <div class="stage" class.dense={chosen.machines.size > most_wide_machines}>
     for zone in frame.fleet.zones() {
       <section class="zone" aria-label="Zone {zone.letter}">
@@ -26,11 +30,7 @@ pub view Stage(chosen: Settings, frame: Frame) {
               held={held}
               tallest={@tallest}
               reasons={
-                if frame.waiting > 0 {
-                  words.reasons(@refusals[at], @needed - held.free())
-                } else {
-                  []
-                }
+                if @is_refused { words.reasons(@refusals[at], @needed - held.free()) } else { [] }
               }
             />
           }

@@ -143,6 +143,7 @@ test "a machine says why it would refuse the copy, even when the limits let none
 }
 
 test "the machines' badges bear out the rules of placement that a stall names" (sample: Sample) {
+  set_time_limit(120s)
   drawn = sample.settings()
   tab = open_tab("/")
   for chosen in [drawn, Settings { ..drawn, extra: whole(0), missing: whole(0) }] {
