@@ -163,3 +163,12 @@ test "the machines' badges bear out the rules of placement that a stall names" (
       == (if badges.is_empty() { 0 } else { chosen.machines.size })
   }
 }
+
+test "a link that lists its zones backward has the verdict of the machines that are drawn" {
+  tab = open_tab(
+    "/?copies=13&old=512&new=3072&spread=strict&lead=2&extra=2&missing=0"
+      + "&machines=c-16-0_b-16-512_b-12-1024_a-8-0"
+  )
+  expect tab.texts(css(".fixes button")) == []
+  expect tab.has_text(css(".verdict h2"), "The update finishes")
+}
