@@ -61,6 +61,11 @@ fn parse_limit(text: Str) -> Limit? {
 }
 
 fn parse_machines(text: Str) -> Machines? {
+  // The scheduler breaks ties by position, so an order that isn't drawn mustn't get in.
+  claim if result is some(all) {
+    every at in 1..all.size { Int(all[at - 1].zone) <= Int(all[at].zone) }
+  }
+
   var machines = List<Machine>()
   for part in text.split('_') { machines.push(try parse_machine(part)) }
   Machines.of(machines)

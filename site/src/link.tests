@@ -1,4 +1,6 @@
 import ./helpers { Sample }
+import ./report
+import ./rollout { Rollout }
 
 test "settings read back as they were written" (sample: Sample) {
   chosen = Settings { ..sample.settings(), name: "api-2" }
@@ -26,4 +28,15 @@ test "a link with any bad setting is refused" {
     "name=-a",
   )
   expect parse("{good}&{bad}") is none
+}
+
+test "links that draw the same machines give the same sheet" (sample: Sample) {
+  mixed = sample.settings()
+  as_drawn = Settings {
+    ..mixed,
+    machines: Zone.all.flat_map(zone => mixed.machines.filter(it => it.zone == zone)),
+  }
+
+  opened = parse(write(mixed)) else panic("the link was refused")
+  expect report.markdown(Rollout(opened)) == report.markdown(Rollout(as_drawn))
 }
