@@ -68,7 +68,7 @@ fn parse_machines(text: Str) -> Machines? {
 
   var machines = List<Machine>()
   for part in text.split('_') { machines.push(try parse_machine(part)) }
-  Machines.of(machines)
+  Machines.of(machines.sorted_by(it => Int(it.zone)))
 }
 
 fn parse_machine(text: Str) -> Machine? {

@@ -2,9 +2,10 @@ import ./helpers { Sample }
 import ./report
 import ./rollout { Rollout }
 
-test "settings read back as they were written" (sample: Sample) {
+test "settings read back as they were written, with the machines by zone" (sample: Sample) {
   chosen = Settings { ..sample.settings(), name: "api-2" }
-  expect parse(write(chosen)) == chosen
+  expect parse(write(chosen))
+    == Settings { ..chosen, machines: chosen.machines.sorted_by(it => Int(it.zone)) }
 }
 
 test "a link with any bad setting is refused" {
