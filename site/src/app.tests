@@ -28,6 +28,16 @@ test "a damaged link says so, and shows an example" {
   expect tab.is_visible(css(".bad-link")) and tab.count(css(".machine")) == 6
 }
 
+test "a shared link that has lost its end says so" {
+  tab = open_tab("/")
+  tab.click("Examples")
+  tab.click("Room to spare")
+  tab.click("Copy link")
+  query = (tab.copied() else "").cut('?').1 else ""
+  tab.visit("/?{query[..each(query.size - 1, 20)]}")
+  expect tab.is_visible(css(".bad-link"))
+}
+
 test "the largest service is replaced one copy at a time" {
   machines = "a-16-0_b-16-0_c-16-0_d-16-0{"_a-16-0_b-16-0_c-16-0_d-16-0".repeat(5)}"
   tab = open_tab("{full_machine}&copies=99&machines={machines}")
