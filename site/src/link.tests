@@ -41,3 +41,8 @@ test "links that draw the same machines give the same sheet" (sample: Sample) {
   opened = parse(write(mixed)) else panic("the link was refused")
   expect report.markdown(Rollout(opened)) == report.markdown(Rollout(as_drawn))
 }
+
+test "a link is refused wherever it's cut" (sample: Sample) {
+  query = write(sample.settings())
+  for kept in 0..query.size { expect parse(query[..kept]) is none }
+}
