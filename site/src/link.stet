@@ -9,12 +9,14 @@ pub fn write(chosen: Settings) -> Text {
   machines = chosen.machines.map(it => "{it.zone.name}-{it.gib}-{it.reserved}").join("_")
   var query = "name={chosen.name}&copies={chosen.copies}"
   query += "&old={chosen.old_memory}&new={chosen.new_memory}"
-  query += "&spread={chosen.spread.name}&lead={chosen.max_lead}"
+  query += "&lead={chosen.max_lead}"
   if chosen.is_one_per_machine { query += "&alone=yes" }
   if chosen.is_unlucky { query += "&unlucky=yes" }
+  query += "&machines={machines}"
+  query += "&extra={write_limit(chosen.extra)}&missing={write_limit(chosen.missing)}"
 
-  // The limits are required and come last, so a link that's cut among the machines is refused.
-  "{query}&machines={machines}&extra={write_limit(chosen.extra)}&missing={write_limit(chosen.missing)}"
+  // A number that's cut short is still a number, so this ends with a word, which `lead` requires.
+  "{query}&spread={chosen.spread.name}"
 }
 
 fn write_limit(limit: Limit) -> Text {
@@ -28,6 +30,8 @@ pub fn parse(query: Str) -> Settings? {
     (name, value) = part.cut('=')
     parts[name] = value else ""
   }
+
+  if parts.has("lead") and not parts.has("spread") { return none }
 
   Settings {
     name: try Name.of(parts.get("name") else "service"),
@@ -43,6 +47,16 @@ pub fn parse(query: Str) -> Settings? {
     is_unlucky: try parse_switch(parts.get("unlucky") else "no"),
   }
 }
+
+// Whether a query was meant to hold settings, but can't be read. One that only has what another
+// site added, such as a tracking code, isn't damaged.
+pub fn is_damaged(query: Str) -> Bool {
+  names = query.split('&').list().map(part => part.cut('=').0)
+  names.any(it => it is "name" | "copies" | "machines") and parse(query) is none
+}
+
+expect is_damaged(each("name=api&copi", "copies=0", "copy=2&machines=a-4-0"))
+expect not is_damaged(each("", "utm_name=mail"))
 
 fn parse_switch(text: Str) -> Bool? {
   match text {

@@ -46,3 +46,10 @@ test "a link is refused wherever it's cut" (sample: Sample) {
   query = write(sample.settings())
   for kept in 0..query.size { expect parse(query[..kept]) is none }
 }
+
+test "a link is read whatever the order of its parts" {
+  query =
+    "name=api&copies=2&old=512&new=768&spread=strict&lead=3&machines=a-4-0&extra=1&missing=pc25"
+  expect parse(query).map(write)
+    == "name=api&copies=2&old=512&new=768&lead=3&machines=a-4-0&extra=1&missing=pc25&spread=strict"
+}

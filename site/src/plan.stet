@@ -14,7 +14,7 @@ import ./settings { Settings }
 fn query() -> Text { Window.address().cut('#').0.cut('?').1 else "" }
 
 pub var chosen = link.parse(query()) else examples.larger_version
-pub var has_bad_link = query().contains("copies=") and link.parse(query()) is none
+pub var has_bad_link = link.is_damaged(query())
 pub var history = undo.History<Settings>.new()
 pub live played = Rollout(@chosen)
 pub live blocked_by = blockers.find(@played)
