@@ -1,4 +1,6 @@
-import test_tabs { open_tab, wait }
+import test_tabs { BrowserTab, css, open_tab, wait }
+
+import ./tab_helpers { full_machine }
 
 with test_tabs
 
@@ -10,4 +12,36 @@ test "a name that's typed but not entered is on the printed sheet, and survives 
   wait(400ms)
   tab.reload()
   expect tab.address().contains("name=mail&")
+}
+
+// Every field that takes typing, with an entry for it, and what that puts in the address.
+table Field    | label: Str          | entry: Str | saved: Str {
+  service      | "Service name"      | "mail"     | "name=mail&"
+  copies       | "Number of copies"  | "13"       | "&copies=13&"
+  old_memory   | "Old copy's memory" | "300 MiB"  | "&old=300&"
+  new_memory   | "New copy's memory" | "2 GiB"    | "&new=2048&"
+  extra        | "Extra"             | "3"        | "&extra=3&"
+  missing      | "Missing"           | "2"        | "&missing=2&"
+  lead         | "Largest lead"      | "5"        | "&lead=5&"
+  machine_size | "Size in GiB"       | "16"       | "&machines=a-16-0&"
+  other_work   | "Other work"        | "512 MiB"  | "&machines=a-4-512&"
+}
+
+fn open_for(field: Field) -> BrowserTab {
+  tab = open_tab("{full_machine}&spread=strict")
+  tab.click("Settings sheet")
+  if field is :machine_size | :other_work { tab.click("Edit A1") }
+  tab
+}
+
+test "the table of fields leaves none out" {
+  expect open_for(:machine_size).count(css("input:not([type=checkbox])")) == Field.all.size
+}
+
+test "an entry in any field is saved without Enter" {
+  field = each(Field.all)
+  tab = open_for(field)
+  tab.type(field.label, field.entry)
+  wait(400ms)
+  expect tab.address().contains(field.saved)
 }
