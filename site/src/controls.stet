@@ -4,6 +4,7 @@ import widgets/toasts
 
 import ./entry { Scale }
 import ./plan
+import ./settings { Name }
 
 pub view CountField(label: Str, count: Int, low: Int, high: Int, on.change: Int) {
   <Stepper
@@ -25,33 +26,57 @@ pub view MemoryField(label: Str, mib: Int, low: Int, high: Int, on.change: Int) 
 
 // An entry takes effect as it's typed. If it waited for the focus to leave, the page would shift
 // under the very click that took the focus.
-view Stepper(label: Str, number: Int, scale: Scale, on.change: Int) {
-  var typed: Text? = none
-  var before_typing: plan.Checkpoint? = none
+helper typing() {
+  pub var text: Text? = none
+  var complaint: Text? = none
+  var before: plan.Checkpoint? = none
 
   // Each key starts again from the checkpoint, so "101" doesn't leave 10 behind, and Undo takes
   // back the whole entry.
-  fn try_entry(text: Str) {
-    @typed = text
-    if @before_typing is some(saved) {
-      plan.restore(saved)
-    } else {
-      @before_typing = plan.checkpoint()
-    }
-
-    if scale.parse(text) is some(parsed) { on.change(parsed) }
+  pub fn start_over(typed: Str, is_valid: Bool, advice: Str) {
+    @text = typed
+    @complaint = if is_valid { none } else { advice }
+    if @before is some(saved) { plan.restore(saved) } else { @before = plan.checkpoint() }
   }
 
-  fn end_entry() {
-    if @typed is some(text) and scale.parse(text) is none {
-      toasts.show("{label}: enter {scale.advice()}.", kind: :error)
-    }
+  pub fn end() {
+    if @complaint is some(complaint) { toasts.show(complaint, kind: :error) }
+    (@text, @complaint, @before) = (none, none, none)
+  }
+}
 
-    (@typed, @before_typing) = (none, none)
+pub view NameField(name: Str, on.change: Name) {
+  live draft = typing()
+
+  fn try_entry(text: Str) {
+    parsed = Name.of(text.trim())
+    @draft.start_over(
+      text,
+      parsed is not none,
+      "A name has 1 to 63 lowercase letters, digits and inner hyphens.",
+    )
+    if parsed is some(valid) { on.change(valid) }
+  }
+
+  <input
+    value={@draft.text else name}
+    on.input={try_entry(value)}
+    on.blur={@draft.end()}
+    on.keydown.enter={@draft.end()}
+  />
+}
+
+view Stepper(label: Str, number: Int, scale: Scale, on.change: Int) {
+  live draft = typing()
+
+  fn try_entry(text: Str) {
+    parsed = scale.parse(text)
+    @draft.start_over(text, parsed is not none, "{label}: enter {scale.advice()}.")
+    if parsed is some(valid) { on.change(valid) }
   }
 
   fn step_to(next: Int?) {
-    end_entry()
+    @draft.end()
     if next is some(stepped) { on.change(stepped) }
   }
 
@@ -70,10 +95,10 @@ view Stepper(label: Str, number: Int, scale: Scale, on.change: Int) {
       aria-label={label}
       inputmode="decimal"
       autocomplete="off"
-      value={@typed else scale.text(number)}
+      value={@draft.text else scale.text(number)}
       on.input={try_entry(value)}
-      on.blur={end_entry()}
-      on.keydown.enter={end_entry()}
+      on.blur={@draft.end()}
+      on.keydown.enter={@draft.end()}
       on.keydown.up.prevent={step_to(scale.above(number))}
       on.keydown.down.prevent={step_to(scale.below(number))}
     />

@@ -3,13 +3,13 @@ import browser
 import icons { Icon }
 import extra/code_view
 import extra/data_table
-import widgets/toasts
 
+import ./controls { NameField }
 import ./findings { Fact }
 import ./manifest
 import ./plan
 import ./report
-import ./settings { Name, max_copies }
+import ./settings { max_copies }
 import ./stage { Legend }
 import ./timeline { Chart }
 import ./toolbar
@@ -44,20 +44,15 @@ pub view Sheet() {
 }
 
 view Actions() {
-  fn rename(text: Str) {
-    if Name.of(text.trim()) is some(name) {
-      plan.change(it => it.name = copy name)
-    } else {
-      toasts.show("A name has 1 to 63 lowercase letters, digits and inner hyphens.", kind: :error)
-    }
-  }
-
   fn download() {
     Files.download(File([report.markdown(plan.played)], "{plan.chosen.name}-settings.md"))
   }
 
   <div class="row actions">
-    <label>"Service name" <input value={"{plan.chosen.name}"} on.change={rename(value)}/></label>
+    <label>
+      "Service name"
+      <NameField name={plan.chosen.name} on.change={plan.change(it => it.name = copy value)}/>
+    </label>
     <button
       class="end"
       on.click={toolbar.copy_text(report.markdown(plan.played), "The sheet is copied.")}
