@@ -50,3 +50,11 @@ test "adding stops at the most machines that can be drawn" {
   tab.click("Add a machine to zone A")
   expect tab.count(css(".machine")) == 24 and tab.is_disabled("Add a machine to zone A")
 }
+
+test "a bad entry is explained when a click outside closes its machine's form" {
+  tab = open_tab(full_machine)
+  tab.click("Edit A1")
+  tab.type("Other work", "2 GB")
+  tab.click(css("h1"))
+  expect tab.count(css(".toast"), showing: "Other work: enter an amount in MiB or GiB") == 1
+}
