@@ -45,3 +45,28 @@ test "an entry in any field is saved without Enter" {
   wait(400ms)
   expect tab.address().contains(field.saved)
 }
+
+test "a bad entry is explained once, and a good one isn't, however its field is left" {
+  (field, is_bad) = (each(Field.all), each(false, true))
+  tab = open_for(field)
+  for pressed in ["", "enter", "tab", "escape"] {
+    if not tab.is_visible(field.label) { tab.click("Edit A1") }
+    tab.type(field.label, if is_bad { "{field.entry}?" } else { "{field.entry}" })
+    if not pressed.is_empty() { tab.press(pressed) }
+    tab.click(css("h1"))
+    wait(400ms)
+    expect tab.count(css(".toast")) == (if is_bad { 1 } else { 0 })
+    expect tab.address().contains(field.saved) == not is_bad
+    if is_bad { tab.click("Dismiss") }
+  }
+}
+
+test "a bad entry is explained when Escape closes a phone's drawer" {
+  tab = open_tab("/")
+  tab.resize(390, 800)
+  tab.click("Change settings")
+  tab.type(css("dialog [aria-label='Extra']"), "many")
+  tab.press("escape")
+  wait(400ms)
+  expect tab.count(css(".toast"), showing: "Extra: enter a whole number") == 1
+}
