@@ -43,6 +43,12 @@ helper typing() {
     if @complaint is some(complaint) { toasts.show(complaint, kind: :error) }
     (@text, @complaint, @before) = (none, none, none)
   }
+
+  // A field gets no blur when its popover or drawer closes.
+  task end_when_removed {
+    on_exit(() => end())
+    await sleep(forever)
+  }
 }
 
 pub view NameField(name: Str, on.change: Name) {

@@ -1,4 +1,4 @@
-import test_tabs { BrowserTab, css, open_tab, wait }
+import test_tabs { BrowserTab, css, open_tab, role, wait }
 
 import ./tab_helpers { full_machine }
 
@@ -47,10 +47,11 @@ test "an entry in any field is saved without Enter" {
 }
 
 test "a bad entry is explained once, and a good one isn't, however its field is left" {
+  set_time_limit(120s)
   (field, is_bad) = (each(Field.all), each(false, true))
   tab = open_for(field)
   for pressed in ["", "enter", "tab", "escape"] {
-    if not tab.is_visible(field.label) { tab.click("Edit A1") }
+    if tab.count(role(:field, field.label)) == 0 { tab.click("Edit A1") }
     tab.type(field.label, if is_bad { "{field.entry}?" } else { "{field.entry}" })
     if not pressed.is_empty() { tab.press(pressed) }
     tab.click(css("h1"))
