@@ -1,5 +1,7 @@
 import test_tabs { css, open_tab }
 
+import ./tab_helpers { enter }
+
 with test_tabs
 
 test "the keys play and step, and stop at the first moment" {
@@ -20,4 +22,12 @@ test "the keys undo and redo" {
   expect tab.value("Missing") == "0"
   tab.press("ctrl+shift+z")
   expect tab.value("Missing") == "1"
+}
+
+test "in a field, Ctrl+Z takes back the last change, and not an earlier entry elsewhere" {
+  tab = open_tab("/")
+  enter(tab, "Number of copies", "9")
+  tab.press_in("Missing", "up")
+  tab.press("ctrl+z")
+  expect (tab.value("Number of copies"), tab.value("Missing")) == ("9", "0")
 }
