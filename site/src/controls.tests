@@ -1,6 +1,6 @@
 import test_tabs { BrowserTab, css, open_tab, role, wait }
 
-import ./tab_helpers { full_machine }
+import ./tab_helpers { enter, full_machine }
 
 with test_tabs
 
@@ -70,4 +70,39 @@ test "a bad entry is explained when Escape closes a phone's drawer" {
   tab.press("escape")
   wait(400ms)
   expect tab.count(css(".toast"), showing: "Extra: enter a whole number") == 1
+}
+
+fn saved_address(tab: BrowserTab) -> Text {
+  wait(400ms)
+  tab.address()
+}
+
+test "in any field, the keys undo and redo just its entry, whether or not that has ended" {
+  field = each(Field.all)
+  tab = open_for(field)
+  enter(tab, field.label, if field == :other_work { "1" } else { "7" })
+  (before, shown) = (saved_address(tab), tab.value(field.label))
+  for is_ended in [false, true] {
+    tab.type(field.label, field.entry)
+    if is_ended { tab.press("enter") }
+    tab.press("ctrl+z")
+    expect (saved_address(tab), tab.value(field.label)) == (before, shown)
+  }
+
+  tab.press("ctrl+shift+z")
+  expect saved_address(tab).contains(field.saved) and tab.value(field.label) == field.entry
+
+  // A bad entry has changed nothing, so taking it back leaves the change before it.
+  tab.type(field.label, "?")
+  tab.press("ctrl+z")
+  expect saved_address(tab).contains(field.saved) and tab.value(field.label) == field.entry
+}
+
+test "Ctrl+Z works in a phone's drawer" {
+  tab = open_tab("/")
+  tab.resize(390, 800)
+  tab.click("Change settings")
+  tab.click(css("dialog [aria-label='Raise: Missing']"))
+  tab.press("ctrl+z")
+  expect tab.value(css("dialog [aria-label='Missing']")) == "0"
 }
