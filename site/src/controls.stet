@@ -3,6 +3,7 @@ import icons { Icon }
 import widgets/toasts
 
 import ./entry { Scale }
+import ./keys
 import ./plan
 import ./settings { Name }
 
@@ -41,7 +42,22 @@ helper typing() {
 
   pub fn end() {
     if @complaint is some(complaint) { toasts.show(complaint, kind: :error) }
-    (@text, @complaint, @before) = (none, none, none)
+    forget()
+  }
+
+  fn forget() { (@text, @complaint, @before) = (none, none, none) }
+
+  // The page goes on to undo the entry, unless it changed nothing and there's only text to take
+  // back.
+  pub fn press(event: KeyEvent) {
+    if event.key == "Enter" { end() }
+    if not keys.is_undo_or_redo(event) { return }
+    if @before is some(saved) and saved.chosen == plan.chosen {
+      event.prevent_default()
+      event.stop_propagation()
+    }
+
+    forget()
   }
 
   // A field gets no blur when its popover or drawer closes.
@@ -68,7 +84,7 @@ pub view NameField(name: Str, on.change: Name) {
     value={@draft.text else name}
     on.input={try_entry(value)}
     on.blur={@draft.end()}
-    on.keydown.enter={@draft.end()}
+    on.keydown={@draft.press(event)}
   />
 }
 
@@ -104,7 +120,7 @@ view Stepper(label: Str, number: Int, scale: Scale, on.change: Int) {
       value={@draft.text else scale.text(number)}
       on.input={try_entry(value)}
       on.blur={@draft.end()}
-      on.keydown.enter={@draft.end()}
+      on.keydown={@draft.press(event)}
       on.keydown.up.prevent={step_to(scale.above(number))}
       on.keydown.down.prevent={step_to(scale.below(number))}
     />

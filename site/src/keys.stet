@@ -16,8 +16,14 @@ const commands = [
 
 var listener = shortcuts.Listener()
 
+pub fn is_undo_or_redo(event: KeyEvent) -> Bool {
+  commands.any(it => it.id is :undo | :redo and shortcuts.keys_of(event) == it.keys)
+}
+
 pub fn press(event: KeyEvent) {
-  shortcut = @listener.press(event, commands) else return
+  // A field's own undo only knows what was typed, and may take back another field's entry.
+  in_text_field = event.in_text_field and not is_undo_or_redo(event)
+  shortcut = @listener.press(KeyEvent { ..event, in_text_field }, commands) else return
   match shortcut {
     :step_back => player.seek(player.position - 1)
     :play => player.toggle()

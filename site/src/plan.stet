@@ -40,7 +40,7 @@ pub fn go_forward() {
   if @history.redo(edit @chosen) { show_chosen() }
 }
 
-pub type Checkpoint { chosen: Settings, history: undo.History<Settings> }
+pub type Checkpoint { pub readonly chosen: Settings, history: undo.History<Settings> }
 
 pub fn checkpoint() -> Checkpoint { Checkpoint { chosen: @chosen, history: @history } }
 
