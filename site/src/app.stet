@@ -78,7 +78,13 @@ view PanelOnPhone() {
     <Icon name={icons.sliders_horizontal}/>"Change settings"
   </button>
   if @is_open {
-    <dialog.Sheet class="drawer" side={:bottom} aria-label="Settings" on.close={@is_open = false} on.keydown={keys.press(event)}>
+    <dialog.Sheet
+      class="drawer"
+      side={:bottom}
+      aria-label="Settings"
+      on.close={@is_open = false}
+      on.keydown={keys.press(event)}
+    >
       <div class="drawer-bar">
         <b>{findings.headline(plan.played)}</b>
         <button on.click={@is_open = false}>"Done"</button>
