@@ -3,7 +3,7 @@ import test_tabs { css, open_tab }
 import ./helpers { Sample, whole }
 import ./link
 import ./settings { Settings }
-import ./tab_helpers { full_machine }
+import ./tab_helpers { beyond_one_fix, full_machine, needs_one_missing, needs_two_extra }
 
 with test_tabs
 
@@ -171,4 +171,38 @@ test "a link that lists its zones backward has the verdict of the machines that 
   )
   expect tab.texts(css(".fixes button")) == []
   expect tab.has_text(css(".verdict h2"), "The update finishes")
+}
+
+test "a stall names the limit that would let it finish, and says that the other wouldn't" {
+  tab = open_tab(needs_two_extra)
+  expect tab.is_visible("The update stalls in wave 7")
+  expect tab.texts(css(".blockers b"))[..2] == ["Memory and machine sizes", "Zone spread"]
+  expect tab.texts(css(".blockers li"))[2..] == [
+    "Extra copies. Allowing 2 would let it finish.",
+    "Missing copies. 7 copies must keep serving, so no old copy can stop to make room. Raising it alone wouldn't let it finish.",
+  ]
+  expect tab.texts(css(".changeover .blocking .label")) == ["Extra", "Missing"]
+}
+
+test "a missing limit that would let it finish is named even when no old copy is left" {
+  tab = open_tab(
+    "/?copies=4&old=1024&new=3072&spread=strict&machines=a-16-0_b-4-0&extra=1&missing=pc50"
+  )
+  expect tab.is_visible("The update stalls in wave 2")
+  expect tab.count(css(".block.is-old_serving")) == 0
+  expect tab.texts(css(".blockers b"))[..2] == ["Memory and machine sizes", "Zone spread"]
+  expect tab.texts(css(".blockers li"))[2..] == ["Missing copies. Allowing 3 would let it finish."]
+  expect tab.texts(css(".changeover .blocking .label")) == ["Missing"]
+}
+
+test "limits that have been reached each say whether raising them would do" {
+  wouldnt = "Raising it alone wouldn't let it finish."
+  (address, copies, ending) =
+    each((needs_one_missing, 3, "Allowing 1 would let it finish."), (beyond_one_fix, 2, wouldnt))
+  tab = open_tab(address)
+  expect tab.texts(css(".blockers li"))[1..3] == [
+    "Extra copies. None are allowed, so a new copy can't start until an old one stops. {wouldnt}",
+    "Missing copies. {copies} copies must keep serving, so no old copy can stop to make room. {ending}",
+  ]
+  expect tab.texts(css(".changeover .blocking .label")) == ["Extra", "Missing"]
 }
