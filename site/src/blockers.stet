@@ -3,7 +3,7 @@ import ./fleet { Fleet, Refusal, refusal }
 import ./host { Host, Version }
 import ./placement { left_over, sharing_allows, spread_allows }
 import ./rollout { Frame, Rollout }
-import ./settings { Machine, Settings, max_memory }
+import ./settings { Amount, Limit, Machine, Settings, max_memory }
 
 pub table Blocker | label: Str {
   memory          | "Memory and machine sizes"
@@ -247,4 +247,22 @@ pub fn find(played: Rollout) -> List<Blocker> {
   if played.outcome == :stalls and state.old_serving() > 0 { found.push(:missing) }
   if played.outcome == :no_room or room_for_new(chosen) < chosen.copies { found.push(:copies) }
   found
+}
+
+spec fn finishes(chosen: Settings) -> Bool { Rollout(chosen).outcome == :finishes }
+
+// If raising one limit alone would let a stalled update finish, the stall names it.
+pub proof fn names_the_limit_to_raise(chosen: Settings, count: Amount) {
+  require Rollout(chosen).outcome == :stalls and count <= chosen.copies
+
+  spec named = find(Rollout(chosen))
+  spec raised = Limit { amount: count }
+
+  claim if count > chosen.extra_copies() and finishes(Settings { ..chosen, extra: raised }) {
+    named.has(:extra)
+  }
+
+  claim if count > chosen.missing_copies() and finishes(Settings { ..chosen, missing: raised }) {
+    named.has(:missing)
+  }
 }

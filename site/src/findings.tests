@@ -1,5 +1,5 @@
 import ./fleet { Fleet }
-import ./helpers { Sample, machine, service }
+import ./helpers { Sample, machine, percent, service, whole }
 import ./host { Host, Version }
 import ./model
 import ./settings { Settings }
@@ -77,4 +77,59 @@ test "there's a caution exactly when this order finishes and the other one doesn
 
   // Either order can be the one that finishes.
   expect warned_orders.size == 2
+}
+
+fn line_on(blocker: Blocker, lines: [Fact]) -> Text? {
+  lines.first_where(it => it.label == blocker.label).map(it => it.text)
+}
+
+fn expect_limit_line(line: Text?, is_reached: Bool, least: Int?) {
+  advice = least.map(count => "Allowing {count} would let it finish.")
+  if is_reached {
+    expect (line else "").cut_text(". ").1
+      == (advice else "Raising it alone wouldn't let it finish.")
+  } else {
+    expect line == advice
+  }
+}
+
+fn expect_limits_as_modeled(chosen: Settings) {
+  (lines, modeled) = (blocking(Rollout(chosen)), model.play(chosen))
+  (extra_line, missing_line) = (line_on(:extra, lines), line_on(:missing, lines))
+  if modeled.outcome != "stalls" {
+    expect extra_line is none and missing_line is none
+    return
+  }
+
+  left = modeled.moments[modeled.moments.size - 1].copies
+  (extra, missing) = model.least_raises(chosen)
+  expect_limit_line(extra_line, left.size == model.bounds(chosen).0, extra)
+  expect_limit_line(missing_line, left.any(it => it.state == :old_serving), missing)
+}
+
+test "the limits' lines say what raising each does in the plain model" (sample: Sample) {
+  expect_limits_as_modeled(sample.settings())
+}
+
+// Generated settings seldom have a limit that would help without having been reached.
+test "the limits' lines are as modeled where a small zone holds back a large one" {
+  for copies in 3..=8 {
+    for gib in [4, 6, 8] {
+      for extra in [whole(0), whole(1), percent(25)] {
+        for missing in [whole(0), whole(1), percent(50)] {
+          chosen = Settings {
+            ..service(copies, [machine(:a, 16), machine(:b, gib)]),
+            old_memory: 512,
+            new_memory: 3072,
+            spread: :strict,
+            extra,
+            missing,
+          }
+
+          expect_limits_as_modeled(chosen)
+          expect_limits_as_modeled(Settings { ..chosen, is_unlucky: true })
+        }
+      }
+    }
+  }
 }

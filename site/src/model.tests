@@ -1,6 +1,6 @@
 // A slow, plain version of "The model" in README.md, for tests to compare with. It keeps a list of
 // single copies where the real one keeps counts, and it calls none of the real one's code.
-import ./settings { Settings }
+import ./settings { Limit, Settings }
 
 pub type State = old_serving | stopping | starting | new_serving
 pub data Placed { machine: Int, state: State }
@@ -73,7 +73,7 @@ fn Update.note(edit self, wave: Int, step: Str, copies: List<Placed>, waiting: I
 }
 
 // The most copies that there may be, and the fewest that may be serving.
-fn bounds(chosen: Settings) -> (Int, Int) {
+pub fn bounds(chosen: Settings) -> (Int, Int) {
   var extra: Int = chosen.extra.amount, missing: Int = chosen.missing.amount
   if chosen.extra.unit == :percent { extra = (chosen.copies * extra + 99) / 100 }
   if chosen.missing.unit == :percent { missing = chosen.copies * missing / 100 }
@@ -129,4 +129,21 @@ fn play_wave(edit cluster: Cluster, edit update: Update) {
     waiting,
   )
   update.rows.push([wave, stopping.size, started, waiting, lowest, peak, updated])
+}
+
+// The least count to which the extra limit alone could be raised for the update to finish, and the
+// same for the missing limit. It goes past the number of copies, to show that nothing is lost there.
+pub fn least_raises(chosen: Settings) -> (Int?, Int?) {
+  (most, fewest) = bounds(chosen)
+  limits = List.filled_by(min(chosen.copies + 3, 101), amount => Limit { amount })
+  extra = limits.first_where(it => {
+    chosen.copies + it.amount > most and play(Settings { ..chosen, extra: it }).outcome == "finishes"
+  })
+
+  missing = limits.first_where(it => {
+    chosen.copies - it.amount < fewest
+      and play(Settings { ..chosen, missing: it }).outcome == "finishes"
+  })
+
+  (extra.map(it => Int(it.amount)), missing.map(it => Int(it.amount)))
 }
