@@ -1,9 +1,10 @@
 // Works out which settings hold up an update that doesn't finish.
+import ./fixes { Change }
 import ./fleet { Fleet, Refusal, refusal }
 import ./host { Host, Version }
 import ./placement { left_over, sharing_allows, spread_allows }
 import ./rollout { Frame, Rollout }
-import ./settings { Amount, Limit, Machine, Settings, max_memory }
+import ./settings { Machine, Settings, max_memory }
 
 pub table Blocker | label: Str {
   memory          | "Memory and machine sizes"
@@ -194,24 +195,50 @@ fn mildest(all: [Refusal]) -> Refusal {
   }
 }
 
-pub fn find(played: Rollout) -> List<Blocker> {
+pub fn stalls_at_extra_limit(played: Rollout) -> Bool {
+  spec end = played.frames[played.frames.size - 1]
+
+  claim result
+    == (played.outcome == :stalls
+      and end.fleet.copies() == played.settings.copies + played.settings.extra_copies())
+  claim if result { played.settings.extra_copies() == 0 }
+
+  played.outcome == :stalls and played.last().fleet.copies() == played.settings.ceiling()
+}
+
+pub fn stalls_at_missing_limit(played: Rollout) -> Bool {
+  spec end = played.frames[played.frames.size - 1]
+
+  claim result == (played.outcome == :stalls and end.fleet.old_serving() > 0)
+  claim if result { end.fleet.serving() == played.settings.floor() }
+
+  played.outcome == :stalls and played.last().fleet.old_serving() > 0
+}
+
+// `offered` has the update's fixes. They're passed in, since finding them can take hundreds of
+// plays.
+pub fn find(played: Rollout, offered: [Change]) -> List<Blocker> {
   spec end = played.frames[played.frames.size - 1]
   spec refused = refusals(played.settings, end)
 
   // An update that doesn't finish always names a setting.
   claim result.is_empty() == (played.outcome == :finishes)
 
-  // It names each setting that's in the way at its last moment, and no other.
+  // It names each rule of placement that's in the way at its last moment, and no other.
   claim if played.outcome != :finishes {
     result.has(:memory) == is_in_the_way(refused, :memory)
       and result.has(:sharing) == is_in_the_way(refused, :sharing)
       and result.has(:spread) == is_in_the_way(refused, :spread)
   }
 
+  // A stall names each limit that it has reached or that a fix raises, and no other.
   claim result.has(:extra)
     == (played.outcome == :stalls
-      and end.fleet.copies() == played.settings.copies + played.settings.extra_copies())
-  claim result.has(:missing) == (played.outcome == :stalls and end.fleet.old_serving() > 0)
+      and (stalls_at_extra_limit(played) or offered.any(it => it is :allow_extra(_))))
+  claim result.has(:missing)
+    == (played.outcome == :stalls
+      and (stalls_at_missing_limit(played) or offered.any(it => it is :allow_missing(_))))
+
   claim if played.outcome == :no_room { result.has(:copies) }
   claim if played.outcome == :stalls {
     result.has(:copies) == (room_for_new(played.settings) < played.settings.copies)
@@ -226,11 +253,9 @@ pub fn find(played: Rollout) -> List<Blocker> {
     }
   }
 
-  // It never sends anyone to change a setting that's refusing nothing.
+  // It never sends anyone to change a rule of placement that's refusing nothing.
   claim if result.has(:sharing) { played.settings.is_one_per_machine }
   claim if result.has(:spread) { played.settings.spread == :strict }
-  claim if result.has(:extra) { played.settings.extra_copies() == 0 }
-  claim if result.has(:missing) { end.fleet.serving() == played.settings.floor() }
   claim if result.has(:memory) {
     any it in end.fleet.hosts { left_after_next(end, it) < 0 }
   }
@@ -238,31 +263,45 @@ pub fn find(played: Rollout) -> List<Blocker> {
   var found = List<Blocker>()
   if played.outcome == :finishes { return found }
 
-  (chosen, state) = (played.settings, played.last().fleet)
+  chosen = played.settings
   reasons = mildest(refusals(chosen, played.last()))
   if reasons.is_full { found.push(:memory) }
   if reasons.is_taken { found.push(:sharing) }
   if reasons.is_ahead { found.push(:spread) }
-  if state.copies() == chosen.ceiling() { found.push(:extra) }
-  if played.outcome == :stalls and state.old_serving() > 0 { found.push(:missing) }
+  if played.outcome == :stalls {
+    (extra, missing) = (fixes.raised_extra(offered), fixes.raised_missing(offered))
+    if stalls_at_extra_limit(played) or extra is not none { found.push(:extra) }
+    if stalls_at_missing_limit(played) or missing is not none { found.push(:missing) }
+  }
+
   if played.outcome == :no_room or room_for_new(chosen) < chosen.copies { found.push(:copies) }
   found
 }
 
-spec fn finishes(chosen: Settings) -> Bool { Rollout(chosen).outcome == :finishes }
+spec fn extra_would_do(chosen: Settings, count: Int) -> Bool {
+  chosen.extra_copies() < count <= chosen.copies and fixes.works(:allow_extra(count), chosen)
+}
 
-// If raising one limit alone would let a stalled update finish, the stall names it.
-pub proof fn names_the_limit_to_raise(chosen: Settings, count: Amount) {
-  require Rollout(chosen).outcome == :stalls and count <= chosen.copies
+spec fn missing_would_do(chosen: Settings, count: Int) -> Bool {
+  chosen.missing_copies() < count <= chosen.copies and fixes.works(:allow_missing(count), chosen)
+}
 
-  spec named = find(Rollout(chosen))
-  spec raised = Limit { amount: count }
+// If raising one limit alone would let a stalled update finish, the stall names it, and has the
+// least count that does. So where it has no count, none would do.
+pub proof fn names_the_limit_to_raise(played: Rollout, offered: List<Change>, count: Int) {
+  require played == Rollout(played.settings) and played.outcome == :stalls
+  require offered == fixes.find(played.settings)
 
-  claim if count > chosen.extra_copies() and finishes(Settings { ..chosen, extra: raised }) {
-    named.has(:extra)
+  spec chosen = played.settings
+  spec named = find(played, offered)
+
+  claim if fixes.raised_extra(offered) is some(least) { extra_would_do(chosen, least) }
+  claim if extra_would_do(chosen, count) {
+    named.has(:extra) and fixes.raised_extra(offered) is some(least) and least <= count
   }
 
-  claim if count > chosen.missing_copies() and finishes(Settings { ..chosen, missing: raised }) {
-    named.has(:missing)
+  claim if fixes.raised_missing(offered) is some(least) { missing_would_do(chosen, least) }
+  claim if missing_would_do(chosen, count) {
+    named.has(:missing) and fixes.raised_missing(offered) is some(least) and least <= count
   }
 }

@@ -1,6 +1,6 @@
 import ./helpers { Sample, machine, service, whole }
 
-fn named(chosen: Settings) -> List<Blocker> { find(Rollout(chosen)) }
+fn named(chosen: Settings) -> List<Blocker> { find(Rollout(chosen), fixes.find(chosen)) }
 
 test "full machines block, along with the limit that keeps the old copies on them" {
   expect named(service(2, [machine(:a, 2)])) == [:memory, :missing]

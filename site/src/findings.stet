@@ -25,23 +25,41 @@ pub fn figures(played: Rollout) -> List<Fact> {
   ]
 }
 
-pub fn blocking(played: Rollout) -> List<Fact> {
-  blockers.find(played).map(it => Fact { label: it.label, text: explain(played, it) })
+pub fn blocking(played: Rollout, offered: [Change]) -> List<Fact> {
+  named = blockers.find(played, offered)
+  named.map(it => Fact { label: it.label, text: explain(played, offered, it) })
 }
 
-fn explain(played: Rollout, blocker: Blocker) -> Text {
+fn explain(played: Rollout, offered: [Change], blocker: Blocker) -> Text {
   (chosen, state) = (played.settings, played.last().fleet)
   match blocker {
     :memory => explain_memory(played)
     :sharing => "There's already a copy on {words.machines(state.hosts.count(it => it.copies() > 0))} of {state.hosts.size}."
     :spread => "A zone that leads the emptiest by {chosen.max_lead} or more takes no copy. There are {words.zone_counts(state)}."
-    :extra => "None are allowed, so a new copy can't start until an old one stops."
-    :missing =>
-      "{words.copies(chosen.floor())} must keep serving, so no old copy can stop to make room."
+    :extra => explain_extra(played, offered)
+    :missing => explain_missing(played, offered)
     :copies if played.outcome == :no_room =>
       "These machines take only {state.copies()} of the {chosen.copies}."
     :copies => "Even with every old copy gone, these machines take only {blockers.room_for_new(chosen)} of the {chosen.copies}."
   }
+}
+
+fn explain_extra(played: Rollout, offered: [Change]) -> Text {
+  advice = advice_on_limit(fixes.raised_extra(offered))
+  if not blockers.stalls_at_extra_limit(played) { return advice }
+  "None are allowed, so a new copy can't start until an old one stops. {advice}"
+}
+
+fn explain_missing(played: Rollout, offered: [Change]) -> Text {
+  advice = advice_on_limit(fixes.raised_missing(offered))
+  if not blockers.stalls_at_missing_limit(played) { return advice }
+  serving = words.copies(played.settings.floor())
+  "{serving} must keep serving, so no old copy can stop to make room. {advice}"
+}
+
+fn advice_on_limit(enough: Int?) -> Text {
+  count = enough else return "Raising it alone wouldn't let it finish."
+  "Allowing {count} would let it finish."
 }
 
 fn explain_memory(played: Rollout) -> Text {

@@ -4,6 +4,8 @@ import ./host { Host, Version }
 import ./model
 import ./settings { Settings }
 
+fn lines_of(chosen: Settings) -> List<Fact> { blocking(Rollout(chosen), fixes.find(chosen)) }
+
 fn refill(edit held: Host, version: Version, count: Int) {
   for _ in 0..count {
     if held.free() < held.memory_of(version) { panic("these fitted on a smaller machine") }
@@ -45,14 +47,14 @@ fn advice_by_trial(played: Rollout) -> Text? {
 
 test "the machine that's named would take the copy, and none would with less" (sample: Sample) {
   played = Rollout(sample.settings())
-  for fact in blocking(played).filter(it => it.label == Blocker.memory.label) {
+  for fact in lines_of(played.settings).filter(it => it.label == Blocker.memory.label) {
     expect fact.text.cut_text(". ").1 == advice_by_trial(played)
   }
 }
 
 test "a machine with just enough memory isn't counted among those that lack it" {
   chosen = Settings { ..service(3, [machine(:a, 3), machine(:b, 1)]), spread: :strict }
-  expect blocking(Rollout(chosen))[0].text.contains("which isn't free on 1 machine of 2.")
+  expect lines_of(chosen)[0].text.contains("which isn't free on 1 machine of 2.")
 }
 
 test "there's a caution exactly when this order finishes and the other one doesn't" {
@@ -94,7 +96,7 @@ fn expect_limit_line(line: Text?, is_reached: Bool, least: Int?) {
 }
 
 fn expect_limits_as_modeled(chosen: Settings) {
-  (lines, modeled) = (blocking(Rollout(chosen)), model.play(chosen))
+  (lines, modeled) = (lines_of(chosen), model.play(chosen))
   (extra_line, missing_line) = (line_on(:extra, lines), line_on(:missing, lines))
   if modeled.outcome != "stalls" {
     expect extra_line is none and missing_line is none

@@ -18,7 +18,25 @@ pub type Change =
   | shrink_memory(mib: Int)
   | run_fewer(Int)
 
+spec fn are_grown(before: [Machine], now: [Machine], gib: Int) -> Bool {
+  now.size == before.size and every at, it in before {
+    now[at].zone == it.zone and now[at].reserved == it.reserved and now[at].gib == max(it.gib, gib)
+  }
+}
+
 pub fn Change.applied_to(self, chosen: Settings) -> Settings {
+  // The setting that a change names gets the value that it names.
+  claim match self {
+    :allow_extra(count) => result.extra.unit == :copies and result.extra.amount == count
+    :allow_missing(count) => result.missing.unit == :copies and result.missing.amount == count
+    :prefer_spread => result.spread == :prefer
+    :share_machines => not result.is_one_per_machine
+    :add_machines(added) => is_permutation(result.machines, chosen.machines + added)
+    :grow_machines(gib) => are_grown(chosen.machines, result.machines, gib)
+    :shrink_memory(mib) => result.new_memory == mib
+    :run_fewer(count) => result.copies == count
+  }
+
   match self {
     :allow_extra(amount) => Settings { ..chosen, extra: Limit { amount } }
     :allow_missing(amount) => Settings { ..chosen, missing: Limit { amount } }
@@ -46,7 +64,7 @@ proof fn finishing_needs_room(played: Rollout) {
   blockers.never_places_more(played.settings, played, played.frames.size - 1)
 }
 
-fn works(change: Change, chosen: Settings) -> Bool {
+pub fn works(change: Change, chosen: Settings) -> Bool {
   claim if Rollout.new(change.applied_to(chosen)) returns played {
     result == (played.outcome == :finishes)
   }
@@ -60,6 +78,7 @@ fn works(change: Change, chosen: Settings) -> Bool {
 // Tries each number in turn, from the one after `current` up to `last`. None can be skipped, since
 // a larger change may stall where a smaller one finishes.
 fn first_above(chosen: Settings, current: Int, last: Int, make: fn(Int) -> Change) -> Change? {
+  claim result is none or any number in current + 1..=last { result == make(number) }
   claim every number in current + 1..=last {
     if works(make(number), chosen) {
       any least in current + 1..=number { result == make(least) and works(make(least), chosen) }
@@ -78,6 +97,8 @@ const most_steps_tried = 100
 
 // Past those steps, this closes in from the last one, so there it may miss a change that works.
 fn fewest_steps(chosen: Settings, last: Int, make: fn(Int) -> Change) -> Change? {
+  claim result is none or any steps in 1..=last { result == make(steps) }
+
   if first_above(chosen, 0, min(last, most_steps_tried), make) is some(change) { return change }
   if last <= most_steps_tried or not works(make(last), chosen) { return none }
 
@@ -92,6 +113,8 @@ fn fewest_steps(chosen: Settings, last: Int, make: fn(Int) -> Change) -> Change?
 
 // Adds machines like the roomiest one, each in the zone that was left with the fewest copies.
 fn more_machines(chosen: Settings) -> Change? {
+  claim result is none | some(:add_machines(_))
+
   roomiest = try chosen.machines.max_by(it => it.capacity() - it.reserved)
   var added = List<Machine>()
   loop {
@@ -106,11 +129,15 @@ fn more_machines(chosen: Settings) -> Change? {
 }
 
 fn larger_machines(chosen: Settings) -> Change? {
+  claim result is none | some(:grow_machines(_))
+
   smallest: Int = chosen.machines.map(it => it.gib).min() else panic("there's always a machine")
   fewest_steps(chosen, max_machine_gib - smallest, more => :grow_machines(smallest + more))
 }
 
 fn less_memory(chosen: Settings) -> Change? {
+  claim result is none | some(:shrink_memory(_))
+
   steps = chosen.new_memory.ceil_div(memory_step)
   fewest_steps(chosen, steps - 1, fewer => :shrink_memory((steps - fewer) * memory_step))
 }
@@ -130,7 +157,24 @@ fn fewer_copies(chosen: Settings) -> Change? {
   none
 }
 
+// A change to a limit has to raise it, and no further than it takes. Any other change passes.
+spec fn is_least_raise(change: Change, chosen: Settings) -> Bool {
+  match change {
+    :allow_extra(least) => chosen.extra_copies() < least <= chosen.copies
+      and every count in chosen.extra_copies() + 1..least { not works(:allow_extra(count), chosen) }
+    :allow_missing(least) => chosen.missing_copies() < least <= chosen.copies
+      and every count in chosen.missing_copies() + 1..least {
+        not works(:allow_missing(count), chosen)
+      }
+    else => true
+  }
+}
+
 fn proposals(chosen: Settings) -> List<Change?> {
+  claim every it in result {
+    if it is some(change) { is_least_raise(change, chosen) }
+  }
+
   [
     first_above(chosen, chosen.extra_copies(), chosen.copies, count => :allow_extra(count)),
     first_above(chosen, chosen.missing_copies(), chosen.copies, count => :allow_missing(count)),
@@ -143,10 +187,34 @@ fn proposals(chosen: Settings) -> List<Change?> {
   ]
 }
 
+// The count to which these fixes raise the extra limit, if one of them does.
+pub fn raised_extra(offered: [Change]) -> Int? {
+  claim if result is some(count) { offered.has(:allow_extra(count)) }
+  claim (result is not none) == offered.any(it => it is :allow_extra(_))
+
+  for change in offered {
+    if change is :allow_extra(count) { return count }
+  }
+
+  none
+}
+
+pub fn raised_missing(offered: [Change]) -> Int? {
+  claim if result is some(count) { offered.has(:allow_missing(count)) }
+  claim (result is not none) == offered.any(it => it is :allow_missing(_))
+
+  for change in offered {
+    if change is :allow_missing(count) { return count }
+  }
+
+  none
+}
+
 pub fn find(chosen: Settings) -> List<Change> {
   spec is_blocked = Rollout(chosen).outcome != :finishes
 
   claim every change in result { Rollout(change.applied_to(chosen)).outcome == :finishes }
+  claim every change in result { is_least_raise(change, chosen) }
 
   // If a higher limit or fewer copies would do, that's offered, or a smaller change of the same
   // kind.

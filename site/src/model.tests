@@ -132,12 +132,14 @@ fn play_wave(edit cluster: Cluster, edit update: Update) {
 }
 
 // The least count to which the extra limit alone could be raised for the update to finish, and the
-// same for the missing limit. It goes past the number of copies, to show that nothing is lost there.
+// same for the missing limit. It goes past the number of copies, to show that nothing is lost
+// there.
 pub fn least_raises(chosen: Settings) -> (Int?, Int?) {
   (most, fewest) = bounds(chosen)
   limits = List.filled_by(min(chosen.copies + 3, 101), amount => Limit { amount })
   extra = limits.first_where(it => {
-    chosen.copies + it.amount > most and play(Settings { ..chosen, extra: it }).outcome == "finishes"
+    chosen.copies + it.amount > most
+      and play(Settings { ..chosen, extra: it }).outcome == "finishes"
   })
 
   missing = limits.first_where(it => {

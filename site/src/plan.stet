@@ -6,6 +6,7 @@ import extra/undo
 
 import ./blockers
 import ./examples
+import ./fixes
 import ./link
 import ./player
 import ./rollout { Rollout }
@@ -17,7 +18,8 @@ pub var chosen = link.parse(query()) else examples.larger_version
 pub var has_bad_link = link.is_damaged(query())
 pub var history = undo.History<Settings>.new()
 pub live played = Rollout(@chosen)
-pub live blocked_by = blockers.find(@played)
+pub live offered = fixes.find(@chosen)
+pub live blocked_by = blockers.find(@played, @offered)
 
 pub fn change(make_change: fn(edit Settings)) {
   var next = copy @chosen

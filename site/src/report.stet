@@ -2,6 +2,7 @@
 import fields
 
 import ./findings { Fact }
+import ./fixes
 import ./rollout { Frame, Rollout }
 import ./settings { Limit, Settings }
 import ./words
@@ -110,10 +111,11 @@ pub const assumptions =
     + "that a wave's copies stop and start together, and that no machine comes or goes."
 
 pub fn markdown(played: Rollout) -> Text {
+  offered = fixes.find(played.settings)
   sections = [
     "# Settings sheet for {played.settings.name}",
     section(findings.headline(played), findings.figures(played).map(fact_line)),
-    section("Blocked by", findings.blocking(played).map(fact_line)),
+    section("Blocked by", findings.blocking(played, offered).map(fact_line)),
     section("Cautions", findings.cautions(played).map(it => "- {it}")),
     section("Settings", choices(played.settings).map(fact_line)),
     section("Machines", machines(played).map(fact_line)),

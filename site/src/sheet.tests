@@ -53,7 +53,7 @@ test "the copy and the download of a stalled sheet name what blocks it" {
     ## Blocked by
 
     - Memory and machine sizes: A new copy needs 1 GiB, which isn't free on any machine. A1 would take it with 1 GiB more.
-    - Missing copies: 4 copies must keep serving, so no old copy can stop to make room.
+    - Missing copies: 4 copies must keep serving, so no old copy can stop to make room. Allowing 1 would let it finish.
 
     ## Settings
 

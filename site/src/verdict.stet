@@ -2,7 +2,6 @@
 import icons { Icon }
 
 import ./findings
-import ./fixes
 import ./plan
 
 pub view Verdict(children: view()) {
@@ -24,7 +23,9 @@ pub view Verdict(children: view()) {
       <div class="part">
         <h3>"Blocked by"</h3>
         <ul class="blockers">
-          for fact in findings.blocking(plan.played) { <li><b>{fact.label}</b>". {fact.text}"</li> }
+          for fact in findings.blocking(plan.played, plan.offered) {
+            <li><b>{fact.label}</b>". {fact.text}"</li>
+          }
         </ul>
       </div>
     }
@@ -36,17 +37,15 @@ pub view Verdict(children: view()) {
 }
 
 pub view Fixes() {
-  live changes = fixes.find(plan.chosen)
-
   <div class="part">
     <h3>"Fix it"</h3>
     <div class="fixes">
-      for change in @changes key findings.describe(change) {
+      for change in plan.offered key findings.describe(change) {
         <button class="small" on.click={plan.choose(change.applied_to(plan.chosen))}>
           {findings.describe(change)}
         </button>
       }
-      if @changes.is_empty() {
+      if plan.offered.is_empty() {
         "No single change was found that's enough. Ease two of these settings together."
       }
     </div>

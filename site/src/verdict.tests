@@ -13,7 +13,7 @@ test "a stall names its settings, and a fix finishes at a lower capacity" {
   expect tab.texts(css(".figures dd")) == ["12 of 12 (100%)", "14 copies", "10 of 12"]
   expect tab.texts(css(".blockers li")) == [
     "Memory and machine sizes. A new copy needs 4 GiB, which isn't free on any machine. B1 would take it with 512 MiB more.",
-    "Missing copies. 12 copies must keep serving, so no old copy can stop to make room.",
+    "Missing copies. 12 copies must keep serving, so no old copy can stop to make room. Allowing 1 would let it finish.",
   ]
 
   tab.click("Allow 1 missing")
