@@ -109,8 +109,20 @@ test "a stall says how many new copies the machines can hold" {
   expect tab.has_text(css(".blockers"), "these machines take only 2 of the 3.")
 }
 
-test "when today's copies don't fit, it says how many were placed" {
-  expect open_tab(uneven_today).has_text(css(".blockers"), "These machines take only 3 of the 6.")
+test "today's number of copies isn't blamed when the machines have memory for them all" {
+  tab = open_tab(uneven_today)
+  expect tab.is_visible("The service doesn't fit, even before the update")
+  expect tab.texts(css(".blockers b")) == ["Memory and machine sizes", "Zone spread"]
+  expect tab.texts(css(".blocking .label")) == ["Old copy's memory", "Zone spread", "Largest lead"]
+  expect tab.texts(css(".fixes button")).has("Run 2 copies")
+}
+
+test "when today's copies don't fit, it says how many old ones the machines can hold" {
+  tab = open_tab("{uneven_today}&new=512&machines=a-4-0_b-1-0")
+  expect tab.is_visible("The service doesn't fit, even before the update")
+  expect tab.texts(css(".blockers li"))[2..]
+    == ["Number of copies. These machines take only 5 of the 6."]
+  expect tab.texts(css(".blocking .label")).has("Number of copies")
 }
 
 test "the page, the sheet and its Markdown name the machine that lacks only memory" {
