@@ -86,20 +86,25 @@ spec fn gains_nothing(chosen: Settings, frame: Frame, held: Host, below: NearMis
   would_accept(chosen, frame, held, more) == would_accept(chosen, frame, held, 0)
 }
 
-// How many new copies the machines can hold once every old one has gone. The spread doesn't lower
-// this, since it's named by itself.
-pub fn room_for_new(chosen: Settings) -> Int { chosen.machines.sum(it => room_on(chosen, it)) }
+// How many copies of one version the machines can hold, with none of the other. The spread doesn't
+// lower this, since it's named by itself.
+pub fn room_for(chosen: Settings, version: Version) -> Int {
+  chosen.machines.sum(it => room_on(chosen, it, version))
+}
 
-spec fn can_hold(chosen: Settings, machine: Machine, count: Int) -> Bool {
-  machine.reserved + count * chosen.new_memory <= machine.gib * 1024
+spec fn can_hold(chosen: Settings, machine: Machine, version: Version, count: Int) -> Bool {
+  memory = if version == :outgoing { chosen.old_memory } else { chosen.new_memory }
+  machine.reserved + count * memory <= machine.gib * 1024
     and (count <= 1 or not chosen.is_one_per_machine)
 }
 
-fn room_on(chosen: Settings, machine: Machine) -> Int {
+fn room_on(chosen: Settings, machine: Machine, version: Version) -> Int {
   // That many do fit, and one more wouldn't.
-  claim can_hold(chosen, machine, result) and not can_hold(chosen, machine, result + 1)
+  claim can_hold(chosen, machine, version, result)
+  claim not can_hold(chosen, machine, version, result + 1)
 
-  fitting = (machine.capacity() - machine.reserved) / chosen.new_memory
+  memory = if version == :outgoing { chosen.old_memory } else { chosen.new_memory }
+  fitting = (machine.capacity() - machine.reserved) / memory
   if chosen.is_one_per_machine { min(fitting, 1) } else { fitting }
 }
 
@@ -111,9 +116,11 @@ pub proof fn never_places_more(chosen: Settings, other: Rollout, moment: Int) {
   require 0 <= moment < other.frames.size
 
   spec state = other.frames[moment].fleet
-  claim state.starting() + state.new_serving() <= room_for_new(chosen)
+  claim state.starting() + state.new_serving() <= room_for(chosen, :incoming)
 
-  prove every it in state.hosts { it.starting + it.new_serving <= room_on(chosen, it.machine) }
+  prove every it in state.hosts {
+    it.starting + it.new_serving <= room_on(chosen, it.machine, :incoming)
+  }
 }
 
 spec fn is_within(refused: Refusal, waived: Refusal) -> Bool {
@@ -239,9 +246,13 @@ pub fn find(played: Rollout, offered: [Change]) -> List<Blocker> {
     == (played.outcome == :stalls
       and (stalls_at_missing_limit(played) or offered.any(it => it is :allow_missing(_))))
 
-  claim if played.outcome == :no_room { result.has(:copies) }
+  // The number of copies is named exactly if the machines take fewer.
+  claim if played.outcome == :no_room {
+    result.has(:copies) == (room_for(played.settings, :outgoing) < played.settings.copies)
+  }
+
   claim if played.outcome == :stalls {
-    result.has(:copies) == (room_for_new(played.settings) < played.settings.copies)
+    result.has(:copies) == (room_for(played.settings, :incoming) < played.settings.copies)
   }
 
   // Nothing is hidden. If no machine may take the copy, each breaks a rule that's named.
@@ -274,7 +285,10 @@ pub fn find(played: Rollout, offered: [Change]) -> List<Blocker> {
     if stalls_at_missing_limit(played) or missing is not none { found.push(:missing) }
   }
 
-  if played.outcome == :no_room or room_for_new(chosen) < chosen.copies { found.push(:copies) }
+  if played.outcome == :no_room or room_for(chosen, :incoming) < chosen.copies {
+    found.push(:copies)
+  }
+
   found
 }
 

@@ -32,7 +32,7 @@ test "a full zone and a required spread block together" {
 
 test "the missing limit isn't named once every old copy has gone" {
   chosen = Settings { ..service(3, [machine(:a, 4)]), new_memory: 2048, missing: whole(3) }
-  expect named(chosen) == [:memory, :copies] and room_for_new(chosen) == 2
+  expect named(chosen) == [:memory, :copies] and room_for(chosen, :incoming) == 2
 }
 
 test "copies that don't fit today aren't blamed on the limits" {
@@ -41,7 +41,9 @@ test "copies that don't fit today aren't blamed on the limits" {
 
 test "with nothing else in the way, the machines take just as many as is said" (sample: Sample) {
   chosen = sample.settings()
-  var state = Fleet.empty(chosen)
-  placed = state.place(Settings { ..chosen, spread: :anywhere }, :incoming, 1000)
-  expect room_for_new(chosen) == placed
+  for version in Version.all {
+    var state = Fleet.empty(chosen)
+    placed = state.place(Settings { ..chosen, spread: :anywhere }, version, 1000)
+    expect room_for(chosen, version) == placed
+  }
 }

@@ -40,7 +40,7 @@ fn explain(played: Rollout, offered: [Change], blocker: Blocker) -> Text {
     :missing => explain_missing(played, offered)
     :copies if played.outcome == :no_room =>
       "These machines take only {state.copies()} of the {chosen.copies}."
-    :copies => "Even with every old copy gone, these machines take only {blockers.room_for_new(chosen)} of the {chosen.copies}."
+    :copies => "Even with every old copy gone, these machines take only {blockers.room_for(chosen, :incoming)} of the {chosen.copies}."
   }
 }
 

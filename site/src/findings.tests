@@ -2,7 +2,7 @@ import ./fleet { Fleet }
 import ./helpers { Sample, machine, percent, service, whole }
 import ./host { Host, Version }
 import ./model
-import ./settings { Settings }
+import ./settings { Settings, Spread }
 
 fn lines_of(chosen: Settings) -> List<Fact> { blocking(Rollout(chosen), fixes.find(chosen)) }
 
@@ -132,6 +132,19 @@ test "the limits' lines are as modeled where a small zone holds back a large one
           expect_limits_as_modeled(Settings { ..chosen, is_unlucky: true })
         }
       }
+    }
+  }
+}
+
+test "machines that take only so many hold that many, and not one more" (sample: Sample) {
+  for spread in Spread.all {
+    chosen = Settings { ..sample.settings(), spread }
+    is_today = model.play(chosen).outcome == "no_room"
+    held = model.most_held(chosen, if is_today { :old_serving } else { :new_serving })
+    line = line_on(:copies, lines_of(chosen))
+    expect (line is not none) == (held < chosen.copies)
+    if line is some(text) {
+      expect text.cut_text("take only ").1 == "{held} of the {chosen.copies}."
     }
   }
 }

@@ -58,7 +58,7 @@ fn grown(machine: Machine, gib: Int) -> Machine {
 
 proof fn finishing_needs_room(played: Rollout) {
   claim if played.outcome == :finishes {
-    blockers.room_for_new(played.settings) >= played.settings.copies
+    blockers.room_for(played.settings, :incoming) >= played.settings.copies
   }
 
   blockers.never_places_more(played.settings, played, played.frames.size - 1)
@@ -72,7 +72,7 @@ pub fn works(change: Change, chosen: Settings) -> Bool {
   // Most changes that fail leave too little room, and that's much quicker to see than to play.
   changed = change.applied_to(chosen)
   proof finishing_needs_room(Rollout(changed))
-  blockers.room_for_new(changed) >= changed.copies and Rollout(changed).outcome == :finishes
+  blockers.room_for(changed, :incoming) >= changed.copies and Rollout(changed).outcome == :finishes
 }
 
 // Tries each number in turn, from the one after `current` up to `last`. None can be skipped, since

@@ -149,3 +149,11 @@ pub fn least_raises(chosen: Settings) -> (Int?, Int?) {
 
   (extra.map(it => Int(it.amount)), missing.map(it => Int(it.amount)))
 }
+
+// Fills the empty machines with copies in one state, whatever the spread, and counts them.
+pub fn most_held(chosen: Settings, state: State) -> Int {
+  var cluster = Cluster { chosen: Settings { ..chosen, spread: :anywhere } }
+  memory = if state == :old_serving { chosen.old_memory } else { chosen.new_memory }
+  while cluster.place(state, memory) {}
+  cluster.copies.size
+}
