@@ -123,6 +123,18 @@ pub proof fn never_places_more(chosen: Settings, other: Rollout, moment: Int) {
   }
 }
 
+// Nor are there ever more old copies than that, whatever their number and spread.
+pub proof fn never_holds_more_today(chosen: Settings, other: Rollout) {
+  require other.settings.machines == chosen.machines
+  require other.settings.old_memory == chosen.old_memory
+  require other.settings.is_one_per_machine == chosen.is_one_per_machine
+
+  spec state = other.frames[0].fleet
+  claim state.old_serving() <= room_for(chosen, :outgoing)
+
+  prove every it in state.hosts { it.old_serving <= room_on(chosen, it.machine, :outgoing) }
+}
+
 spec fn is_within(refused: Refusal, waived: Refusal) -> Bool {
   (waived.is_full or not refused.is_full)
     and (waived.is_taken or not refused.is_taken)
@@ -285,10 +297,7 @@ pub fn find(played: Rollout, offered: [Change]) -> List<Blocker> {
     if stalls_at_missing_limit(played) or missing is not none { found.push(:missing) }
   }
 
-  if played.outcome == :no_room or room_for(chosen, :incoming) < chosen.copies {
-    found.push(:copies)
-  }
-
+  if room_for(chosen, version_at(played.last())) < chosen.copies { found.push(:copies) }
   found
 }
 

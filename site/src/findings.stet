@@ -39,7 +39,7 @@ fn explain(played: Rollout, offered: [Change], blocker: Blocker) -> Text {
     :extra => explain_extra(played, offered)
     :missing => explain_missing(played, offered)
     :copies if played.outcome == :no_room =>
-      "These machines take only {state.copies()} of the {chosen.copies}."
+      "These machines take only {blockers.room_for(chosen, :outgoing)} of the {chosen.copies}."
     :copies => "Even with every old copy gone, these machines take only {blockers.room_for(chosen, :incoming)} of the {chosen.copies}."
   }
 }
