@@ -14,7 +14,7 @@ import ./sheet { Sheet }
 import ./stage { Stage }
 import ./timeline { Timeline, Transport }
 import ./toolbar { Toolbar }
-import ./verdict { Fixes, Verdict }
+import ./verdict { FixButtons, Verdict }
 
 table Screen | label: Str {
   update     | "The update"
@@ -60,7 +60,7 @@ view Page() {
 
 view Update() {
   <Verdict>
-    if plan.played.outcome != :finishes { <Fixes/> }
+    if plan.played.outcome != :finishes { <FixButtons/> }
   </Verdict>
   <section class="box" aria-label="The update, wave by wave">
     <Transport/>

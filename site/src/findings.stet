@@ -80,6 +80,8 @@ fn explain_memory(played: Rollout) -> Text {
   "{problem} {name} would take it with {words.memory(miss.shortfall)} more."
 }
 
+pub const no_fix = "No single change was found that's enough. Ease two of these settings together."
+
 pub fn describe(change: Change) -> Text {
   match change {
     :allow_extra(count) => "Allow {count} extra"

@@ -2,7 +2,7 @@
 import fields
 
 import ./findings { Fact }
-import ./fixes
+import ./fixes { Change }
 import ./rollout { Frame, Rollout }
 import ./settings { Limit, Settings }
 import ./words
@@ -116,6 +116,7 @@ pub fn markdown(played: Rollout) -> Text {
     "# Settings sheet for {played.settings.name}",
     section(findings.headline(played), findings.figures(played).map(fact_line)),
     section("Blocked by", findings.blocking(played, offered).map(fact_line)),
+    section("Fix it", fix_lines(played, offered)),
     section("Cautions", findings.cautions(played).map(it => "- {it}")),
     section("Settings", choices(played.settings).map(fact_line)),
     section("Machines", machines(played).map(fact_line)),
@@ -130,6 +131,12 @@ fn section(title: Str, lines: [Text]) -> Text {
 }
 
 fn fact_line(fact: Fact) -> Text { "- {fact.label}: {fact.text}" }
+
+fn fix_lines(played: Rollout, offered: [Change]) -> List<Text> {
+  if played.outcome == :finishes { return [] }
+  if offered.is_empty() { return [findings.no_fix] }
+  offered.map(it => "- {findings.describe(it)}")
+}
 
 fn wave_lines(all: [Wave]) -> List<Text> {
   if all.is_empty() { return [] }

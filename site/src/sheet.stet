@@ -13,13 +13,15 @@ import ./settings { max_copies }
 import ./stage { Legend }
 import ./timeline { Chart }
 import ./toolbar
-import ./verdict { Verdict }
+import ./verdict { FixList, Verdict }
 
 pub view Sheet() {
   <Actions/>
   <article class="box sheet">
     <h2>"Settings sheet for {plan.chosen.name}"</h2>
-    <Verdict/>
+    <Verdict>
+      if plan.played.outcome != :finishes { <FixList/> }
+    </Verdict>
     <div class="facts">
       <Facts title="Settings" facts={report.choices(plan.chosen)}/>
       <Facts title="Machines" facts={report.machines(plan.played)}/>

@@ -2,7 +2,7 @@ import test_tabs { BrowserTab, css, open_tab }
 
 import ./link
 import ./model
-import ./tab_helpers { enter, full_machine }
+import ./tab_helpers { beyond_one_fix, enter, full_machine }
 
 with test_tabs
 
@@ -10,6 +10,11 @@ fn open_sheet(address: Str) -> BrowserTab {
   tab = open_tab(address)
   tab.click("Settings sheet")
   tab
+}
+
+fn copy_markdown(tab: BrowserTab) -> Text {
+  tab.click("Copy as Markdown")
+  tab.copied() else panic("nothing was copied")
 }
 
 // There's room for six copies. Of five, two may be extra and one missing.
@@ -54,6 +59,13 @@ test "the copy and the download of a stalled sheet name what blocks it" {
 
     - Memory and machine sizes: A new copy needs 1 GiB, which isn't free on any machine. A1 would take it with 1 GiB more.
     - Missing copies: 4 copies must keep serving, so no old copy can stop to make room. Allowing 1 would let it finish.
+
+    ## Fix it
+
+    - Allow 1 missing
+    - Add 1 machine to zone A
+    - Grow small machines to 5 GiB
+    - Run 3 copies
 
     ## Settings
 
@@ -108,4 +120,37 @@ test "the Markdown follows copies that end up on other machines" {
   expect lines.has("- Zone spread: Require even, leading by at most 5")
   expect lines.has("- A1: 8 GiB with 0 MiB of other work, 1 → 2 copies")
   expect lines.has("| 1 | 1 | 2 | 0 | 1 | 3 | 2 |") and lines.has("| 2 | 1 | 0 | 0 | 2 | 3 | 2 |")
+}
+
+test "the sheet has the update's fixes as plain text, on screen and in print" {
+  // The second doesn't fit even today.
+  tab = open_tab(each(full_machine, "{full_machine}&copies=5"))
+  offered = tab.texts(css(".fixes button"))
+  expect offered.last() == "Run 3 copies"
+
+  tab.click("Settings sheet")
+  expect copy_markdown(tab).contains("## Fix it\n\n- {offered.join("\n- ")}\n\n")
+  for is_printing in [false, true] {
+    tab.set_printing(is_printing)
+    expect tab.texts(css(".verdict h3")) == ["Blocked by", "Fix it"]
+    expect tab.texts(css(".fixes li")) == offered and tab.is_visible("Run 3 copies")
+    expect tab.count(css(".verdict button")) == 0
+  }
+}
+
+test "the sheet says so when no single change is enough" {
+  sentence = "No single change was found that's enough. Ease two of these settings together."
+  tab = open_sheet(beyond_one_fix)
+  expect tab.texts(css(".fixes")) == [sentence]
+  expect copy_markdown(tab).contains("## Fix it\n\n{sentence}\n\n## Cautions")
+}
+
+// Both orders of stopping finish, though a third would stall.
+const finishes_both_ways =
+  "/?copies=6&old=1024&new=2048&machines=b-6-0_c-4-1024_c-6-1024&extra=1&missing=0"
+
+test "the sheet of an update that finishes has nothing to fix" {
+  tab = open_sheet(finishes_both_ways)
+  expect tab.is_visible("The update finishes in 7 waves") and tab.count(css(".caution")) == 0
+  expect not tab.is_visible("Fix it") and not copy_markdown(tab).contains("Fix it")
 }

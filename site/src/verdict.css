@@ -16,8 +16,8 @@ dd { margin: 0; font-size: 1.0625rem; font-weight: 600 }
 
 .part { display: grid; grid-template-columns: 5rem 1fr; align-items: baseline }
 h3 { margin: 0; color: var(--muted-foreground); font-size: 0.75rem; font-weight: 400 }
-.blockers { display: grid; gap: 0.125rem; margin: 0; padding: 0; list-style: none; font-size: 0.8125rem }
-.blockers li { margin: 0 }
+.part ul { display: grid; gap: 0.125rem; margin: 0; padding: 0; list-style: none; font-size: 0.8125rem }
+.part li { margin: 0 }
 .fixes { display: flex; flex-wrap: wrap; gap: 0.375rem }
 .fixes button { border: 1px solid var(--new); background: var(--card); color: var(--primary-text) }
 .fixes button:hover { background: var(--selected) }

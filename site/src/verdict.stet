@@ -36,18 +36,29 @@ pub view Verdict(children: view()) {
   </section>
 }
 
-pub view Fixes() {
+pub view FixButtons() {
+  <Fixes>
+    for change in plan.offered key findings.describe(change) {
+      <button class="small" on.click={plan.choose(change.applied_to(plan.chosen))}>
+        {findings.describe(change)}
+      </button>
+    }
+  </Fixes>
+}
+
+pub view FixList() {
+  <Fixes>
+    <ul>
+      for line in plan.offered.map(findings.describe) { <li>{line}</li> }
+    </ul>
+  </Fixes>
+}
+
+view Fixes(children: view()) {
   <div class="part">
     <h3>"Fix it"</h3>
     <div class="fixes">
-      for change in plan.offered key findings.describe(change) {
-        <button class="small" on.click={plan.choose(change.applied_to(plan.chosen))}>
-          {findings.describe(change)}
-        </button>
-      }
-      if plan.offered.is_empty() {
-        "No single change was found that's enough. Ease two of these settings together."
-      }
+      if plan.offered.is_empty() { {findings.no_fix} } else { children() }
     </div>
   </div>
 }
