@@ -2,7 +2,7 @@
 import ./blockers { Blocker }
 import ./fixes { Change }
 import ./rollout { Rollout }
-import ./settings { Machine, Zone }
+import ./settings { Machine, Settings, Zone }
 import ./words
 
 pub fn headline(played: Rollout) -> Text {
@@ -81,6 +81,14 @@ fn explain_memory(played: Rollout) -> Text {
 }
 
 pub const no_fix = "No single change was found that's enough. Ease two of these settings together."
+
+// The fixes as plain text, which has words in place of the mark for luck.
+pub fn fix_texts(chosen: Settings, offered: [Change]) -> List<Text> {
+  offered.map(change => {
+    warning = if fixes.needs_luck(change, chosen) { " (stalls in another order)" } else { "" }
+    "{describe(change)}{warning}"
+  })
+}
 
 pub fn describe(change: Change) -> Text {
   match change {

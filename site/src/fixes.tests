@@ -126,3 +126,11 @@ test "the least growth and the least cut are offered, even where a little more w
   expect find(chosen).filter(it => it is :grow_machines(_) | :shrink_memory(_))
     == [growths, cuts].filter_map(all => all.first_where(it => finishes(it.applied_to(chosen))))
 }
+
+test "at full size, a fix needs luck exactly if the model stalls in the other order" (seed: u32) {
+  chosen = full_size(seed)
+  for change in find(chosen) {
+    other_order = Settings { ..change.applied_to(chosen), is_unlucky: not chosen.is_unlucky }
+    expect needs_luck(change, chosen) == (model.play(other_order).outcome == "stalls")
+  }
+}

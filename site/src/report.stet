@@ -135,7 +135,7 @@ fn fact_line(fact: Fact) -> Text { "- {fact.label}: {fact.text}" }
 fn fix_lines(played: Rollout, offered: [Change]) -> List<Text> {
   if played.outcome == :finishes { return [] }
   if offered.is_empty() { return [findings.no_fix] }
-  offered.map(it => "- {findings.describe(it)}")
+  findings.fix_texts(played.settings, offered).map(it => "- {it}")
 }
 
 fn wave_lines(all: [Wave]) -> List<Text> {

@@ -2,7 +2,7 @@ import test_tabs { BrowserTab, css, open_tab }
 
 import ./link
 import ./model
-import ./tab_helpers { beyond_one_fix, enter, full_machine }
+import ./tab_helpers { beyond_one_fix, enter, full_machine, needs_two_extra }
 
 with test_tabs
 
@@ -136,6 +136,20 @@ test "the sheet has the update's fixes as plain text, on screen and in print" {
     expect tab.texts(css(".fixes li")) == offered and tab.is_visible("Run 3 copies")
     expect tab.count(css(".verdict button")) == 0
   }
+}
+
+test "the sheet and its Markdown say which fixes need luck" {
+  expected: List<Text> = [
+    "Allow 2 extra (stalls in another order)",
+    "Only prefer an even spread",
+    "Add 1 machine to zone B",
+    "Grow small machines to 10 GiB (stalls in another order)",
+    "Cut memory to 2.5 GiB (stalls in another order)",
+    "Run 6 copies (stalls in another order)",
+  ]
+  tab = open_sheet(needs_two_extra)
+  expect tab.texts(css(".fixes li")) == expected
+  expect copy_markdown(tab).contains("## Fix it\n\n- {expected.join("\n- ")}\n\n")
 }
 
 test "the sheet says so when no single change is enough" {

@@ -2,6 +2,7 @@
 import icons { Icon }
 
 import ./findings
+import ./fixes
 import ./plan
 
 pub view Verdict(children: view()) {
@@ -37,11 +38,24 @@ pub view Verdict(children: view()) {
 }
 
 pub view FixButtons() {
+  live lucky = plan.offered.filter(change => fixes.needs_luck(change, plan.chosen))
+
   <Fixes>
     for change in plan.offered key findings.describe(change) {
-      <button class="small" on.click={plan.choose(change.applied_to(plan.chosen))}>
+      <button
+        class="small"
+        aria-label="{findings.describe(change)}{if @lucky.has(change) { ", with luck" } else { "" }}"
+        on.click={plan.choose(change.applied_to(plan.chosen))}
+      >
+        if @lucky.has(change) { <Icon name={icons.dices}/> }
         {findings.describe(change)}
       </button>
+    }
+    if not @lucky.is_empty() {
+      <p class="muted luck-note">
+        <span role="img" aria-label="“With luck”"><Icon name={icons.dices}/></span>
+        "marks a fix that stalls if the old copies stop in another order."
+      </p>
     }
   </Fixes>
 }
@@ -49,7 +63,7 @@ pub view FixButtons() {
 pub view FixList() {
   <Fixes>
     <ul>
-      for line in plan.offered.map(findings.describe) { <li>{line}</li> }
+      for line in findings.fix_texts(plan.chosen, plan.offered) { <li>{line}</li> }
     </ul>
   </Fixes>
 }

@@ -218,3 +218,29 @@ test "limits that have been reached each say whether raising them would do" {
   ]
   expect tab.texts(css(".changeover .blocking .label")) == ["Extra", "Missing"]
 }
+
+test "the fixes that need luck are marked, for the eye and for a screen reader" {
+  tab = open_tab(needs_two_extra)
+  marked = tab.texts(css(".fixes button:has(svg)"))
+  expect marked
+    == ["Allow 2 extra", "Grow small machines to 10 GiB", "Cut memory to 2.5 GiB", "Run 6 copies"]
+  for fix in marked {
+    expect tab.name_of(css(".fixes button", text: fix)) == "{fix}, with luck"
+  }
+
+  for fix in ["Only prefer an even spread", "Add 1 machine to zone B"] {
+    expect tab.name_of(css(".fixes button", text: fix)) == fix
+  }
+
+  expect tab.texts(css(".fixes p"))
+    == ["marks a fix that stalls if the old copies stop in another order."]
+  tab.click("Allow 2 extra, with luck")
+  expect tab.has_text(css(".verdict h2"), "The update finishes")
+  tab.click("Unlucky order")
+  expect tab.has_text(css(".verdict h2"), "The update stalls")
+}
+
+test "the mark isn't explained when no fix has it" {
+  tab = open_tab(needs_one_missing)
+  expect tab.texts(css(".fixes")) == ["Allow 1 missing"] and tab.count(css(".fixes svg")) == 0
+}
