@@ -148,3 +148,27 @@ test "machines that take only so many hold that many, and not one more" (sample:
     }
   }
 }
+
+test "a fix has no warning exactly when the plain model finishes in both orders" {
+  var warned_orders = Set<Bool>()
+  for first in 1..=6 {
+    for second in 1..=6 {
+      for is_unlucky in [false, true] {
+        machines = [machine(:a, first), machine(:b, second)]
+        chosen = Settings { ..service(4, machines), new_memory: 2048, is_unlucky }
+        offered = fixes.find(chosen)
+        for at, text in fix_texts(chosen, offered) {
+          fixed = offered[at].applied_to(chosen)
+          other = Settings { ..fixed, is_unlucky: not is_unlucky }
+          is_warned = text.ends_with(" (stalls in another order)")
+          expect model.play(fixed).outcome == "finishes"
+          expect model.play(other).outcome == (if is_warned { "stalls" } else { "finishes" })
+          if is_warned { warned_orders.add(is_unlucky) }
+        }
+      }
+    }
+  }
+
+  // A fix can need luck whichever order is on show.
+  expect warned_orders.size == 2
+}

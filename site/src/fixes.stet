@@ -37,6 +37,17 @@ pub fn Change.applied_to(self, chosen: Settings) -> Settings {
     :run_fewer(count) => result.copies == count
   }
 
+  // No other setting changes, so putting that one back undoes it all.
+  claim chosen == match self {
+    :allow_extra(_) => Settings { ..result, extra: chosen.extra }
+    :allow_missing(_) => Settings { ..result, missing: chosen.missing }
+    :prefer_spread => Settings { ..result, spread: chosen.spread }
+    :share_machines => Settings { ..result, is_one_per_machine: chosen.is_one_per_machine }
+    :add_machines(_) | :grow_machines(_) => Settings { ..result, machines: chosen.machines }
+    :shrink_memory(_) => Settings { ..result, new_memory: chosen.new_memory }
+    :run_fewer(_) => Settings { ..result, copies: chosen.copies }
+  }
+
   match self {
     :allow_extra(amount) => Settings { ..chosen, extra: Limit { amount } }
     :allow_missing(amount) => Settings { ..chosen, missing: Limit { amount } }
