@@ -108,7 +108,8 @@ pub fn machines(played: Rollout) -> List<Fact> {
 
 pub const assumptions =
   "This is a model. It counts only memory, and assumes that every new copy becomes ready, "
-    + "that a wave's copies stop and start together, and that no machine comes or goes."
+    + "that a wave's copies stop and start together, and that no machine comes or goes. "
+    + "It tries two orders of stopping old copies, and another order may stall."
 
 pub fn markdown(played: Rollout) -> Text {
   offered = fixes.find(played.settings)

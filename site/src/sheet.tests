@@ -168,3 +168,10 @@ test "the sheet of an update that finishes has nothing to fix" {
   expect tab.is_visible("The update finishes in 7 waves") and tab.count(css(".caution")) == 0
   expect not tab.is_visible("Fix it") and not copy_markdown(tab).contains("Fix it")
 }
+
+test "whatever the outcome, the closing note ends by saying that two orders are tried" {
+  ending = "comes or goes. It tries two orders of stopping old copies, and another order may stall."
+  tab = open_sheet(each(finishes_both_ways, full_machine, "{full_machine}&copies=5"))
+  expect tab.texts(css(".sheet > :last-child"))[0].ends_with(ending)
+  expect copy_markdown(tab).ends_with("{ending}\n")
+}
