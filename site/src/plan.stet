@@ -18,7 +18,10 @@ pub var chosen = link.parse(query()) else examples.larger_version
 pub var has_bad_link = link.is_damaged(query())
 pub var history = undo.History<Settings>.new()
 pub live played = Rollout(@chosen)
-pub live offered = fixes.find(@chosen)
+
+// The service's name is left out, so that typing it doesn't look for the fixes again.
+live unnamed = Settings { ..@chosen, name: "service" }
+pub live offered = fixes.find(@unnamed)
 pub live blocked_by = blockers.find(@played, @offered)
 
 pub fn change(make_change: fn(edit Settings)) {
