@@ -327,4 +327,13 @@ pub proof fn names_the_limit_to_raise(played: Rollout, offered: List<Change>, co
   claim if missing_would_do(chosen, count) {
     named.has(:missing) and fixes.raised_missing(offered) is some(least) and least <= count
   }
+
+  // No smaller count works than the one that a fix has. These two steps keep the search short.
+  prove if fixes.raised_extra(offered) is some(least) and count < least {
+    not extra_would_do(chosen, count)
+  }
+
+  prove if fixes.raised_missing(offered) is some(least) and count < least {
+    not missing_would_do(chosen, count)
+  }
 }
