@@ -23,8 +23,8 @@ table Field    | label: Str          | entry: Str | saved: Str {
   extra        | "Extra"             | "3"        | "&extra=3&"
   missing      | "Missing"           | "2"        | "&missing=2&"
   lead         | "Largest lead"      | "5"        | "&lead=5&"
-  machine_size | "Size in GiB"       | "16"       | "&machines=a-16-0&"
-  other_work   | "Other work"        | "512 MiB"  | "&machines=a-4-512&"
+  machine_size | "Size in GiB"       | "16"       | "&machines=a-16-0-1-0&"
+  other_work   | "Other work"        | "512 MiB"  | "&machines=a-4-512-1-0&"
 }
 
 fn open_for(field: Field) -> BrowserTab {

@@ -1,14 +1,14 @@
 // Settings to start from.
-import ./settings { Limit, Machine, Settings, Zone }
+import ./settings { Limit, Machine, Settings, Zone, usual_cores }
 
 pub const larger_version = Settings {
   machines: [
-    Machine { zone: :a, gib: 16, reserved: 2048 },
-    Machine { zone: :a, gib: 8, reserved: 1024 },
-    Machine { zone: :b, gib: 12, reserved: 1536 },
-    Machine { zone: :b, gib: 12, reserved: 1536 },
-    Machine { zone: :c, gib: 16, reserved: 3072 },
-    Machine { zone: :c, gib: 8, reserved: 1024 },
+    Machine { zone: :a, gib: 16, reserved: 2048, cores: 4 },
+    Machine { zone: :a, gib: 8, reserved: 1024, cores: 2 },
+    Machine { zone: :b, gib: 12, reserved: 1536, cores: 3 },
+    Machine { zone: :b, gib: 12, reserved: 1536, cores: 3 },
+    Machine { zone: :c, gib: 16, reserved: 3072, cores: 4 },
+    Machine { zone: :c, gib: 8, reserved: 1024, cores: 2 },
   ],
   copies: 12,
   old_memory: 3072,
@@ -18,7 +18,9 @@ pub const larger_version = Settings {
 
 // The same machines in each of three zones.
 fn three_zones(each_has: Int, gib: Int, reserved: Int) -> List<Machine> {
-  [Zone.a, Zone.b, Zone.c].flat_map(zone => List.filled(each_has, Machine { zone, gib, reserved }))
+  [Zone.a, Zone.b, Zone.c].flat_map(zone => {
+    List.filled(each_has, Machine { zone, gib, reserved, cores: usual_cores(gib) })
+  })
 }
 
 const quarter = Limit { amount: 25, unit: :percent }
@@ -45,9 +47,9 @@ const one_per_machine = Settings {
 const small_zone = Settings {
   name: "search",
   machines: [
-    Machine { zone: :a, gib: 16, reserved: 2048 },
-    Machine { zone: :b, gib: 16, reserved: 2048 },
-    Machine { zone: :c, gib: 6, reserved: 1024 },
+    Machine { zone: :a, gib: 16, reserved: 2048, cores: 4 },
+    Machine { zone: :b, gib: 16, reserved: 2048, cores: 4 },
+    Machine { zone: :c, gib: 6, reserved: 1024, cores: 2 },
   ],
   copies: 8,
   old_memory: 2048,

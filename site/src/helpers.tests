@@ -1,9 +1,15 @@
 import random
 
-import ./settings { Limit, Machine, Settings, Spread, Zone, max_copies, max_machines, max_memory }
+import ./settings {
+  Limit, Machine, Settings, Spread, Zone, max_copies, max_machines, max_memory, usual_cores,
+}
 
 pub fn machine(zone: Zone, gib: Int, reserved: Int = 0) -> Machine {
-  Machine { zone, gib, reserved }
+  Machine { zone, gib, reserved, cores: usual_cores(gib) }
+}
+
+pub fn with_cores(plain: Machine, cores: Int, reserved_cpu: Int = 0) -> Machine {
+  Machine { ..plain, cores, reserved_cpu }
 }
 
 pub fn whole(amount: Int) -> Limit { Limit { amount } }
@@ -17,12 +23,19 @@ pub fn service(copies: Int, machines: List<Machine>) -> Settings {
 type Small = Int where 0 <= it <= 3
 type Medium = Int where 1 <= it <= 8
 
+data SampleMachine { zone: Zone, gib: Medium, taken: Small, cores: Medium, busy: Small }
+
+fn SampleMachine.built(self) -> Machine {
+  with_cores(machine(@zone, @gib, reserved: @taken * 256), @cores, reserved_cpu: @busy * 250)
+}
+
 // Small and tight settings for generated tests, of which many stall and many finish.
 pub data Sample {
-  first: (Zone, Medium, Small),
-  others: List<(Zone, Medium, Small)>,
+  first: SampleMachine,
+  others: List<SampleMachine>,
   copies: Medium,
   memory: (Small, Small),
+  cpu: (Small, Small)?,
   limits: (Small, Small),
   is_percent: Bool,
   spread: Spread,
@@ -35,11 +48,14 @@ pub fn Sample.settings(self) -> Settings {
   var machines = @others
   machines.truncate(6)
   machines.push(@first)
+  cpu = @cpu else (0, 0)
   Settings {
-    machines: machines.map(((zone, gib, taken)) => machine(zone, gib, reserved: taken * 256)),
+    machines: machines.map(it => it.built()),
     copies: @copies,
     old_memory: (@memory.0 + 1) * 512,
     new_memory: (@memory.1 + 1) * 768,
+    old_cpu: cpu.0 * 500,
+    new_cpu: cpu.1 * 750,
     spread: @spread,
     max_lead: max(@lead, 1),
     is_one_per_machine: @sharing == 3,

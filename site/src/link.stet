@@ -1,14 +1,15 @@
 // Writes the settings as the query of an address, and reads them back. Nothing in it needs
 // escaping.
 import ./settings {
-  Amount, Copies, CopyMemory, Limit, Machine, MachineGib, Machines, Memory, Name, Settings, Spread,
-  Zone, mib_per_gib,
+  Amount, Copies, CopyMemory, Cores, Cpu, Limit, Machine, MachineGib, Machines, Memory, Name,
+  Settings, Spread, Zone, cpu_per_core, mib_per_gib, usual_cores,
 }
 
 pub fn write(chosen: Settings) -> Text {
-  machines = chosen.machines.map(it => "{it.zone.name}-{it.gib}-{it.reserved}").join("_")
+  machines = chosen.machines.map(write_machine).join("_")
   var query = "name={chosen.name}&copies={chosen.copies}"
   query += "&old={chosen.old_memory}&new={chosen.new_memory}"
+  query += "&oldcpu={chosen.old_cpu}&newcpu={chosen.new_cpu}"
   query += "&lead={chosen.max_lead}"
   if chosen.is_one_per_machine { query += "&alone=yes" }
   if chosen.is_unlucky { query += "&unlucky=yes" }
@@ -17,6 +18,10 @@ pub fn write(chosen: Settings) -> Text {
 
   // A number that's cut short is still a number, so this ends with a word, which `lead` requires.
   "{query}&spread={chosen.spread.name}"
+}
+
+fn write_machine(machine: Machine) -> Text {
+  "{machine.zone.name}-{machine.gib}-{machine.reserved}-{machine.cores}-{machine.reserved_cpu}"
 }
 
 fn write_limit(limit: Limit) -> Text {
@@ -39,6 +44,8 @@ pub fn parse(query: Str) -> Settings? {
     copies: try Copies.of(try parts.get("copies")?.to_int()),
     old_memory: try CopyMemory.of(try parts.get("old")?.to_int()),
     new_memory: try CopyMemory.of(try parts.get("new")?.to_int()),
+    old_cpu: try Cpu.of(try (parts.get("oldcpu") else "0").to_int()),
+    new_cpu: try Cpu.of(try (parts.get("newcpu") else "0").to_int()),
     spread: try Spread.from_name(parts.get("spread") else "prefer"),
     max_lead: try Copies.of(try (parts.get("lead") else "1").to_int()),
     is_one_per_machine: try parse_switch(parts.get("alone") else "no"),
@@ -87,9 +94,16 @@ fn parse_machines(text: Str) -> Machines? {
 
 fn parse_machine(text: Str) -> Machine? {
   parts = text.split('-').list()
-  [zone, size, taken] = parts else return none
+  [zone, size, taken, ..] = parts else return none
   gib = try MachineGib.of(try size.to_int())
   reserved = try Memory.of(try taken.to_int())
-  if reserved > gib * mib_per_gib { return none }
-  Machine { zone: try Zone.from_name(zone), gib, reserved }
+  (cores, reserved_cpu) = match parts[3..] {
+    // Links had only three parts before CPU was counted.
+    [] => (usual_cores(gib), 0)
+    [count, busy] => (try Cores.of(try count.to_int()), try Cpu.of(try busy.to_int()))
+    else => return none
+  }
+
+  if reserved > gib * mib_per_gib or reserved_cpu > cores * cpu_per_core { return none }
+  Machine { zone: try Zone.from_name(zone), gib, reserved, cores, reserved_cpu }
 }

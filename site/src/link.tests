@@ -20,6 +20,15 @@ test "a link with any bad setting is refused" {
     "machines=e-4-0",
     "machines=a-1-1025",
     "machines=a-4-0{"_a-4-0".repeat(24)}",
+    "machines=a-4-0-2",
+    "machines=a-4-0-0-0",
+    "machines=a-4-0-257-0",
+    "machines=a-4-0-2-2001",
+    "machines=a-4-0-2-0-0",
+    "oldcpu=-1",
+    "oldcpu=0.5",
+    "newcpu=256001",
+    "newcpu=",
     "extra=-1",
     "missing=pc101",
     "spread=even",
@@ -51,5 +60,21 @@ test "a link is read whatever the order of its parts" {
   query =
     "name=api&copies=2&old=512&new=768&spread=strict&lead=3&machines=a-4-0&extra=1&missing=pc25"
   expect parse(query).map(write)
-    == "name=api&copies=2&old=512&new=768&lead=3&machines=a-4-0&extra=1&missing=pc25&spread=strict"
+    == "name=api&copies=2&old=512&new=768&oldcpu=0&newcpu=0&lead=3&machines=a-4-0-1-0&extra=1&missing=pc25&spread=strict"
+}
+
+test "a link gives CPU in thousandths, and a machine's cores before its other work's CPU" {
+  query = "copies=2&old=1&new=1&oldcpu=250&newcpu=256000&machines=a-8-512-3-3000&extra=1&missing=0"
+  chosen = parse(query) else panic("the link was refused")
+  expect (chosen.old_cpu, chosen.new_cpu) == (250, 256_000)
+  expect chosen.machines
+    == [Machine { zone: :a, gib: 8, reserved: 512, cores: 3, reserved_cpu: 3000 }]
+}
+
+test "an older link uses no CPU, and has a core for each 4 GiB, rounded up" {
+  query = "copies=2&old=1&new=1&machines=a-1-0_a-4-512_a-5-0_a-1024-0&extra=1&missing=0"
+  chosen = parse(query) else panic("the link was refused")
+  expect (chosen.old_cpu, chosen.new_cpu) == (0, 0)
+  expect chosen.machines.map(it => (it.cores, it.reserved_cpu))
+    == [(1, 0), (1, 0), (2, 0), (256, 0)]
 }

@@ -1,6 +1,8 @@
-// Everything that an engineer chooses. Memory is counted in MiB, so that all sums are exact.
+// Everything that an engineer chooses. Memory is counted in MiB and CPU in thousandths of a core,
+// so that all sums are exact.
 
 pub const mib_per_gib = 1024
+pub const cpu_per_core = 1000
 
 // These two limits keep the drawing readable.
 pub const max_copies = 100
@@ -8,11 +10,15 @@ pub const max_machines = 24
 
 pub const max_machine_gib = 1024
 pub const max_memory = max_machine_gib * mib_per_gib
+pub const max_cores = 256
+pub const max_cpu = max_cores * cpu_per_core
 
 pub type Copies = Int where 1 <= it <= max_copies
 pub type CopyMemory = Int where 1 <= it <= max_memory
 pub type Memory = Int where 0 <= it <= max_memory
 pub type MachineGib = Int where 1 <= it <= max_machine_gib
+pub type Cpu = Int where 0 <= it <= max_cpu
+pub type Cores = Int where 1 <= it <= max_cores
 pub type Amount = Int where 0 <= it <= 100
 
 // A name is one that Kubernetes accepts, which also makes it safe in a link or a file's name.
@@ -32,9 +38,17 @@ pub table Zone | letter: Str {
   d            | "D"
 }
 
-// `reserved` is what the system and other services already take.
-pub data Machine { zone: Zone, gib: MachineGib, reserved: Memory = 0 }
-  where reserved <= gib * mib_per_gib
+// `reserved` and `reserved_cpu` are what the system and other services already take.
+pub data Machine {
+  zone: Zone,
+  gib: MachineGib,
+  reserved: Memory = 0,
+  cores: Cores,
+  reserved_cpu: Cpu = 0,
+} where reserved <= gib * mib_per_gib and reserved_cpu <= cores * cpu_per_core
+
+// The cores of a machine of which only the memory is known.
+pub fn usual_cores(gib: MachineGib) -> Cores { gib.ceil_div(4) }
 
 pub type Machines = List<Machine> where 1 <= it.size <= max_machines
 
@@ -55,6 +69,8 @@ pub data Settings {
   copies: Copies,
   old_memory: CopyMemory,
   new_memory: CopyMemory,
+  old_cpu: Cpu = 0,
+  new_cpu: Cpu = 0,
   spread: Spread = :prefer,
   // Under a strict spread, this is how many copies a zone may be ahead of the emptiest one.
   max_lead: Copies = 1,
