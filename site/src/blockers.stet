@@ -4,10 +4,11 @@ import ./fleet { Fleet, Refusal, refusal }
 import ./host { Host, Version }
 import ./placement { left_over, sharing_allows, spread_allows }
 import ./rollout { Frame, Rollout }
-import ./settings { Machine, Settings, max_memory }
+import ./settings { Machine, Resource, Settings, max_cpu, max_memory }
 
 pub table Blocker | label: Str {
   memory          | "Memory and machine sizes"
+  cpu             | "CPU and machine cores"
   sharing         | "One copy per machine"
   spread          | "Zone spread"
   extra           | "Extra copies"
@@ -16,21 +17,22 @@ pub table Blocker | label: Str {
 }
 
 // The version whose copies are being placed.
-fn version_at(frame: Frame) -> Version {
+pub fn version_at(frame: Frame) -> Version {
   if frame.step == :before { :outgoing } else { :incoming }
 }
 
 // The rules that the next copy would break on a machine.
 spec fn broken_rules(chosen: Settings, frame: Frame, held: Host) -> Refusal {
   Refusal {
-    is_full: left_after_next(frame, held) < 0,
+    lacks_memory: left_after_next(frame, held, :memory) < 0,
+    lacks_cpu: left_after_next(frame, held, :cpu) < 0,
     is_taken: not sharing_allows(chosen, held),
     is_ahead: not spread_allows(chosen, frame.fleet.hosts, held.machine.zone, 1),
   }
 }
 
-spec fn left_after_next(frame: Frame, held: Host) -> Int {
-  left_over(held, if frame.step == :before { :outgoing } else { :incoming })
+spec fn left_after_next(frame: Frame, held: Host, resource: Resource) -> Int {
+  left_over(held, resource, if frame.step == :before { :outgoing } else { :incoming })
 }
 
 // Why each machine would turn the next copy away, in the order of the machines.
@@ -42,38 +44,51 @@ pub fn refusals(chosen: Settings, frame: Frame) -> List<Refusal> {
   frame.fleet.hosts.map(it => refusal(chosen, leads, it, version_at(frame)))
 }
 
-// Whether a machine would accept the next copy if it had `more` MiB free.
-spec fn would_accept(chosen: Settings, frame: Frame, held: Host, more: Int) -> Bool {
-  left_after_next(frame, held) + more >= 0
+// Whether a machine would accept the next copy if it had `more` of one resource free.
+spec fn would_accept(
+  chosen: Settings,
+  frame: Frame,
+  held: Host,
+  resource: Resource,
+  more: Int,
+) -> Bool {
+  left_after_next(frame, held, :memory) + (if resource == :memory { more } else { 0 }) >= 0
+    and left_after_next(frame, held, :cpu) + (if resource == :cpu { more } else { 0 }) >= 0
     and sharing_allows(chosen, held)
     and spread_allows(chosen, frame.fleet.hosts, held.machine.zone, 1)
 }
 
 pub data NearMiss { at: Int, shortfall: Int }
 
-// Of the machines that refuse the next copy for memory alone, the one that's least short. A tie
-// goes to the first as they're drawn, which is zone by zone.
-pub fn nearest_miss(chosen: Settings, frame: Frame) -> NearMiss? {
+// Of the machines that refuse the next copy for this resource alone, the one that's least short. A
+// tie goes to the first as they're drawn, which is zone by zone.
+pub fn nearest_miss(chosen: Settings, frame: Frame, resource: Resource) -> NearMiss? {
   spec hosts = frame.fleet.hosts
 
   // That machine would accept the copy with that much more, and not with less.
   claim if result is some(miss) {
     0 <= miss.at < hosts.size and miss.shortfall > 0 and every more: Int {
-      would_accept(chosen, frame, hosts[miss.at], more) == (more >= miss.shortfall)
+      would_accept(chosen, frame, hosts[miss.at], resource, more) == (more >= miss.shortfall)
     }
   }
 
   // Any less changes no machine's answer, and if none is named, no amount does.
-  claim every held in hosts { gains_nothing(chosen, frame, held, result) }
+  claim every held in hosts { gains_nothing(chosen, frame, held, resource, result) }
 
   leads = frame.fleet.leads()
+  alone = Refusal {
+    lacks_memory: resource == :memory,
+    lacks_cpu: resource == :cpu,
+    is_taken: false,
+    is_ahead: false,
+  }
+
   var best: NearMiss? = none, best_rank = (0, 0)
   for at, held in frame.fleet.hosts {
     invariant if best is some(miss) { best_rank.0 == miss.shortfall }
 
-    refused = refusal(chosen, leads, held, version_at(frame))
-    if not refused.is_full or refused.is_taken or refused.is_ahead { continue }
-    shortfall = held.memory_of(version_at(frame)) - held.free()
+    if refusal(chosen, leads, held, version_at(frame)) != alone { continue }
+    shortfall = held.shortfall(resource, version_at(frame))
     rank = (shortfall, Int(held.machine.zone))
     if best is none or rank < best_rank { (best, best_rank) = (NearMiss { at, shortfall }, rank) }
   }
@@ -81,9 +96,16 @@ pub fn nearest_miss(chosen: Settings, frame: Frame) -> NearMiss? {
   best
 }
 
-spec fn gains_nothing(chosen: Settings, frame: Frame, held: Host, below: NearMiss?) -> Bool {
-  more = if below is some(miss) { miss.shortfall - 1 } else { max_memory }
-  would_accept(chosen, frame, held, more) == would_accept(chosen, frame, held, 0)
+spec fn gains_nothing(
+  chosen: Settings,
+  frame: Frame,
+  held: Host,
+  resource: Resource,
+  below: NearMiss?,
+) -> Bool {
+  more = if below is some(miss) { miss.shortfall - 1 } else { max(max_memory, max_cpu) }
+  would_accept(chosen, frame, held, resource, more)
+    == would_accept(chosen, frame, held, resource, 0)
 }
 
 // How many copies of one version the machines can hold, with none of the other. The spread doesn't
@@ -94,7 +116,9 @@ pub fn room_for(chosen: Settings, version: Version) -> Int {
 
 spec fn can_hold(chosen: Settings, machine: Machine, version: Version, count: Int) -> Bool {
   memory = if version == :outgoing { chosen.old_memory } else { chosen.new_memory }
+  cpu = if version == :outgoing { chosen.old_cpu } else { chosen.new_cpu }
   machine.reserved + count * memory <= machine.gib * 1024
+    and machine.reserved_cpu + count * cpu <= machine.cores * 1000
     and (count <= 1 or not chosen.is_one_per_machine)
 }
 
@@ -103,8 +127,7 @@ fn room_on(chosen: Settings, machine: Machine, version: Version) -> Int {
   claim can_hold(chosen, machine, version, result)
   claim not can_hold(chosen, machine, version, result + 1)
 
-  memory = if version == :outgoing { chosen.old_memory } else { chosen.new_memory }
-  fitting = (machine.capacity() - machine.reserved) / memory
+  fitting = Host(machine, chosen).places(version)
   if chosen.is_one_per_machine { min(fitting, 1) } else { fitting }
 }
 
@@ -112,6 +135,7 @@ fn room_on(chosen: Settings, machine: Machine, version: Version) -> Int {
 pub proof fn never_places_more(chosen: Settings, other: Rollout, moment: Int) {
   require other.settings.machines == chosen.machines
   require other.settings.new_memory == chosen.new_memory
+  require other.settings.new_cpu == chosen.new_cpu
   require other.settings.is_one_per_machine == chosen.is_one_per_machine
   require 0 <= moment < other.frames.size
 
@@ -127,6 +151,7 @@ pub proof fn never_places_more(chosen: Settings, other: Rollout, moment: Int) {
 pub proof fn never_holds_more_today(chosen: Settings, other: Rollout) {
   require other.settings.machines == chosen.machines
   require other.settings.old_memory == chosen.old_memory
+  require other.settings.old_cpu == chosen.old_cpu
   require other.settings.is_one_per_machine == chosen.is_one_per_machine
 
   spec state = other.frames[0].fleet
@@ -136,7 +161,8 @@ pub proof fn never_holds_more_today(chosen: Settings, other: Rollout) {
 }
 
 spec fn is_within(refused: Refusal, waived: Refusal) -> Bool {
-  (waived.is_full or not refused.is_full)
+  (waived.lacks_memory or not refused.lacks_memory)
+    and (waived.lacks_cpu or not refused.lacks_cpu)
     and (waived.is_taken or not refused.is_taken)
     and (waived.is_ahead or not refused.is_ahead)
 }
@@ -148,7 +174,8 @@ spec fn has_room_without(all: [Refusal], waived: Refusal) -> Bool {
 
 spec fn also_waiving(waived: Refusal, rule: Blocker) -> Refusal {
   Refusal {
-    is_full: waived.is_full or rule == :memory,
+    lacks_memory: waived.lacks_memory or rule == :memory,
+    lacks_cpu: waived.lacks_cpu or rule == :cpu,
     is_taken: waived.is_taken or rule == :sharing,
     is_ahead: waived.is_ahead or rule == :spread,
   }
@@ -164,11 +191,16 @@ spec fn is_in_the_way(all: [Refusal], rule: Blocker) -> Bool {
 
 // Whether `a` has only some of the reasons that `b` has.
 fn is_milder(a: Refusal, b: Refusal) -> Bool {
-  a != b and a.is_full <= b.is_full and a.is_taken <= b.is_taken and a.is_ahead <= b.is_ahead
+  a != b
+    and a.lacks_memory <= b.lacks_memory
+    and a.lacks_cpu <= b.lacks_cpu
+    and a.is_taken <= b.is_taken
+    and a.is_ahead <= b.is_ahead
 }
 
 spec fn is_all_in_the_way(all: [Refusal], refused: Refusal) -> Bool {
-  (not refused.is_full or is_in_the_way(all, :memory))
+  (not refused.lacks_memory or is_in_the_way(all, :memory))
+    and (not refused.lacks_cpu or is_in_the_way(all, :cpu))
     and (not refused.is_taken or is_in_the_way(all, :sharing))
     and (not refused.is_ahead or is_in_the_way(all, :spread))
 }
@@ -178,8 +210,12 @@ proof fn mildest_is_in_the_way(all: [Refusal], refused: Refusal) {
   claim is_all_in_the_way(all, refused)
 
   // Waiving all but one of this machine's reasons would only open a machine with milder ones.
-  prove if refused.is_full {
-    not has_room_without(all, Refusal { ..refused, is_full: false })
+  prove if refused.lacks_memory {
+    not has_room_without(all, Refusal { ..refused, lacks_memory: false })
+  }
+
+  prove if refused.lacks_cpu {
+    not has_room_without(all, Refusal { ..refused, lacks_cpu: false })
   }
 
   prove if refused.is_taken {
@@ -194,12 +230,14 @@ proof fn mildest_is_in_the_way(all: [Refusal], refused: Refusal) {
 // If every machine is full, it's no help to hear that some are in the wrong zone too. So this
 // leaves out a machine that has all of another's reasons and more.
 fn mildest(all: [Refusal]) -> Refusal {
-  claim result.is_full == is_in_the_way(all, :memory)
+  claim result.lacks_memory == is_in_the_way(all, :memory)
+  claim result.lacks_cpu == is_in_the_way(all, :cpu)
   claim result.is_taken == is_in_the_way(all, :sharing)
   claim result.is_ahead == is_in_the_way(all, :spread)
   claim if all.all(it => not it.is_empty()) {
     every it in all {
-      (it.is_full and result.is_full)
+      (it.lacks_memory and result.lacks_memory)
+        or (it.lacks_cpu and result.lacks_cpu)
         or (it.is_taken and result.is_taken)
         or (it.is_ahead and result.is_ahead)
     }
@@ -208,7 +246,8 @@ fn mildest(all: [Refusal]) -> Refusal {
   kept = all.filter(it => not all.any(other => is_milder(other, it)))
   prove every it in kept { is_all_in_the_way(all, it) } by { mildest_is_in_the_way(all, it) }
   Refusal {
-    is_full: kept.any(it => it.is_full),
+    lacks_memory: kept.any(it => it.lacks_memory),
+    lacks_cpu: kept.any(it => it.lacks_cpu),
     is_taken: kept.any(it => it.is_taken),
     is_ahead: kept.any(it => it.is_ahead),
   }
@@ -246,6 +285,7 @@ pub fn find(played: Rollout, offered: [Change]) -> List<Blocker> {
   // It names each rule of placement that's in the way at its last moment, and no other.
   claim if played.outcome != :finishes {
     result.has(:memory) == is_in_the_way(refused, :memory)
+      and result.has(:cpu) == is_in_the_way(refused, :cpu)
       and result.has(:sharing) == is_in_the_way(refused, :sharing)
       and result.has(:spread) == is_in_the_way(refused, :spread)
   }
@@ -270,7 +310,8 @@ pub fn find(played: Rollout, offered: [Change]) -> List<Blocker> {
   // Nothing is hidden. If no machine may take the copy, each breaks a rule that's named.
   claim if played.outcome != :finishes and refused.all(it => not it.is_empty()) {
     every it in refused {
-      (it.is_full and result.has(:memory))
+      (it.lacks_memory and result.has(:memory))
+        or (it.lacks_cpu and result.has(:cpu))
         or (it.is_taken and result.has(:sharing))
         or (it.is_ahead and result.has(:spread))
     }
@@ -280,7 +321,12 @@ pub fn find(played: Rollout, offered: [Change]) -> List<Blocker> {
   claim if result.has(:sharing) { played.settings.is_one_per_machine }
   claim if result.has(:spread) { played.settings.spread == :strict }
   claim if result.has(:memory) {
-    any it in end.fleet.hosts { left_after_next(end, it) < 0 }
+    any it in end.fleet.hosts { left_after_next(end, it, :memory) < 0 }
+  }
+
+  claim if result.has(:cpu) {
+    played.settings.counts_cpu()
+      and any it in end.fleet.hosts { left_after_next(end, it, :cpu) < 0 }
   }
 
   var found = List<Blocker>()
@@ -288,7 +334,8 @@ pub fn find(played: Rollout, offered: [Change]) -> List<Blocker> {
 
   chosen = played.settings
   reasons = mildest(refusals(chosen, played.last()))
-  if reasons.is_full { found.push(:memory) }
+  if reasons.lacks_memory { found.push(:memory) }
+  if reasons.lacks_cpu { found.push(:cpu) }
   if reasons.is_taken { found.push(:sharing) }
   if reasons.is_ahead { found.push(:spread) }
   if played.outcome == :stalls {

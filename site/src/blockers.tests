@@ -1,4 +1,4 @@
-import ./helpers { Sample, machine, service, whole }
+import ./helpers { Sample, machine, service, whole, with_cores }
 
 fn named(chosen: Settings) -> List<Blocker> { find(Rollout(chosen), fixes.find(chosen)) }
 
@@ -23,6 +23,17 @@ test "a reason that only adds to another isn't named" {
   // The small machine is full, but it would be refused for having a copy anyway.
   chosen = service(2, [machine(:a, 8), machine(:b, 1)])
   expect named(Settings { ..chosen, is_one_per_machine: true }) == [:sharing, :missing]
+}
+
+test "CPU blocks by the same rule as memory" {
+  chosen = Settings { ..service(2, [with_cores(machine(:a, 8), 2)]), old_cpu: 1000, new_cpu: 1000 }
+  expect named(chosen) == [:cpu, :missing]
+  expect named(Settings { ..chosen, machines: [with_cores(machine(:a, 2), 2)] })
+    == [:memory, :cpu, :missing]
+
+  // The small machine lacks memory, but it would be refused for CPU anyway.
+  expect named(Settings { ..chosen, machines: [machine(:a, 4), machine(:b, 1)] })
+    == [:cpu, :missing]
 }
 
 test "a full zone and a required spread block together" {

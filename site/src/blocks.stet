@@ -79,7 +79,7 @@ pub fn lay_out(held: Host, tallest: Int) -> Layout {
 
   // The scale is the machine's capacity, and gives way only to thickened blocks.
   claim result.height == max(capacity, filled)
-  claim memory_in(result.blocks) == held.used() <= capacity
+  claim memory_in(result.blocks) == held.used(:memory) <= capacity
 
   // However many copies there are, it gives way by less than a fifth, and by no more than a 32nd of
   // the largest machine.
@@ -87,7 +87,7 @@ pub fn lay_out(held: Host, tallest: Int) -> Layout {
     (result.height - capacity) * 5 < capacity and (result.height - capacity) * 32 <= tallest
   }
 
-  sliver = sliver_of(held.machine.capacity(), tallest)
+  sliver = sliver_of(held.machine.capacity(:memory), tallest)
   var blocks = List<Block>(), top = 0
   if held.machine.reserved > 0 {
     pile(edit blocks, edit top, :reserved, 1, held.machine.reserved, sliver)
@@ -97,7 +97,7 @@ pub fn lay_out(held: Host, tallest: Int) -> Layout {
   pile(edit blocks, edit top, :stopping, held.stopping, held.old_memory, sliver)
   pile(edit blocks, edit top, :new_serving, held.new_serving, held.new_memory, sliver)
   pile(edit blocks, edit top, :starting, held.starting, held.new_memory, sliver)
-  Layout { blocks, height: max(held.machine.capacity(), top) }
+  Layout { blocks, height: max(held.machine.capacity(:memory), top) }
 }
 
 spec fn memory_in(blocks: [Block]) -> Int { blocks.sum(it => it.count * it.memory) }

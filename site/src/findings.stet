@@ -2,7 +2,7 @@
 import ./blockers { Blocker }
 import ./fixes { Change }
 import ./rollout { Rollout }
-import ./settings { Machine, Settings, Zone }
+import ./settings { Machine, Resource, Settings, Zone }
 import ./words
 
 pub fn headline(played: Rollout) -> Text {
@@ -33,7 +33,8 @@ pub fn blocking(played: Rollout, offered: [Change]) -> List<Fact> {
 fn explain(played: Rollout, offered: [Change], blocker: Blocker) -> Text {
   (chosen, state) = (played.settings, played.last().fleet)
   match blocker {
-    :memory => explain_memory(played)
+    :memory => explain_lack(played, :memory)
+    :cpu => explain_lack(played, :cpu)
     :sharing => "There's already a copy on {words.machines(state.hosts.count(it => it.copies() > 0))} of {state.hosts.size}."
     :spread => "A zone that leads the emptiest by {chosen.max_lead} or more takes no copy. There are {words.zone_counts(state)}."
     :extra => explain_extra(played, offered)
@@ -62,22 +63,22 @@ fn advice_on_limit(enough: Int?) -> Text {
   "Allowing {count} would let it finish."
 }
 
-fn explain_memory(played: Rollout) -> Text {
+fn explain_lack(played: Rollout, resource: Resource) -> Text {
   (chosen, hosts) = (played.settings, played.last().fleet.hosts)
-  is_today = played.outcome == :no_room
-  needed = if is_today { chosen.old_memory } else { chosen.new_memory }
-  short = hosts.count(it => it.free() < needed)
-  subject = if is_today { "An old copy" } else { "A new copy" }
+  version = blockers.version_at(played.last())
+  needed = words.amount(resource, hosts[0].need(resource, version))
+  short = hosts.count(it => it.shortfall(resource, version) > 0)
+  subject = if version == :outgoing { "An old copy" } else { "A new copy" }
   place = if short == hosts.size {
     "any machine"
   } else {
     "{words.machines(short)} of {hosts.size}"
   }
 
-  problem = "{subject} needs {words.memory(needed)}, which isn't free on {place}."
-  miss = blockers.nearest_miss(chosen, played.last()) else return problem
+  problem = "{subject} needs {needed}, which isn't free on {place}."
+  miss = blockers.nearest_miss(chosen, played.last(), resource) else return problem
   name = words.machine_name(chosen.machines, miss.at)
-  "{problem} {name} would take it with {words.memory(miss.shortfall)} more."
+  "{problem} {name} would take it with {words.amount(resource, miss.shortfall)} more."
 }
 
 pub const no_fix = "No single change was found that's enough. Ease two of these settings together."

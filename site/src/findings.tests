@@ -8,18 +8,29 @@ fn lines_of(chosen: Settings) -> List<Fact> { blocking(Rollout(chosen), fixes.fi
 
 fn refill(edit held: Host, version: Version, count: Int) {
   for _ in 0..count {
-    if held.free() < held.memory_of(version) { panic("these fitted on a smaller machine") }
+    if held.shortfall(:memory, version) > 0 or held.shortfall(:cpu, version) > 0 {
+      panic("these fitted on a smaller machine")
+    }
+
     held.add(version)
   }
 }
 
-// Whether the scheduler would put the waiting copy on a machine that had `more` MiB free.
-fn would_take(played: Rollout, at: Int, more: Int) -> Bool {
+// Whether the scheduler would put the waiting copy on a machine that had `more` free.
+fn would_take(played: Rollout, at: Int, resource: Resource, more: Int) -> Bool {
   var hosts = played.last().fleet.hosts
   held = hosts[at]
-  larger =
-    machine(held.machine.zone, held.machine.gib + 4, reserved: held.machine.reserved + 4096 - more)
-  var grown = Host(larger, held.old_memory, held.new_memory)
+  small = held.machine
+  larger = match resource {
+    :memory => Machine { ..small, gib: small.gib + 4, reserved: small.reserved + 4096 - more }
+    :cpu => Machine {
+      ..small,
+      cores: small.cores + 4,
+      reserved_cpu: small.reserved_cpu + 4000 - more,
+    }
+  }
+
+  var grown = Host(larger, played.settings)
   refill(edit grown, :outgoing, held.old_serving)
   refill(edit grown, :incoming, held.new_serving)
   hosts[at] = grown.settled()
@@ -28,16 +39,17 @@ fn would_take(played: Rollout, at: Int, more: Int) -> Bool {
   Fleet { hosts }.find_room(played.settings, version) == at
 }
 
-// Tries more and more memory on each machine, in the order that they're drawn. A sample's amounts
-// are all multiples of 256 MiB.
-fn advice_by_trial(played: Rollout) -> Text? {
+// Tries more and more on each machine, in the order that they're drawn. A sample's amounts are all
+// multiples of 256 MiB, or of a quarter of a core.
+fn advice_by_trial(played: Rollout, resource: Resource) -> Text? {
   machines = played.settings.machines
-  for more in 256..4096 by 256 {
+  for steps in 1..16 {
+    more = steps * (if resource == :memory { 256 } else { 250 })
     for zone in Zone.all {
       for at, it in machines {
-        if it.zone != zone or not would_take(played, at, more) { continue }
-        expect not would_take(played, at, more - 1)
-        return "{words.machine_name(machines, at)} would take it with {words.memory(more)} more."
+        if it.zone != zone or not would_take(played, at, resource, more) { continue }
+        expect not would_take(played, at, resource, more - 1)
+        return "{words.machine_name(machines, at)} would take it with {words.amount(resource, more)} more."
       }
     }
   }
@@ -47,8 +59,11 @@ fn advice_by_trial(played: Rollout) -> Text? {
 
 test "the machine that's named would take the copy, and none would with less" (sample: Sample) {
   played = Rollout(sample.settings())
-  for fact in lines_of(played.settings).filter(it => it.label == Blocker.memory.label) {
-    expect fact.text.cut_text(". ").1 == advice_by_trial(played)
+  lines = lines_of(played.settings)
+  for (blocker, resource) in [(Blocker.memory, Resource.memory), (:cpu, :cpu)] {
+    if line_on(blocker, lines) is some(line) {
+      expect line.cut_text(". ").1 == advice_by_trial(played, resource)
+    }
   }
 }
 

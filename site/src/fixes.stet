@@ -139,7 +139,7 @@ fn fewest_steps(chosen: Settings, last: Int, make: fn(Int) -> Change) -> Change?
 fn more_machines(chosen: Settings) -> Change? {
   claim result is none | some(:add_machines(_))
 
-  roomiest = try chosen.machines.max_by(it => it.capacity() - it.reserved)
+  roomiest = try chosen.machines.max_by(it => it.capacity(:memory) - it.reserved)
   var added = List<Machine>()
   loop {
     played = Rollout(Change.add_machines(copy added).applied_to(chosen))

@@ -5,13 +5,15 @@ import ./settings { Settings, Zone, max_machines }
 
 pub data Fleet { hosts: List<Host> } where hosts.size <= max_machines
 
-// The hosts are the machines that were chosen, and their copies have the memory that was chosen
-// and keep the rule of sharing.
+// The hosts are the machines that were chosen, and their copies have the memory and CPU that were
+// chosen and keep the rule of sharing.
 pub spec fn Fleet.is_built_from(self, chosen: Settings) -> Bool {
   @hosts.size == chosen.machines.size and every at, it in @hosts {
     it.machine == chosen.machines[at]
       and it.old_memory == chosen.old_memory
       and it.new_memory == chosen.new_memory
+      and it.old_cpu == chosen.old_cpu
+      and it.new_cpu == chosen.new_cpu
       and (not chosen.is_one_per_machine or it.copies() <= 1)
   }
 }
@@ -19,9 +21,7 @@ pub spec fn Fleet.is_built_from(self, chosen: Settings) -> Bool {
 pub fn Fleet.empty(chosen: Settings) -> Fleet {
   claim result.is_built_from(chosen) and result.copies() == 0
 
-  Fleet {
-    hosts: chosen.machines.map(machine => Host(machine, chosen.old_memory, chosen.new_memory)),
-  }
+  Fleet { hosts: chosen.machines.map(machine => Host(machine, chosen)) }
 }
 
 pub fn Fleet.old_serving(self) -> Int { @hosts.sum(it => it.old_serving) }
@@ -84,13 +84,16 @@ pub fn Fleet.leads(self) -> Leads {
 }
 
 // The reasons that a machine has to turn a copy away.
-pub data Refusal { is_full: Bool, is_taken: Bool, is_ahead: Bool }
+pub data Refusal { lacks_memory: Bool, lacks_cpu: Bool, is_taken: Bool, is_ahead: Bool }
 
-pub fn Refusal.is_empty(self) -> Bool { not (@is_full or @is_taken or @is_ahead) }
+pub fn Refusal.is_empty(self) -> Bool {
+  not (@lacks_memory or @lacks_cpu or @is_taken or @is_ahead)
+}
 
 pub fn refusal(chosen: Settings, leads: Leads, candidate: Host, version: Version) -> Refusal {
   Refusal {
-    is_full: candidate.free() < candidate.memory_of(version),
+    lacks_memory: candidate.shortfall(:memory, version) > 0,
+    lacks_cpu: candidate.shortfall(:cpu, version) > 0,
     is_taken: chosen.is_one_per_machine and candidate.copies() > 0,
     is_ahead: chosen.spread == :strict and leads.of_zone(candidate.machine.zone) >= chosen.max_lead,
   }
@@ -113,7 +116,7 @@ pub fn Fleet.find_room(self, chosen: Settings, version: Version) -> Int? {
   for at, candidate in @hosts {
     if not refusal(chosen, leads, candidate, version).is_empty() { continue }
     lead = if chosen.spread == :anywhere { 0 } else { leads.of_zone(candidate.machine.zone) }
-    rank = (lead, -candidate.free())
+    rank = (lead, -candidate.free(:memory))
     if best is none or rank < best_rank { (best, best_rank) = (at, rank) }
   }
 
@@ -181,7 +184,7 @@ fn Fleet.next_to_stop(self, is_unlucky: Bool) -> Int? {
     if candidate.old_serving == 0 { continue }
     lead = leads.of_zone(candidate.machine.zone)
     rank = if is_unlucky {
-      (-candidate.places_gained_by_stop(), -candidate.free(), -lead)
+      (-candidate.places_gained_by_stop(), -candidate.free(:memory), -lead)
     } else {
       (candidate.serving(), lead, 0)
     }

@@ -1,4 +1,4 @@
-import ./helpers { machine, service }
+import ./helpers { machine, service, with_cores }
 
 // Returns how many copies each machine gets.
 fn placement(chosen: Settings) -> List<Int> {
@@ -12,6 +12,22 @@ const lopsided = service(6, [machine(:a, 16), machine(:b, 1)])
 test "a copy may fill a machine exactly, but not by one MiB more" {
   expect placement(service(9, [machine(:a, 4, reserved: 1024)])) == [3]
   expect placement(service(9, [machine(:a, 4, reserved: 1025)])) == [2]
+}
+
+test "a copy may take the last of the CPU, but not a thousandth more" {
+  (busy, placed) = each((500, 3), (501, 2))
+  machines = [with_cores(machine(:a, 16), 2, reserved_cpu: busy)]
+  expect placement(Settings { ..service(9, machines), old_cpu: 500 }) == [placed]
+}
+
+test "a copy that asks for no CPU fits where none is free" {
+  machines = [with_cores(machine(:a, 4), 1, reserved_cpu: 1000)]
+  expect placement(Settings { ..service(9, machines), new_cpu: 500 }) == [4]
+}
+
+test "free CPU doesn't decide between the machines that have enough" {
+  machines = [with_cores(machine(:a, 8), 64), with_cores(machine(:a, 16), 2)]
+  expect placement(Settings { ..service(3, machines), old_cpu: 1000 }) == [1, 2]
 }
 
 test "with no spread, each copy goes where the most memory is free" {

@@ -1,7 +1,7 @@
 import random
 
 import ./settings {
-  Limit, Machine, Settings, Spread, Zone, max_copies, max_machines, max_memory, usual_cores,
+  Limit, Machine, Settings, Spread, Zone, max_copies, max_cpu, max_machines, max_memory, usual_cores,
 }
 
 pub fn machine(zone: Zone, gib: Int, reserved: Int = 0) -> Machine {
@@ -90,6 +90,22 @@ pub fn full_size(seed: u32) -> Settings {
     missing: any_limit(edit rng),
     is_unlucky: rng.below(2) == 0,
   }
+}
+
+// The same, with CPU that nearly fills the cores. Now and then, only one version asks for any.
+pub fn full_size_with_cpu(seed: u32) -> Settings {
+  var rng = random.new(seed +% 1), chosen = full_size(seed)
+  largest = [2, 8, 32, 256][rng.below(4)]
+  chosen.machines = chosen.machines.map(it => {
+    cores = 1 + rng.below(largest)
+    with_cores(it, cores, reserved_cpu: rng.below(cores * 500))
+  })
+
+  share = chosen.machines.sum(it => it.cores * 1000 - it.reserved_cpu) / chosen.copies
+  idle = rng.below(8)
+  if idle != 0 { chosen.old_cpu = min(share * (20 + rng.below(70)) / 100, max_cpu) }
+  if idle != 1 { chosen.new_cpu = min(share * (30 + rng.below(80)) / 100, max_cpu) }
+  chosen
 }
 
 fn often_the_most(edit rng: random.Rng, most: Int) -> Int { min(1 + rng.below(2 * most), most) }

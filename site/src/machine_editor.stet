@@ -76,7 +76,7 @@ view MachineChip(at: Int, name: Str, machine: Machine) {
           label="Other work"
           mib={machine.reserved}
           low={0}
-          high={machine.capacity()}
+          high={machine.capacity(:memory)}
           on.change={plan.change(it => it.machines[at].reserved = value)}
         />
       </Setting>

@@ -33,12 +33,25 @@ fn Cluster.free(self, at: Int) -> Int {
   free
 }
 
+fn Cluster.free_cpu(self, at: Int) -> Int {
+  var free = @chosen.machines[at].cores * 1000 - @chosen.machines[at].reserved_cpu
+  for it in @copies {
+    if it.machine != at { continue }
+    free -= if it.state is :old_serving | :stopping { @chosen.old_cpu } else { @chosen.new_cpu }
+  }
+
+  free
+}
+
 // Returns false if no machine takes the copy.
-fn Cluster.place(edit self, state: State, memory: Int) -> Bool {
+fn Cluster.place(edit self, state: State) -> Bool {
+  memory = if state == :old_serving { @chosen.old_memory } else { @chosen.new_memory }
+  cpu = if state == :old_serving { @chosen.old_cpu } else { @chosen.new_cpu }
   all = List.filled_by(@chosen.machines.size, at => at)
   fewest = all.map(at => @in_zone_of(at)).min() else panic("there's always a machine")
   open = all.filter(at => {
     @free(at) >= memory
+      and @free_cpu(at) >= cpu
       and not (@chosen.is_one_per_machine and @on_machine(at) > 0)
       and not (@chosen.spread == :strict and @in_zone_of(at) + 1 > fewest + @chosen.max_lead)
   })
@@ -64,8 +77,13 @@ fn Cluster.stop(edit self) -> Placed {
 }
 
 fn Cluster.room_made(self, at: Int) -> Int {
-  free = @free(at)
-  (free % @chosen.new_memory + @chosen.old_memory) / @chosen.new_memory
+  (memory, cpu) = (@free(at), @free_cpu(at))
+  @room_in(memory + @chosen.old_memory, cpu + @chosen.old_cpu) - @room_in(memory, cpu)
+}
+
+fn Cluster.room_in(self, memory: Int, cpu: Int) -> Int {
+  count = memory / @chosen.new_memory
+  if count * @chosen.new_cpu <= cpu { count } else { cpu / @chosen.new_cpu }
 }
 
 fn Update.note(edit self, wave: Int, step: Str, copies: List<Placed>, waiting: Int) {
@@ -83,7 +101,7 @@ pub fn bounds(chosen: Settings) -> (Int, Int) {
 pub fn play(chosen: Settings) -> Update {
   var cluster = Cluster { chosen }, update = Update {}
   for _ in 0..chosen.copies {
-    if not cluster.place(:old_serving, chosen.old_memory) { break }
+    if not cluster.place(:old_serving) { break }
   }
 
   update.note(0, "before", cluster.copies, chosen.copies - cluster.copies.size)
@@ -107,7 +125,7 @@ fn play_wave(edit cluster: Cluster, edit update: Update) {
   var started = 0, waiting = 0
   while cluster.copies.size + waiting < most
       and cluster.count(:new_serving) + started + waiting < wanted {
-    if cluster.place(:starting, cluster.chosen.new_memory) { started += 1 } else { waiting += 1 }
+    if cluster.place(:starting) { started += 1 } else { waiting += 1 }
   }
 
   if started > 0 { update.note(wave, "start", cluster.copies, waiting) }
@@ -153,7 +171,6 @@ pub fn least_raises(chosen: Settings) -> (Int?, Int?) {
 // Fills the empty machines with copies in one state, whatever the spread, and counts them.
 pub fn most_held(chosen: Settings, state: State) -> Int {
   var cluster = Cluster { chosen: Settings { ..chosen, spread: :anywhere } }
-  memory = if state == :old_serving { chosen.old_memory } else { chosen.new_memory }
-  while cluster.place(state, memory) {}
+  while cluster.place(state) {}
   cluster.copies.size
 }

@@ -1,7 +1,7 @@
-// The three rules of placement, as README.md gives them. Claims judge the scheduler by these, so
+// The four rules of placement, as README.md gives them. Claims judge the scheduler by these, so
 // they read only fields. If they called its code, one slip would change both.
 import ./host { Host, Version }
-import ./settings { Settings, Zone }
+import ./settings { Resource, Settings, Zone }
 
 pub spec fn copies_on(held: Host) -> Int {
   held.old_serving + held.stopping + held.starting + held.new_serving
@@ -11,13 +11,20 @@ pub spec fn zone_total(hosts: [Host], zone: Zone) -> Int {
   hosts.sum(it => if it.machine.zone == zone { copies_on(it) } else { 0 })
 }
 
-// The MiB that would be left with one more copy, which is negative if that doesn't fit.
-pub spec fn left_over(held: Host, version: Version) -> Int {
-  held.machine.gib * 1024
-    - held.machine.reserved
-    - (held.old_serving + held.stopping) * held.old_memory
-    - (held.starting + held.new_serving) * held.new_memory
-    - (if version == :outgoing { held.old_memory } else { held.new_memory })
+// What would be left with one more copy, which is negative if that doesn't fit.
+pub spec fn left_over(held: Host, resource: Resource, version: Version) -> Int {
+  match resource {
+    :memory => held.machine.gib * 1024
+      - held.machine.reserved
+      - (held.old_serving + held.stopping) * held.old_memory
+      - (held.starting + held.new_serving) * held.new_memory
+      - (if version == :outgoing { held.old_memory } else { held.new_memory })
+    :cpu => held.machine.cores * 1000
+      - held.machine.reserved_cpu
+      - (held.old_serving + held.stopping) * held.old_cpu
+      - (held.starting + held.new_serving) * held.new_cpu
+      - (if version == :outgoing { held.old_cpu } else { held.new_cpu })
+  }
 }
 
 pub spec fn sharing_allows(chosen: Settings, held: Host) -> Bool {
@@ -31,9 +38,10 @@ pub spec fn spread_allows(chosen: Settings, hosts: [Host], zone: Zone, added: In
   }
 }
 
-// Whether one more copy on a machine would keep all three rules.
+// Whether one more copy on a machine would keep all four rules.
 pub spec fn may_take(chosen: Settings, hosts: [Host], held: Host, version: Version) -> Bool {
-  left_over(held, version) >= 0
+  left_over(held, :memory, version) >= 0
+    and left_over(held, :cpu, version) >= 0
     and sharing_allows(chosen, held)
     and spread_allows(chosen, hosts, held.machine.zone, 1)
 }

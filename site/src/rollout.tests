@@ -1,4 +1,6 @@
-import ./helpers { Sample, full_size, machine, percent, service, whole }
+import ./helpers {
+  Sample, full_size, full_size_with_cpu, machine, percent, service, whole, with_cores,
+}
 import ./model { Placed, State }
 import ./settings { Zone }
 
@@ -76,6 +78,21 @@ test "the order in which old copies stop can decide the outcome" {
   expect Rollout(Settings { ..chosen, is_unlucky: true }).outcome == :stalls
 }
 
+test "in the unlucky order, room is whole copies that fit by both memory and CPU" {
+  // By memory alone the two would tie, and the first has less free. Its stop frees enough CPU for a
+  // new copy, and the second's doesn't.
+  machines = [with_cores(machine(:a, 8), 2, reserved_cpu: 500), with_cores(machine(:b, 16), 1)]
+  chosen = Settings {
+    ..service(2, machines),
+    old_cpu: 500,
+    new_cpu: 1500,
+    missing: whole(1),
+    is_unlucky: true,
+  }
+
+  expect Rollout(chosen).frames[1].fleet.hosts.map(it => it.stopping) == [0, 1]
+}
+
 // This counts from the machines themselves, and shares no helper with the scheduler.
 fn zone_total(frame: Frame, zone: Zone) -> Int {
   frame.fleet.hosts
@@ -132,12 +149,14 @@ test "every moment of a small update is as the plain model has it" (sample: Samp
 
 test "every moment of a large update is as the plain model has it" (seed: u32) {
   expect_as_modeled(Rollout(full_size(seed)))
+  expect_as_modeled(Rollout(full_size_with_cpu(seed)))
 }
 
 test "100 copies on 24 machines are as modeled, with each outcome, spread and order" {
+  has_cpu = each(false, true)
   var seen = Set<(Outcome, settings.Spread, Bool)>()
   for seed in 0..600 {
-    chosen = full_size(u32(seed))
+    chosen = if has_cpu { full_size_with_cpu(u32(seed)) } else { full_size(u32(seed)) }
     if chosen.copies < 100 or chosen.machines.size < 24 { continue }
     played = Rollout(chosen)
     expect_as_modeled(played)

@@ -52,7 +52,21 @@ pub fn usual_cores(gib: MachineGib) -> Cores { gib.ceil_div(4) }
 
 pub type Machines = List<Machine> where 1 <= it.size <= max_machines
 
-pub fn Machine.capacity(self) -> Int { @gib * mib_per_gib }
+pub type Resource = memory | cpu
+
+pub fn Machine.capacity(self, resource: Resource) -> Int {
+  match resource {
+    :memory => @gib * mib_per_gib
+    :cpu => @cores * cpu_per_core
+  }
+}
+
+pub fn Machine.other_work(self, resource: Resource) -> Int {
+  match resource {
+    :memory => @reserved
+    :cpu => @reserved_cpu
+  }
+}
 
 pub table Spread | label: Str {
   anywhere       | "Anywhere"
@@ -80,6 +94,8 @@ pub data Settings {
   // Nobody gets to choose which old copy stops next, so it's worth seeing a bad order too.
   is_unlucky: Bool = false,
 }
+
+pub fn Settings.counts_cpu(self) -> Bool { @old_cpu > 0 or @new_cpu > 0 }
 
 // A percentage of extra copies rounds up, as it does in Kubernetes.
 pub fn Settings.extra_copies(self) -> Int {

@@ -10,8 +10,9 @@ import ./words
 const most_wide_machines = 7
 
 pub view Stage(chosen: Settings, frame: Frame) {
-  live tallest = chosen.machines.map(it => it.capacity()).max() else 1
+  live tallest = chosen.machines.map(it => it.capacity(:memory)).max() else 1
   live needed = if frame.step == :before { chosen.old_memory } else { chosen.new_memory }
+  live version = blockers.version_at(frame)
   live refusals = blockers.refusals(chosen, frame)
 
   // At limits of zero, an update stalls with no copy waiting.
@@ -30,7 +31,7 @@ pub view Stage(chosen: Settings, frame: Frame) {
               held={held}
               tallest={@tallest}
               reasons={
-                if @is_refused { words.reasons(@refusals[at], @needed - held.free()) } else { [] }
+                if @is_refused { words.reasons(@refusals[at], held, @version) } else { [] }
               }
             />
           }
@@ -66,7 +67,7 @@ view MachineTank(name: Str, held: Host, tallest: Int, reasons: List<Text>) {
 
   <div class="machine" role="group" aria-label="Machine {name}">
     <div class="bay">
-      <ul class="tank" style.height="{percent(held.machine.capacity(), tallest)}%">
+      <ul class="tank" style.height="{percent(held.machine.capacity(:memory), tallest)}%">
         for at, block in @layout.blocks key blocks.id_at(@layout.blocks, at) {
           <li
             class="block is-{block.kind.name}"
@@ -84,7 +85,7 @@ view MachineTank(name: Str, held: Host, tallest: Int, reasons: List<Text>) {
       </ul>
     </div>
     <p class="name"><b>{name}</b>" {held.machine.gib} GiB"</p>
-    <p class="free">"{words.free_memory(held.free())} free"</p>
+    <p class="free">"{words.free_memory(held.free(:memory))} free"</p>
     if blocks.needs_tally(held, tallest) {
       <Tally held={held}/>
     }

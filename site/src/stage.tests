@@ -169,7 +169,7 @@ const thin = 1.5
 fn expect_to_scale(tab: BrowserTab, tanks: [BoundingBox], hosts: [Host], kind: Kind) {
   all = boxes(tab, ".block.is-{kind.name}")
   for at, held in hosts {
-    scale = tanks[at].height / F64(held.machine.capacity())
+    scale = tanks[at].height / F64(held.machine.capacity(:memory))
     exact = F64(memory_taken(held, kind)) * scale
     thickened = Kind.all.count(it => 0.0 < F64(memory_taken(held, it)) * scale < thin)
     drawn = all.filter(it => it.overlaps(tanks[at])).sum(it => it.height)

@@ -1,7 +1,8 @@
 // How the page writes amounts, names and the moments of an update.
 import ./fleet { Fleet, Refusal }
+import ./host { Host, Version }
 import ./rollout { Frame, Outcome }
-import ./settings { Machine, mib_per_gib }
+import ./settings { Machine, Resource, cpu_per_core, mib_per_gib }
 
 // This never rounds, so a machine that's 1 MiB short isn't said to be 0 GiB short.
 pub fn memory(mib: Int) -> Text {
@@ -21,6 +22,21 @@ pub fn free_memory(mib: Int) -> Text {
 expect [0, 1023, 1024, 1034].map(free_memory) == ["0 MiB", "1023 MiB", "1 GiB", "1 GiB"]
 expect [1035, 1127, 2047].map(free_memory) == ["1.01 GiB", "1.1 GiB", "1.99 GiB"]
 
+pub fn cpu(thousandths: Int) -> Text {
+  if thousandths == cpu_per_core { return "1 core" }
+  "{F64(thousandths) / F64(cpu_per_core)} cores"
+}
+
+expect [0, 1, 250, 1000].map(cpu) == ["0 cores", "0.001 cores", "0.25 cores", "1 core"]
+expect [1001, 10_000, 255_999].map(cpu) == ["1.001 cores", "10 cores", "255.999 cores"]
+
+pub fn amount(resource: Resource, number: Int) -> Text {
+  match resource {
+    :memory => memory(number)
+    :cpu => cpu(number)
+  }
+}
+
 pub fn copies(count: Int) -> Text { count.with_noun("copy", "copies") }
 pub fn old_copies(count: Int) -> Text { count.with_noun("old copy", "old copies") }
 pub fn new_copies(count: Int) -> Text { count.with_noun("new copy", "new copies") }
@@ -32,9 +48,13 @@ pub fn machine_name(all: [Machine], at: Int) -> Text {
   "{zone.letter}{all[..at].count(it => it.zone == zone) + 1}"
 }
 
-pub fn reasons(refused: Refusal, shortfall: Int) -> List<Text> {
+pub fn reasons(refused: Refusal, held: Host, version: Version) -> List<Text> {
   var found = List<Text>()
-  if refused.is_full { found.push("{memory(shortfall)} short") }
+  if refused.lacks_memory {
+    found.push("{memory(held.shortfall(:memory, version))} short")
+  }
+
+  if refused.lacks_cpu { found.push("{cpu(held.shortfall(:cpu, version))} short") }
   if refused.is_taken { found.push("has a copy") }
   if refused.is_ahead { found.push("zone ahead") }
   found
