@@ -25,6 +25,15 @@ pub view MemoryField(label: Str, mib: Int, low: Int, high: Int, on.change: Int) 
   />
 }
 
+pub view CpuField(label: Str, cpu: Int, high: Int, on.change: Int) {
+  <Stepper
+    label={label}
+    number={cpu}
+    scale={Scale { measure: :cpu, low: 0, high }}
+    on.change={on.change(value)}
+  />
+}
+
 // An entry takes effect as it's typed. If it waited for the focus to leave, the page would shift
 // under the very click that took the focus.
 helper typing() {
@@ -103,7 +112,7 @@ view Stepper(label: Str, number: Int, scale: Scale, on.change: Int) {
   }
 
   // The buttons stay out of the Tab order, since the arrow keys do the same in the field.
-  <div class="stepper">
+  <div class="stepper" class.cpu={scale.measure == :cpu}>
     <button
       class="ghost icon"
       tabindex="-1"

@@ -15,22 +15,26 @@ test "a name that's typed but not entered is on the printed sheet, and survives 
 }
 
 // Every field that takes typing, with an entry for it, and what that puts in the address.
-table Field    | label: Str          | entry: Str | saved: Str {
-  service      | "Service name"      | "mail"     | "name=mail&"
-  copies       | "Number of copies"  | "13"       | "&copies=13&"
-  old_memory   | "Old copy's memory" | "300 MiB"  | "&old=300&"
-  new_memory   | "New copy's memory" | "2 GiB"    | "&new=2048&"
-  extra        | "Extra"             | "3"        | "&extra=3&"
-  missing      | "Missing"           | "2"        | "&missing=2&"
-  lead         | "Largest lead"      | "5"        | "&lead=5&"
-  machine_size | "Size in GiB"       | "16"       | "&machines=a-16-0-1-0&"
-  other_work   | "Other work"        | "512 MiB"  | "&machines=a-4-512-1-0&"
+table Field    | label: Str          | entry: Str   | saved: Str {
+  service      | "Service name"      | "mail"       | "name=mail&"
+  copies       | "Number of copies"  | "13"         | "&copies=13&"
+  old_memory   | "Old copy's memory" | "300 MiB"    | "&old=300&"
+  new_memory   | "New copy's memory" | "2 GiB"      | "&new=2048&"
+  old_cpu      | "Old copy's CPU"    | "0.25 cores" | "&oldcpu=250&"
+  new_cpu      | "New copy's CPU"    | "1 core"     | "&newcpu=1000&"
+  extra        | "Extra"             | "3"          | "&extra=3&"
+  missing      | "Missing"           | "2"          | "&missing=2&"
+  lead         | "Largest lead"      | "5"          | "&lead=5&"
+  machine_size | "Size in GiB"       | "16"         | "&machines=a-16-0-1-0&"
+  other_work   | "Other work"        | "512 MiB"    | "&machines=a-4-512-1-0&"
+  cores        | "Cores"             | "12"         | "&machines=a-4-0-12-0&"
+  other_cpu    | "Other work's CPU"  | "0.5 cores"  | "&machines=a-4-0-1-500&"
 }
 
 fn open_for(field: Field) -> BrowserTab {
   tab = open_tab("{full_machine}&spread=strict")
   tab.click("Settings sheet")
-  if field is :machine_size | :other_work { tab.click("Edit A1") }
+  if field is :machine_size | :other_work | :cores | :other_cpu { tab.click("Edit A1") }
   tab
 }
 
@@ -80,7 +84,7 @@ fn saved_address(tab: BrowserTab) -> Text {
 test "in any field, the keys undo and redo just its entry, whether or not that has ended" {
   field = each(Field.all)
   tab = open_for(field)
-  enter(tab, field.label, if field == :other_work { "1" } else { "7" })
+  enter(tab, field.label, if field is :other_work | :other_cpu { "1" } else { "7" })
   (before, shown) = (saved_address(tab), tab.value(field.label))
   for is_ended in [false, true] {
     tab.type(field.label, field.entry)

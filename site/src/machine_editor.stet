@@ -2,10 +2,10 @@
 import icons { Icon }
 import widgets/menus
 
-import ./controls { CountField, MemoryField, Setting }
+import ./controls { CountField, CpuField, MemoryField, Setting }
 import ./machines
 import ./plan
-import ./settings { Machine, max_machine_gib, max_machines, mib_per_gib }
+import ./settings { Machine, cpu_per_core, max_cores, max_machine_gib, max_machines, mib_per_gib }
 import ./words
 
 pub view MachineEditor() {
@@ -78,6 +78,23 @@ view MachineChip(at: Int, name: Str, machine: Machine) {
           low={0}
           high={machine.capacity(:memory)}
           on.change={plan.change(it => it.machines[at].reserved = value)}
+        />
+      </Setting>
+      <Setting label="Cores">
+        <CountField
+          label="Cores"
+          count={machine.cores}
+          low={max(machine.reserved_cpu.ceil_div(cpu_per_core), 1)}
+          high={max_cores}
+          on.change={plan.change(it => it.machines[at].cores = value)}
+        />
+      </Setting>
+      <Setting label="Other work's CPU">
+        <CpuField
+          label="Other work's CPU"
+          cpu={machine.reserved_cpu}
+          high={machine.capacity(:cpu)}
+          on.change={plan.change(it => it.machines[at].reserved_cpu = value)}
         />
       </Setting>
       <div class="row">

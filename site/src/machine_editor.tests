@@ -1,6 +1,6 @@
-import test_tabs { css, open_tab }
+import test_tabs { css, open_tab, wait }
 
-import ./tab_helpers { enter, full_machine }
+import ./tab_helpers { enter, full_machine, just_enough_cpu, needs_two_extra }
 
 with test_tabs
 
@@ -57,4 +57,53 @@ test "a bad entry is explained when a click outside closes its machine's form" {
   tab.type("Other work", "2 GB")
   tab.click(css("h1"))
   expect tab.count(css(".toast"), showing: "Other work: enter an amount in MiB or GiB") == 1
+}
+
+test "a thousandth of a core more of other work stalls the update" {
+  tab = open_tab(just_enough_cpu)
+  expect tab.is_visible("The update finishes in 3 waves")
+  tab.click("Edit A1")
+  enter(tab, "Other work's CPU", "501m")
+  expect tab.is_visible("The update stalls in wave 1")
+  expect tab.texts(css(".reasons .badge")) == ["0.001 cores short"]
+}
+
+test "other work can't be given more CPU than its machine has, from either side" {
+  tab = open_tab(just_enough_cpu)
+  tab.click("Edit A1")
+  enter(tab, "Other work's CPU", "1001m")
+  enter(tab, "Other work's CPU", each("2.5", "-1", "lots"))
+  expect tab.has_text(
+    css(".toast"),
+    "enter an amount such as 250m or 0.25, from 0 cores to 2 cores.",
+  )
+  enter(tab, "Cores", "1")
+  expect (tab.value("Cores"), tab.value("Other work's CPU")) == ("2", "1.001 cores")
+}
+
+test "added machines and those made alike get the cores and other work's CPU" {
+  tab = open_tab("{full_machine}&machines=a-4-0-3-250_b-8-0-5-0")
+  tab.click("Add a machine to zone A")
+  wait(400ms)
+  expect tab.address().contains("&machines=a-4-0-3-250_a-4-0-3-250_b-8-0-5-0&")
+  tab.click("Edit A2")
+  tab.click("Make all like this")
+  wait(400ms)
+  expect tab.address().contains("&machines=a-4-0-3-250_a-4-0-3-250_b-4-0-3-250&")
+}
+
+test "an older link's machines get cores by their memory, and keep them when it grows" {
+  tab = open_tab(needs_two_extra)
+  expect not tab.is_visible(css(".bad-link"))
+  for (name, cores) in [("A1", "4"), ("B1", "2")] {
+    tab.click("Edit {name}")
+    expect tab.value("Cores") == cores
+    tab.press("escape")
+  }
+
+  tab.click("Grow small machines to 10 GiB, with luck")
+  wait(400ms)
+  tab.reload()
+  tab.click("Edit B1")
+  expect (tab.value("Size in GiB"), tab.value("Cores")) == ("10", "2")
 }

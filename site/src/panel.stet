@@ -1,8 +1,8 @@
 // The panel in which the settings are chosen.
-import ./controls { BlockingMark, CountField, MemoryField, Setting }
+import ./controls { BlockingMark, CountField, CpuField, MemoryField, Setting }
 import ./machine_editor { MachineEditor }
 import ./plan
-import ./settings { Limit, Spread, Unit, max_copies, max_memory }
+import ./settings { Limit, Spread, Unit, max_copies, max_cpu, max_memory }
 import ./words
 
 pub view Panel() {
@@ -14,7 +14,7 @@ pub view Panel() {
     <Changeover/>
     <section tabindex="-1">
       <h2>
-        "Machines" if plan.blocked_by.has(:memory) { <BlockingMark/> }
+        "Machines" if plan.blocked_by.any(it => it is :memory | :cpu) { <BlockingMark/> }
       </h2>
       <MachineEditor/>
     </section>
@@ -52,6 +52,22 @@ view Service() {
         low={1}
         high={max_memory}
         on.change={plan.change(it => it.new_memory = value)}
+      />
+    </Setting>
+    <Setting label="Old copy's CPU" is_blocking={plan.blocked_by.has(:cpu) and @is_today}>
+      <CpuField
+        label="Old copy's CPU"
+        cpu={plan.chosen.old_cpu}
+        high={max_cpu}
+        on.change={plan.change(it => it.old_cpu = value)}
+      />
+    </Setting>
+    <Setting label="New copy's CPU" is_blocking={plan.blocked_by.has(:cpu) and not @is_today}>
+      <CpuField
+        label="New copy's CPU"
+        cpu={plan.chosen.new_cpu}
+        high={max_cpu}
+        on.change={plan.change(it => it.new_cpu = value)}
       />
     </Setting>
   </section>

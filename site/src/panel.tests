@@ -1,6 +1,6 @@
 import test_tabs { css, open_tab, wait }
 
-import ./tab_helpers { enter, full_machine }
+import ./tab_helpers { enter, full_machine, no_cpu_today, out_of_both, out_of_cpu }
 
 with test_tabs
 
@@ -114,4 +114,21 @@ test "if today's copies don't fit, it's the old memory that's marked and measure
   expect tab.texts(css(".blocking .label")) == ["Number of copies", "Old copy's memory"]
   expect tab.texts(css(".homeless")) == ["1.25 GiB"]
     and tab.texts(css(".reasons")) == ["1 GiB short"]
+}
+
+test "CPU marks the machines, and its own field for the copy that's refused" {
+  (address, marked) = each(
+    (out_of_cpu, "New copy's CPU, Missing, Machines"),
+    (out_of_both, "New copy's memory, New copy's CPU, Missing, Machines"),
+    (no_cpu_today, "Number of copies, Old copy's CPU, Machines"),
+  )
+  expect open_tab(address).texts(css(".panel :is(.label, h2):has(.mark)")).join(", ") == marked
+}
+
+test "CPU is typed in cores or thousandths, and steps to a quarter of a core" {
+  tab = open_tab(out_of_cpu)
+  enter(tab, "New copy's CPU", each("1301m", "1.301", "1.3001 cores"))
+  expect tab.value("New copy's CPU") == "1.301 cores" and tab.count(css(".blocking")) == 2
+  tab.click("Lower: New copy's CPU")
+  expect tab.value("New copy's CPU") == "1.25 cores" and tab.count(css(".blocking")) == 0
 }

@@ -14,6 +14,26 @@ pub const beyond_one_fix = "/?copies=2&old=1024&new=4096&machines=a-2-0&extra=0&
 pub const needs_one_missing =
   "/?copies=3&old=2048&new=2048&machines=a-4-1024_b-4-1024_c-4-1024&extra=0&missing=pc25"
 
+// This stalls in wave 4, where each machine has 13 GiB free but only one core.
+pub const out_of_cpu = "/?copies=6&old=1024&new=1024&oldcpu=1000&newcpu=1500"
+  + "&machines=a-16-1024-4-500_b-16-1024-4-500_c-16-1024-4-500&extra=1&missing=0"
+
+// A1 runs out of CPU, B1 of memory, and C1 of CPU again.
+pub const out_of_each = "/?copies=8&old=1024&new=2048&oldcpu=500&newcpu=1000"
+  + "&machines=a-32-0-2-0_b-4-0-8-0_c-8-0-4-500&extra=1&missing=1"
+
+// Today's copies take all of both machines' memory and CPU.
+pub const out_of_both = "/?copies=4&old=2048&new=2048&oldcpu=1000&newcpu=1000"
+  + "&machines=a-4-0-2-0_b-4-0-2-0&extra=1&missing=0"
+
+// The extra copy takes the very last of the CPU.
+pub const just_enough_cpu =
+  "/?copies=2&old=1024&new=1024&oldcpu=500&newcpu=500&machines=a-8-0-2-500&extra=1&missing=0"
+
+// Each machine has the CPU for just one of today's five copies.
+pub const no_cpu_today = "/?copies=5&old=1024&new=1024&oldcpu=1000&newcpu=500"
+  + "&machines=a-16-0-2-250_b-16-0-2-250&extra=1&missing=0"
+
 pub fn enter(tab: BrowserTab, field: Str, text: Str) {
   tab.type(field, text)
   tab.press("enter")

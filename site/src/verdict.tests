@@ -3,7 +3,10 @@ import test_tabs { css, open_tab }
 import ./helpers { Sample, whole }
 import ./link
 import ./settings { Settings }
-import ./tab_helpers { beyond_one_fix, full_machine, needs_one_missing, needs_two_extra }
+import ./tab_helpers {
+  beyond_one_fix, full_machine, needs_one_missing, needs_two_extra, no_cpu_today, out_of_both,
+  out_of_cpu, out_of_each,
+}
 
 with test_tabs
 
@@ -164,7 +167,8 @@ test "the machines' badges bear out the rules of placement that a stall names" (
     if named.is_empty() { continue }
 
     badges = [
-      ("Memory and machine sizes", "short"),
+      ("Memory and machine sizes", "iB short"),
+      ("CPU and machine cores", " core"),
       ("One copy per machine", "has a copy"),
       ("Zone spread", "zone ahead"),
     ]
@@ -243,4 +247,63 @@ test "the fixes that need luck are marked, for the eye and for a screen reader" 
 test "the mark isn't explained when no fix has it" {
   tab = open_tab(needs_one_missing)
   expect tab.texts(css(".fixes")) == ["Allow 1 missing"] and tab.count(css(".fixes svg")) == 0
+}
+
+test "a stall for lack of CPU names CPU, and not memory" {
+  tab = open_tab(out_of_cpu)
+  expect tab.is_visible("The update stalls in wave 4") and tab.is_visible("3 of 6")
+  expect tab.texts(css(".blockers li")) == [
+    "CPU and machine cores. A new copy needs 1.5 cores, which isn't free on any machine. A1 would take it with 0.5 cores more.",
+    "Missing copies. 6 copies must keep serving, so no old copy can stop to make room. Allowing 1 would let it finish.",
+  ]
+  expect tab.texts(css(".reasons .badge")) == List.filled(3, "0.5 cores short")
+
+  tab.click("Allow 1 missing")
+  expect tab.is_visible("The update finishes in 4 waves") and tab.is_visible("5 of 6 (83%)")
+}
+
+test "memory and CPU each name the machine that lacks only that" {
+  tab = open_tab(out_of_each)
+  expect tab.is_visible("The update stalls in wave 4")
+  expect tab.texts(css(".blockers b"))
+    == ["Memory and machine sizes", "CPU and machine cores", "Missing copies", "Number of copies"]
+
+  lines = tab.texts(css(".blockers li"))
+  expect lines[0].ends_with("B1 would take it with 1 GiB more.")
+  expect lines[1].cut_text(". ").1
+    == "A new copy needs 1 core, which isn't free on 2 machines of 3. A1 would take it with 0.5 cores more."
+  expect lines[3].ends_with("take only 7 of the 8.")
+}
+
+test "no machine would take the copy with more of one resource when each lacks both" {
+  tab = open_tab(out_of_both)
+  expect tab.is_visible("The update stalls in wave 1")
+  expect tab.texts(css(".reasons .badge"))
+    == ["2 GiB short", "1 core short", "2 GiB short", "1 core short"]
+  expect tab.texts(css(".blockers li"))[..2] == [
+    "Memory and machine sizes. A new copy needs 2 GiB, which isn't free on any machine.",
+    "CPU and machine cores. A new copy needs 1 core, which isn't free on any machine.",
+  ]
+  expect tab.texts(css(".blockers b"))[2..] == ["Missing copies"]
+}
+
+test "when today's copies lack CPU, it's an old copy's that's measured" {
+  tab = open_tab(no_cpu_today)
+  expect tab.is_visible("The service doesn't fit, even before the update")
+  expect tab.texts(css(".blockers li")) == [
+    "CPU and machine cores. An old copy needs 1 core, which isn't free on any machine. A1 would take it with 0.25 cores more.",
+    "Number of copies. These machines take only 2 of the 5.",
+  ]
+}
+
+test "an update can have enough CPU in one order of stopping, and not in the other" {
+  tab = open_tab(
+    "/?copies=3&old=1024&new=1024&oldcpu=500&newcpu=1500&machines=a-16-0-3-0_b-16-0-2-0&extra=1&missing=0"
+  )
+  expect tab.is_visible("The update finishes in 4 waves")
+  expect tab.has_text(css(".caution"), "in another order")
+  tab.click("Unlucky order")
+  expect tab.is_visible("The update stalls in wave 3")
+  expect tab.texts(css("[aria-label='Machine A1'] .tally li")) == ["1 old", "1 new"]
+  expect tab.texts(css("[aria-label='Machine B1'] .tally li")) == ["1 new"]
 }
