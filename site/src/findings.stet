@@ -99,7 +99,9 @@ pub fn describe(change: Change) -> Text {
     :share_machines => "Let copies share machines"
     :add_machines(added) => describe_added(added)
     :grow_machines(gib) => "Grow small machines to {gib} GiB"
+    :grow_cores(count) => "Grow small machines to {words.cores(count)}"
     :shrink_memory(mib) => "Cut memory to {words.memory(mib)}"
+    :shrink_cpu(cpu) => "Cut CPU to {words.cpu(cpu)}"
     :run_fewer(count) => "Run {words.copies(count)}"
   }
 }

@@ -2,10 +2,11 @@
 import ./blockers
 import ./machines
 import ./rollout { Rollout }
-import ./settings { Limit, Machine, Settings, Zone, max_machine_gib, max_machines }
+import ./settings { Limit, Machine, Settings, Zone, max_cores, max_machine_gib, max_machines }
 
-// Memory is suggested in round steps of this many MiB.
+// Memory is suggested in round steps of this many MiB, and CPU of this many thousandths.
 const memory_step = 64
+const cpu_step = 50
 
 // Those that cost the least come first.
 pub type Change =
@@ -15,12 +16,19 @@ pub type Change =
   | share_machines
   | add_machines(List<Machine>)
   | grow_machines(gib: Int)
+  | grow_cores(Int)
   | shrink_memory(mib: Int)
+  | shrink_cpu(Int)
   | run_fewer(Int)
 
-spec fn are_grown(before: [Machine], now: [Machine], gib: Int) -> Bool {
+// Each machine is as it was, but for being brought up to this size and this many cores.
+spec fn are_grown(before: [Machine], now: [Machine], gib: Int, cores: Int) -> Bool {
   now.size == before.size and every at, it in before {
-    now[at].zone == it.zone and now[at].reserved == it.reserved and now[at].gib == max(it.gib, gib)
+    now[at].zone == it.zone
+      and now[at].reserved == it.reserved
+      and now[at].reserved_cpu == it.reserved_cpu
+      and now[at].gib == max(it.gib, gib)
+      and now[at].cores == max(it.cores, cores)
   }
 }
 
@@ -32,8 +40,10 @@ pub fn Change.applied_to(self, chosen: Settings) -> Settings {
     :prefer_spread => result.spread == :prefer
     :share_machines => not result.is_one_per_machine
     :add_machines(added) => is_permutation(result.machines, chosen.machines + added)
-    :grow_machines(gib) => are_grown(chosen.machines, result.machines, gib)
+    :grow_machines(gib) => are_grown(chosen.machines, result.machines, gib, 0)
+    :grow_cores(cores) => are_grown(chosen.machines, result.machines, 0, cores)
     :shrink_memory(mib) => result.new_memory == mib
+    :shrink_cpu(cpu) => result.new_cpu == cpu
     :run_fewer(count) => result.copies == count
   }
 
@@ -43,8 +53,12 @@ pub fn Change.applied_to(self, chosen: Settings) -> Settings {
     :allow_missing(_) => Settings { ..result, missing: chosen.missing }
     :prefer_spread => Settings { ..result, spread: chosen.spread }
     :share_machines => Settings { ..result, is_one_per_machine: chosen.is_one_per_machine }
-    :add_machines(_) | :grow_machines(_) => Settings { ..result, machines: chosen.machines }
+    :add_machines(_) | :grow_machines(_) | :grow_cores(_) => Settings {
+      ..result,
+      machines: chosen.machines,
+    }
     :shrink_memory(_) => Settings { ..result, new_memory: chosen.new_memory }
+    :shrink_cpu(_) => Settings { ..result, new_cpu: chosen.new_cpu }
     :run_fewer(_) => Settings { ..result, copies: chosen.copies }
   }
 
@@ -58,7 +72,12 @@ pub fn Change.applied_to(self, chosen: Settings) -> Settings {
       ..chosen,
       machines: chosen.machines.map(it => grown(it, gib)),
     }
+    :grow_cores(cores) => Settings {
+      ..chosen,
+      machines: chosen.machines.map(it => Machine { ..it, cores: max(it.cores, cores) }),
+    }
     :shrink_memory(mib) => Settings { ..chosen, new_memory: mib }
+    :shrink_cpu(cpu) => Settings { ..chosen, new_cpu: cpu }
     :run_fewer(copies) => Settings { ..chosen, copies: copies }
   }
 }
@@ -116,7 +135,7 @@ fn first_above(chosen: Settings, current: Int, last: Int, make: fn(Int) -> Chang
   none
 }
 
-// Memory can be changed by thousands of steps, which is too many to play at each key.
+// Memory and CPU can be changed by thousands of steps, which is too many to play at each key.
 const most_steps_tried = 100
 
 // Past those steps, this closes in from the last one, so there it may miss a change that works.
@@ -159,11 +178,27 @@ fn larger_machines(chosen: Settings) -> Change? {
   fewest_steps(chosen, max_machine_gib - smallest, more => :grow_machines(smallest + more))
 }
 
+fn more_cores(chosen: Settings) -> Change? {
+  claim result is none | some(:grow_cores(_))
+
+  if not chosen.counts_cpu() { return none }
+  fewest: Int = chosen.machines.map(it => it.cores).min() else panic("there's always a machine")
+  fewest_steps(chosen, max_cores - fewest, more => :grow_cores(fewest + more))
+}
+
 fn less_memory(chosen: Settings) -> Change? {
   claim result is none | some(:shrink_memory(_))
 
   steps = chosen.new_memory.ceil_div(memory_step)
   fewest_steps(chosen, steps - 1, fewer => :shrink_memory((steps - fewer) * memory_step))
+}
+
+fn less_cpu(chosen: Settings) -> Change? {
+  claim result is none
+    or (result is some(:shrink_cpu(cpu)) and 0 < cpu < chosen.new_cpu and cpu % 50 == 0)
+
+  steps = chosen.new_cpu.ceil_div(cpu_step)
+  fewest_steps(chosen, steps - 1, fewer => :shrink_cpu((steps - fewer) * cpu_step))
 }
 
 // This tries every count, since a limit in percent can round to nothing for very few copies.
@@ -206,7 +241,9 @@ fn proposals(chosen: Settings) -> List<Change?> {
     :share_machines,
     more_machines(chosen),
     larger_machines(chosen),
+    more_cores(chosen),
     less_memory(chosen),
+    less_cpu(chosen),
     fewer_copies(chosen),
   ]
 }

@@ -1,4 +1,6 @@
-import ./helpers { Sample, full_size, machine, percent, service, whole }
+import ./helpers {
+  Sample, full_size, full_size_with_cpu, machine, percent, service, whole, with_cores,
+}
 import ./model
 
 test "a full machine has five ways out, each as small as it can be" {
@@ -79,7 +81,7 @@ test "one missing copy fewer than is suggested would stall" (sample: Sample) {
 fn finishes(chosen: Settings) -> Bool { model.play(chosen).outcome == "finishes" }
 
 test "at full size, each fix works, and a setting is offered if easing it fully would" (seed: u32) {
-  chosen = full_size(seed)
+  chosen = each(full_size(seed), full_size_with_cpu(seed))
   offered = find(chosen)
   if finishes(chosen) {
     expect offered == []
@@ -128,9 +130,29 @@ test "the least growth and the least cut are offered, even where a little more w
 }
 
 test "at full size, a fix needs luck exactly if the model stalls in the other order" (seed: u32) {
-  chosen = full_size(seed)
+  chosen = each(full_size(seed), full_size_with_cpu(seed))
   for change in find(chosen) {
     other_order = Settings { ..change.applied_to(chosen), is_unlucky: not chosen.is_unlucky }
     expect needs_luck(change, chosen) == (model.play(other_order).outcome == "stalls")
   }
+}
+
+test "the fewest cores and the least cut of CPU that would do are offered" (sample: Sample) {
+  chosen = Settings { ..sample.settings(), new_cpu: each(50, 1500, 2251) }
+  if finishes(chosen) { return }
+  growths = List.filled_by(40, at => Change.grow_cores(at + 1))
+  cuts = List.filled_by(chosen.new_cpu / 50, at => Change.shrink_cpu((at + 1) * 50)).reversed()
+  expect find(chosen).filter(it => it is :grow_cores(_) | :shrink_cpu(_))
+    == [growths, cuts].filter_map(all => all.first_where(it => finishes(it.applied_to(chosen))))
+}
+
+test "CPU is never cut to nothing" {
+  chosen = Settings { ..service(2, [with_cores(machine(:a, 8), 1)]), old_cpu: 490, new_cpu: 100 }
+  expect finishes(Settings { ..chosen, new_cpu: 0 })
+  expect not find(chosen).any(it => it is :shrink_cpu(_))
+}
+
+test "a growth or a cut of CPU is found far beyond the nearest steps" {
+  chosen = Settings { ..service(1, [with_cores(machine(:a, 8), 1)]), new_cpu: 256_000 }
+  expect find(chosen) == [:grow_cores(256), :shrink_cpu(1000)]
 }

@@ -1,7 +1,8 @@
 import random
 
 import ./settings {
-  Limit, Machine, Settings, Spread, Zone, max_copies, max_cpu, max_machines, max_memory, usual_cores,
+  Limit, Machine, Settings, Spread, Zone, max_copies, max_cpu, max_machines, max_memory,
+  usual_cores,
 }
 
 pub fn machine(zone: Zone, gib: Int, reserved: Int = 0) -> Machine {
@@ -103,8 +104,14 @@ pub fn full_size_with_cpu(seed: u32) -> Settings {
 
   share = chosen.machines.sum(it => it.cores * 1000 - it.reserved_cpu) / chosen.copies
   idle = rng.below(8)
-  if idle != 0 { chosen.old_cpu = min(share * (20 + rng.below(70)) / 100, max_cpu) }
-  if idle != 1 { chosen.new_cpu = min(share * (30 + rng.below(80)) / 100, max_cpu) }
+  if idle != 0 {
+    chosen.old_cpu = min(share * (20 + rng.below(70)) / 100, max_cpu)
+  }
+
+  if idle != 1 {
+    chosen.new_cpu = min(share * (30 + rng.below(80)) / 100, max_cpu)
+  }
+
   chosen
 }
 

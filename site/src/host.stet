@@ -29,7 +29,13 @@ pub type Host {
     <= @machine.cores * 1000
 
 pub fn Host.new(machine: Machine, chosen: Settings) -> Host {
-  Host { machine, old_memory: chosen.old_memory, new_memory: chosen.new_memory, old_cpu: chosen.old_cpu, new_cpu: chosen.new_cpu }
+  Host {
+    machine,
+    old_memory: chosen.old_memory,
+    new_memory: chosen.new_memory,
+    old_cpu: chosen.old_cpu,
+    new_cpu: chosen.new_cpu,
+  }
 }
 
 pub fn Host.serving(self) -> Int { @old_serving + @new_serving }

@@ -30,9 +30,7 @@ pub view Stage(chosen: Settings, frame: Frame) {
               name={words.machine_name(chosen.machines, at)}
               held={held}
               tallest={@tallest}
-              reasons={
-                if @is_refused { words.reasons(@refusals[at], held, @version) } else { [] }
-              }
+              reasons={if @is_refused { words.reasons(@refusals[at], held, @version) } else { [] }}
             />
           }
         </div>

@@ -4,8 +4,8 @@ import ./helpers { Sample, whole }
 import ./link
 import ./settings { Settings }
 import ./tab_helpers {
-  beyond_one_fix, full_machine, needs_one_missing, needs_two_extra, no_cpu_today, out_of_both,
-  out_of_cpu, out_of_each,
+  beyond_one_fix, full_machine, just_enough_cpu, needs_one_missing, needs_two_extra, no_cpu_today,
+  out_of_both, out_of_cpu, out_of_each,
 }
 
 with test_tabs
@@ -306,4 +306,30 @@ test "an update can have enough CPU in one order of stopping, and not in the oth
   expect tab.is_visible("The update stalls in wave 3")
   expect tab.texts(css("[aria-label='Machine A1'] .tally li")) == ["1 old", "1 new"]
   expect tab.texts(css("[aria-label='Machine B1'] .tally li")) == ["1 new"]
+}
+
+test "the fixes for CPU follow those for memory, need no luck, and each lets the update finish" {
+  (address, offered) = each(
+    (
+      out_of_cpu,
+      "Allow 1 missing|Add 1 machine to zone A|Grow small machines to 5 cores|Cut CPU to 1.25 cores|Run 5 copies",
+    ),
+    (
+      out_of_each,
+      "Add 1 machine to zone A|Grow small machines to 6 GiB|Grow small machines to 3 cores|Cut memory to 1344 MiB|Cut CPU to 0.85 cores|Run 7 copies",
+    ),
+    (out_of_both, "Allow 1 missing|Add 1 machine to zone A|Run 3 copies"),
+    (no_cpu_today, "Add 3 machines to zones A and B|Grow small machines to 4 cores|Run 2 copies"),
+    (
+      "{just_enough_cpu}&machines=a-8-0-2-501",
+      "Allow 1 missing|Add 1 machine to zone A|Grow small machines to 3 cores|Cut CPU to 0.45 cores|Run 1 copy",
+    ),
+  )
+  tab = open_tab(address)
+  expect tab.texts(css(".fixes button")).join("|") == offered and tab.count(css(".fixes svg")) == 0
+  for fix in offered.split('|') {
+    tab.click(fix)
+    expect tab.has_text(css(".verdict h2"), "The update finishes")
+    tab.click("Undo")
+  }
 }

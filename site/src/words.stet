@@ -40,6 +40,7 @@ pub fn amount(resource: Resource, number: Int) -> Text {
 pub fn copies(count: Int) -> Text { count.with_noun("copy", "copies") }
 pub fn old_copies(count: Int) -> Text { count.with_noun("old copy", "old copies") }
 pub fn new_copies(count: Int) -> Text { count.with_noun("new copy", "new copies") }
+pub fn cores(count: Int) -> Text { count.with_noun("core", "cores") }
 pub fn machines(count: Int) -> Text { count.with_noun("machine", "machines") }
 
 // Machines are numbered within their zone, as in "B2".
