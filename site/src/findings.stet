@@ -87,17 +87,17 @@ pub const no_fix = "No single change was found that's enough. Ease two of these 
 pub fn fix_texts(chosen: Settings, offered: [Change]) -> List<Text> {
   offered.map(change => {
     warning = if fixes.needs_luck(change, chosen) { " (stalls in another order)" } else { "" }
-    "{describe(change)}{warning}"
+    "{describe(change, chosen)}{warning}"
   })
 }
 
-pub fn describe(change: Change) -> Text {
+pub fn describe(change: Change, chosen: Settings) -> Text {
   match change {
     :allow_extra(count) => "Allow {count} extra"
     :allow_missing(count) => "Allow {count} missing"
     :prefer_spread => "Only prefer an even spread"
     :share_machines => "Let copies share machines"
-    :add_machines(added) => describe_added(added)
+    :add_machines(like, added) => describe_added(words.machine_name(chosen.machines, like), added)
     :grow_machines(gib) => "Grow small machines to {gib} GiB"
     :grow_cores(count) => "Grow small machines to {words.cores(count)}"
     :shrink_memory(mib) => "Cut memory to {words.memory(mib)}"
@@ -106,10 +106,12 @@ pub fn describe(change: Change) -> Text {
   }
 }
 
-fn describe_added(added: [Machine]) -> Text {
-  letters = Zone.all.filter(zone => added.any(it => it.zone == zone)).map(zone => "{zone.letter}")
-  noun = if letters.size > 1 { "zones" } else { "zone" }
-  "Add {words.machines(added.size)} to {noun} {words.listed(letters)}"
+fn describe_added(model: Str, added: [Machine]) -> Text {
+  what = "Add {words.machines(added.size)} like {model}"
+  zones = Zone.all.filter(zone => added.any(it => it.zone == zone))
+  if zones is [only] { return "{what} to zone {only.letter}" }
+  shares = zones.map(zone => "{added.count(it => it.zone == zone)} to zone {zone.letter}")
+  "{what}: {words.listed(shares)}"
 }
 
 // What's worth knowing beyond the outcome.

@@ -1,5 +1,6 @@
 // Looks for single changes that let a blocked update finish, by playing each one through.
 import ./blockers
+import ./host { Host }
 import ./machines
 import ./rollout { Rollout }
 import ./settings { Limit, Machine, Settings, Zone, max_cores, max_machine_gib, max_machines }
@@ -14,7 +15,7 @@ pub type Change =
   | allow_missing(Int)
   | prefer_spread
   | share_machines
-  | add_machines(List<Machine>)
+  | add_machines(like: Int, added: List<Machine>)
   | grow_machines(gib: Int)
   | grow_cores(Int)
   | shrink_memory(mib: Int)
@@ -39,7 +40,7 @@ pub fn Change.applied_to(self, chosen: Settings) -> Settings {
     :allow_missing(count) => result.missing.unit == :copies and result.missing.amount == count
     :prefer_spread => result.spread == :prefer
     :share_machines => not result.is_one_per_machine
-    :add_machines(added) => is_permutation(result.machines, chosen.machines + added)
+    :add_machines(_, added) => is_permutation(result.machines, chosen.machines + added)
     :grow_machines(gib) => are_grown(chosen.machines, result.machines, gib, 0)
     :grow_cores(cores) => are_grown(chosen.machines, result.machines, 0, cores)
     :shrink_memory(mib) => result.new_memory == mib
@@ -53,7 +54,7 @@ pub fn Change.applied_to(self, chosen: Settings) -> Settings {
     :allow_missing(_) => Settings { ..result, missing: chosen.missing }
     :prefer_spread => Settings { ..result, spread: chosen.spread }
     :share_machines => Settings { ..result, is_one_per_machine: chosen.is_one_per_machine }
-    :add_machines(_) | :grow_machines(_) | :grow_cores(_) => Settings {
+    :add_machines(_, _) | :grow_machines(_) | :grow_cores(_) => Settings {
       ..result,
       machines: chosen.machines,
     }
@@ -67,7 +68,10 @@ pub fn Change.applied_to(self, chosen: Settings) -> Settings {
     :allow_missing(amount) => Settings { ..chosen, missing: Limit { amount } }
     :prefer_spread => Settings { ..chosen, spread: :prefer }
     :share_machines => Settings { ..chosen, is_one_per_machine: false }
-    :add_machines(added) => Settings { ..chosen, machines: machines.joined(chosen.machines, added) }
+    :add_machines(_, added) => Settings {
+      ..chosen,
+      machines: machines.joined(chosen.machines, added),
+    }
     :grow_machines(gib) => Settings {
       ..chosen,
       machines: chosen.machines.map(it => grown(it, gib)),
@@ -154,20 +158,31 @@ fn fewest_steps(chosen: Settings, last: Int, make: fn(Int) -> Change) -> Change?
   make(good)
 }
 
+// The machine that fits most new copies beside its other work. A tie goes to the most memory beside
+// that work, and then to the first as they're drawn.
+fn roomiest(chosen: Settings) -> Int {
+  best = List.filled_by(chosen.machines.size, at => at).max_by(at => {
+    empty = Host(chosen.machines[at], chosen)
+    (empty.places(:incoming), empty.free(:memory), -Int(empty.machine.zone))
+  })
+
+  best else panic("there's always a machine")
+}
+
 // Adds machines like the roomiest one, each in the zone that was left with the fewest copies.
 fn more_machines(chosen: Settings) -> Change? {
-  claim result is none | some(:add_machines(_))
+  claim result is none | some(:add_machines(_, _))
 
-  roomiest = try chosen.machines.max_by(it => it.capacity(:memory) - it.reserved)
+  like = roomiest(chosen)
   var added = List<Machine>()
   loop {
-    played = Rollout(Change.add_machines(copy added).applied_to(chosen))
-    if played.outcome == :finishes { return :add_machines(added) }
+    played = Rollout(Change.add_machines(like, copy added).applied_to(chosen))
+    if played.outcome == :finishes { return :add_machines(like, added) }
     if played.settings.machines.size == max_machines { return none }
 
     state = played.last().fleet
     zone = try state.zones().min_by(it => state.copies_in(it))
-    added.push(Machine { ..roomiest, zone })
+    added.push(Machine { ..chosen.machines[like], zone })
   }
 }
 

@@ -6,7 +6,7 @@ import ./model
 test "a full machine has five ways out, each as small as it can be" {
   expect find(service(4, [machine(:a, 4), machine(:b, 1, reserved: 512)])) == [
     :allow_missing(1),
-    :add_machines([machine(:b, 4)]),
+    :add_machines(0, [machine(:b, 4)]),
     :grow_machines(2),
     :shrink_memory(512),
     :run_fewer(3),
@@ -155,4 +155,27 @@ test "CPU is never cut to nothing" {
 test "a growth or a cut of CPU is found far beyond the nearest steps" {
   chosen = Settings { ..service(1, [with_cores(machine(:a, 8), 1)]), new_cpu: 256_000 }
   expect find(chosen) == [:grow_cores(256), :shrink_cpu(1000)]
+}
+
+test "added machines are like the one that holds most new copies in the model" (sample: Sample) {
+  chosen = sample.settings()
+  as_drawn =
+    List.filled_by(chosen.machines.size, at => at).sorted_by(at => Int(chosen.machines[at].zone))
+  ranked = as_drawn.sorted_by(at => {
+    one = chosen.machines[at]
+    alone = Settings { ..chosen, machines: [one], is_one_per_machine: false }
+    (-model.most_held(alone, :new_serving), one.reserved - one.gib * 1024)
+  })
+
+  for change in find(chosen) {
+    :add_machines(like, added) = change else continue
+    expect like == ranked[0]
+    expect added.all(it => it == Machine { ..chosen.machines[like], zone: it.zone })
+  }
+}
+
+test "of machines that fit as many, the first with the most memory beside other work is copied" {
+  machines = [machine(:a, 8), machine(:a, 16, reserved: 8192), machine(:b, 9), machine(:c, 9)]
+  chosen = Settings { ..service(9, machines.map(it => with_cores(it, 2))), new_cpu: 1000 }
+  expect roomiest(chosen) == 2
 }

@@ -63,7 +63,7 @@ test "the copy and the download of a stalled sheet name what blocks it" {
     ## Fix it
 
     - Allow 1 missing
-    - Add 1 machine to zone A
+    - Add 1 machine like A1 to zone A
     - Grow small machines to 5 GiB
     - Run 3 copies
 
@@ -142,7 +142,7 @@ test "the sheet and its Markdown say which fixes need luck" {
   expected: List<Text> = [
     "Allow 2 extra (stalls in another order)",
     "Only prefer an even spread",
-    "Add 1 machine to zone B",
+    "Add 1 machine like A1 to zone B",
     "Grow small machines to 10 GiB (stalls in another order)",
     "Cut memory to 2.5 GiB (stalls in another order)",
     "Run 6 copies (stalls in another order)",

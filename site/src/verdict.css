@@ -20,6 +20,8 @@ h3 { margin: 0; color: var(--muted-foreground); font-size: 0.75rem; font-weight:
 .part li { margin: 0 }
 .fixes { display: flex; flex-wrap: wrap; gap: 0.375rem }
 .fixes button { border: 1px solid var(--new); background: var(--card); color: var(--primary-text) }
+/* A fix that adds machines to several zones is wider than a phone. */
+.fixes button { flex: initial; height: auto; white-space: normal; text-align: start }
 .fixes button:hover { background: var(--selected) }
 .luck-note { display: flex; flex-basis: 100%; align-items: center; gap: 0.25rem; margin: 0; font-size: 0.75rem }
 .luck-note span { display: flex }

@@ -41,14 +41,14 @@ pub view FixButtons() {
   live lucky = plan.offered.filter(change => fixes.needs_luck(change, plan.chosen))
 
   <Fixes>
-    for change in plan.offered key findings.describe(change) {
+    for change in plan.offered key findings.describe(change, plan.chosen) {
       <button
         class="small"
-        aria-label="{findings.describe(change)}{if @lucky.has(change) { ", with luck" } else { "" }}"
+        aria-label="{findings.describe(change, plan.chosen)}{if @lucky.has(change) { ", with luck" } else { "" }}"
         on.click={plan.choose(change.applied_to(plan.chosen))}
       >
         if @lucky.has(change) { <Icon name={icons.dices}/> }
-        {findings.describe(change)}
+        {findings.describe(change, plan.chosen)}
       </button>
     }
     if not @lucky.is_empty() {

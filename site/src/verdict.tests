@@ -27,7 +27,7 @@ test "a stall names its settings, and a fix finishes at a lower capacity" {
 test "each fix on offer lets the update finish" {
   tab = open_tab("{full_machine}&machines=a-5-512")
   offered = [
-    "Allow 1 missing", "Add 1 machine to zone A", "Grow small machines to 6 GiB",
+    "Allow 1 missing", "Add 1 machine like A1 to zone A", "Grow small machines to 6 GiB",
     "Cut memory to 512 MiB", "Run 3 copies",
   ]
   expect tab.texts(css(".fixes button")).join("|") == offered.join("|")
@@ -232,7 +232,7 @@ test "the fixes that need luck are marked, for the eye and for a screen reader" 
     expect tab.name_of(css(".fixes button", text: fix)) == "{fix}, with luck"
   }
 
-  for fix in ["Only prefer an even spread", "Add 1 machine to zone B"] {
+  for fix in ["Only prefer an even spread", "Add 1 machine like A1 to zone B"] {
     expect tab.name_of(css(".fixes button", text: fix)) == fix
   }
 
@@ -312,17 +312,20 @@ test "the fixes for CPU follow those for memory, need no luck, and each lets the
   (address, offered) = each(
     (
       out_of_cpu,
-      "Allow 1 missing|Add 1 machine to zone A|Grow small machines to 5 cores|Cut CPU to 1.25 cores|Run 5 copies",
+      "Allow 1 missing|Add 1 machine like A1 to zone A|Grow small machines to 5 cores|Cut CPU to 1.25 cores|Run 5 copies",
     ),
     (
       out_of_each,
-      "Add 1 machine to zone A|Grow small machines to 6 GiB|Grow small machines to 3 cores|Cut memory to 1344 MiB|Cut CPU to 0.85 cores|Run 7 copies",
+      "Add 1 machine like C1 to zone A|Grow small machines to 6 GiB|Grow small machines to 3 cores|Cut memory to 1344 MiB|Cut CPU to 0.85 cores|Run 7 copies",
     ),
-    (out_of_both, "Allow 1 missing|Add 1 machine to zone A|Run 3 copies"),
-    (no_cpu_today, "Add 3 machines to zones A and B|Grow small machines to 4 cores|Run 2 copies"),
+    (out_of_both, "Allow 1 missing|Add 1 machine like A1 to zone A|Run 3 copies"),
+    (
+      no_cpu_today,
+      "Add 3 machines like A1: 2 to zone A and 1 to zone B|Grow small machines to 4 cores|Run 2 copies",
+    ),
     (
       "{just_enough_cpu}&machines=a-8-0-2-501",
-      "Allow 1 missing|Add 1 machine to zone A|Grow small machines to 3 cores|Cut CPU to 0.45 cores|Run 1 copy",
+      "Allow 1 missing|Add 1 machine like A1 to zone A|Grow small machines to 3 cores|Cut CPU to 0.45 cores|Run 1 copy",
     ),
   )
   tab = open_tab(address)
@@ -332,4 +335,23 @@ test "the fixes for CPU follow those for memory, need no luck, and each lets the
     expect tab.has_text(css(".verdict h2"), "The update finishes")
     tab.click("Undo")
   }
+}
+
+test "the fix that adds machines follows its machine when others are removed" {
+  tab = open_tab(out_of_each)
+  tab.click("Edit B1")
+  tab.click("Remove")
+  expect tab.has_text(css(".fixes"), "like C1")
+  tab.click("Edit C1")
+  tab.click("Remove")
+  expect tab.is_visible("Add 3 machines like A1 to zone A") and tab.browser_messages() == []
+}
+
+test "the longest fix fits on a phone" {
+  longest = "Add 17 machines like A1: 5 to zone A, 4 to zone B, 4 to zone C and 4 to zone D"
+  tab = open_tab("{full_machine}&copies=80&machines=a-4-0_b-4-0_c-4-0_d-4-0")
+  tab.resize(360, 800)
+  (button, box) = (tab.bounding_box(longest), tab.bounding_box(css(".verdict")))
+  expect button.x + button.width <= box.x + box.width
+  expect not tab.overflows_horizontally(css("html, .fixes button"))
 }
