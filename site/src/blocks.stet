@@ -1,5 +1,7 @@
-// Lays out what a machine holds as a stack of blocks, measured in MiB from its bottom.
+// Lays out a machine's memory or CPU as a stack of blocks, measured from its bottom in MiB or in
+// thousandths of a core.
 import ./host { Host }
+import ./settings { Resource }
 
 pub table Kind | label: Str {
   old_serving  | "Old"
@@ -9,9 +11,9 @@ pub table Kind | label: Str {
   reserved     | "Other work"
 }
 
-// A block stands for `count` copies, each of which takes `memory`. That's one copy, unless they're
+// A block stands for `count` copies, each of which takes `amount`. That's one copy, unless they're
 // too thin to tell apart, and all those of a kind join into a band.
-pub data Block { kind: Kind, count: Int, memory: Int, is_band: Bool, bottom: Int, size: Int }
+pub data Block { kind: Kind, count: Int, amount: Int, is_band: Bool, bottom: Int, size: Int }
 
 // The blocks fill the space up to `top`, in order and without overlapping.
 spec fn is_stacked(blocks: [Block], top: Int) -> Bool {
@@ -28,43 +30,54 @@ spec fn count_of(blocks: [Block], kind: Kind) -> Int {
   blocks.sum(it => if it.kind == kind { it.count } else { 0 })
 }
 
-spec fn has_every_copy(blocks: [Block], held: Host) -> Bool {
-  count_of(blocks, :old_serving) == held.old_serving
-    and count_of(blocks, :stopping) == held.stopping
-    and count_of(blocks, :starting) == held.starting
-    and count_of(blocks, :new_serving) == held.new_serving
+// Copies that ask for no CPU have no part in its stack.
+spec fn has_every_copy(blocks: [Block], held: Host, resource: Resource) -> Bool {
+  shows_old = resource == :memory or held.old_cpu > 0
+  shows_new = resource == :memory or held.new_cpu > 0
+  count_of(blocks, :old_serving) == (if shows_old { held.old_serving } else { 0 })
+    and count_of(blocks, :stopping) == (if shows_old { held.stopping } else { 0 })
+    and count_of(blocks, :starting) == (if shows_new { held.starting } else { 0 })
+    and count_of(blocks, :new_serving) == (if shows_new { held.new_serving } else { 0 })
 }
 
-// `height` is the number of MiB that the machine's whole height stands for.
+// `height` is the amount that the stack's whole height stands for.
 pub data Layout { blocks: List<Block>, height: Int }
 
-spec fn memory_each(held: Host, kind: Kind) -> Int {
+spec fn amount_each(held: Host, resource: Resource, kind: Kind) -> Int {
   match kind {
-    :old_serving | :stopping => held.old_memory
-    :starting | :new_serving => held.new_memory
-    :reserved => held.machine.reserved
+    :old_serving | :stopping => if resource == :memory { held.old_memory } else { held.old_cpu }
+    :starting | :new_serving => if resource == :memory { held.new_memory } else { held.new_cpu }
+    :reserved => if resource == :memory { held.machine.reserved } else { held.machine.reserved_cpu }
   }
 }
 
-// The MiB that are sure to cover a pixel, even when squeezed. That relies on stage.css, where the
-// tallest machine has at least 152 pixels, and every machine at least 24.
+// The amount that's sure to cover a pixel, even when squeezed. That relies on stage.css, where the
+// tallest machine and every gauge have at least 152 pixels, and every machine at least 24.
 fn sliver_of(capacity: Int, tallest: Int) -> Int { min(tallest / 128, capacity.ceil_div(20)) }
 
 // A block is never drawn thinner than a sliver, or it wouldn't show. If a full machine has no
-// room for that, all of its blocks are squeezed a little. `tallest` is the largest machine's MiB.
-pub fn lay_out(held: Host, tallest: Int) -> Layout {
-  spec capacity = held.machine.gib * 1024
+// room for that, all of its blocks are squeezed a little. `tallest` is what the tallest stack at
+// this scale stands for: the largest machine's memory, or this machine's own CPU.
+pub fn lay_out(held: Host, resource: Resource, tallest: Int) -> Layout {
+  spec capacity = if resource == :memory {
+    held.machine.gib * 1024
+  } else {
+    held.machine.cores * 1000
+  }
+
   spec filled = result.blocks.sum(it => it.size)
 
-  claim has_every_copy(result.blocks, held)
+  claim has_every_copy(result.blocks, held, resource)
   claim is_stacked(result.blocks, filled)
-  claim every it in result.blocks { it.count > 0 and it.memory == memory_each(held, it.kind) }
+  claim every it in result.blocks {
+    it.count > 0 and it.amount == amount_each(held, resource, it.kind)
+  }
 
   // A block is as thick as its memory, or is thickened to at most a 128th of the largest machine
   // and a 20th of its own. No block is thinner than both of those.
   claim every it in result.blocks {
-    it.size == it.count * it.memory
-      or (it.size > it.count * it.memory
+    it.size == it.count * it.amount
+      or (it.size > it.count * it.amount
         and it.size * 128 <= tallest
         and (it.size - 1) * 20 < capacity)
   }
@@ -72,14 +85,14 @@ pub fn lay_out(held: Host, tallest: Int) -> Layout {
   claim every it in result.blocks { (it.size + 1) * 128 > tallest or it.size * 20 >= capacity }
 
   // Copies only join into a band if each is under a 25th of the largest machine.
-  claim every it in result.blocks { it.count == 1 or it.memory * 25 < tallest }
+  claim every it in result.blocks { it.count == 1 or it.amount * 25 < tallest }
 
   // Nothing is drawn above the top of the machine.
   claim every it in result.blocks { it.bottom + it.size <= result.height }
 
   // The scale is the machine's capacity, and gives way only to thickened blocks.
   claim result.height == max(capacity, filled)
-  claim memory_in(result.blocks) == held.used(:memory) <= capacity
+  claim total_of(result.blocks) == held.used(resource) <= capacity
 
   // However many copies there are, it gives way by less than a fifth, and by no more than a 32nd of
   // the largest machine.
@@ -87,59 +100,67 @@ pub fn lay_out(held: Host, tallest: Int) -> Layout {
     (result.height - capacity) * 5 < capacity and (result.height - capacity) * 32 <= tallest
   }
 
-  sliver = sliver_of(held.machine.capacity(:memory), tallest)
+  sliver = sliver_of(held.machine.capacity(resource), tallest)
+  other_work = held.machine.other_work(resource)
+  (old_each, new_each) = (held.need(resource, :outgoing), held.need(resource, :incoming))
   var blocks = List<Block>(), top = 0
-  if held.machine.reserved > 0 {
-    pile(edit blocks, edit top, :reserved, 1, held.machine.reserved, sliver)
+  if other_work > 0 {
+    pile(edit blocks, edit top, :reserved, 1, other_work, sliver)
   }
 
-  pile(edit blocks, edit top, :old_serving, held.old_serving, held.old_memory, sliver)
-  pile(edit blocks, edit top, :stopping, held.stopping, held.old_memory, sliver)
-  pile(edit blocks, edit top, :new_serving, held.new_serving, held.new_memory, sliver)
-  pile(edit blocks, edit top, :starting, held.starting, held.new_memory, sliver)
-  Layout { blocks, height: max(held.machine.capacity(:memory), top) }
+  if old_each > 0 {
+    pile(edit blocks, edit top, :old_serving, held.old_serving, old_each, sliver)
+    pile(edit blocks, edit top, :stopping, held.stopping, old_each, sliver)
+  }
+
+  if new_each > 0 {
+    pile(edit blocks, edit top, :new_serving, held.new_serving, new_each, sliver)
+    pile(edit blocks, edit top, :starting, held.starting, new_each, sliver)
+  }
+
+  Layout { blocks, height: max(held.machine.capacity(resource), top) }
 }
 
-spec fn memory_in(blocks: [Block]) -> Int { blocks.sum(it => it.count * it.memory) }
+spec fn total_of(blocks: [Block]) -> Int { blocks.sum(it => it.count * it.amount) }
 
-spec fn thickness(count: Int, memory: Int, sliver: Int) -> Int {
-  if count == 0 { 0 } else { max(count * memory, sliver) }
+spec fn thickness(count: Int, amount: Int, sliver: Int) -> Int {
+  if count == 0 { 0 } else { max(count * amount, sliver) }
 }
 
 // A copy of fewer slivers than this would have little color left inside an outline.
 const least_outlined_slivers = 5
 
-fn pile(edit blocks: List<Block>, edit top: Int, kind: Kind, count: Int, memory: Int, sliver: Int) {
-  proved require is_stacked(blocks, top) and top >= 0 and count >= 0 and memory > 0
+fn pile(edit blocks: List<Block>, edit top: Int, kind: Kind, count: Int, amount: Int, sliver: Int) {
+  proved require is_stacked(blocks, top) and top >= 0 and count >= 0 and amount > 0
   claim is_stacked(blocks, top) and top >= 0
   claim every it in blocks {
     (old blocks).has(it)
       or (it.kind == kind
         and it.count > 0
-        and it.memory == memory
-        and it.size == max(it.count * memory, sliver))
+        and it.amount == amount
+        and it.size == max(it.count * amount, sliver))
   }
 
-  claim if memory >= least_outlined_slivers * sliver {
+  claim if amount >= least_outlined_slivers * sliver {
     every it in blocks { (old blocks).has(it) or it.count == 1 }
   }
 
-  claim top == old top + thickness(count, memory, sliver)
-  claim memory_in(blocks) == old memory_in(blocks) + count * memory
+  claim top == old top + thickness(count, amount, sliver)
+  claim total_of(blocks) == old total_of(blocks) + count * amount
   claim every other: Kind {
     count_of(blocks, other) == count_of(old blocks, other) + (if other == kind { count } else { 0 })
   }
 
-  is_band = memory < least_outlined_slivers * sliver
+  is_band = amount < least_outlined_slivers * sliver
   var done = 0
   while done < count {
     // Only a band is ever thickened, and it takes all the copies at once.
-    invariant top == old top + thickness(done, memory, sliver)
+    invariant top == old top + thickness(done, amount, sliver)
     invariant not is_band or done == 0 or done == count
 
     joined = if is_band { count - done } else { 1 }
-    size = max(joined * memory, sliver)
-    blocks.push(Block { kind, count: joined, memory, is_band, bottom: top, size })
+    size = max(joined * amount, sliver)
+    blocks.push(Block { kind, count: joined, amount, is_band, bottom: top, size })
     top += size
     done += joined
   }
@@ -165,7 +186,7 @@ const least_labeled_percent = 7
 const least_legible_percent = 10
 
 pub fn Block.has_label(self, tallest: Int) -> Bool {
-  @kind != :reserved and @memory * 100 >= tallest * least_labeled_percent
+  @kind != :reserved and @amount * 100 >= tallest * least_labeled_percent
 }
 
 pub fn needs_tally(held: Host, tallest: Int) -> Bool {
@@ -177,7 +198,7 @@ pub fn needs_tally(held: Host, tallest: Int) -> Bool {
 // Where a machine has no counts under it, each of its copies has a block and a label to itself.
 pub proof fn copies_can_be_counted(held: Host, tallest: Int) {
   require not needs_tally(held, tallest)
-  claim every it in lay_out(held, tallest).blocks {
+  claim every it in lay_out(held, :memory, tallest).blocks {
     it.kind == :reserved or (it.count == 1 and it.has_label(tallest))
   }
 }

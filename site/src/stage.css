@@ -22,8 +22,8 @@ h3 span { color: var(--muted-foreground); font-weight: 400 }
 /* `sliver_of` in blocks.stet relies on the least heights of a bay and of a tank. */
 .bay { display: flex; align-items: end; height: clamp(11.5rem, 100dvh - 38.5rem, 22rem) }
 
-/* The wall is a shadow and not a border, so that all of the height stands for memory. */
-.tank {
+/* The wall is a shadow and not a border, so that all of the height stands for memory or CPU. */
+.tank, .gauge ul {
   position: relative;
   flex: 1;
   min-height: 1.5rem;
@@ -37,7 +37,7 @@ h3 span { color: var(--muted-foreground); font-weight: 400 }
   transition: height var(--move);
 }
 
-.block {
+.block, .slice {
   position: absolute;
   inset-inline: 1px;
   display: flex;
@@ -52,6 +52,13 @@ h3 span { color: var(--muted-foreground); font-weight: 400 }
   transition: bottom var(--move), height var(--move), background-color var(--move);
   animation: appear var(--move);
 }
+
+/* A gauge's label stands above its bay, so that the gauge has all of the bay's height. */
+.with-cpu .bay { gap: 0.25rem; margin-top: 0.875rem }
+.gauge { position: relative; display: flex; flex: none; width: 1.125rem; height: 100% }
+.gauge span { position: absolute; right: 0; bottom: calc(100% + 2px); color: var(--muted-foreground); font-size: 0.625rem }
+.gauge ul { border-radius: 3px }
+.slice { border-radius: 2px }
 
 /* An outline would cover a thin band, and faint stripes would pass for free memory. */
 .band { --stripe: var(--tone); border-radius: 0; outline: none }
@@ -84,8 +91,14 @@ h3 span { color: var(--muted-foreground); font-weight: 400 }
 .dense .bay { height: 11.5rem }
 .dense .reasons .badge { padding-inline: 2px; font-size: inherit }
 
+.with-cpu .machines { column-gap: 0.75rem }
+.with-cpu .machine { width: 7rem; max-width: 9.875rem }
+.with-cpu.dense .machine { width: 5.625rem }
+
 @media (width < 40rem) {
   .zone { padding-inline: 0.375rem }
   .machine { width: 4rem; max-width: 5rem; font-size: 0.6875rem }
+  .with-cpu .machines { column-gap: 0.625rem }
+  .with-cpu .machine { width: 5.625rem; max-width: 6.375rem }
   .bay, .dense .bay { height: 9.5rem }
 }

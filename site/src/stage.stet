@@ -3,7 +3,7 @@ import ./blockers
 import ./blocks { Block, Kind }
 import ./host { Host }
 import ./rollout { Frame }
-import ./settings { Settings }
+import ./settings { Resource, Settings }
 import ./words
 
 // With more machines than this, each is drawn narrower.
@@ -11,7 +11,6 @@ const most_wide_machines = 7
 
 pub view Stage(chosen: Settings, frame: Frame) {
   live tallest = chosen.machines.map(it => it.capacity(:memory)).max() else 1
-  live needed = if frame.step == :before { chosen.old_memory } else { chosen.new_memory }
   live version = blockers.version_at(frame)
   live refusals = blockers.refusals(chosen, frame)
 
@@ -19,7 +18,11 @@ pub view Stage(chosen: Settings, frame: Frame) {
   live is_stalled = frame.step == :end and frame.fleet.new_serving() < chosen.copies
   live is_refused = (frame.waiting > 0 or @is_stalled) and @refusals.all(it => not it.is_empty())
 
-  <div class="stage" class.dense={chosen.machines.size > most_wide_machines}>
+  <div
+    class="stage"
+    class.dense={chosen.machines.size > most_wide_machines}
+    class.with-cpu={chosen.counts_cpu()}
+  >
     for zone in frame.fleet.zones() {
       <section class="zone" aria-label="Zone {zone.letter}">
         <h3>"Zone {zone.letter} " <span>{words.copies(frame.fleet.copies_in(zone))}</span></h3>
@@ -30,6 +33,7 @@ pub view Stage(chosen: Settings, frame: Frame) {
               name={words.machine_name(chosen.machines, at)}
               held={held}
               tallest={@tallest}
+              counts_cpu={chosen.counts_cpu()}
               reasons={if @is_refused { words.reasons(@refusals[at], held, @version) } else { [] }}
             />
           }
@@ -39,7 +43,9 @@ pub view Stage(chosen: Settings, frame: Frame) {
   </div>
   <div class="key">
     <Legend/>
-    if frame.waiting > 0 { <Waiting count={frame.waiting} memory={@needed}/> }
+    if frame.waiting > 0 {
+      <Waiting count={frame.waiting} needs={words.needs(chosen, @version)}/>
+    }
   </div>
 }
 
@@ -54,14 +60,14 @@ pub view Legend() {
 
 fn percent(part: Int, whole: Int) -> F64 { F64(part * 100) / F64(whole) }
 
-fn describe(block: Block) -> Text {
+fn describe(block: Block, resource: Resource) -> Text {
   times = if block.count > 1 { "{block.count} × " } else { "" }
-  "{block.kind.label}, {times}{words.memory(block.memory)}"
+  "{block.kind.label}, {times}{words.amount(resource, block.amount)}"
 }
 
 // All machines are drawn to one scale, which is set by the `tallest`.
-view MachineTank(name: Str, held: Host, tallest: Int, reasons: List<Text>) {
-  live layout = blocks.lay_out(held, tallest)
+view MachineTank(name: Str, held: Host, tallest: Int, counts_cpu: Bool, reasons: List<Text>) {
+  live layout = blocks.lay_out(held, :memory, tallest)
 
   <div class="machine" role="group" aria-label="Machine {name}">
     <div class="bay">
@@ -72,24 +78,48 @@ view MachineTank(name: Str, held: Host, tallest: Int, reasons: List<Text>) {
             class.band={block.is_band}
             style.bottom="{percent(block.bottom, @layout.height)}%"
             style.height="{percent(block.size, @layout.height)}%"
-            aria-label={describe(block)}
-            data-tip={describe(block)}
+            aria-label={describe(block, :memory)}
+            data-tip={describe(block, :memory)}
           >
             if block.has_label(tallest) {
-              <p><b>{block.kind.label}</b><span>{words.memory(block.memory)}</span></p>
+              <p><b>{block.kind.label}</b><span>{words.memory(block.amount)}</span></p>
             }
           </li>
         }
       </ul>
+      if counts_cpu { <Gauge held={held}/> }
     </div>
     <p class="name"><b>{name}</b>" {held.machine.gib} GiB"</p>
+    if counts_cpu { <p class="cores">{words.cores(held.machine.cores)}</p> }
     <p class="free">"{words.free_memory(held.free(:memory))} free"</p>
+    if counts_cpu { <p class="free">"{words.cpu(held.free(:cpu))} free"</p> }
     if blocks.needs_tally(held, tallest) {
       <Tally held={held}/>
     }
     <div class="reasons">
       for reason in reasons { <span class="badge danger">{reason}</span> }
     </div>
+  </div>
+}
+
+// Each gauge has a scale of its own, at which its full height is its machine's cores.
+view Gauge(held: Host) {
+  live layout = blocks.lay_out(held, :cpu, held.machine.capacity(:cpu))
+
+  <div class="gauge">
+    <span aria-hidden="true">"CPU"</span>
+    <ul aria-label="CPU, {words.cpu(held.used(:cpu))} used of {words.cores(held.machine.cores)}">
+      for at, block in @layout.blocks key blocks.id_at(@layout.blocks, at) {
+        <li
+          class="slice is-{block.kind.name}"
+          class.band={block.is_band}
+          style.bottom="{percent(block.bottom, @layout.height)}%"
+          style.height="{percent(block.size, @layout.height)}%"
+          aria-label={describe(block, :cpu)}
+          data-tip={describe(block, :cpu)}
+        ></li>
+      }
+    </ul>
   </div>
 }
 
@@ -103,11 +133,11 @@ view Tally(held: Host) {
 
 const most_waiting_drawn = 4
 
-view Waiting(count: Int, memory: Int) {
+view Waiting(count: Int, needs: Str) {
   <div class="waiting">
     <b>"Nowhere to go"</b>
     for _ in 0..min(count, most_waiting_drawn) {
-      <span class="homeless">{words.memory(memory)}</span>
+      <span class="homeless">{needs}</span>
     }
     if count > most_waiting_drawn { <span>"and {count - most_waiting_drawn} more"</span> }
   </div>

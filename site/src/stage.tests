@@ -2,7 +2,7 @@ import test_tabs { BoundingBox, BrowserTab, css, open_tab }
 
 import ./link
 import ./rollout { Rollout }
-import ./tab_helpers { nearest }
+import ./tab_helpers { just_enough_cpu, nearest, needs_two_extra, no_cpu_today, out_of_cpu }
 
 with test_tabs
 
@@ -133,8 +133,8 @@ fn boxes(tab: BrowserTab, selector: Str) -> List<BoundingBox> {
 const rounding = 2.0 / 64.0
 
 // Each block keeps a pixel of color to itself, inside its machine.
-fn expect_visible(tab: BrowserTab, tanks: [BoundingBox]) {
-  all = boxes(tab, ".block")
+fn expect_visible(tab: BrowserTab, tanks: [BoundingBox], selector: Str) {
+  all = boxes(tab, selector)
   for block in all {
     expect block.height >= 1.0 and tanks.any(it => it.overlaps(block))
   }
@@ -150,7 +150,7 @@ fn expect_visible(tab: BrowserTab, tanks: [BoundingBox]) {
   }
 
   // A block that isn't a band loses a pixel at each edge to its outline.
-  for block in boxes(tab, ".block:not(.band)") { expect block.height >= 5.0 }
+  for block in boxes(tab, "{selector}:not(.band)") { expect block.height >= 5.0 }
 }
 
 fn memory_taken(held: Host, kind: Kind) -> Int {
@@ -163,18 +163,41 @@ fn memory_taken(held: Host, kind: Kind) -> Int {
   }
 }
 
+fn cpu_taken(held: Host, kind: Kind) -> Int {
+  match kind {
+    :reserved => held.machine.reserved_cpu
+    :old_serving => held.old_serving * held.old_cpu
+    :stopping => held.stopping * held.old_cpu
+    :starting => held.starting * held.new_cpu
+    :new_serving => held.new_serving * held.new_cpu
+  }
+}
+
+// The part of a machine's memory or CPU that one state takes.
+fn share_taken(held: Host, resource: Resource, kind: Kind) -> F64 {
+  match resource {
+    :memory => F64(memory_taken(held, kind)) / F64(held.machine.gib * 1024)
+    :cpu => F64(cpu_taken(held, kind)) / F64(held.machine.cores * 1000)
+  }
+}
+
 // A state that would be thinner than this many pixels may be thickened, at the others' cost.
 const thin = 1.5
 
-fn expect_to_scale(tab: BrowserTab, tanks: [BoundingBox], hosts: [Host], kind: Kind) {
-  all = boxes(tab, ".block.is-{kind.name}")
-  for at, held in hosts {
-    scale = tanks[at].height / F64(held.machine.capacity(:memory))
-    exact = F64(memory_taken(held, kind)) * scale
-    thickened = Kind.all.count(it => 0.0 < F64(memory_taken(held, it)) * scale < thin)
-    drawn = all.filter(it => it.overlaps(tanks[at])).sum(it => it.height)
-    expect (drawn > 0.0) == (exact > 0.0)
-    expect exact - F64(thickened) * thin - 0.25 < drawn <= max(exact + rounding, thin)
+fn expect_to_scale(tab: BrowserTab, hosts: [Host], resource: Resource) {
+  (outer, inner) = if resource == :memory { (".tank", ".block") } else { (".gauge ul", ".slice") }
+  tanks = boxes(tab, outer)
+  expect_visible(tab, tanks, inner)
+  for kind in Kind.all {
+    all = boxes(tab, "{inner}.is-{kind.name}")
+    for at, held in hosts {
+      exact = share_taken(held, resource, kind) * tanks[at].height
+      thickened =
+        Kind.all.count(it => 0.0 < share_taken(held, resource, it) * tanks[at].height < thin)
+      drawn = all.filter(it => it.overlaps(tanks[at])).sum(it => it.height)
+      expect (drawn > 0.0) == (exact > 0.0)
+      expect exact - F64(thickened) * thin - 0.25 < drawn <= max(exact + rounding, thin)
+    }
   }
 }
 
@@ -186,10 +209,9 @@ fn expect_legible(query: Str, moments: Int) {
   for moment, frame in Rollout(chosen).frames[..moments] {
     tab.type("Moment of the update", "{moment}")
     expect not tab.overflows_horizontally(css("html, .machine"))
-    tanks = boxes(tab, ".tank")
-    expect_visible(tab, tanks)
     as_drawn = frame.fleet.hosts.sorted_by(it => Int(it.machine.zone))
-    for kind in Kind.all { expect_to_scale(tab, tanks, as_drawn, kind) }
+    expect_to_scale(tab, as_drawn, :memory)
+    if chosen.counts_cpu() { expect_to_scale(tab, as_drawn, :cpu) }
     for at, held in frame.fleet.hosts {
       expect_countable(tab, words.machine_name(chosen.machines, at), held)
     }
@@ -223,4 +245,71 @@ test "small copies can be seen and counted on 24 machines" {
 test "the longest count fits under the narrowest machine" {
   set_time_limit(120s)
   expect_legible("copies=100&old=9&new=9&machines=a-9-0{"_a-1-0".repeat(7)}&extra=0&missing=100", 3)
+}
+
+test "each machine has a gauge beside its memory, and its free CPU under it" {
+  tab = open_tab(out_of_cpu)
+  tab.set_reduced_motion(true)
+  expect tab.texts(css(".homeless")) == ["1 GiB, 1.5 cores"]
+  for name in ["A1", "B1", "C1"] {
+    expect tab.texts(part_of(name, ":is(.gauge, .cores, .free)"))
+      == ["CPU", "4 cores", "13 GiB free", "1 core free"]
+
+    (tank, gauge) =
+      (tab.bounding_box(part_of(name, ".tank")), tab.bounding_box(part_of(name, ".gauge ul")))
+    expect gauge.x > tank.x + tank.width and gauge.width < tank.width / 3.0
+    top = tab.bounding_box(part_of(name, ".slice.is-new_serving")).y
+    expect nearest(100.0 * (gauge.y + gauge.height - top) / gauge.height) == 75
+  }
+}
+
+test "a screen reader gets a gauge's amounts" {
+  tab = open_tab(out_of_cpu)
+  names = ["ul", ".is-reserved", ".is-old_serving", ".is-new_serving"].map(
+    it => tab.name_of(part_of("A1", ".gauge {it}"))
+  )
+  expect names
+    == ["CPU, 3 cores used of 4 cores", "Other work, 0.5 cores", "Old, 1 core", "New, 1.5 cores"]
+}
+
+test "starting and stopping copies hold their CPU" {
+  tab = open_tab(just_enough_cpu)
+  for (moment, state) in [(1, "starting"), (3, "stopping")] {
+    tab.type("Moment of the update", "{moment}")
+    expect tab.count(css(".slice.is-{state}")) == 1
+    expect tab.texts(css(".free")) == ["5 GiB free", "0 cores free"]
+  }
+}
+
+test "CPU is drawn exactly when either copy asks for some" {
+  tab = open_tab(each(needs_two_extra, "{needs_two_extra}&machines=a-16-0-4-500_b-8-0-2-500"))
+  expect tab.count(css(".gauge")) == 0 and not tab.has_text(css("main"), "core")
+  tab.click(each("Raise: Old copy's CPU", "Raise: New copy's CPU"))
+  expect tab.count(css(".gauge")) == 2 and tab.has_text(css("main"), "core")
+}
+
+test "if today's copies lack CPU, it's an old copy that waits and that machines are short of" {
+  tab = open_tab(no_cpu_today)
+  expect tab.texts(css(".homeless")) == List.filled(3, "1 GiB, 1 core")
+  expect tab.texts(css(".reasons")) == List.filled(2, "0.25 cores short")
+}
+
+test "CPU of any amount is to scale inside its gauge, on a desktop and on a phone" {
+  set_time_limit(120s)
+  amounts = each(
+    "oldcpu=1&newcpu=1&machines=a-8-0-256-255994",
+    "oldcpu=0&newcpu=200&machines=a-8-0-1-0_b-1024-0-256-256000",
+    "oldcpu=51200&newcpu=0&machines=a-8-0-256-0",
+    "oldcpu=333&newcpu=1250&machines=a-8-0-3-1_b-4-0-64-500",
+  )
+  expect_legible("copies=5&old=1024&new=1024&{amounts}&extra=1&missing=0", 6)
+}
+
+test "gauges can be read with 100 copies on 24 machines, and leave room for the copies' labels" {
+  set_time_limit(120s)
+  machines = List.filled(6, "a-8-900-4-333_b-8-900-8-500_c-8-900-256-1_d-8-900-2-125").join("_")
+  expect_legible(
+    "copies=100&old=1024&new=1024&oldcpu=375&newcpu=505&machines={machines}&extra=pc25&missing=pc25",
+    4,
+  )
 }

@@ -2,7 +2,7 @@
 import ./fleet { Fleet, Refusal }
 import ./host { Host, Version }
 import ./rollout { Frame, Outcome }
-import ./settings { Machine, Resource, cpu_per_core, mib_per_gib }
+import ./settings { Machine, Resource, Settings, cpu_per_core, mib_per_gib }
 
 // This never rounds, so a machine that's 1 MiB short isn't said to be 0 GiB short.
 pub fn memory(mib: Int) -> Text {
@@ -35,6 +35,16 @@ pub fn amount(resource: Resource, number: Int) -> Text {
     :memory => memory(number)
     :cpu => cpu(number)
   }
+}
+
+// What one copy asks for.
+pub fn needs(chosen: Settings, version: Version) -> Text {
+  (mib, thousandths) = match version {
+    :outgoing => (chosen.old_memory, chosen.old_cpu)
+    :incoming => (chosen.new_memory, chosen.new_cpu)
+  }
+
+  if chosen.counts_cpu() { "{memory(mib)}, {cpu(thousandths)}" } else { memory(mib) }
 }
 
 pub fn copies(count: Int) -> Text { count.with_noun("copy", "copies") }
