@@ -21,8 +21,9 @@ pub fn yaml(chosen: Settings) -> Text {
                 requests:
                   memory: {chosen.new_memory}Mi
     """
+  cpu = if chosen.counts_cpu() { "\n              cpu: {chosen.new_cpu}m" } else { "" }
   rules = spread_rule(chosen).lines().map(indented) + sharing_rule(chosen).lines().map(indented)
-  basics + rules.join("")
+  basics + cpu + rules.join("")
 }
 
 fn indented(line: Str) -> Text { "\n      {line}" }

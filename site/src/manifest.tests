@@ -21,3 +21,10 @@ test "the rules of placement appear only when they're chosen" {
   expect strict.contains("maxSkew: 3\n          whenUnsatisfiable: DoNotSchedule")
   expect strict.contains("\n      affinity:\n        podAntiAffinity:")
 }
+
+test "it requests the new version's CPU whenever either asks for some" {
+  (old_cpu, new_cpu) = each((250, 1500), (0, 1000), (250, 0))
+  expect yaml(Settings { ..plain, old_cpu, new_cpu })
+    .contains("\n              memory: 1536Mi\n              cpu: {new_cpu}m\n      topology")
+  expect not yaml(plain).contains("cpu")
+}

@@ -71,10 +71,17 @@ fn summarize(frames: [Frame]) -> Wave {
 
 pub fn choices(chosen: Settings) -> List<Fact> {
   lead = if chosen.spread == :strict { ", leading by at most {chosen.max_lead}" } else { "" }
-  [
+  var facts: List<Fact> = [
     Fact { label: "Number of copies", text: "{chosen.copies}" },
     Fact { label: "Old copy's memory", text: words.memory(chosen.old_memory) },
     Fact { label: "New copy's memory", text: words.memory(chosen.new_memory) },
+  ]
+  if chosen.counts_cpu() {
+    facts.push(Fact { label: "Old copy's CPU", text: words.cpu(chosen.old_cpu) })
+    facts.push(Fact { label: "New copy's CPU", text: words.cpu(chosen.new_cpu) })
+  }
+
+  facts + [
     Fact { label: "Extra copies", text: limit_text(chosen.extra, chosen.extra_copies()) },
     Fact { label: "Missing copies", text: limit_text(chosen.missing, chosen.missing_copies()) },
     Fact { label: "Zone spread", text: "{chosen.spread.label}{lead}" },
@@ -96,7 +103,11 @@ pub fn machines(played: Rollout) -> List<Fact> {
   for at, machine in played.settings.machines {
     before = played.frames[0].fleet.hosts[at].copies()
     after = played.last().fleet.hosts[at].copies()
-    size = "{machine.gib} GiB with {words.memory(machine.reserved)} of other work"
+    var size = "{machine.gib} GiB with {words.memory(machine.reserved)} of other work"
+    if played.settings.counts_cpu() {
+      size += ", {words.cores(machine.cores)} with {words.cpu(machine.reserved_cpu)} of other work"
+    }
+
     facts.push(Fact {
       label: words.machine_name(played.settings.machines, at),
       text: "{size}, {before} → {words.copies(after)}",
@@ -106,10 +117,12 @@ pub fn machines(played: Rollout) -> List<Fact> {
   facts
 }
 
-pub const assumptions =
-  "This is a model. It counts only memory, and assumes that every new copy becomes ready, "
+pub fn assumptions(chosen: Settings) -> Text {
+  counted = if chosen.counts_cpu() { "memory and CPU" } else { "memory" }
+  "This is a model. It counts only {counted}, and assumes that every new copy becomes ready, "
     + "that a wave's copies stop and start together, and that no machine comes or goes. "
     + "It tries two orders of stopping old copies, and another order may stall."
+}
 
 pub fn markdown(played: Rollout) -> Text {
   offered = fixes.find(played.settings)
@@ -122,7 +135,7 @@ pub fn markdown(played: Rollout) -> Text {
     section("Settings", choices(played.settings).map(fact_line)),
     section("Machines", machines(played).map(fact_line)),
     section("Waves", wave_lines(waves(played))),
-    assumptions,
+    assumptions(played.settings),
   ]
   sections.filter(it => not it.is_empty()).join("\n\n") + "\n"
 }

@@ -1,4 +1,4 @@
-import ./helpers { Sample, full_size }
+import ./helpers { Sample, full_size, full_size_with_cpu }
 import ./model
 
 fn expect_rows_as_modeled(chosen: Settings) {
@@ -22,8 +22,15 @@ test "a small update's sheet has the plain model's figures" (sample: Sample) {
 
 test "a large update's sheet has the plain model's figures" (seed: u32) {
   expect_rows_as_modeled(full_size(seed))
+  expect_rows_as_modeled(full_size_with_cpu(seed))
 }
 
 test "the sheet has the plain model's figures for any settings at all" (chosen: Settings) {
   expect_rows_as_modeled(chosen)
+}
+
+test "when neither copy asks for CPU, the cores change nothing on the sheet" (seed: u32) {
+  var chosen = Settings { ..full_size_with_cpu(seed), old_cpu: 0, new_cpu: 0 }
+  chosen.machines[0].reserved_cpu = chosen.machines[0].cores * 1000
+  expect markdown(Rollout(chosen)) == markdown(Rollout(full_size(seed)))
 }

@@ -34,7 +34,7 @@ pub view Sheet() {
         <WaveTable/>
       </section>
     }
-    <p class="muted">{report.assumptions}</p>
+    <p class="muted">{report.assumptions(plan.chosen)}</p>
   </article>
   <div class="manifest">
     <code_view.Code

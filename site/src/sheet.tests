@@ -2,7 +2,7 @@ import test_tabs { BrowserTab, css, open_tab }
 
 import ./link
 import ./model
-import ./tab_helpers { beyond_one_fix, enter, full_machine, needs_two_extra }
+import ./tab_helpers { beyond_one_fix, enter, full_machine, needs_two_extra, out_of_cpu }
 
 with test_tabs
 
@@ -88,7 +88,7 @@ test "the copy and the download of a stalled sheet name what blocks it" {
     |-:|-:|-:|-:|-:|-:|-:|
     | 1 | 0 | 0 | 1 | 4 | 4 | 0 |
 
-    {report.assumptions}
+    This is a model. It counts only memory, and assumes that every new copy becomes ready, that a wave's copies stop and start together, and that no machine comes or goes. It tries two orders of stopping old copies, and another order may stall.
 
     """
   expect tab.copied() == expected
@@ -174,4 +174,33 @@ test "whatever the outcome, the closing note ends by saying that two orders are 
   tab = open_sheet(each(finishes_both_ways, full_machine, "{full_machine}&copies=5"))
   expect tab.texts(css(".sheet > :last-child"))[0].ends_with(ending)
   expect copy_markdown(tab).ends_with("{ending}\n")
+}
+
+test "when CPU is counted, it's on the sheet, in its Markdown and in the Kubernetes text" {
+  tab = open_sheet(out_of_cpu)
+  (labels, texts) = (tab.texts(css(".facts dt")), tab.texts(css(".facts dd")))
+  markdown = copy_markdown(tab)
+  for (at, label, text) in [
+    (3, "Old copy's CPU", "1 core"),
+    (4, "New copy's CPU", "1.5 cores"),
+    (
+      12,
+      "C1",
+      "16 GiB with 1 GiB of other work, 4 cores with 0.5 cores of other work, 2 → 2 copies",
+    ),
+  ] {
+    expect labels[at] == label and texts[at] == text and markdown.contains("- {label}: {text}\n")
+  }
+
+  note = "It counts only memory and CPU, and assumes"
+  expect tab.has_text(css(".sheet > :last-child"), note) and markdown.contains(note)
+  expect tab.has_text(css(".manifest"), "cpu: 1500m")
+}
+
+test "the sheet of an older link says nothing of CPU" {
+  tab = open_sheet(needs_two_extra)
+  for text in [tab.texts(css("main"))[0], copy_markdown(tab)] {
+    expect text.contains("only memory, and") and not text.contains("core")
+    expect not text.lower_ascii().contains("cpu")
+  }
 }
