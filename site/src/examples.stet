@@ -16,6 +16,22 @@ pub const larger_version = Settings {
   extra: Limit { amount: 2 },
 }
 
+const short_of_cpu = Settings {
+  name: "encoder",
+  machines: [Zone.a, Zone.b, Zone.c].map(zone => Machine {
+    zone,
+    gib: 16,
+    reserved: 1024,
+    cores: 4,
+    reserved_cpu: 500,
+  }),
+  copies: 6,
+  old_memory: 1024,
+  new_memory: 1024,
+  old_cpu: 1000,
+  new_cpu: 1500,
+}
+
 // The same machines in each of three zones.
 fn three_zones(each_has: Int, gib: Int, reserved: Int) -> List<Machine> {
   [Zone.a, Zone.b, Zone.c].flat_map(zone => {
@@ -81,6 +97,7 @@ pub data Example { key title: Text, settings: Settings }
 
 pub const all: List<Example> = [
   Example { title: "A new version that needs more memory", settings: larger_version },
+  Example { title: "Memory to spare, but no CPU", settings: short_of_cpu },
   Example { title: "Room to spare", settings: room_to_spare },
   Example { title: "One copy on every machine", settings: one_per_machine },
   Example { title: "A small zone that holds back the rest", settings: small_zone },

@@ -5,6 +5,10 @@ with test_tabs
 test "each example shows what its title says" {
   (title, shown) = each(
     ("A new version that needs more memory", "A new copy needs 4 GiB"),
+    (
+      "Memory to spare, but no CPU",
+      "1.5 cores, which isn't free on any machine. A1 would take it with 0.5 cores more.",
+    ),
     ("Room to spare", "finishes in 3 waves"),
     ("One copy on every machine", "already a copy on 6 machines of 6"),
     ("A small zone that holds back the rest", "3 in A, 3 in B and 2 in C"),
