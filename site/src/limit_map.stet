@@ -7,6 +7,10 @@ import ./trials { Trial }
 pub view LimitMap() {
   live counts = trials.counts_to_try(plan.chosen.copies)
 
+  // The limits are left out, so that picking a square doesn't play them all again.
+  live base = trials.with_limits(plan.chosen, 0, 0)
+  live rows = @counts.map(missing => (missing, trials.row(@base, missing)))
+
   <section class="box" aria-label="Other limits">
     <div>
       <h2>"What would other limits do?"</h2>
@@ -17,24 +21,22 @@ pub view LimitMap() {
     <div class="map" style.--columns={@counts.size}>
       <span></span>
       for extra in @counts { <b class="column">"{extra} extra"</b> }
-      for missing in @counts { <Row missing={missing}/> }
+      for (missing, row) in @rows key missing { <Row missing={missing} row={row}/> }
     </div>
-    <p class="muted note">
-      <Icon name={icons.dices}/>"marks one that stalls if the old copies stop in another order."
-    </p>
+    if @rows.any(((_, row)) => row.any(it => it.result == :needs_luck)) {
+      <p class="muted note">
+        <Icon name={icons.dices}/>"marks one that stalls if the old copies stop in another order."
+      </p>
+    }
   </section>
 }
 
-view Row(missing: Int) {
-  // The limits are left out, so that picking a square doesn't play them all again.
-  live base = trials.with_limits(plan.chosen, 0, 0)
-  live row = trials.row(@base, missing)
-
+view Row(missing: Int, row: List<Trial>) {
   <span class="heading">
     <b>"{missing} missing"</b>
-    <small>"keeps {(@base.copies - missing) * 100 / @base.copies}%"</small>
+    <small>"keeps {(plan.chosen.copies - missing) * 100 / plan.chosen.copies}%"</small>
   </span>
-  for trial in @row {
+  for trial in row {
     <button
       class="plain square {trial.result.name}"
       aria-label="{trial.extra} extra and {missing} missing: {summary(trial)}{if trial.result == :needs_luck { ", with luck" } else { "" }}"

@@ -24,3 +24,12 @@ test "a square that needs luck stalls in the unlucky order" {
   tab.click("Unlucky order")
   expect tab.is_visible("2 extra and 0 missing: stalls")
 }
+
+test "the mark for luck is explained only while a square has it" {
+  note = "marks one that stalls if the old copies stop in another order."
+  tab = open_tab("/")
+  enter(tab, "Old copy's memory", "2.5")
+  expect tab.count(css(".square svg")) > 0 and tab.is_visible(note)
+  enter(tab, "New copy's memory", "1")
+  expect tab.count(css(".square svg")) == 0 and not tab.is_visible(note)
+}
