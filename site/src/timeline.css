@@ -3,7 +3,9 @@
 .caption { flex: 1 1 18rem; margin: 0 0 0 0.375rem }
 
 .timeline, .chart { --left: 2.5rem; --right: 4.75rem }
-.timeline { position: relative; display: grid; border-radius: 0.375rem }
+
+/* The unseen border keeps the focus ring clear of the labels, which reach the chart's edges. */
+.timeline { position: relative; display: grid; margin: -0.375rem; border: 0.375rem solid transparent; border-radius: 0.375rem }
 .timeline:has(:focus-visible) { outline: 2px solid var(--ring) }
 
 /* The slider lies unseen over the chart, and its thumb is as wide as one column. */

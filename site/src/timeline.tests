@@ -69,3 +69,13 @@ test "an update that finishes plays to its end" {
   expect tab.count(css(".block.is-new_serving")) == 12
     and tab.count(css(".block.is-old_serving")) == 0
 }
+
+test "the box that the focus ring goes around leaves room beside every label" {
+  tab = open_tab("/?copies=100&old=64&new=64&machines=a-16-0&extra=100&missing={each(0, 100)}")
+  tab.resize(each(1280, 360), 800)
+  ring = tab.bounding_box(css(".timeline"))
+  for label in tab.bounding_boxes(css(".chart span")) {
+    expect ring.x + 3.0 <= label.x and label.x + label.width + 3.0 <= ring.x + ring.width
+    expect ring.y + 3.0 <= label.y and label.y + label.height + 3.0 <= ring.y + ring.height
+  }
+}
