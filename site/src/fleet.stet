@@ -74,13 +74,19 @@ pub fn Fleet.leads(self) -> Leads {
   claim every it in @hosts { result.of_zone(it.machine.zone) >= 0 }
   claim @hosts.is_empty() or any it in @hosts { result.of_zone(it.machine.zone) == 0 }
 
-  fewest = @zones().map(zone => @copies_in(zone)).min() else 0
-  Leads {
-    a: @copies_in(:a) - fewest,
-    b: @copies_in(:b) - fewest,
-    c: @copies_in(:c) - fewest,
-    d: @copies_in(:d) - fewest,
+  // This runs for each copy that starts or stops, so it adds up all the zones in one pass.
+  var totals = Leads { a: 0, b: 0, c: 0, d: 0 }
+  for it in @hosts {
+    match it.machine.zone {
+      :a => totals.a += it.copies()
+      :b => totals.b += it.copies()
+      :c => totals.c += it.copies()
+      :d => totals.d += it.copies()
+    }
   }
+
+  fewest = @zones().map(zone => totals.of_zone(zone)).min() else 0
+  Leads { a: totals.a - fewest, b: totals.b - fewest, c: totals.c - fewest, d: totals.d - fewest }
 }
 
 // The reasons that a machine has to turn a copy away.

@@ -85,7 +85,8 @@ pub fn Host.places(self, version: Version) -> Int {
 
 // How many more new copies would fit if one old copy went.
 pub fn Host.places_gained_by_stop(self) -> Int {
-  @places_in(:incoming, @free(:memory) + @old_memory, @free(:cpu) + @old_cpu) - @places(:incoming)
+  (memory, cpu) = (@free(:memory), @free(:cpu))
+  @places_in(:incoming, memory + @old_memory, cpu + @old_cpu) - @places_in(:incoming, memory, cpu)
 }
 
 pub fn Host.stop_one(edit self) {
