@@ -120,6 +120,12 @@ pub fn Fleet.find_room(self, chosen: Settings, version: Version) -> Int? {
   leads = @leads()
   var best: Int? = none, best_rank = (0, 0)
   for at, candidate in @hosts {
+    invariant if best is some(found) {
+      0 <= found < at and may_take(chosen, @hosts, @hosts[found], version)
+    } else {
+      every it in @hosts[..at] { not may_take(chosen, @hosts, it, version) }
+    }
+
     if not refusal(chosen, leads, candidate, version).is_empty() { continue }
     lead = if chosen.spread == :anywhere { 0 } else { leads.of_zone(candidate.machine.zone) }
     rank = (lead, -candidate.free(:memory))
