@@ -158,9 +158,21 @@ fn fewest_steps(chosen: Settings, last: Int, make: fn(Int) -> Change) -> Change?
   make(good)
 }
 
+spec fn fits_new(chosen: Settings, machine: Machine, count: Int) -> Bool {
+  machine.reserved + count * chosen.new_memory <= machine.gib * 1024
+    and machine.reserved_cpu + count * chosen.new_cpu <= machine.cores * 1000
+}
+
 // The machine that fits most new copies beside its other work. A tie goes to the most memory beside
 // that work, and then to the first as they're drawn.
 fn roomiest(chosen: Settings) -> Int {
+  claim 0 <= result < chosen.machines.size
+  claim every other in chosen.machines {
+    every count: Int {
+      if fits_new(chosen, other, count) { fits_new(chosen, chosen.machines[result], count) }
+    }
+  }
+
   best = List.filled_by(chosen.machines.size, at => at).max_by(at => {
     empty = Host(chosen.machines[at], chosen)
     (empty.places(:incoming), empty.free(:memory), -Int(empty.machine.zone))
@@ -172,6 +184,10 @@ fn roomiest(chosen: Settings) -> Int {
 // Adds machines like the roomiest one, each in the zone that was left with the fewest copies.
 fn more_machines(chosen: Settings) -> Change? {
   claim result is none | some(:add_machines(_, _))
+  claim if result is some(:add_machines(model, all)) {
+    model == roomiest(chosen)
+      and every it in all { it == Machine { ..chosen.machines[model], zone: it.zone } }
+  }
 
   like = roomiest(chosen)
   var added = List<Machine>()
