@@ -234,6 +234,7 @@ fn less_cpu(chosen: Settings) -> Change? {
 
 // This tries every count, since a limit in percent can round to nothing for very few copies.
 fn fewer_copies(chosen: Settings) -> Change? {
+  claim result is none | some(:run_fewer(_))
   claim every count in 1..chosen.copies {
     if works(:run_fewer(count), chosen) {
       result is some(:run_fewer(most)) and most >= count and works(:run_fewer(most), chosen)
@@ -260,14 +261,38 @@ spec fn is_least_raise(change: Change, chosen: Settings) -> Bool {
   }
 }
 
+fn more_extra(chosen: Settings) -> Change? {
+  claim if result is some(change) { is_least_raise(change, chosen) }
+  claim every count in chosen.extra_copies() + 1..=chosen.copies {
+    if works(:allow_extra(count), chosen) {
+      result is some(:allow_extra(least)) and least <= count and works(:allow_extra(least), chosen)
+    }
+  }
+
+  first_above(chosen, chosen.extra_copies(), chosen.copies, count => :allow_extra(count))
+}
+
+fn more_missing(chosen: Settings) -> Change? {
+  claim if result is some(change) { is_least_raise(change, chosen) }
+  claim every count in chosen.missing_copies() + 1..=chosen.copies {
+    if works(:allow_missing(count), chosen) {
+      result is some(:allow_missing(least))
+        and least <= count
+        and works(:allow_missing(least), chosen)
+    }
+  }
+
+  first_above(chosen, chosen.missing_copies(), chosen.copies, count => :allow_missing(count))
+}
+
 fn proposals(chosen: Settings) -> List<Change?> {
   claim every it in result {
     if it is some(change) { is_least_raise(change, chosen) }
   }
 
   [
-    first_above(chosen, chosen.extra_copies(), chosen.copies, count => :allow_extra(count)),
-    first_above(chosen, chosen.missing_copies(), chosen.copies, count => :allow_missing(count)),
+    more_extra(chosen),
+    more_missing(chosen),
     :prefer_spread,
     :share_machines,
     more_machines(chosen),
