@@ -28,6 +28,7 @@ spec fn are_grown(before: [Machine], now: [Machine], gib: Int, cores: Int) -> Bo
     now[at].zone == it.zone
       and now[at].reserved == it.reserved
       and now[at].reserved_cpu == it.reserved_cpu
+      and now[at].copies_today == it.copies_today
       and now[at].gib == max(it.gib, gib)
       and now[at].cores == max(it.cores, cores)
   }
@@ -185,8 +186,9 @@ fn roomiest(chosen: Settings) -> Int {
 fn more_machines(chosen: Settings) -> Change? {
   claim result is none | some(:add_machines(_, _))
   claim if result is some(:add_machines(model, all)) {
-    model == roomiest(chosen)
-      and every it in all { it == Machine { ..chosen.machines[model], zone: it.zone } }
+    model == roomiest(chosen) and every it in all {
+      it == Machine { ..chosen.machines[model], zone: it.zone, copies_today: none }
+    }
   }
 
   like = roomiest(chosen)
@@ -198,7 +200,7 @@ fn more_machines(chosen: Settings) -> Change? {
 
     state = played.last().fleet
     zone = try state.zones().min_by(it => state.copies_in(it))
-    added.push(Machine { ..chosen.machines[like], zone })
+    added.push(chosen.machines[like].twin_in(zone))
   }
 }
 

@@ -170,7 +170,9 @@ test "added machines are like the one that holds most new copies in the model" (
   for change in find(chosen) {
     :add_machines(like, added) = change else continue
     expect like == ranked[0]
-    expect added.all(it => it == Machine { ..chosen.machines[like], zone: it.zone })
+    expect added.all(
+      it => it == Machine { ..chosen.machines[like], zone: it.zone, copies_today: none }
+    )
   }
 }
 
@@ -178,4 +180,18 @@ test "of machines that fit as many, the first with the most memory beside other 
   machines = [machine(:a, 8), machine(:a, 16, reserved: 8192), machine(:b, 9), machine(:c, 9)]
   chosen = Settings { ..service(9, machines.map(it => with_cores(it, 2))), new_cpu: 1000 }
   expect roomiest(chosen) == 2
+}
+
+test "a fix leaves each machine's number alone, and one that it adds has none" (sample: Sample) {
+  chosen = sample.settings()
+  for change in find(chosen) {
+    for zone in Zone.all {
+      (before, after) = (numbers_in(chosen, zone), numbers_in(change.applied_to(chosen), zone))
+      expect after[..before.size] == before and after[before.size..].all(it => it is none)
+    }
+  }
+}
+
+fn numbers_in(chosen: Settings, zone: Zone) -> List<settings.CopiesToday?> {
+  chosen.machines.filter(it => it.zone == zone).map(it => it.copies_today)
 }

@@ -1,7 +1,7 @@
 import random
 
 import ./settings {
-  Limit, Machine, Settings, Spread, Zone, max_copies, max_cpu, max_machines, max_memory,
+  CopiesToday, Limit, Machine, Settings, Spread, Zone, max_copies, max_cpu, max_machines, max_memory,
   usual_cores,
 }
 
@@ -11,6 +11,10 @@ pub fn machine(zone: Zone, gib: Int, reserved: Int = 0) -> Machine {
 
 pub fn with_cores(plain: Machine, cores: Int, reserved_cpu: Int = 0) -> Machine {
   Machine { ..plain, cores, reserved_cpu }
+}
+
+pub fn holding(plain: Machine, copies_today: Int) -> Machine {
+  Machine { ..plain, copies_today: CopiesToday(copies_today) }
 }
 
 pub fn whole(amount: Int) -> Limit { Limit { amount } }
@@ -24,10 +28,11 @@ pub fn service(copies: Int, machines: List<Machine>) -> Settings {
 type Small = Int where 0 <= it <= 3
 type Medium = Int where 1 <= it <= 8
 
-data SampleMachine { zone: Zone, gib: Medium, taken: Small, cores: Medium, busy: Small }
+data SampleMachine { zone: Zone, gib: Medium, taken: Small, cores: Medium, busy: Small, today: Medium? }
 
-fn SampleMachine.built(self) -> Machine {
-  with_cores(machine(@zone, @gib, reserved: @taken * 256), @cores, reserved_cpu: @busy * 250)
+fn SampleMachine.built(self, has_numbers: Bool) -> Machine {
+  plain = with_cores(machine(@zone, @gib, reserved: @taken * 256), @cores, reserved_cpu: @busy * 250)
+  if has_numbers and @today is some(count) { holding(plain, count - 1) } else { plain }
 }
 
 // Small and tight settings for generated tests, of which many stall and many finish.
@@ -43,6 +48,7 @@ pub data Sample {
   lead: Small,
   sharing: Small,
   is_unlucky: Bool,
+  has_numbers: Bool,
 }
 
 pub fn Sample.settings(self) -> Settings {
@@ -51,7 +57,7 @@ pub fn Sample.settings(self) -> Settings {
   machines.push(@first)
   cpu = @cpu else (0, 0)
   Settings {
-    machines: machines.map(it => it.built()),
+    machines: machines.map(it => it.built(@has_numbers)),
     copies: @copies,
     old_memory: (@memory.0 + 1) * 512,
     new_memory: (@memory.1 + 1) * 768,

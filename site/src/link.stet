@@ -1,8 +1,8 @@
 // Writes the settings as the query of an address, and reads them back. Nothing in it needs
 // escaping.
 import ./settings {
-  Amount, Copies, CopyMemory, Cores, Cpu, Limit, Machine, MachineGib, Machines, Memory, Name,
-  Settings, Spread, Zone, cpu_per_core, mib_per_gib, usual_cores,
+  Amount, Copies, CopiesToday, CopyMemory, Cores, Cpu, Limit, Machine, MachineGib, Machines, Memory,
+  Name, Settings, Spread, Zone, cpu_per_core, mib_per_gib, usual_cores,
 }
 
 pub fn write(chosen: Settings) -> Text {
@@ -21,7 +21,8 @@ pub fn write(chosen: Settings) -> Text {
 }
 
 fn write_machine(machine: Machine) -> Text {
-  "{machine.zone.name}-{machine.gib}-{machine.reserved}-{machine.cores}-{machine.reserved_cpu}"
+  today = machine.copies_today.map(count => "-{count}") else ""
+  "{machine.zone.name}-{machine.gib}-{machine.reserved}-{machine.cores}-{machine.reserved_cpu}{today}"
 }
 
 fn write_limit(limit: Limit) -> Text {
@@ -100,10 +101,17 @@ fn parse_machine(text: Str) -> Machine? {
   (cores, reserved_cpu) = match parts[3..] {
     // Links had only three parts before CPU was counted.
     [] => (usual_cores(gib), 0)
-    [count, busy] => (try Cores.of(try count.to_int()), try Cpu.of(try busy.to_int()))
+    [count, busy] | [count, busy, _] =>
+      (try Cores.of(try count.to_int()), try Cpu.of(try busy.to_int()))
     else => return none
   }
 
+  copies_today: CopiesToday? = if parts.get(5) is some(count) {
+    try CopiesToday.of(try count.to_int())
+  } else {
+    none
+  }
+
   if reserved > gib * mib_per_gib or reserved_cpu > cores * cpu_per_core { return none }
-  Machine { zone: try Zone.from_name(zone), gib, reserved, cores, reserved_cpu }
+  Machine { zone: try Zone.from_name(zone), gib, reserved, cores, reserved_cpu, copies_today }
 }

@@ -24,7 +24,11 @@ test "a link with any bad setting is refused" {
     "machines=a-4-0-0-0",
     "machines=a-4-0-257-0",
     "machines=a-4-0-2-2001",
-    "machines=a-4-0-2-0-0",
+    "machines=a-4-0-2-0-",
+    "machines=a-4-0-2-0--1",
+    "machines=a-4-0-2-0-1.5",
+    "machines=a-4-0-2-0-101",
+    "machines=a-4-0-2-0-0-0",
     "oldcpu=-1",
     "oldcpu=0.5",
     "newcpu=256001",
@@ -77,4 +81,12 @@ test "an older link uses no CPU, and has a core for each 4 GiB, rounded up" {
   expect (chosen.old_cpu, chosen.new_cpu) == (0, 0)
   expect chosen.machines.map(it => (it.cores, it.reserved_cpu))
     == [(1, 0), (1, 0), (2, 0), (256, 0)]
+}
+
+test "a machine's sixth part is its copies today, and 0 isn't the same as none" {
+  machines = "a-4-0-1-0-100_a-4-0-1-0-0_a-4-0-1-0"
+  query = "copies=2&old=1&new=1&machines={machines}_b-4-0&extra=1&missing=0"
+  chosen = parse(query) else panic("the link was refused")
+  expect chosen.machines.map(it => it.copies_today) == [100, 0, none, none]
+  expect write(chosen).contains("&machines={machines}_b-4-0-1-0&")
 }

@@ -107,3 +107,13 @@ test "an older link's machines get cores by their memory, and keep them when it 
   tab.click("Edit B1")
   expect (tab.value("Size in GiB"), tab.value("Cores")) == ("10", "2")
 }
+
+test "added machines have no copies today, and those made alike keep their own" {
+  tab = open_tab("{full_machine}&machines=a-4-0-1-0-3_b-8-0-2-0-1")
+  tab.click("Add a machine to zone A")
+  tab.click("Add a zone")
+  tab.click("Edit A1")
+  tab.click("Make all like this")
+  wait(400ms)
+  expect tab.address().contains("&machines=a-4-0-1-0-3_a-4-0-1-0_b-4-0-1-0-1_c-4-0-1-0&")
+}

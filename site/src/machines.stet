@@ -5,7 +5,7 @@ import ./settings { Machine, Machines, Zone, max_machines }
 pub fn add(edit all: Machines, zone: Zone) {
   if all.size == max_machines { return }
   model = all.last_where(it => it.zone == zone) else all[all.size - 1]
-  all = joined(all, [Machine { ..model, zone }])
+  all = joined(all, [model.twin_in(zone)])
 }
 
 // The scheduler breaks ties by position, so the list is kept in the order in which it's drawn.
@@ -18,7 +18,7 @@ pub fn remove(edit all: Machines, at: Int) {
 }
 
 pub fn make_alike(edit all: Machines, model: Machine) {
-  all = all.map(it => Machine { ..model, zone: it.zone })
+  all = all.map(it => Machine { ..model, zone: it.zone, copies_today: it.copies_today })
 }
 
 pub fn unused_zone(all: [Machine]) -> Zone? {

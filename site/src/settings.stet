@@ -14,6 +14,7 @@ pub const max_cores = 256
 pub const max_cpu = max_cores * cpu_per_core
 
 pub type Copies = Int where 1 <= it <= max_copies
+pub type CopiesToday = Int where 0 <= it <= max_copies
 pub type CopyMemory = Int where 1 <= it <= max_memory
 pub type Memory = Int where 0 <= it <= max_memory
 pub type MachineGib = Int where 1 <= it <= max_machine_gib
@@ -39,16 +40,21 @@ pub table Zone | letter: Str {
 }
 
 // `reserved` and `reserved_cpu` are what the system and other services already take.
+// `copies_today` is how many old copies it's said to have. With none, that's left to the scheduler.
 pub data Machine {
   zone: Zone,
   gib: MachineGib,
   reserved: Memory = 0,
   cores: Cores,
   reserved_cpu: Cpu = 0,
+  copies_today: CopiesToday? = none,
 } where reserved <= gib * mib_per_gib and reserved_cpu <= cores * cpu_per_core
 
 // The cores of a machine of which only the memory is known.
 pub fn usual_cores(gib: MachineGib) -> Cores { gib.ceil_div(4) }
+
+// Another machine like this one, which nobody has said holds any of today's copies.
+pub fn Machine.twin_in(self, zone: Zone) -> Machine { Machine { ..self, zone, copies_today: none } }
 
 pub type Machines = List<Machine> where 1 <= it.size <= max_machines
 
