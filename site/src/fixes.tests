@@ -1,5 +1,6 @@
 import ./helpers {
-  Sample, full_size, full_size_with_cpu, machine, percent, service, whole, with_cores,
+  Sample, full_size, full_size_with_cpu, full_size_with_numbers, machine, percent, service, whole,
+  with_cores,
 }
 import ./model
 
@@ -81,7 +82,7 @@ test "one missing copy fewer than is suggested would stall" (sample: Sample) {
 fn finishes(chosen: Settings) -> Bool { model.play(chosen).outcome == "finishes" }
 
 test "at full size, each fix works, and a setting is offered if easing it fully would" (seed: u32) {
-  chosen = each(full_size(seed), full_size_with_cpu(seed))
+  chosen = each(full_size(seed), full_size_with_cpu(seed), full_size_with_numbers(seed))
   offered = find(chosen)
   if finishes(chosen) {
     expect offered == []
@@ -130,7 +131,7 @@ test "the least growth and the least cut are offered, even where a little more w
 }
 
 test "at full size, a fix needs luck exactly if the model stalls in the other order" (seed: u32) {
-  chosen = each(full_size(seed), full_size_with_cpu(seed))
+  chosen = each(full_size(seed), full_size_with_cpu(seed), full_size_with_numbers(seed))
   for change in find(chosen) {
     other_order = Settings { ..change.applied_to(chosen), is_unlucky: not chosen.is_unlucky }
     expect needs_luck(change, chosen) == (model.play(other_order).outcome == "stalls")

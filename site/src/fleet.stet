@@ -24,6 +24,27 @@ pub fn Fleet.empty(chosen: Settings) -> Fleet {
   Fleet { hosts: chosen.machines.map(machine => Host(machine, chosen)) }
 }
 
+// The machines with just the old copies that their numbers give them. They're served in the order
+// drawn until the copies run out, and the spread has no say.
+pub fn Fleet.as_given(chosen: Settings) -> Fleet {
+  var state = Fleet.empty(chosen), left: Int = chosen.copies
+  for edit it in state.hosts {
+    fill(chosen, edit it, min(it.machine.copies_today else 0, left))
+    left -= it.old_serving
+  }
+
+  state
+}
+
+// Adds old copies until a machine has `wanted`, or may hold no more.
+fn fill(chosen: Settings, edit held: Host, wanted: Int) {
+  // The spread refuses nothing where no zone leads.
+  level = Leads { a: 0, b: 0, c: 0, d: 0 }
+  while held.old_serving < wanted and refusal(chosen, level, held, :outgoing).is_empty() {
+    held.add(:outgoing)
+  }
+}
+
 pub fn Fleet.old_serving(self) -> Int { @hosts.sum(it => it.old_serving) }
 pub fn Fleet.stopping(self) -> Int { @hosts.sum(it => it.stopping) }
 pub fn Fleet.starting(self) -> Int { @hosts.sum(it => it.starting) }
@@ -109,7 +130,8 @@ pub spec fn Fleet.has_no_room(self, chosen: Settings, version: Version) -> Bool 
   every it in @hosts { not may_take(chosen, @hosts, it, version) }
 }
 
-// Picks the machine that has the most free memory, in the emptiest zone if zones matter.
+// Picks the machine that has the most free memory, in the emptiest zone if zones matter. An old
+// copy goes to a machine with a number only if no other takes it.
 pub fn Fleet.find_room(self, chosen: Settings, version: Version) -> Int? {
   claim if result is some(at) {
     0 <= at < @hosts.size and may_take(chosen, @hosts, @hosts[at], version)
@@ -118,7 +140,7 @@ pub fn Fleet.find_room(self, chosen: Settings, version: Version) -> Int? {
   }
 
   leads = @leads()
-  var best: Int? = none, best_rank = (0, 0)
+  var best: Int? = none, best_rank = (false, 0, 0)
   for at, candidate in @hosts {
     invariant if best is some(found) {
       0 <= found < at and may_take(chosen, @hosts, @hosts[found], version)
@@ -128,7 +150,8 @@ pub fn Fleet.find_room(self, chosen: Settings, version: Version) -> Int? {
 
     if not refusal(chosen, leads, candidate, version).is_empty() { continue }
     lead = if chosen.spread == :anywhere { 0 } else { leads.of_zone(candidate.machine.zone) }
-    rank = (lead, -candidate.free(:memory))
+    is_last_resort = version == :outgoing and candidate.machine.copies_today is not none
+    rank = (is_last_resort, lead, -candidate.free(:memory))
     if best is none or rank < best_rank { (best, best_rank) = (at, rank) }
   }
 

@@ -121,6 +121,18 @@ pub fn full_size_with_cpu(seed: u32) -> Settings {
   chosen
 }
 
+// The same, with numbers on some or all machines. They may add up to more or less than the copies.
+pub fn full_size_with_numbers(seed: u32) -> Settings {
+  var rng = random.new(seed +% 2), chosen = full_size_with_cpu(seed)
+  most = min((chosen.copies.ceil_div(chosen.machines.size)) * (1 + rng.below(3)), max_copies)
+  quarters = 1 + rng.below(4)
+  chosen.machines = chosen.machines.map(it => {
+    if rng.below(4) < quarters { holding(it, rng.below(most + 1)) } else { it }
+  })
+
+  chosen
+}
+
 fn often_the_most(edit rng: random.Rng, most: Int) -> Int { min(1 + rng.below(2 * most), most) }
 
 fn any_limit(edit rng: random.Rng) -> Limit {

@@ -43,18 +43,25 @@ fn Cluster.free_cpu(self, at: Int) -> Int {
   free
 }
 
-// Returns false if no machine takes the copy.
-fn Cluster.place(edit self, state: State) -> Bool {
+fn Cluster.can_hold(self, at: Int, state: State) -> Bool {
   memory = if state == :old_serving { @chosen.old_memory } else { @chosen.new_memory }
   cpu = if state == :old_serving { @chosen.old_cpu } else { @chosen.new_cpu }
+  @free(at) >= memory
+    and @free_cpu(at) >= cpu
+    and not (@chosen.is_one_per_machine and @on_machine(at) > 0)
+}
+
+// Returns false if no machine takes the copy.
+fn Cluster.place(edit self, state: State) -> Bool {
   all = List.filled_by(@chosen.machines.size, at => at)
   fewest = all.map(at => @in_zone_of(at)).min() else panic("there's always a machine")
-  open = all.filter(at => {
-    @free(at) >= memory
-      and @free_cpu(at) >= cpu
-      and not (@chosen.is_one_per_machine and @on_machine(at) > 0)
+  var open = all.filter(at => {
+    @can_hold(at, state)
       and not (@chosen.spread == :strict and @in_zone_of(at) + 1 > fewest + @chosen.max_lead)
   })
+
+  unnumbered = open.filter(at => @chosen.machines[at].copies_today is none)
+  if state == :old_serving and not unnumbered.is_empty() { open = unnumbered }
 
   ignores_zones = @chosen.spread == :anywhere
   best = open.min_by(at => (if ignores_zones { 0 } else { @in_zone_of(at) }, -@free(at), at))
@@ -100,7 +107,15 @@ pub fn bounds(chosen: Settings) -> (Int, Int) {
 
 pub fn play(chosen: Settings) -> Update {
   var cluster = Cluster { chosen }, update = Update {}
-  for _ in 0..chosen.copies {
+  for at, machine in chosen.machines {
+    for _ in 0..(machine.copies_today else 0) {
+      if cluster.copies.size < chosen.copies and cluster.can_hold(at, :old_serving) {
+        cluster.copies.push(Placed { machine: at, state: :old_serving })
+      }
+    }
+  }
+
+  while cluster.copies.size < chosen.copies {
     if not cluster.place(:old_serving) { break }
   }
 

@@ -65,8 +65,9 @@ pub fn Rollout.new(chosen: Settings) -> Rollout {
   claim terminates
   claim never panics
 
-  var state = Fleet.empty(chosen)
-  waiting = chosen.copies - state.place(chosen, :outgoing, chosen.copies)
+  var state = Fleet.as_given(chosen)
+  rest = chosen.copies - state.old_serving()
+  waiting = rest - state.place(chosen, :outgoing, rest)
   var frames: List<Frame> = [Frame { wave: 0, step: :before, fleet: state, waiting }]
   if waiting > 0 {
     return Rollout { settings: chosen, frames, outcome: :no_room }

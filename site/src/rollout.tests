@@ -1,5 +1,6 @@
 import ./helpers {
-  Sample, full_size, full_size_with_cpu, machine, percent, service, whole, with_cores,
+  Sample, full_size, full_size_with_cpu, full_size_with_numbers, holding, machine, percent, service,
+  whole, with_cores,
 }
 import ./model { Placed, State }
 import ./settings { Zone }
@@ -115,10 +116,12 @@ test "copies change only as their step says, and never move" (sample: Sample) {
 
 test "every copy is placed within the rules of sharing and spread" (sample: Sample) {
   chosen = sample.settings()
+  has_numbers = chosen.machines.any(it => it.copies_today is not none)
   for frame in Rollout(chosen).frames {
     for it in frame.fleet.hosts {
       expect not chosen.is_one_per_machine or it.copies() <= 1
-      is_just_placed = it.starting > 0 or frame.step == :before
+      is_scheduled = not has_numbers or it.copies() > (it.machine.copies_today else 0)
+      is_just_placed = it.starting > 0 or (frame.step == :before and is_scheduled)
       if chosen.spread != :strict or not is_just_placed { continue }
       for other in chosen.machines {
         expect zone_total(frame, it.machine.zone) - zone_total(frame, other.zone) <= chosen.max_lead
@@ -150,6 +153,7 @@ test "every moment of a small update is as the plain model has it" (sample: Samp
 test "every moment of a large update is as the plain model has it" (seed: u32) {
   expect_as_modeled(Rollout(full_size(seed)))
   expect_as_modeled(Rollout(full_size_with_cpu(seed)))
+  expect_as_modeled(Rollout(full_size_with_numbers(seed)))
 }
 
 test "100 copies on 24 machines are as modeled, with each outcome, spread and order" {
@@ -164,4 +168,62 @@ test "100 copies on 24 machines are as modeled, with each outcome, spread and or
   }
 
   expect seen.size == 3 * 3 * 2
+}
+
+fn starts(chosen: Settings) -> List<Int> {
+  Rollout(chosen).frames[0].fleet.hosts.map(it => it.copies())
+}
+
+test "numbers are served in the order drawn, until the copies run out" {
+  machines = [machine(:a, 8), holding(machine(:a, 8), 4), holding(machine(:b, 64), 3)]
+  expect [1, 5, 7, 9].map(copies => starts(service(copies, machines)))
+    == [[0, 1, 0], [0, 4, 1], [0, 4, 3], [2, 4, 3]]
+}
+
+test "a number gives way to memory, CPU and one copy per machine, but not to the spread" {
+  chosen = service(5, [holding(machine(:a, 8), 5), machine(:b, 64)])
+  expect starts(Settings { ..chosen, spread: :strict }) == [5, 0]
+  expect starts(Settings { ..chosen, old_memory: 2048 }) == [4, 1]
+  expect starts(Settings { ..chosen, old_cpu: 1000 }) == [2, 3]
+  expect starts(Settings { ..chosen, is_one_per_machine: true }) == [1, 1]
+}
+
+test "the rest go to a machine with a number only when no other takes them" {
+  chosen = service(4, [machine(:a, 3), holding(machine(:b, 64), 0)])
+  expect starts(chosen) == [3, 1]
+
+  // Zone A is closed whenever it leads, and opens again once B has caught up.
+  expect starts(Settings { ..chosen, spread: :strict }) == [2, 2]
+}
+
+test "the rest keep the spread, counting the copies that were given" {
+  chosen = Settings {
+    ..service(6, [holding(machine(:a, 8), 3), machine(:a, 8), machine(:b, 2)]),
+    spread: :strict,
+  }
+
+  expect starts(chosen) == [3, 0, 2] and Rollout(chosen).outcome == :no_room
+}
+
+// Every moment's copies, without the machines that they're on.
+fn counts_by_moment(chosen: Settings) -> List<List<(Int, Int, Int, Int)>> {
+  Rollout(chosen).frames.map(frame => {
+    frame.fleet.hosts.map(it => (it.old_serving, it.stopping, it.starting, it.new_serving))
+  })
+}
+
+test "other numbers that give the same start give the same update" (seed: u32) {
+  chosen = each(full_size(seed), full_size_with_numbers(seed))
+  if Rollout(chosen).outcome == :no_room { return }
+
+  // Every machine is told what it starts with, except that an empty one may be left to "Any".
+  counts = starts(chosen)
+  for is_zero_given in [false, true] {
+    machines = List.filled_by(counts.size, at => {
+      plain = settings.Machine { ..chosen.machines[at], copies_today: none }
+      if counts[at] > 0 or is_zero_given { holding(plain, counts[at]) } else { plain }
+    })
+
+    expect counts_by_moment(Settings { ..chosen, machines }) == counts_by_moment(chosen)
+  }
 }

@@ -11,10 +11,11 @@ pub spec fn keeps_limits(chosen: Settings, frame: Frame) -> Bool {
 }
 
 // A zone that has just been given a copy is within the largest lead. It can pass that later, as old
-// copies stop in other zones.
+// copies stop in other zones. The copies that a machine's number gives it don't answer to the
+// spread.
 pub spec fn keeps_spread(chosen: Settings, frame: Frame) -> Bool {
   every it in frame.fleet.hosts {
-    if it.starting > 0 or (frame.step == :before and copies_on(it) > 0) {
+    if it.starting > 0 or (frame.step == :before and copies_on(it) > (it.machine.copies_today else 0)) {
       spread_allows(chosen, frame.fleet.hosts, it.machine.zone, 0)
     }
   }
