@@ -114,10 +114,27 @@ fn describe_added(model: Str, added: [Machine]) -> Text {
   "{what}: {words.listed(shares)}"
 }
 
+data Mismatch { at: Int, copies: Int, given: Int }
+
+// The first machine that starts with other than its number.
+fn first_mismatch(played: Rollout) -> Mismatch? {
+  for at, it in played.frames[0].fleet.hosts {
+    given = it.machine.copies_today else continue
+    if it.old_serving != given { return Mismatch { at, copies: it.old_serving, given } }
+  }
+
+  none
+}
+
 // What's worth knowing beyond the outcome.
 pub fn cautions(played: Rollout) -> List<Text> {
   (chosen, state) = (played.settings, played.last().fleet)
   var found = List<Text>()
+  if first_mismatch(played) is some(it) {
+    name = words.machine_name(chosen.machines, it.at)
+    found.push("{name} starts with {words.copies(it.copies)}, not the {it.given} given.")
+  }
+
   if played.outcome == :no_room { return found }
 
   if played.lowest() == 0 {

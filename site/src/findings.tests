@@ -1,7 +1,8 @@
 import ./fleet { Fleet }
-import ./helpers { Sample, machine, percent, service, whole }
+import ./helpers { Sample, full_size_with_numbers, holding, machine, percent, service, whole }
 import ./host { Host, Version }
 import ./model
+import ./rollout { Outcome }
 import ./settings { Settings, Spread }
 
 fn lines_of(chosen: Settings) -> List<Fact> { blocking(Rollout(chosen), fixes.find(chosen)) }
@@ -186,4 +187,41 @@ test "a fix has no warning exactly when the plain model finishes in both orders"
 
   // A fix can need luck whichever order is on show.
   expect warned_orders.size == 2
+}
+
+fn expect_caution_as_modeled(chosen: Settings) {
+  start = model.play(chosen).moments[0].copies
+  var expected = List<Text>()
+  for at, it in chosen.machines {
+    count = start.count(placed => placed.machine == at)
+    if it.copies_today is some(given) and given != count and expected.is_empty() {
+      name = words.machine_name(chosen.machines, at)
+      expected.push("{name} starts with {words.copies(count)}, not the {given} given.")
+    }
+  }
+
+  found = cautions(Rollout(chosen))
+  expect found.filter(it => it.contains("starts with")) == expected
+  expect found[..expected.size] == expected
+}
+
+test "the first caution names the model's first machine that's off its number" (
+  sample: Sample,
+  seed: u32,
+) {
+  expect_caution_as_modeled(sample.settings())
+  expect_caution_as_modeled(full_size_with_numbers(seed))
+}
+
+test "a machine that's off its number comes before any other caution, whatever the outcome" {
+  chosen = service(3, [holding(machine(:a, 2), 2), holding(machine(:a, 1), 2)])
+  off = "A2 starts with 1 copy, not the 2 given."
+  for (changed, outcome, count) in [
+    (Settings { ..chosen, missing: whole(3) }, Outcome.finishes, 2),
+    (Settings { ..chosen, extra: whole(0) }, Outcome.stalls, 2),
+    (Settings { ..chosen, copies: 4 }, Outcome.no_room, 1),
+  ] {
+    found = cautions(Rollout(changed))
+    expect Rollout(changed).outcome == outcome and found[0] == off and found.size == count
+  }
 }

@@ -2,7 +2,9 @@ import test_tabs { BrowserTab, css, open_tab }
 
 import ./link
 import ./model
-import ./tab_helpers { beyond_one_fix, enter, full_machine, needs_two_extra, out_of_cpu }
+import ./tab_helpers {
+  beyond_one_fix, enter, full_machine, needs_two_extra, out_of_cpu, too_many_given,
+}
 
 with test_tabs
 
@@ -203,4 +205,15 @@ test "the sheet of an older link says nothing of CPU" {
     expect text.contains("only memory, and") and not text.contains("core")
     expect not text.lower_ascii().contains("cpu")
   }
+}
+
+test "the sheet and its Markdown say when a machine starts with other than its number" {
+  (changed, caution) = each(
+    ("copies=6", "B1 starts with 2 copies, not the 3 given."),
+    ("copies=4", "B1 starts with 0 copies, not the 3 given."),
+    ("copies=25", "A1 starts with 8 copies, not the 4 given."),
+  )
+  tab = open_sheet("{too_many_given}&{changed}")
+  expect tab.texts(css(".sheet .caution"))[0] == caution
+  expect copy_markdown(tab).contains("## Cautions\n\n- {caution}\n")
 }
