@@ -16,6 +16,17 @@ pub view CountField(label: Str, count: Int, low: Int, high: Int, on.change: Int)
   />
 }
 
+// A count from 0, which shows "Any" while it's empty.
+pub view OptionalCountField(label: Str, count: Int?, high: Int, on.change: Int, on.clear) {
+  <Stepper
+    label={label}
+    number={count}
+    scale={Scale { measure: :count, low: 0, high, may_be_empty: true }}
+    on.change={on.change(value)}
+    on.clear={on.clear()}
+  />
+}
+
 pub view MemoryField(label: Str, mib: Int, low: Int, high: Int, on.change: Int) {
   <Stepper
     label={label}
@@ -97,18 +108,30 @@ pub view NameField(name: Str, on.change: Name) {
   />
 }
 
-view Stepper(label: Str, number: Int, scale: Scale, on.change: Int) {
+view Stepper(label: Str, number: Int?, scale: Scale, on.change: Int, on.clear) {
   live draft = typing()
+
+  // An empty field is one step below its lowest number.
+  live above: Int? = if number is some(now) { scale.above(now) } else { scale.low }
+  live below: Int? = if number is some(now) { scale.below(now) } else { none }
+  live is_empty_below = scale.may_be_empty and number == scale.low
 
   fn try_entry(text: Str) {
     parsed = scale.parse(text)
-    @draft.start_over(text, parsed is not none, "{label}: enter {scale.advice()}.")
-    if parsed is some(valid) { on.change(valid) }
+    is_emptied = scale.may_be_empty and text.is_blank()
+    @draft.start_over(text, parsed is not none or is_emptied, "{label}: enter {scale.advice()}.")
+    if parsed is some(valid) { on.change(valid) } else if is_emptied { on.clear() }
   }
 
   fn step_to(next: Int?) {
     @draft.end()
     if next is some(stepped) { on.change(stepped) }
+  }
+
+  fn step_down() {
+    is_emptied = @is_empty_below
+    step_to(@below)
+    if is_emptied { on.clear() }
   }
 
   // The buttons stay out of the Tab order, since the arrow keys do the same in the field.
@@ -117,8 +140,8 @@ view Stepper(label: Str, number: Int, scale: Scale, on.change: Int) {
       class="ghost icon"
       tabindex="-1"
       aria-label="Lower: {label}"
-      disabled={scale.below(number) is none}
-      on.click={step_to(scale.below(number))}
+      disabled={@below is none and not @is_empty_below}
+      on.click={step_down()}
     >
       <Icon name={icons.minus}/>
     </button>
@@ -126,19 +149,20 @@ view Stepper(label: Str, number: Int, scale: Scale, on.change: Int) {
       aria-label={label}
       inputmode="decimal"
       autocomplete="off"
-      value={@draft.text else scale.text(number)}
+      placeholder={if scale.may_be_empty { "Any" } else { none }}
+      value={@draft.text else number.map(it => scale.text(it)) else ""}
       on.input={try_entry(value)}
       on.blur={@draft.end()}
       on.keydown={@draft.press(event)}
-      on.keydown.up.prevent={step_to(scale.above(number))}
-      on.keydown.down.prevent={step_to(scale.below(number))}
+      on.keydown.up.prevent={step_to(@above)}
+      on.keydown.down.prevent={step_down()}
     />
     <button
       class="ghost icon"
       tabindex="-1"
       aria-label="Raise: {label}"
-      disabled={scale.above(number) is none}
-      on.click={step_to(scale.above(number))}
+      disabled={@above is none}
+      on.click={step_to(@above)}
     >
       <Icon name={icons.plus}/>
     </button>

@@ -29,12 +29,16 @@ table Field    | label: Str          | entry: Str   | saved: Str {
   other_work   | "Other work"        | "512 MiB"    | "&machines=a-4-512-1-0&"
   cores        | "Cores"             | "12"         | "&machines=a-4-0-12-0&"
   other_cpu    | "Other work's CPU"  | "0.5 cores"  | "&machines=a-4-0-1-500&"
+  copies_today | "Copies today"      | "2"          | "&machines=a-4-0-1-0-2&"
 }
 
 fn open_for(field: Field) -> BrowserTab {
   tab = open_tab("{full_machine}&spread=strict")
   tab.click("Settings sheet")
-  if field is :machine_size | :other_work | :cores | :other_cpu { tab.click("Edit A1") }
+  if field is :machine_size | :other_work | :cores | :other_cpu | :copies_today {
+    tab.click("Edit A1")
+  }
+
   tab
 }
 

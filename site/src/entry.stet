@@ -9,7 +9,7 @@ pub table Measure | step: Int {
 }
 
 // The numbers that a field accepts.
-pub data Scale { measure: Measure, low: Int, high: Int }
+pub data Scale { measure: Measure, low: Int, high: Int, may_be_empty: Bool = false }
 
 fn Scale.checked(self, number: Int) -> Int? {
   if @low <= number <= @high { number } else { none }
@@ -38,7 +38,8 @@ pub fn Scale.advice(self) -> Text {
     :cpu => "an amount such as 250m or 0.25,"
   }
 
-  "{what} from {@text(@low)} to {@text(@high)}"
+  range = "{what} from {@text(@low)} to {@text(@high)}"
+  if @may_be_empty { "{range}, or leave it empty" } else { range }
 }
 
 // These go to the next round number, if that's in range.

@@ -2,10 +2,12 @@
 import icons { Icon }
 import widgets/menus
 
-import ./controls { CountField, CpuField, MemoryField, Setting }
+import ./controls { CountField, CpuField, MemoryField, OptionalCountField, Setting }
 import ./machines
 import ./plan
-import ./settings { Machine, cpu_per_core, max_cores, max_machine_gib, max_machines, mib_per_gib }
+import ./settings {
+  Machine, cpu_per_core, max_copies, max_cores, max_machine_gib, max_machines, mib_per_gib,
+}
 import ./words
 
 pub view MachineEditor() {
@@ -95,6 +97,15 @@ view MachineChip(at: Int, name: Str, machine: Machine) {
           cpu={machine.reserved_cpu}
           high={machine.capacity(:cpu)}
           on.change={plan.change(it => it.machines[at].reserved_cpu = value)}
+        />
+      </Setting>
+      <Setting label="Copies today">
+        <OptionalCountField
+          label="Copies today"
+          count={machine.copies_today}
+          high={max_copies}
+          on.change={plan.change(it => it.machines[at].copies_today = value)}
+          on.clear={plan.change(it => it.machines[at].copies_today = none)}
         />
       </Setting>
       <div class="row">

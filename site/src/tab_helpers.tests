@@ -38,6 +38,10 @@ pub const no_cpu_today = "/?copies=5&old=1024&new=1024&oldcpu=1000&newcpu=500"
 pub const too_many_given = "/?copies=6&old=1024&new=1024"
   + "&machines=a-8-0-2-0-4_b-8-0-2-0-3_c-8-0-2-0-1&extra=1&missing=0"
 
+// A1 has four of today's six copies and B1 has one, and CPU is counted.
+pub const lopsided_with_cpu = "/?copies=6&old=1024&new=1024&oldcpu=250&newcpu=250"
+  + "&machines=a-16-0-4-0-4_a-16-0-4-0_b-16-0-4-0-1_c-16-0-4-0&extra=1&missing=0"
+
 pub fn enter(tab: BrowserTab, field: Str, text: Str) {
   tab.type(field, text)
   tab.press("enter")
