@@ -1,8 +1,8 @@
 import random
 
 import ./settings {
-  CopiesToday, Limit, Machine, Settings, Spread, Zone, max_copies, max_cpu, max_machines, max_memory,
-  usual_cores,
+  CopiesToday, Limit, Machine, Settings, Spread, Zone, max_copies, max_cpu, max_machines,
+  max_memory, usual_cores,
 }
 
 pub fn machine(zone: Zone, gib: Int, reserved: Int = 0) -> Machine {
@@ -28,10 +28,18 @@ pub fn service(copies: Int, machines: List<Machine>) -> Settings {
 type Small = Int where 0 <= it <= 3
 type Medium = Int where 1 <= it <= 8
 
-data SampleMachine { zone: Zone, gib: Medium, taken: Small, cores: Medium, busy: Small, today: Medium? }
+data SampleMachine {
+  zone: Zone,
+  gib: Medium,
+  taken: Small,
+  cores: Medium,
+  busy: Small,
+  today: Medium?,
+}
 
 fn SampleMachine.built(self, has_numbers: Bool) -> Machine {
-  plain = with_cores(machine(@zone, @gib, reserved: @taken * 256), @cores, reserved_cpu: @busy * 250)
+  plain =
+    with_cores(machine(@zone, @gib, reserved: @taken * 256), @cores, reserved_cpu: @busy * 250)
   if has_numbers and @today is some(count) { holding(plain, count - 1) } else { plain }
 }
 

@@ -98,23 +98,42 @@ fn limit_text(limit: Limit, whole: Int) -> Text {
   if limit.unit == :percent { "Up to {whole} ({limit.amount}%)" } else { "Up to {whole}" }
 }
 
+// `before` and `after` are the copies on a machine at the update's first moment and its last.
+pub data MachineRow {
+  name: Text,
+  memory: Text,
+  other_memory: Text,
+  cores: Int,
+  other_cpu: Text,
+  before: Int,
+  after: Int,
+}
+
+pub MachineRow is fields.Fields
+
+pub fn machine_rows(played: Rollout) -> List<MachineRow> {
+  all = played.settings.machines
+  List.filled_by(all.size, at => MachineRow {
+    name: words.machine_name(all, at),
+    memory: "{all[at].gib} GiB",
+    other_memory: words.memory(all[at].reserved),
+    cores: all[at].cores,
+    other_cpu: words.cpu(all[at].reserved_cpu),
+    before: played.frames[0].fleet.hosts[at].copies(),
+    after: played.last().fleet.hosts[at].copies(),
+  })
+}
+
+// The same figures as a line for each machine.
 pub fn machines(played: Rollout) -> List<Fact> {
-  var facts = List<Fact>()
-  for at, machine in played.settings.machines {
-    before = played.frames[0].fleet.hosts[at].copies()
-    after = played.last().fleet.hosts[at].copies()
-    var size = "{machine.gib} GiB with {words.memory(machine.reserved)} of other work"
+  machine_rows(played).map(row => {
+    var size = "{row.memory} with {row.other_memory} of other work"
     if played.settings.counts_cpu() {
-      size += ", {words.cores(machine.cores)} with {words.cpu(machine.reserved_cpu)} of other work"
+      size += ", {words.cores(row.cores)} with {row.other_cpu} of other work"
     }
 
-    facts.push(Fact {
-      label: words.machine_name(played.settings.machines, at),
-      text: "{size}, {before} → {words.copies(after)}",
-    })
-  }
-
-  facts
+    Fact { label: row.name, text: "{size}, {row.before} → {words.copies(row.after)}" }
+  })
 }
 
 pub fn assumptions(chosen: Settings) -> Text {

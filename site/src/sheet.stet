@@ -9,7 +9,7 @@ import ./findings { Fact }
 import ./manifest
 import ./plan
 import ./report
-import ./settings { max_copies }
+import ./settings { max_copies, max_machines }
 import ./stage { Legend }
 import ./timeline { Chart }
 import ./toolbar
@@ -24,8 +24,11 @@ pub view Sheet() {
     </Verdict>
     <div class="facts">
       <Facts title="Settings" facts={report.choices(plan.chosen)}/>
-      <Facts title="Machines" facts={report.machines(plan.played)}/>
+      if not plan.chosen.counts_cpu() {
+        <Facts title="Machines" facts={report.machines(plan.played)}/>
+      }
     </div>
+    if plan.chosen.counts_cpu() { <MachineTable/> }
     if plan.played.outcome != :no_room {
       <section>
         <h3>"Waves"</h3>
@@ -72,6 +75,27 @@ view Facts(title: Str, facts: List<Fact>) {
     <dl>
       for fact in facts { <div><dt>{fact.label}</dt><dd>{fact.text}</dd></div> }
     </dl>
+  </section>
+}
+
+view MachineTable() {
+  live columns = [
+    data_table.column("name", "Name", sortable: false),
+    count_column("memory", "Memory"),
+    count_column("other_memory", "Other work"),
+    count_column("cores", "Cores"),
+    count_column("other_cpu", "Other work's CPU"),
+    count_column("before", "Copies before"),
+    count_column("after", "Copies after"),
+  ]
+
+  live one_page = data_table.Query { page_size: max_machines }
+  live table =
+    data_table.table(report.machine_rows(plan.played), row => row.name, @columns, @one_page)
+
+  <section class="machine-table" aria-label="Machines">
+    <h3>"Machines"</h3>
+    <data_table.Table table={@table} label="Machines" cards={false}/>
   </section>
 }
 

@@ -3,7 +3,8 @@ import test_tabs { BrowserTab, css, open_tab }
 import ./link
 import ./model
 import ./tab_helpers {
-  beyond_one_fix, enter, full_machine, needs_two_extra, out_of_cpu, too_many_given,
+  beyond_one_fix, enter, full_machine, lopsided_with_cpu, nearest, needs_two_extra, out_of_cpu,
+  too_many_given,
 }
 
 with test_tabs
@@ -17,6 +18,12 @@ fn open_sheet(address: Str) -> BrowserTab {
 fn copy_markdown(tab: BrowserTab) -> Text {
   tab.click("Copy as Markdown")
   tab.copied() else panic("nothing was copied")
+}
+
+const machine_cells = ".machine-table :is(td, th)"
+
+fn machine_rows(tab: BrowserTab) -> List<Text> {
+  tab.texts(css(machine_cells)).chunks(7).map(row => row.join("|"))
 }
 
 // There's room for six copies. Of five, two may be extra and one missing.
@@ -182,17 +189,14 @@ test "when CPU is counted, it's on the sheet, in its Markdown and in the Kuberne
   tab = open_sheet(out_of_cpu)
   (labels, texts) = (tab.texts(css(".facts dt")), tab.texts(css(".facts dd")))
   markdown = copy_markdown(tab)
-  for (at, label, text) in [
-    (3, "Old copy's CPU", "1 core"),
-    (4, "New copy's CPU", "1.5 cores"),
-    (
-      12,
-      "C1",
-      "16 GiB with 1 GiB of other work, 4 cores with 0.5 cores of other work, 2 → 2 copies",
-    ),
-  ] {
+  for (at, label, text) in [(3, "Old copy's CPU", "1 core"), (4, "New copy's CPU", "1.5 cores")] {
     expect labels[at] == label and texts[at] == text and markdown.contains("- {label}: {text}\n")
   }
+
+  expect machine_rows(tab)[3] == "C1|16 GiB|1 GiB|4|0.5 cores|2|2"
+  expect markdown.contains(
+    "- C1: 16 GiB with 1 GiB of other work, 4 cores with 0.5 cores of other work, 2 → 2 copies\n"
+  )
 
   note = "It counts only memory and CPU, and assumes"
   expect tab.has_text(css(".sheet > :last-child"), note) and markdown.contains(note)
@@ -216,4 +220,32 @@ test "the sheet and its Markdown say when a machine starts with other than its n
   tab = open_sheet("{too_many_given}&{changed}")
   expect tab.texts(css(".sheet .caution"))[0] == caution
   expect copy_markdown(tab).contains("## Cautions\n\n- {caution}\n")
+}
+
+test "when CPU is counted, each machine's figures are in columns" {
+  expect machine_rows(open_sheet(lopsided_with_cpu)) == [
+    "Name|Memory|Other work|Cores|Other work's CPU|Copies before|Copies after",
+    "A1|16 GiB|0 MiB|4|0 cores|4|2",
+    "A2|16 GiB|0 MiB|4|0 cores|0|1",
+    "B1|16 GiB|0 MiB|4|0 cores|1|2",
+    "C1|16 GiB|0 MiB|4|0 cores|1|1",
+  ]
+}
+
+test "the figures of 24 machines stay under their headings, on a phone and in print too" {
+  longest = "a-1024-1048575-256-255999"
+  tab = open_sheet("{lopsided_with_cpu}&machines={longest}{"_b-16-900-4-125".repeat(23)}")
+  for (width, is_printing) in [
+    (360, false), (700, false), (720, false), (870, false), (700, true),
+  ] {
+    tab.resize(width, 800)
+    tab.set_printing(is_printing)
+    (table, cells) =
+      (tab.bounding_box(css(".machine-table")), tab.bounding_boxes(css(machine_cells)))
+    expect cells.size == 25 * 7 and not tab.overflows_horizontally(css("html, {machine_cells}"))
+    for at, cell in cells {
+      expect cell.x == cells[at % 7].x and cell.width == cells[at % 7].width
+      expect nearest(cell.x + cell.width) <= nearest(table.x + table.width)
+    }
+  }
 }

@@ -35,8 +35,8 @@ pub const no_cpu_today = "/?copies=5&old=1024&new=1024&oldcpu=1000&newcpu=500"
   + "&machines=a-16-0-2-250_b-16-0-2-250&extra=1&missing=0"
 
 // The machines are said to have 4, 3 and 1 copies today, which is two more than there are.
-pub const too_many_given = "/?copies=6&old=1024&new=1024"
-  + "&machines=a-8-0-2-0-4_b-8-0-2-0-3_c-8-0-2-0-1&extra=1&missing=0"
+pub const too_many_given =
+  "/?copies=6&old=1024&new=1024" + "&machines=a-8-0-2-0-4_b-8-0-2-0-3_c-8-0-2-0-1&extra=1&missing=0"
 
 // A1 has four of today's six copies and B1 has one, and CPU is counted.
 pub const lopsided_with_cpu = "/?copies=6&old=1024&new=1024&oldcpu=250&newcpu=250"

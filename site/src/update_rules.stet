@@ -15,7 +15,8 @@ pub spec fn keeps_limits(chosen: Settings, frame: Frame) -> Bool {
 // spread.
 pub spec fn keeps_spread(chosen: Settings, frame: Frame) -> Bool {
   every it in frame.fleet.hosts {
-    if it.starting > 0 or (frame.step == :before and copies_on(it) > (it.machine.copies_today else 0)) {
+    if it.starting > 0
+        or (frame.step == :before and copies_on(it) > (it.machine.copies_today else 0)) {
       spread_allows(chosen, frame.fleet.hosts, it.machine.zone, 0)
     }
   }
