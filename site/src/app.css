@@ -1,4 +1,4 @@
-.app { display: grid; grid-template: auto 1fr / 20.5rem minmax(0, 1fr); min-height: 100dvh }
+.app { display: grid; grid-template: auto 1fr / 22rem minmax(0, 1fr); min-height: 100dvh }
 
 header {
   display: flex;
@@ -12,7 +12,7 @@ header {
   background: var(--card);
 }
 
-h1 { display: flex; align-items: center; gap: 0.5rem; width: 19.5rem; margin: 0; font-size: 1.0625rem }
+h1 { display: flex; align-items: center; gap: 0.5rem; width: 21rem; margin: 0; font-size: 1.0625rem }
 h1 :global(svg) { color: var(--new) }
 main { padding: 1rem }
 main, .screen { display: grid; grid-template-columns: minmax(0, 1fr); align-content: start; gap: 0.75rem }

@@ -14,8 +14,7 @@ small { color: var(--muted-foreground); font-size: 0.75rem }
   background: var(--card);
 }
 
-.stepper.cpu { --entry-width: 6rem }
 .blocking .stepper { border-color: var(--destructive) }
-.stepper input { width: var(--entry-width, 4.5rem); padding-inline: 0; border: 0; background: none; box-shadow: none; text-align: center }
+.stepper input { width: var(--entry-width, 6rem); padding-inline: 0; border: 0; background: none; box-shadow: none; text-align: center }
 .stepper button:disabled { background: none }
 .stepper input:focus-visible { outline: 2px solid var(--ring); outline-offset: 0 }

@@ -135,7 +135,7 @@ view Stepper(label: Str, number: Int?, scale: Scale, on.change: Int, on.clear) {
   }
 
   // The buttons stay out of the Tab order, since the arrow keys do the same in the field.
-  <div class="stepper" class.cpu={scale.measure == :cpu}>
+  <div class="stepper">
     <button
       class="ghost icon"
       tabindex="-1"

@@ -15,6 +15,6 @@ h2 {
 }
 
 label { display: block; font-weight: inherit }
-select { width: 8.125rem }
+select { width: 9.625rem }
 .changeover { --entry-width: 2.25rem }
 .changeover select { width: 5.5rem }

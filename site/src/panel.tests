@@ -132,3 +132,18 @@ test "CPU is typed in cores or thousandths, and steps to a quarter of a core" {
   tab.click("Lower: New copy's CPU")
   expect tab.value("New copy's CPU") == "1.25 cores" and tab.count(css(".blocking")) == 0
 }
+
+test "the CPU fields line up with their neighbors, and have room for the longest amount" {
+  tab = open_tab("{out_of_both}&oldcpu=255999&machines=a-4-0-256-255999")
+  tab.click("Edit A1")
+  for group in [".panel section:first-of-type", ".machine-form"] {
+    boxes = tab.bounding_boxes(css("{group} .stepper"))
+    expect boxes.size == 5 and boxes.all(it => it.x == boxes[0].x and it.width == boxes[0].width)
+    expect not tab.overflows_horizontally(css("{group} input"))
+  }
+}
+
+test "a setting's name stays on one line when it's marked" {
+  heights = open_tab(out_of_both).bounding_boxes(css(".panel .label")).map(it => it.height)
+  expect heights.size > 5 and heights.all(it => it == heights[0])
+}
