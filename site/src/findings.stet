@@ -1,6 +1,7 @@
 // Puts an update's outcome into sentences.
 import ./blockers { Blocker }
 import ./fixes { Change }
+import ./placement { copies_on }
 import ./rollout { Rollout }
 import ./settings { Machine, Resource, Settings, Zone }
 import ./words
@@ -118,9 +119,25 @@ data Mismatch { at: Int, copies: Int, given: Int }
 
 // The first machine that starts with other than its number.
 fn first_mismatch(played: Rollout) -> Mismatch? {
+  spec hosts = played.frames[0].fleet.hosts
+
+  claim if result is some(it) {
+    0 <= it.at < hosts.size
+      and hosts[it.at].machine.copies_today == it.given
+      and copies_on(hosts[it.at]) == it.copies
+      and it.copies != it.given
+  }
+
+  // Every machine before that one starts with its number, and if there's none, they all do.
+  claim every at, held in hosts {
+    if held.machine.copies_today is some(given) and given != copies_on(held) {
+      result is some(it) and it.at <= at
+    }
+  }
+
   for at, it in played.frames[0].fleet.hosts {
     given = it.machine.copies_today else continue
-    if it.old_serving != given { return Mismatch { at, copies: it.old_serving, given } }
+    if it.copies() != given { return Mismatch { at, copies: it.copies(), given } }
   }
 
   none

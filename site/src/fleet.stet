@@ -1,21 +1,27 @@
 // All the machines at one moment, and the scheduler that chooses one for each copy.
 import ./host { Host, Version }
-import ./placement { copies_on, may_take, spread_allows, zone_total }
-import ./settings { Settings, Zone, max_machines }
+import ./placement {
+  comes_before, copies_given, copies_on, has_number, has_space, is_owed, may_take, ran_out_at,
+  spread_allows, zone_total,
+}
+import ./settings { Machine, Settings, Zone, max_machines }
 
 pub data Fleet { hosts: List<Host> } where hosts.size <= max_machines
 
 // The hosts are the machines that were chosen, and their copies have the memory and CPU that were
 // chosen and keep the rule of sharing.
 pub spec fn Fleet.is_built_from(self, chosen: Settings) -> Bool {
-  @hosts.size == chosen.machines.size and every at, it in @hosts {
-    it.machine == chosen.machines[at]
-      and it.old_memory == chosen.old_memory
-      and it.new_memory == chosen.new_memory
-      and it.old_cpu == chosen.old_cpu
-      and it.new_cpu == chosen.new_cpu
-      and (not chosen.is_one_per_machine or it.copies() <= 1)
-  }
+  @hosts.size == chosen.machines.size
+    and every at, it in @hosts { is_host_of(it, chosen.machines[at], chosen) }
+}
+
+spec fn is_host_of(held: Host, machine: Machine, chosen: Settings) -> Bool {
+  held.machine == machine
+    and held.old_memory == chosen.old_memory
+    and held.new_memory == chosen.new_memory
+    and held.old_cpu == chosen.old_cpu
+    and held.new_cpu == chosen.new_cpu
+    and (not chosen.is_one_per_machine or held.copies() <= 1)
 }
 
 pub fn Fleet.empty(chosen: Settings) -> Fleet {
@@ -27,22 +33,47 @@ pub fn Fleet.empty(chosen: Settings) -> Fleet {
 // The machines with just the old copies that their numbers give them. They're served in the order
 // drawn until the copies run out, and the spread has no say.
 pub fn Fleet.as_given(chosen: Settings) -> Fleet {
+  claim result.is_built_from(chosen)
+  claim result.copies() == result.old_serving() and result.old_serving() <= chosen.copies
+  claim every it in result.hosts { copies_on(it) <= copies_given(it) }
+  claim every at, it in result.hosts {
+    if is_owed(chosen, it) {
+      result.old_serving() == chosen.copies and ran_out_at(result.hosts, at)
+    }
+  }
+
   var state = Fleet.empty(chosen), left: Int = chosen.copies
-  for edit it in state.hosts {
-    fill(chosen, edit it, min(it.machine.copies_today else 0, left))
-    left -= it.old_serving
+  for at, machine in chosen.machines {
+    invariant state.is_built_from(chosen) and state.copies() == state.old_serving()
+    invariant 0 <= left and state.old_serving() + left == chosen.copies
+    invariant ran_out_at(state.hosts, at - 1)
+    invariant every done in 0..at {
+      if is_owed(chosen, state.hosts[done]) { left == 0 and ran_out_at(state.hosts, done) }
+    }
+
+    state.hosts[at] = filled(chosen, machine, min(machine.copies_today else 0, left))
+    left -= state.hosts[at].old_serving
   }
 
   state
 }
 
-// Adds old copies until a machine has `wanted`, or may hold no more.
-fn fill(chosen: Settings, edit held: Host, wanted: Int) {
+// A machine with `wanted` old copies, or as many as it has space for.
+fn filled(chosen: Settings, machine: Machine, wanted: Int) -> Host {
+  proved require wanted >= 0
+  claim is_host_of(result, machine, chosen) and copies_on(result) == result.old_serving
+  claim result.old_serving <= wanted
+  claim result.old_serving == wanted or not has_space(chosen, result, :outgoing)
+
   // The spread refuses nothing where no zone leads.
   level = Leads { a: 0, b: 0, c: 0, d: 0 }
-  while held.old_serving < wanted and refusal(chosen, level, held, :outgoing).is_empty() {
+  var held = Host(machine, chosen)
+  for _ in 0..wanted {
+    if not refusal(chosen, level, held, :outgoing).is_empty() { break }
     held.add(:outgoing)
   }
+
+  held
 }
 
 pub fn Fleet.old_serving(self) -> Int { @hosts.sum(it => it.old_serving) }
@@ -130,6 +161,21 @@ pub spec fn Fleet.has_no_room(self, chosen: Settings, version: Version) -> Bool 
   every it in @hosts { not may_take(chosen, @hosts, it, version) }
 }
 
+// Whether `best` comes before each of the first `count` machines that may take the copy.
+spec fn is_first_choice(
+  chosen: Settings,
+  hosts: [Host],
+  best: Int,
+  count: Int,
+  version: Version,
+) -> Bool {
+  every at in 0..count {
+    at == best
+      or not may_take(chosen, hosts, hosts[at], version)
+      or comes_before(chosen, hosts, best, at, version)
+  }
+}
+
 // Picks the machine that has the most free memory, in the emptiest zone if zones matter. An old
 // copy goes to a machine with a number only if no other takes it.
 pub fn Fleet.find_room(self, chosen: Settings, version: Version) -> Int? {
@@ -137,6 +183,10 @@ pub fn Fleet.find_room(self, chosen: Settings, version: Version) -> Int? {
     0 <= at < @hosts.size and may_take(chosen, @hosts, @hosts[at], version)
   } else {
     @has_no_room(chosen, version)
+  }
+
+  claim if result is some(at) and @is_built_from(chosen) {
+    is_first_choice(chosen, @hosts, at, @hosts.size, version)
   }
 
   leads = @leads()
@@ -148,6 +198,18 @@ pub fn Fleet.find_room(self, chosen: Settings, version: Version) -> Int? {
       every it in @hosts[..at] { not may_take(chosen, @hosts, it, version) }
     }
 
+    invariant if best is some(found) and @is_built_from(chosen) {
+      is_first_choice(chosen, @hosts, found, at, version)
+        and best_rank.0 == (version == :outgoing and has_number(@hosts[found]))
+        and best_rank.1
+          == (if chosen.spread == :anywhere {
+            0
+          } else {
+            leads.of_zone(@hosts[found].machine.zone)
+          })
+        and best_rank.2 == -@hosts[found].free(:memory)
+    }
+
     if not refusal(chosen, leads, candidate, version).is_empty() { continue }
     lead = if chosen.spread == :anywhere { 0 } else { leads.of_zone(candidate.machine.zone) }
     is_last_resort = version == :outgoing and candidate.machine.copies_today is not none
@@ -156,6 +218,38 @@ pub fn Fleet.find_room(self, chosen: Settings, version: Version) -> Int? {
   }
 
   best
+}
+
+// Whether two machines are alike, and hold the same copies, whatever their numbers.
+spec fn differs_only_in_number(one: Host, other: Host) -> Bool {
+  one.machine == Machine { ..other.machine, copies_today: one.machine.copies_today }
+    and one.old_serving == other.old_serving
+    and one.stopping == other.stopping
+    and one.starting == other.starting
+    and one.new_serving == other.new_serving
+}
+
+// The numbers never steer a new copy. With any others, or none, it goes to the same machine.
+pub proof fn numbers_never_steer(
+  chosen: Settings,
+  state: Fleet,
+  renumbered: Settings,
+  twin: Fleet,
+) {
+  require renumbered == Settings { ..chosen, machines: renumbered.machines }
+  require state.is_built_from(chosen) and twin.is_built_from(renumbered)
+  require twin.hosts.size == state.hosts.size
+  require every at, it in state.hosts { differs_only_in_number(it, twin.hosts[at]) }
+  claim state.find_room(chosen, :incoming) == twin.find_room(renumbered, :incoming)
+
+  prove every zone: Zone {
+    zone_total(state.hosts, zone) == zone_total(twin.hosts, zone)
+  }
+
+  prove every at, it in state.hosts {
+    may_take(chosen, state.hosts, it, :incoming)
+      == may_take(renumbered, twin.hosts, twin.hosts[at], :incoming)
+  }
 }
 
 // Whether a machine is as it was, but for any copies of this version that it has gained.
@@ -184,6 +278,15 @@ pub fn Fleet.place(edit self, chosen: Settings, version: Version, wanted: Int) -
   claim every at, it in @hosts {
     copies_on(it) == copies_on((old @hosts)[at])
       or spread_allows(chosen, @hosts, it.machine.zone, 0)
+  }
+
+  // An old copy goes to a machine with a number only once all the others are full or closed.
+  claim if version == :outgoing and chosen.spread != :strict and old @is_built_from(chosen) {
+    every at, it in @hosts {
+      if has_number(it) and copies_on(it) > copies_on((old @hosts)[at]) {
+        every other in @hosts { has_number(other) or not has_space(chosen, other, version) }
+      }
+    }
   }
 
   var placed = 0

@@ -18,6 +18,8 @@ pub fn remove(edit all: Machines, at: Int) {
 }
 
 pub fn make_alike(edit all: Machines, model: Machine) {
+  claim all.map(it => it.copies_today) == (old all).map(it => it.copies_today)
+
   all = all.map(it => Machine { ..model, zone: it.zone, copies_today: it.copies_today })
 }
 

@@ -38,10 +38,52 @@ pub spec fn spread_allows(chosen: Settings, hosts: [Host], zone: Zone, added: In
   }
 }
 
-// Whether one more copy on a machine would keep all four rules.
-pub spec fn may_take(chosen: Settings, hosts: [Host], held: Host, version: Version) -> Bool {
+// Whether one more copy on a machine would keep every rule but the spread.
+pub spec fn has_space(chosen: Settings, held: Host, version: Version) -> Bool {
   left_over(held, :memory, version) >= 0
     and left_over(held, :cpu, version) >= 0
     and sharing_allows(chosen, held)
-    and spread_allows(chosen, hosts, held.machine.zone, 1)
+}
+
+// Whether one more copy on a machine would keep all four rules.
+pub spec fn may_take(chosen: Settings, hosts: [Host], held: Host, version: Version) -> Bool {
+  has_space(chosen, held, version) and spread_allows(chosen, hosts, held.machine.zone, 1)
+}
+
+pub spec fn has_number(held: Host) -> Bool { held.machine.copies_today is not none }
+pub spec fn copies_given(held: Host) -> Int { held.machine.copies_today else 0 }
+
+// Whether a machine has fewer old copies than its number, though it has space for another.
+pub spec fn is_owed(chosen: Settings, held: Host) -> Bool {
+  copies_on(held) < copies_given(held) and has_space(chosen, held, :outgoing)
+}
+
+// Whether every copy is one that a number gives, to this machine or one that's drawn before it.
+pub spec fn ran_out_at(hosts: [Host], last: Int) -> Bool {
+  every at, it in hosts {
+    copies_on(it) <= (if at <= last { copies_given(it) } else { 0 })
+  }
+}
+
+// Whether a copy would rather go to one machine than to another. Only an old copy minds whether
+// they have numbers.
+pub spec fn comes_before(
+  chosen: Settings,
+  hosts: [Host],
+  one: Int,
+  other: Int,
+  version: Version,
+) -> Bool {
+  (a, b) = (hosts[one], hosts[other])
+  (a_zone, b_zone) = (zone_total(hosts, a.machine.zone), zone_total(hosts, b.machine.zone))
+  (a_left, b_left) = (left_over(a, :memory, version), left_over(b, :memory, version))
+  if version == :outgoing and has_number(a) != has_number(b) {
+    has_number(b)
+  } else if chosen.spread != :anywhere and a_zone != b_zone {
+    a_zone < b_zone
+  } else if a_left != b_left {
+    a_left > b_left
+  } else {
+    one < other
+  }
 }

@@ -3,7 +3,8 @@
 import ./fleet { Fleet }
 import ./settings { Settings }
 import ./update_rules {
-  ends_in, is_beginning, is_next_step, is_stuck, keeps_limits, keeps_spread, stays_put,
+  ends_in, is_beginning, is_next_step, is_stuck, keeps_limits, keeps_numbers, keeps_spread,
+  stays_put,
 }
 
 pub type Step = before | stop | start | ready | end
@@ -51,7 +52,7 @@ pub type Rollout {
   pub readonly outcome: Outcome,
 }
   claim @frames.size > 0 and ends_in(@settings, @frames[@frames.size - 1].fleet, @outcome)
-  claim is_beginning(@settings, @frames[0])
+  claim is_beginning(@settings, @frames[0]) and keeps_numbers(@settings, @frames[0])
   claim @frames[@frames.size - 1].step == (if @outcome == :no_room { :before } else { :end })
   claim every frame in @frames { frame.fleet.is_built_from(@settings) }
   claim @outcome == :no_room or every frame in @frames { keeps_limits(@settings, frame) }
@@ -65,11 +66,9 @@ pub fn Rollout.new(chosen: Settings) -> Rollout {
   claim terminates
   claim never panics
 
-  var state = Fleet.as_given(chosen)
-  rest = chosen.copies - state.old_serving()
-  waiting = rest - state.place(chosen, :outgoing, rest)
-  var frames: List<Frame> = [Frame { wave: 0, step: :before, fleet: state, waiting }]
-  if waiting > 0 {
+  first = beginning(chosen)
+  var state = copy first.fleet, frames: List<Frame> = [first]
+  if first.waiting > 0 {
     return Rollout { settings: chosen, frames, outcome: :no_room }
   }
 
@@ -77,7 +76,7 @@ pub fn Rollout.new(chosen: Settings) -> Rollout {
   while play_wave(chosen, wave, edit state, edit frames) {
     // Each wave begins within the limits, and only leads to another if it started a new copy.
     invariant is_at_rest(chosen, state, frames) and is_due(wave, frames[frames.size - 1])
-    invariant wave <= state.new_serving() + 1
+    invariant wave <= state.new_serving() + 1 and frames[0] == first
 
     decreases chosen.copies - state.new_serving()
 
@@ -88,6 +87,18 @@ pub fn Rollout.new(chosen: Settings) -> Rollout {
   Rollout { settings: chosen, frames, outcome }
 }
 
+// Today's copies go where the numbers say, and the scheduler places the rest.
+fn beginning(chosen: Settings) -> Frame {
+  claim is_beginning(chosen, result) and keeps_numbers(chosen, result)
+  claim result.fleet.is_built_from(chosen) and keeps_spread(chosen, result)
+  claim result.waiting >= 0 and (result.waiting == 0 or result.fleet.has_no_room(chosen, :outgoing))
+
+  var state = Fleet.as_given(chosen)
+  rest = chosen.copies - state.old_serving()
+  waiting = rest - state.place(chosen, :outgoing, rest)
+  Frame { wave: 0, step: :before, fleet: state, waiting }
+}
+
 fn is_replaced(chosen: Settings, state: Fleet) -> Bool {
   state.old_serving() == 0 and state.new_serving() == chosen.copies
 }
@@ -96,7 +107,7 @@ fn is_replaced(chosen: Settings, state: Fleet) -> Bool {
 fn play_wave(chosen: Settings, wave: Int, edit state: Fleet, edit frames: List<Frame>) -> Bool {
   proved require is_at_rest(chosen, state, frames)
   proved require is_due(wave, frames[frames.size - 1])
-  claim is_at_rest(chosen, state, frames)
+  claim is_at_rest(chosen, state, frames) and frames[0] == old frames[0]
   claim frames[frames.size - 1].step == (if result { :ready } else { :end })
   claim frames[frames.size - 1].wave == wave
   claim if result { state.new_serving() > old state.new_serving() }
@@ -118,12 +129,12 @@ fn play_wave(chosen: Settings, wave: Int, edit state: Fleet, edit frames: List<F
   }
 
   goes_on = started > 0 and not is_replaced(chosen, state)
-  record(chosen, edit frames, Frame {
-    wave,
-    step: if goes_on { :ready } else { :end },
-    fleet: state,
-    waiting,
-  })
+  last = Frame { wave, step: if goes_on { :ready } else { :end }, fleet: state, waiting }
+
+  // These two steps keep the search short.
+  prove stays_put(frames[frames.size - 1].fleet, state)
+  prove is_next_step(chosen, frames[frames.size - 1], last)
+  record(chosen, edit frames, last)
 
   goes_on
 }

@@ -1,6 +1,8 @@
 // What has to be true of an update's moments, as README.md gives it. A Rollout claims all of these.
 import ./fleet { Fleet }
-import ./placement { copies_on, spread_allows }
+import ./placement {
+  copies_given, copies_on, has_number, has_space, is_owed, ran_out_at, spread_allows,
+}
 import ./rollout { Frame, Outcome }
 import ./settings { Settings }
 
@@ -15,8 +17,7 @@ pub spec fn keeps_limits(chosen: Settings, frame: Frame) -> Bool {
 // spread.
 pub spec fn keeps_spread(chosen: Settings, frame: Frame) -> Bool {
   every it in frame.fleet.hosts {
-    if it.starting > 0
-        or (frame.step == :before and copies_on(it) > (it.machine.copies_today else 0)) {
+    if it.starting > 0 or (frame.step == :before and copies_on(it) > copies_given(it)) {
       spread_allows(chosen, frame.fleet.hosts, it.machine.zone, 0)
     }
   }
@@ -56,6 +57,23 @@ pub spec fn is_beginning(chosen: Settings, frame: Frame) -> Bool {
     and frame.step == :before
     and frame.fleet.copies() == frame.fleet.old_serving()
     and frame.fleet.copies() + frame.waiting == chosen.copies
+}
+
+// A machine starts with fewer than its number only if it has no space, or the copies ran out there
+// or earlier. It starts with more only if no machine without a number has space, unless a required
+// spread may have closed those at the time.
+pub spec fn keeps_numbers(chosen: Settings, frame: Frame) -> Bool {
+  opaque
+
+  hosts = frame.fleet.hosts
+  (every at, it in hosts {
+    if is_owed(chosen, it) { frame.waiting == 0 and ran_out_at(hosts, at) }
+  })
+    and every it in hosts {
+      if has_number(it) and copies_on(it) > copies_given(it) and chosen.spread != :strict {
+        every other in hosts { has_number(other) or not has_space(chosen, other, :outgoing) }
+      }
+    }
 }
 
 // A wave stops all the old copies that it may, starts all the new ones that it may, and waits for
