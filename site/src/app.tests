@@ -1,4 +1,4 @@
-import test_tabs { css, open_tab }
+import test_tabs { BrowserTab, css, open_tab }
 
 import ./tab_helpers { full_machine }
 
@@ -36,6 +36,44 @@ test "a shared link that has lost its end says so" {
   query = (tab.copied() else "").cut('?').1 else ""
   tab.visit("/?{query[..each(query.size - 1, 20)]}")
   expect tab.is_visible(css(".bad-link"))
+}
+
+const encoder = "/?name=encoder&copies=6&old=1024&new=1024&oldcpu=1000&newcpu=1500&lead=1"
+  + "&machines=a-16-1024-4-500_b-16-1024-4-500_c-16-1024-4-500&extra=1&missing=0&spread=prefer"
+
+fn expect_example(tab: BrowserTab, is_warned: Bool) {
+  expect tab.is_visible("The update stalls in wave 7") and tab.value("Number of copies") == "12"
+  expect tab.is_visible(css(".bad-link")) == is_warned
+}
+
+test "a link opens as it was sent with an empty part or a tracking code added" {
+  tab = open_tab(encoder + each("", "&", "&utm_source=mail&fbclid=Ab1"))
+  expect tab.is_visible("The update stalls in wave 4") and not tab.is_visible(css(".bad-link"))
+}
+
+test "a link with a name that isn't a setting's opens the example, with the warning" {
+  address = each(
+    encoder.replace("newcpu", "new%20cpu"),
+    encoder.replace("newcpu", "nwcpu"),
+    encoder.replace("oldcpu", "%20oldcpu"),
+    "{encoder}&ref=mail",
+    "/?name%3Dapi%26copies%3D6%26old%3D1024%26new%3D1024%26machines%3Da-8-0%26extra%3D1%26missing%3D0",
+    "/?name%3Dapi&copies%3D6&old%3D1024&new%3D1024&machines%3Da-8-0&extra%3D1&missing%3D0",
+    "/?nam",
+  )
+  expect_example(open_tab(address), true)
+}
+
+test "a link doesn't lose “One copy per machine” to a space without the warning" {
+  tab = open_tab("/")
+  tab.click("Examples")
+  tab.click("One copy on every machine")
+  tab.visit(tab.address().replace("alone", "al%20one"))
+  expect_example(tab, true)
+}
+
+test "an address that was never meant to have settings opens the example, with no warning" {
+  expect_example(open_tab(each("/", "/?", "/?utm_source=mail")), false)
 }
 
 test "the largest service is replaced one copy at a time" {
