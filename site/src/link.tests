@@ -60,6 +60,64 @@ test "a link is refused wherever it's cut" (sample: Sample) {
   for kept in 0..query.size { expect parse(query[..kept]) is none }
 }
 
+// The page opens what `parse` gives, or else the example, and warns if the link `is_damaged`.
+fn expect_warning(query: Str) { expect parse(query) is none and is_damaged(query) }
+
+test "a link with a space anywhere gives the sender's settings or the warning" (sample: Sample) {
+  query = write(sample.settings())
+  space = each(" ", "%20", "+")
+  for at in 0..=query.size {
+    spaced = "{query[..at]}{space}{query[at..]}"
+    if parse(spaced) != parse(query) { expect_warning(spaced) }
+  }
+}
+
+test "a link that has lost its end, or any letter of a name, gives the warning" (sample: Sample) {
+  query = write(sample.settings())
+  for kept in 1..query.size { expect_warning(query[..kept]) }
+
+  var start = 0
+  for part in query.split('&') {
+    for at in start..start + part.cut('=').0.size { expect_warning(query[..at] + query[at + 1..]) }
+    start += part.size + 1
+  }
+}
+
+test "only an empty part or a tracking code may be added, wherever it goes" (sample: Sample) {
+  (added, is_ignored) = each(
+    ("", true),
+    ("utm_=", true),
+    ("utm_name", true),
+    ("clid=a=b", true),
+    ("gclid=copies", true),
+    ("=", false),
+    ("=utm_a", false),
+    ("utm=1", false),
+    ("UTM_a=1", false),
+    ("a_utm_b=1", false),
+    ("clids=1", false),
+    ("ref=fbclid", false),
+    ("Copies=2", false),
+    ("%63opies=2", false),
+  )
+  expect parse(added) is none and is_damaged(added) == not is_ignored
+
+  query = write(sample.settings())
+  parts: List<Text> = query.split('&').list().map(it => "{it}")
+  for at in 0..=parts.size {
+    longer = (parts[..at] + ["{added}"] + parts[at..]).join("&")
+    if is_ignored {
+      expect parse(longer) == parse(query) and not is_damaged(longer)
+    } else {
+      expect_warning(longer)
+    }
+  }
+}
+
+test "any one setting, without the rest of its link, gives the warning" (sample: Sample) {
+  for part in write(sample.settings()).split('&') { expect_warning("{part}&utm_source=mail") }
+}
+
 test "a link is read whatever the order of its parts" {
   query =
     "name=api&copies=2&old=512&new=768&spread=strict&lead=3&machines=a-4-0&extra=1&missing=pc25"
