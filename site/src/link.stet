@@ -29,11 +29,25 @@ fn write_limit(limit: Limit) -> Text {
   if limit.unit == :percent { "pc{limit.amount}" } else { "{limit.amount}" }
 }
 
-// Returns none unless every setting is valid, since a guess would show a different update.
+const setting_names = [
+  "name", "copies", "old", "new", "oldcpu", "newcpu", "lead", "alone", "unlucky", "machines",
+  "extra", "missing", "spread",
+]
+
+// Other sites add tracking codes. Anything else that they add can't be told from damage.
+fn is_ignored(part: Str) -> Bool {
+  name = part.cut('=').0
+  part.is_empty() or name.starts_with("utm_") or name.ends_with("clid")
+}
+
+// Returns none unless every part is a valid setting or is ignored, since a guess would show a
+// different update.
 pub fn parse(query: Str) -> Settings? {
   var parts = Map<Text, Text>()
   for part in query.split('&') {
+    if is_ignored(part) { continue }
     (name, value) = part.cut('=')
+    if not setting_names.has(name) { return none }
     parts[name] = value else ""
   }
 
@@ -56,11 +70,9 @@ pub fn parse(query: Str) -> Settings? {
   }
 }
 
-// Whether a query was meant to hold settings, but can't be read. One that only has what another
-// site added, such as a tracking code, isn't damaged.
+// Whether a query can't be read, though there's something in it to read.
 pub fn is_damaged(query: Str) -> Bool {
-  names = query.split('&').list().map(part => part.cut('=').0)
-  names.any(it => it is "name" | "copies" | "machines") and parse(query) is none
+  not query.split('&').list().all(is_ignored) and parse(query) is none
 }
 
 expect is_damaged(each("name=api&copi", "copies=0", "copy=2&machines=a-4-0"))
