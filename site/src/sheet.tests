@@ -147,6 +147,31 @@ test "the sheet has the update's fixes as plain text, on screen and in print" {
   }
 }
 
+test "a fix that causes an outage says so on its button, and on the sheet in every form" {
+  outage = " (causes an outage)"
+  (add, grow) = ("Add 1 machine like A1 to zone A", "Grow small machines to 6 GiB")
+  (changed, offered): (Str, List<Text>) = each(
+    ("copies=1&old=3072&new=3072", ["Allow 1 missing{outage}", add, grow, "Cut memory to 1 GiB"]),
+    ("copies=2&new=3072&missing=1", [add, grow, "Cut memory to 2 GiB", "Run 1 copy{outage}"]),
+    // These settings already cause one.
+    (
+      "copies=2&new=3072&missing=pc100",
+      ["{add}{outage}", "{grow}{outage}", "Cut memory to 2 GiB{outage}", "Run 1 copy{outage}"],
+    ),
+    ("copies=2&old=2048&new=2048", ["Allow 1 missing", add, grow, "Run 1 copy"]),
+  )
+  tab = open_tab("{full_machine}&{changed}")
+  expect tab.texts(css(".fixes button")) == offered
+  for fix in offered { expect tab.name_of(css(".fixes button", text: fix)) == fix }
+
+  tab.click("Settings sheet")
+  expect copy_markdown(tab).contains("## Fix it\n\n- {offered.join("\n- ")}\n\n")
+  for is_printing in [false, true] {
+    tab.set_printing(is_printing)
+    expect tab.texts(css(".fixes li")) == offered
+  }
+}
+
 test "the sheet and its Markdown say which fixes need luck" {
   expected: List<Text> = [
     "Allow 2 extra (stalls in another order)",
