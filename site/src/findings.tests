@@ -189,6 +189,23 @@ test "a fix has no warning exactly when the plain model finishes in both orders"
   expect warned_orders.size == 2
 }
 
+fn expect_outages_as_modeled(chosen: Settings) {
+  offered = fixes.find(chosen)
+  for at, text in fix_texts(chosen, offered) {
+    moments = model.play(offered[at].applied_to(chosen)).moments
+    is_down = moments.any(now => now.copies.all(it => it.state is :stopping | :starting))
+    expect text.ends_with(" (causes an outage)") == is_down
+  }
+}
+
+test "a fix warns of an outage exactly when the plain model has a moment with none serving" (
+  sample: Sample,
+  seed: u32,
+) {
+  expect_outages_as_modeled(sample.settings())
+  expect_outages_as_modeled(full_size_with_numbers(seed))
+}
+
 fn expect_caution_as_modeled(chosen: Settings) {
   start = model.play(chosen).moments[0].copies
   var expected = List<Text>()

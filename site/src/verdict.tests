@@ -249,6 +249,24 @@ test "the mark isn't explained when no fix has it" {
   expect tab.texts(css(".fixes")) == ["Allow 1 missing"] and tab.count(css(".fixes svg")) == 0
 }
 
+test "a fix says that it causes an outage exactly when picking it shows that caution" (
+  sample: Sample,
+) {
+  set_time_limit(120s)
+  tab = open_tab("/?{link.write(sample.settings())}")
+  for fix in tab.texts(css(".fixes button")) {
+    button = css(".fixes button", text: fix)
+    spoken = tab.name_of(button)
+    tab.click(button)
+    is_cautioned = tab.count(css(".caution"), showing: "This causes an outage") > 0
+    for words in [fix, spoken] {
+      expect words.ends_with(" (causes an outage)") == is_cautioned
+    }
+
+    tab.click("Undo")
+  }
+}
+
 test "a stall for lack of CPU names CPU, and not memory" {
   tab = open_tab(out_of_cpu)
   expect tab.is_visible("The update stalls in wave 4") and tab.is_visible("3 of 6")
