@@ -92,7 +92,14 @@ pub fn fix_texts(chosen: Settings, offered: [Change]) -> List<Text> {
   })
 }
 
+// A fix's words, wherever they're shown. One that causes an outage stops all the old copies at
+// once, so it never needs luck, and nothing follows that warning.
 pub fn describe(change: Change, chosen: Settings) -> Text {
+  warning = if Rollout(change.applied_to(chosen)).has_outage() { " (causes an outage)" } else { "" }
+  "{describe_change(change, chosen)}{warning}"
+}
+
+fn describe_change(change: Change, chosen: Settings) -> Text {
   match change {
     :allow_extra(count) => "Allow {count} extra"
     :allow_missing(count) => "Allow {count} missing"
@@ -154,7 +161,7 @@ pub fn cautions(played: Rollout) -> List<Text> {
 
   if played.outcome == :no_room { return found }
 
-  if played.lowest() == 0 {
+  if played.has_outage() {
     found.push("This causes an outage: at its lowest, no copy is serving.")
   }
 

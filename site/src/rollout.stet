@@ -164,6 +164,12 @@ pub fn Rollout.lowest(self) -> Int {
   fewest_serving(@frames)
 }
 
+pub fn Rollout.has_outage(self) -> Bool {
+  claim result == any frame in @frames { frame.fleet.serving() == 0 }
+
+  @lowest() == 0
+}
+
 pub fn Rollout.peak(self) -> Int { most_copies(@frames) }
 
 pub fn fewest_serving(frames: [Frame]) -> Int {

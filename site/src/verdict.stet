@@ -39,16 +39,17 @@ pub view Verdict(children: view()) {
 
 pub view FixButtons() {
   live lucky = plan.offered.filter(change => fixes.needs_luck(change, plan.chosen))
+  live described = plan.offered.map(change => (change, findings.describe(change, plan.chosen)))
 
   <Fixes>
-    for change in plan.offered key findings.describe(change, plan.chosen) {
+    for (change, text) in @described key text {
       <button
         class="small"
-        aria-label="{findings.describe(change, plan.chosen)}{if @lucky.has(change) { ", with luck" } else { "" }}"
+        aria-label="{text}{if @lucky.has(change) { ", with luck" } else { "" }}"
         on.click={plan.choose(change.applied_to(plan.chosen))}
       >
         if @lucky.has(change) { <Icon name={icons.dices}/> }
-        {findings.describe(change, plan.chosen)}
+        {text}
       </button>
     }
     if not @lucky.is_empty() {
