@@ -1,4 +1,4 @@
-import test_tabs { BrowserTab, css, open_tab, wait }
+import test_tabs { BrowserTab, css, open_blank_tab, open_tab, wait }
 
 import ./tab_helpers {
   enter, full_machine, just_enough_cpu, lopsided_with_cpu, needs_two_extra, too_many_given,
@@ -244,4 +244,51 @@ test "a machine with 0 copies today starts empty, and still takes new ones" {
   tab = open_tab("{too_many_given}&machines=a-8-0-2-0_b-8-0-2-0_c-8-0-2-0-0")
   expect shown_today(tab, "C1") == "0" and tab.is_visible("The update finishes in 7 waves")
   expect starts(tab) == [3, 3, 0] and ends(tab) == [3, 1, 2]
+}
+
+table Device  | width: Int | height: Int | is_phone: Bool {
+  tall_phone  | 360        | 800         | true
+  short_phone | 375        | 667         | true
+  laptop      | 1366       | 768         | false
+}
+
+fn open_form(device: Device, address: Str, name: Str) -> BrowserTab {
+  tab = open_blank_tab()
+  if device.is_phone { tab.add_touch_screen() }
+  tab.resize(device.width, device.height)
+  tab.visit(address)
+  if device.is_phone { tab.click("Change settings") }
+  wait(1s)
+  tab.click(css("{if device.is_phone { "dialog" } else { "aside" }} [aria-label='Edit {name}']"))
+  wait(1s)
+  tab
+}
+
+// Presses a point of the window, whichever part of the form is there.
+fn press_spot(tab: BrowserTab, device: Device, x: F64, y: F64) {
+  form = tab.bounding_box(css(".machine-form"))
+  if device.is_phone {
+    tab.finger_down(css(".machine-form"), x - form.x, y - form.y)
+    tab.finger_up()
+  } else {
+    tab.point_at(css(".machine-form"), x - form.x, y - form.y)
+    tab.pointer_down()
+    tab.pointer_up()
+  }
+}
+
+test "three presses in one spot take 3 GiB off a machine, and nothing off its other work" {
+  (device, sizes, left) = each(
+    (Device.tall_phone, "a-8-1024_a-10-1024", "7"),
+    (Device.short_phone, "a-16-1024_a-100-1024", "97"),
+    (Device.laptop, "a-16-1024_a-100-1024", "97"),
+  )
+  tab = open_form(device, "{full_machine}&copies=6&machines=a-16-1024_{sizes}", "A3")
+  minus = tab.bounding_box("Lower: Size in GiB")
+  for _ in 0..3 {
+    press_spot(tab, device, minus.x + minus.width / 2.0, minus.y + minus.height / 2.0)
+    wait(1s)
+  }
+
+  expect (tab.value("Size in GiB"), tab.value("Other work")) == (left, "1 GiB")
 }
