@@ -246,10 +246,11 @@ test "a machine with 0 copies today starts empty, and still takes new ones" {
   expect starts(tab) == [3, 3, 0] and ends(tab) == [3, 1, 2]
 }
 
-table Device  | width: Int | height: Int | is_phone: Bool {
-  tall_phone  | 360        | 800         | true
-  short_phone | 375        | 667         | true
-  laptop      | 1366       | 768         | false
+table Device   | width: Int | height: Int | is_phone: Bool {
+  tall_phone   | 360        | 800         | true
+  short_phone  | 375        | 667         | true
+  turned_phone | 667        | 375         | true
+  laptop       | 1366       | 768         | false
 }
 
 fn open_form(device: Device, address: Str, name: Str) -> BrowserTab {
@@ -291,4 +292,60 @@ test "three presses in one spot take 3 GiB off a machine, and nothing off its ot
   }
 
   expect (tab.value("Size in GiB"), tab.value("Other work")) == (left, "1 GiB")
+}
+
+const form_controls = css(".machine-form :is(input, button)")
+
+// A3 takes all six copies, so each of its values can decide the verdict.
+const hangs_on_one =
+  "{full_machine}&copies=6&oldcpu=1000&newcpu=1000" + "&machines=a-16-16384_a-16-16384_a-100-0-8-0"
+
+test "no value of any field moves anything in an open form, whatever the verdict turns to" {
+  set_time_limit(120s)
+  tab = open_form(each(Device.all), hangs_on_one, "A3")
+  var verdicts = Set<Text>()
+  for (field, entries) in [
+    ("Size in GiB", ["1024", "6", "1", "10"]),
+    ("Other work", ["4 GiB", "10 GiB", "0"]),
+    ("Cores", ["256", "6", "1", "8"]),
+    ("Other work's CPU", ["2", "8", "0"]),
+    ("Copies today", ["100", "lots", "0"]),
+  ] {
+    tab.focus(field)
+    before = tab.bounding_boxes(form_controls)
+    for entry in entries {
+      enter(tab, field, entry)
+      wait(400ms)
+      verdicts.add(tab.texts(css(".verdict h2"))[0])
+      expect tab.bounding_boxes(form_controls) == before
+    }
+  }
+
+  expect verdicts.size == 3
+}
+
+test "a form stays still when the first thing done in it is an undo" {
+  tab = open_form(each(Device.all), hangs_on_one, "A3")
+  enter(tab, "Size in GiB", "1")
+  tab.press("escape")
+  tab.press("enter")
+  wait(1s)
+  before = tab.bounding_boxes(form_controls)
+  tab.press("ctrl+z")
+  wait(1s)
+  expect tab.value("Size in GiB") == "100" and tab.bounding_boxes(form_controls) == before
+}
+
+test "a form that's in use stays inside the window when the phone is turned" {
+  tab = open_form(:tall_phone, hangs_on_one, "A3")
+  tab.click("Lower: Size in GiB")
+  tab.resize(667, 375)
+  wait(1s)
+  box = tab.bounding_box(css(".floating-panel:has(.machine-form)"))
+  expect 0.0 <= box.x
+    and box.x + box.width <= 667.0
+    and 0.0 <= box.y
+    and box.y + box.height <= 375.0
+  tab.click("Raise: Copies today")
+  expect tab.value("Copies today") == "0"
 }
