@@ -8,6 +8,7 @@ import ./plan
 import ./settings {
   Machine, cpu_per_core, max_copies, max_cores, max_machine_gib, max_machines, mib_per_gib,
 }
+import ./steady_popover { SteadyPopover }
 import ./words
 
 pub view MachineEditor() {
@@ -60,7 +61,7 @@ view MachineChip(at: Int, name: Str, machine: Machine) {
     plan.change(it => machines.make_alike(edit it.machines, copy it.machines[at]))
   }
 
-  <menus.Popover class="small" aria-label="Edit {name}" popup_label="Settings of {name}">
+  <SteadyPopover class="small" aria-label="Edit {name}" popup_label="Settings of {name}">
     view label() { <b>{name}</b>"{machine.gib} GiB" }
     <div class="machine-form">
       <b>"Machine {name}"</b>
@@ -119,5 +120,5 @@ view MachineChip(at: Int, name: Str, machine: Machine) {
         </button>
       </div>
     </div>
-  </menus.Popover>
+  </SteadyPopover>
 }
