@@ -349,3 +349,26 @@ test "a form that's in use stays inside the window when the phone is turned" {
   tab.click("Raise: Copies today")
   expect tab.value("Copies today") == "0"
 }
+
+const numbered = "{full_machine}&copies=6&machines=a-8-0-2-0_b-8-0-2-0-1_b-16-0-2-0-2"
+
+test "after undoing an added machine, the next key doesn't change another machine" {
+  tab = open_tab(numbered)
+  tab.click("Add a machine to zone A")
+  tab.click("Edit B1")
+  tab.click("Copies today")
+  tab.press("ctrl+z")
+  tab.press("up")
+  expect tab.count(css(".machine-form")) == 0
+  expect shown_today(tab, "B1") == "1" and shown_today(tab, "B2") == "2"
+}
+
+test "undoing and redoing a machine's own value leaves its form open" {
+  tab = open_tab(numbered)
+  tab.click("Edit B1")
+  tab.press_in("Copies today", "up")
+  for (key, shown) in [("ctrl+z", "1"), ("ctrl+shift+z", "2")] {
+    tab.press(key)
+    expect tab.is_visible("Machine B1") and tab.value("Copies today") == shown
+  }
+}
