@@ -3,11 +3,13 @@
 
 import router
 import extra/undo
+import widgets/menus
 
 import ./blockers
 import ./examples
 import ./fixes
 import ./link
+import ./machines
 import ./player
 import ./rollout { Rollout }
 import ./settings { Settings }
@@ -38,11 +40,19 @@ pub fn choose(next: Settings) {
 }
 
 pub fn go_back() {
-  if @history.undo(edit @chosen) { show_chosen() }
+  before = @chosen
+  if @history.undo(edit @chosen) { show_step_from(before) }
 }
 
 pub fn go_forward() {
-  if @history.redo(edit @chosen) { show_chosen() }
+  before = @chosen
+  if @history.redo(edit @chosen) { show_step_from(before) }
+}
+
+// A machine's form belongs to a position in the list, which may now be another machine's.
+fn show_step_from(before: Settings) {
+  if not machines.are_same(before, @chosen) { menus.close_popover() }
+  show_chosen()
 }
 
 pub type Checkpoint { pub readonly chosen: Settings, history: undo.History<Settings> }
