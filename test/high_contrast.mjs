@@ -14,12 +14,15 @@ function standsOut(color, ground) {
   return Math.max(one / other, other / one) >= 3
 }
 
-// The matches that take up some room, each with its state, its whole pixels and those of its label.
+// The matches that take up some room, each with its state, its pixels and those of its label. An outline
+// that's drawn inside a block is the gap between it and its neighbors, and so is left out.
 function find(tab, selector) {
   return tab.run(selector => {
     const edges = element => {
-      const box = element?.getBoundingClientRect()
-      return box && [box.left, box.top, box.right, box.bottom].map(Math.round)
+      if (!element) return null
+      const [box, style] = [element.getBoundingClientRect(), getComputedStyle(element)]
+      const gap = style.outlineStyle == "none" ? 0 : Math.max(-parseFloat(style.outlineOffset), 0)
+      return [box.left + gap, box.top + gap, box.right - gap, box.bottom - gap].map(Math.round)
     }
 
     return [...document.querySelectorAll(selector)].map(it => ({
@@ -78,8 +81,52 @@ async function checkSmallCopies(tab, theme) {
   for (const bar of await find(tab, ".bar")) assert.notEqual(lookOf(bar, pixel), "blank", `${theme}: ${bar.name}`)
 }
 
+// Whatever is on show, each shape looks like its own swatch in the legend, and like no other.
+async function checkAgainstLegend(tab, where) {
+  const pixel = await tab.photograph()
+  const legend = new Map((await find(tab, ".legend .swatch")).map(it => [it.state, lookOf(it, pixel)]))
+  const looks = [...legend.values()]
+  assert(!looks.includes("blank") && new Set(looks).size == 6, `${where}: the legend is ${looks.join("; ")}`)
+
+  for (const it of await find(tab, ".tank, .gauge ul")) assert(hasWalls(it, pixel), `${where}: ${it.name} has no walls`)
+  const shapes = await find(tab, "[class*='is-']:not(.legend *)")
+  for (const it of shapes) assert.equal(lookOf(it, pixel), legend.get(it.state), `${where}: ${it.name} at ${it.box}`)
+  return shapes.map(it => it.state)
+}
+
+const sizesOfCopies = [
+  // These have labels, and one has no place.
+  "copies=3&old=2048&new=3072&oldcpu=500&newcpu=750&machines=a-8-1024-2-250_b-4-1024-2-250&extra=2&missing=1",
+  sixtySmallCopies,
+  // Each state is a band of about a pixel.
+  "copies=9&old=1&new=3&oldcpu=1&newcpu=1&machines=a-64-1-64-1_b-16-4096-4-500&extra=2&missing=2",
+]
+
+async function checkBothScreens(tab, query, device) {
+  const where = `${device.theme}, ${device.width} wide, ?${query}`
+  const seen = new Set()
+  await tab.open(query, device)
+
+  // The second wave has copies in every state.
+  for (const moment of [4, 5]) {
+    await tab.run(moment => {
+      const slider = document.querySelector("[aria-label='Moment of the update']")
+      slider.value = moment
+      slider.dispatchEvent(new Event("input", { bubbles: true }))
+    }, moment)
+    for (const state of await checkAgainstLegend(tab, `${where}, moment ${moment}`)) seen.add(state)
+  }
+
+  await tab.run(() => document.querySelector("[role=tab][aria-selected=false]").click())
+  const onSheet = await checkAgainstLegend(tab, `${where}, the sheet`)
+  assert(seen.size >= 5 && new Set(onSheet).size >= 4 && !onSheet.includes("reserved"), `${where}: a state is missing`)
+}
+
 await withTab(async tab => {
   for (const theme of ["light", "dark"]) {
     await checkSmallCopies(tab, theme)
+    for (const query of sizesOfCopies) {
+      for (const width of [1280, 360]) await checkBothScreens(tab, query, { theme, width })
+    }
   }
 })

@@ -21,7 +21,8 @@ function connect(browser) {
   const waiting = new Map()
   let unread = ""
   browser.stdio[4].setEncoding("utf8").on("data", chunk => {
-    const messages = (unread + chunk).split("\0")
+    const messages = chunk.split("\0")
+    messages[0] = unread + messages[0]
     unread = messages.pop()
     for (const message of messages.map(it => JSON.parse(it))) waiting.get(message.id)?.(message)
   })
