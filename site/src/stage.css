@@ -102,3 +102,11 @@ h3 span { color: var(--muted-foreground); font-weight: 400 }
   .with-cpu .machine { width: 5.625rem; max-width: 6.375rem }
   .bay, .dense .bay { height: 9.5rem }
 }
+
+/* Forced colors draw no shadows, and a label needs plain ground over its block's pattern. */
+@media (forced-colors: active) {
+  .tank, .gauge ul { outline: 1px solid CanvasText; outline-offset: 1px }
+  .block, .slice { outline-color: Canvas }
+  .block p > * { padding-inline: 2px; background: Canvas; color: CanvasText }
+  .block p { column-gap: 0 }
+}

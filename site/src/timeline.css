@@ -47,3 +47,9 @@ input::-moz-range-thumb { width: calc(100% / var(--frames)); height: 7rem }
 .limit span { position: absolute; right: 0; white-space: nowrap }
 .ceiling { bottom: 100% }
 .ceiling span { bottom: 0 }
+
+/* Forced colors would paint the unseen border, and a faded bar wouldn't match the legend. */
+@media (forced-colors: active) {
+  .timeline { border-color: Canvas }
+  .timeline .moment:not(.current) .bar { opacity: 1 }
+}
