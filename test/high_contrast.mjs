@@ -79,6 +79,9 @@ async function checkSmallCopies(tab, theme) {
   }
 
   for (const bar of await find(tab, ".bar")) assert.notEqual(lookOf(bar, pixel), "blank", `${theme}: ${bar.name}`)
+
+  const [chosen] = await find(tab, ".square[aria-pressed=true]")
+  assert.match(lookOf(chosen, pixel), /solid/, `${theme}: the map's chosen square doesn't stand out`)
 }
 
 // Whatever is on show, each shape looks like its own swatch in the legend, and like no other.

@@ -31,3 +31,7 @@ p { margin: 0; font-size: 0.8125rem }
 .finishes { background: color-mix(in srgb, var(--new) calc(6% + 44% * var(--speed)), var(--card)) }
 .square:hover { box-shadow: inset 0 0 0 1px }
 .square[aria-pressed="true"] { box-shadow: inset 0 0 0 2px; font-weight: 700 }
+
+@media (forced-colors: active) {
+  .square[aria-pressed="true"] { background: Highlight; color: HighlightText }
+}
