@@ -1,5 +1,8 @@
 # Reviews
 
+The five bugs in the two reviews of 2027-01-08 have since been fixed, and a fix that causes an outage
+now says so. The owner has settled their other questions as built.
+
 ## 2027-01-08, after "Copies today" (c09f5ee)
 
 There are two small bugs, and neither is in placement, waves, named settings or fixes.
