@@ -12,7 +12,8 @@ pub view SteadyPopover(label: view(), popup_label: Str, children: view(), ...but
   fn hold(frame: HTMLElement) {
     if frame.query_selector(".floating-panel") is some(panel) {
       box = panel.get_bounding_client_rect()
-      @held = @held else Place { left: box.left, top: box.top, width: box.width, height: box.height }
+      @held = @held
+        else Place { left: box.left, top: box.top, width: box.width, height: box.height }
     } else {
       @held = none
     }
