@@ -4,6 +4,23 @@ import ./tab_helpers { full_machine }
 
 with test_tabs
 
+test "README.md's example stalls as it says, and finishes after the first fix" {
+  tab = open_tab(
+    "/?name=api&copies=6&old=2048&new=3072&machines=a-8-1024_b-8-1024_c-8-1024&extra=1&missing=0"
+  )
+  expect tab.is_visible("The update stalls in wave 4") and tab.is_visible("3 of 6")
+  expect tab.texts(css(".blockers b")) == ["Memory and machine sizes", "Missing copies"]
+  expect tab.has_text(css(".blockers"), "A1 would take it with 1 GiB more.")
+  expect tab.texts(css(".fixes button")) == [
+    "Allow 1 missing", "Add 1 machine like A1 to zone A", "Grow small machines to 9 GiB",
+    "Cut memory to 2.5 GiB", "Run 5 copies",
+  ]
+
+  tab.click("Allow 1 missing")
+  expect tab.is_visible("The update finishes in 4 waves")
+  expect tab.texts(css(".figures dd"))[0] == "5 of 6 (83%)"
+}
+
 test "the first screen draws a stall, and says how short each machine is" {
   tab = open_tab("/")
   expect tab.is_visible("Wave 7 · Stalled, with no place for 2 new copies.")
@@ -74,6 +91,21 @@ test "a link doesn't lose “One copy per machine” to a space without the warn
 
 test "an address that was never meant to have settings opens the example, with no warning" {
   expect_example(open_tab(each("/", "/?", "/?utm_source=mail")), false)
+}
+
+test "the warning about a link goes at the first change, and an undo doesn't bring it back" {
+  tab = open_tab("/?nam")
+  expect_example(tab, true)
+  tab.click("Raise: Missing")
+  expect tab.is_visible("The update finishes in 6 waves") and not tab.is_visible(css(".bad-link"))
+  tab.click("Undo")
+  expect_example(tab, false)
+}
+
+test "a setting that a link gives twice has its last value, and a fragment is ignored" {
+  tab = open_tab("/?copies=4&old=1024&new=1024&machines=a-4-0&extra=1&missing=0&copies=3#top")
+  expect tab.value("Number of copies") == "3" and not tab.is_visible(css(".bad-link"))
+  expect tab.is_visible("The update finishes in 4 waves")
 }
 
 test "the largest service is replaced one copy at a time" {

@@ -17,6 +17,13 @@ test "the map has the outcome of every pair, and picking one sets both limits" {
   expect tab.is_visible("The update finishes in 2 waves")
 }
 
+test "no square is shown as chosen when the limits fall between the map's counts" {
+  tab = open_tab("/?copies=20&old=1024&new=1024&machines=a-64-0&extra=7&missing=0")
+  expect tab.is_visible("The update finishes in 4 waves")
+  expect tab.texts(css(".map .column")) == [0, 1, 2, 3, 4, 5, 10, 20].map(it => "{it} extra")
+  expect tab.count(css(".square[aria-pressed=true]")) == 0
+}
+
 test "a square that needs luck stalls in the unlucky order" {
   tab = open_tab("/")
   enter(tab, "Old copy's memory", "2.5")

@@ -38,6 +38,15 @@ test "machines and zones come and go" {
   expect tab.count(css(".zone")) == 2 and tab.count(css(".machine-form")) == 0
 }
 
+test "an added zone is the first that's unused, and its machine is like the last one drawn" {
+  tab = open_tab("/?copies=4&old=1024&new=1024&machines=b-8-0_d-4-512&extra=1&missing=0")
+  for _ in 0..2 { tab.click("Add a zone") }
+  expect tab.texts(css(".machine .name")) == ["A1 4 GiB", "B1 8 GiB", "C1 4 GiB", "D1 4 GiB"]
+  expect not tab.is_visible("Add a zone")
+  tab.click(each("Edit A1", "Edit C1"))
+  expect (tab.value("Size in GiB"), tab.value("Other work")) == ("4", "512 MiB")
+}
+
 test "a size that's typed but not entered is still the one that's copied to all" {
   tab = open_tab(full_machine)
   tab.click("Add a zone")

@@ -49,6 +49,15 @@ test "a limit in percent shows how many whole copies it comes to" {
   expect tab.texts(css(".changeover small")) == ["up to 2 copies", "up to 1 copy"]
 }
 
+test "an extra limit above the number of copies becomes 100%, and stays that much" {
+  tab = open_tab("/?copies=4&old=1024&new=1024&machines=a-16-0&extra=10&missing=0")
+  expect tab.texts(css(".changeover small"))[0] == "up to 10 copies"
+  tab.type("Extra is counted in", "%")
+  expect tab.value("Extra") == "100" and tab.texts(css(".changeover small"))[0] == "up to 4 copies"
+  tab.type("Extra is counted in", "copies")
+  expect tab.value("Extra") == "4"
+}
+
 test "the rules of placement show on the machines that they close" {
   tab = open_tab("/?copies=3&old=1024&new=1024&machines=a-8-0_b-1-0&extra=1&missing=0")
   tab.type("Zone spread", "Require even")

@@ -186,6 +186,20 @@ test "the sheet and its Markdown say which fixes need luck" {
   expect copy_markdown(tab).contains("## Fix it\n\n- {expected.join("\n- ")}\n\n")
 }
 
+test "in one list of fixes, each has just its own warning, on its button and on the sheet" {
+  tab = open_tab(
+    "/?copies=2&old=1024&new=4096&spread=strict&machines=a-6-0_b-2-0&extra=1&missing=1"
+  )
+  (add, grow) = ("Add 1 machine like A1 to zone B", "Grow small machines to 4 GiB")
+  (cut, fewer) = ("Cut memory to 3 GiB", "Run 1 copy (causes an outage)")
+  expect tab.texts(css(".fixes button")) == [add, grow, cut, fewer]
+  expect tab.texts(css(".fixes button:has(svg)")) == [cut]
+
+  tab.click("Settings sheet")
+  expect tab.is_visible("Settings sheet for service")
+  expect tab.texts(css(".fixes li")) == [add, grow, "{cut} (stalls in another order)", fewer]
+}
+
 test "the sheet says so when no single change is enough" {
   sentence = "No single change was found that's enough. Ease two of these settings together."
   tab = open_sheet(beyond_one_fix)

@@ -77,6 +77,16 @@ test "there's a caution for each thing that the outcome hides" {
   expect tab.count(css(".caution")) == 0 and tab.is_visible("The update finishes in 4 waves")
 }
 
+test "uneven zones get a caution only where they pass the lead that the spread allows" {
+  (spread, cautions): (Str, List<Text>) = each(
+    ("spread=strict&lead=3", ["The zones end up uneven, with 4 in A and 0 in B."]),
+    ("spread=strict&lead=4", []),
+    ("spread=anywhere", []),
+  )
+  tab = open_tab("/?copies=4&old=1024&new=1024&machines=a-8-0_b-1-0&extra=1&missing=1&{spread}")
+  expect tab.is_visible("The update finishes in 3 waves") and tab.texts(css(".caution")) == cautions
+}
+
 // Zone B takes one new copy, so the spread closes zone A, which has memory for four.
 const small_zone =
   "/?copies=5&old=2048&new=4096&spread=strict&machines=a-8-1024_a-16-512_b-8-1536&extra=2&missing=1"
