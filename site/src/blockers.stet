@@ -1,10 +1,10 @@
 // Works out which settings hold up an update that doesn't finish.
 import ./fixes { Change }
-import ./fleet { Fleet, Refusal, refusal }
-import ./host { Host, Version }
-import ./placement { left_over, sharing_allows, spread_allows }
-import ./rollout { Frame, Rollout }
-import ./settings { Machine, Resource, Settings, max_cpu, max_memory }
+import ./fleet { Refusal }
+import ./refusals { left_after_next, version_at }
+import ./rollout { Rollout }
+import ./room { room_for }
+import ./settings { Settings }
 
 pub table Blocker | label: Str {
   memory          | "Memory and machine sizes"
@@ -14,150 +14,6 @@ pub table Blocker | label: Str {
   extra           | "Extra copies"
   missing         | "Missing copies"
   copies          | "Number of copies"
-}
-
-// The version whose copies are being placed.
-pub fn version_at(frame: Frame) -> Version {
-  if frame.step == :before { :outgoing } else { :incoming }
-}
-
-// The rules that the next copy would break on a machine.
-spec fn broken_rules(chosen: Settings, frame: Frame, held: Host) -> Refusal {
-  Refusal {
-    lacks_memory: left_after_next(frame, held, :memory) < 0,
-    lacks_cpu: left_after_next(frame, held, :cpu) < 0,
-    is_taken: not sharing_allows(chosen, held),
-    is_ahead: not spread_allows(chosen, frame.fleet.hosts, held.machine.zone, 1),
-  }
-}
-
-spec fn left_after_next(frame: Frame, held: Host, resource: Resource) -> Int {
-  left_over(held, resource, if frame.step == :before { :outgoing } else { :incoming })
-}
-
-// Why each machine would turn the next copy away, in the order of the machines.
-pub fn refusals(chosen: Settings, frame: Frame) -> List<Refusal> {
-  claim result.size == frame.fleet.hosts.size
-  claim every at, held in frame.fleet.hosts { result[at] == broken_rules(chosen, frame, held) }
-
-  leads = frame.fleet.leads()
-  frame.fleet.hosts.map(it => refusal(chosen, leads, it, version_at(frame)))
-}
-
-// Whether a machine would accept the next copy if it had `more` of one resource free.
-spec fn would_accept(
-  chosen: Settings,
-  frame: Frame,
-  held: Host,
-  resource: Resource,
-  more: Int,
-) -> Bool {
-  left_after_next(frame, held, :memory) + (if resource == :memory { more } else { 0 }) >= 0
-    and left_after_next(frame, held, :cpu) + (if resource == :cpu { more } else { 0 }) >= 0
-    and sharing_allows(chosen, held)
-    and spread_allows(chosen, frame.fleet.hosts, held.machine.zone, 1)
-}
-
-pub data NearMiss { at: Int, shortfall: Int }
-
-// Of the machines that refuse the next copy for this resource alone, the one that's least short. A
-// tie goes to the first as they're drawn, which is zone by zone.
-pub fn nearest_miss(chosen: Settings, frame: Frame, resource: Resource) -> NearMiss? {
-  spec hosts = frame.fleet.hosts
-
-  // That machine would accept the copy with that much more, and not with less.
-  claim if result is some(miss) {
-    0 <= miss.at < hosts.size and miss.shortfall > 0 and every more: Int {
-      would_accept(chosen, frame, hosts[miss.at], resource, more) == (more >= miss.shortfall)
-    }
-  }
-
-  // Any less changes no machine's answer, and if none is named, no amount does.
-  claim every held in hosts { gains_nothing(chosen, frame, held, resource, result) }
-
-  leads = frame.fleet.leads()
-  alone = Refusal {
-    lacks_memory: resource == :memory,
-    lacks_cpu: resource == :cpu,
-    is_taken: false,
-    is_ahead: false,
-  }
-
-  var best: NearMiss? = none, best_rank = (0, 0)
-  for at, held in frame.fleet.hosts {
-    invariant if best is some(miss) { best_rank.0 == miss.shortfall }
-
-    if refusal(chosen, leads, held, version_at(frame)) != alone { continue }
-    shortfall = held.shortfall(resource, version_at(frame))
-    rank = (shortfall, Int(held.machine.zone))
-    if best is none or rank < best_rank { (best, best_rank) = (NearMiss { at, shortfall }, rank) }
-  }
-
-  best
-}
-
-spec fn gains_nothing(
-  chosen: Settings,
-  frame: Frame,
-  held: Host,
-  resource: Resource,
-  below: NearMiss?,
-) -> Bool {
-  more = if below is some(miss) { miss.shortfall - 1 } else { max(max_memory, max_cpu) }
-  would_accept(chosen, frame, held, resource, more)
-    == would_accept(chosen, frame, held, resource, 0)
-}
-
-// How many copies of one version the machines can hold, with none of the other. The spread doesn't
-// lower this, since it's named by itself.
-pub fn room_for(chosen: Settings, version: Version) -> Int {
-  chosen.machines.sum(it => room_on(chosen, it, version))
-}
-
-spec fn can_hold(chosen: Settings, machine: Machine, version: Version, count: Int) -> Bool {
-  memory = if version == :outgoing { chosen.old_memory } else { chosen.new_memory }
-  cpu = if version == :outgoing { chosen.old_cpu } else { chosen.new_cpu }
-  machine.reserved + count * memory <= machine.gib * 1024
-    and machine.reserved_cpu + count * cpu <= machine.cores * 1000
-    and (count <= 1 or not chosen.is_one_per_machine)
-}
-
-fn room_on(chosen: Settings, machine: Machine, version: Version) -> Int {
-  // That many do fit, and one more wouldn't.
-  claim can_hold(chosen, machine, version, result)
-  claim not can_hold(chosen, machine, version, result + 1)
-
-  fitting = Host(machine, chosen).places(version)
-  if chosen.is_one_per_machine { min(fitting, 1) } else { fitting }
-}
-
-// No update places more new copies than that, whatever its spread, limits, order and old copies.
-pub proof fn never_places_more(chosen: Settings, other: Rollout, moment: Int) {
-  require other.settings.machines == chosen.machines
-  require other.settings.new_memory == chosen.new_memory
-  require other.settings.new_cpu == chosen.new_cpu
-  require other.settings.is_one_per_machine == chosen.is_one_per_machine
-  require 0 <= moment < other.frames.size
-
-  spec state = other.frames[moment].fleet
-  claim state.starting() + state.new_serving() <= room_for(chosen, :incoming)
-
-  prove every it in state.hosts {
-    it.starting + it.new_serving <= room_on(chosen, it.machine, :incoming)
-  }
-}
-
-// Nor are there ever more old copies than that, whatever their number and spread.
-pub proof fn never_holds_more_today(chosen: Settings, other: Rollout) {
-  require other.settings.machines == chosen.machines
-  require other.settings.old_memory == chosen.old_memory
-  require other.settings.old_cpu == chosen.old_cpu
-  require other.settings.is_one_per_machine == chosen.is_one_per_machine
-
-  spec state = other.frames[0].fleet
-  claim state.old_serving() <= room_for(chosen, :outgoing)
-
-  prove every it in state.hosts { it.old_serving <= room_on(chosen, it.machine, :outgoing) }
 }
 
 spec fn is_within(refused: Refusal, waived: Refusal) -> Bool {
@@ -277,7 +133,7 @@ pub fn stalls_at_missing_limit(played: Rollout) -> Bool {
 // plays.
 pub fn find(played: Rollout, offered: [Change]) -> List<Blocker> {
   spec end = played.frames[played.frames.size - 1]
-  spec refused = refusals(played.settings, end)
+  spec refused = refusals.by_machine(played.settings, end)
 
   // An update that doesn't finish always names a setting.
   claim result.is_empty() == (played.outcome == :finishes)
@@ -333,7 +189,7 @@ pub fn find(played: Rollout, offered: [Change]) -> List<Blocker> {
   if played.outcome == :finishes { return found }
 
   chosen = played.settings
-  reasons = mildest(refusals(chosen, played.last()))
+  reasons = mildest(refusals.by_machine(chosen, played.last()))
   if reasons.lacks_memory { found.push(:memory) }
   if reasons.lacks_cpu { found.push(:cpu) }
   if reasons.is_taken { found.push(:sharing) }

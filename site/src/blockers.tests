@@ -1,4 +1,4 @@
-import ./helpers { Sample, machine, service, whole, with_cores }
+import ./helpers { machine, service, whole, with_cores }
 
 fn named(chosen: Settings) -> List<Blocker> { find(Rollout(chosen), fixes.find(chosen)) }
 
@@ -48,13 +48,4 @@ test "the missing limit isn't named once every old copy has gone" {
 
 test "copies that don't fit today aren't blamed on the limits" {
   expect named(service(5, [machine(:a, 3)])) == [:memory, :copies]
-}
-
-test "with nothing else in the way, the machines take just as many as is said" (sample: Sample) {
-  chosen = sample.settings()
-  for version in Version.all {
-    var state = Fleet.empty(chosen)
-    placed = state.place(Settings { ..chosen, spread: :anywhere }, version, 1000)
-    expect room_for(chosen, version) == placed
-  }
 }

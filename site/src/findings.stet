@@ -1,8 +1,11 @@
 // Puts an update's outcome into sentences.
 import ./blockers { Blocker }
 import ./fixes { Change }
+import ./near_miss
 import ./placement { copies_on }
+import ./refusals
 import ./rollout { Rollout }
+import ./room { room_for }
 import ./settings { Machine, Resource, Settings, Zone }
 import ./words
 
@@ -41,8 +44,8 @@ fn explain(played: Rollout, offered: [Change], blocker: Blocker) -> Text {
     :extra => explain_extra(played, offered)
     :missing => explain_missing(played, offered)
     :copies if played.outcome == :no_room =>
-      "These machines take only {blockers.room_for(chosen, :outgoing)} of the {chosen.copies}."
-    :copies => "Even with every old copy gone, these machines take only {blockers.room_for(chosen, :incoming)} of the {chosen.copies}."
+      "These machines take only {room_for(chosen, :outgoing)} of the {chosen.copies}."
+    :copies => "Even with every old copy gone, these machines take only {room_for(chosen, :incoming)} of the {chosen.copies}."
   }
 }
 
@@ -66,7 +69,7 @@ fn advice_on_limit(enough: Int?) -> Text {
 
 fn explain_lack(played: Rollout, resource: Resource) -> Text {
   (chosen, hosts) = (played.settings, played.last().fleet.hosts)
-  version = blockers.version_at(played.last())
+  version = refusals.version_at(played.last())
   needed = words.amount(resource, hosts[0].need(resource, version))
   short = hosts.count(it => it.shortfall(resource, version) > 0)
   subject = if version == :outgoing { "An old copy" } else { "A new copy" }
@@ -77,7 +80,7 @@ fn explain_lack(played: Rollout, resource: Resource) -> Text {
   }
 
   problem = "{subject} needs {needed}, which isn't free on {place}."
-  miss = blockers.nearest_miss(chosen, played.last(), resource) else return problem
+  miss = near_miss.nearest(chosen, played.last(), resource) else return problem
   name = words.machine_name(chosen.machines, miss.at)
   "{problem} {name} would take it with {words.amount(resource, miss.shortfall)} more."
 }

@@ -1,8 +1,8 @@
 // Looks for single changes that let a blocked update finish, by playing each one through.
-import ./blockers
 import ./host { Host }
 import ./machines
 import ./rollout { Rollout }
+import ./room { finishing_needs_room, room_for }
 import ./settings { Limit, Machine, Settings, Zone, max_cores, max_machine_gib, max_machines }
 
 // Memory is suggested in round steps of this many MiB, and CPU of this many thousandths.
@@ -91,14 +91,6 @@ fn grown(machine: Machine, gib: Int) -> Machine {
   Machine { ..machine, gib: max(machine.gib, gib) }
 }
 
-proof fn finishing_needs_room(played: Rollout) {
-  claim if played.outcome == :finishes {
-    blockers.room_for(played.settings, :incoming) >= played.settings.copies
-  }
-
-  blockers.never_places_more(played.settings, played, played.frames.size - 1)
-}
-
 pub fn works(change: Change, chosen: Settings) -> Bool {
   claim if Rollout.new(change.applied_to(chosen)) returns played {
     result == (played.outcome == :finishes)
@@ -107,7 +99,7 @@ pub fn works(change: Change, chosen: Settings) -> Bool {
   // Most changes that fail leave too little room, and that's much quicker to see than to play.
   changed = change.applied_to(chosen)
   proof finishing_needs_room(Rollout(changed))
-  blockers.room_for(changed, :incoming) >= changed.copies and Rollout(changed).outcome == :finishes
+  room_for(changed, :incoming) >= changed.copies and Rollout(changed).outcome == :finishes
 }
 
 pub fn needs_luck(change: Change, chosen: Settings) -> Bool {

@@ -1,7 +1,7 @@
 // Draws one moment of the update: the zones, their machines, and the copies on each.
-import ./blockers
 import ./blocks { Block, Kind }
 import ./host { Host }
+import ./refusals
 import ./rollout { Frame }
 import ./settings { Resource, Settings }
 import ./words
@@ -11,12 +11,12 @@ const most_wide_machines = 7
 
 pub view Stage(chosen: Settings, frame: Frame) {
   live tallest = chosen.machines.map(it => it.capacity(:memory)).max() else 1
-  live version = blockers.version_at(frame)
-  live refusals = blockers.refusals(chosen, frame)
+  live version = refusals.version_at(frame)
+  live by_machine = refusals.by_machine(chosen, frame)
 
   // At limits of zero, an update stalls with no copy waiting.
   live is_stalled = frame.step == :end and frame.fleet.new_serving() < chosen.copies
-  live is_refused = (frame.waiting > 0 or @is_stalled) and @refusals.all(it => not it.is_empty())
+  live is_refused = (frame.waiting > 0 or @is_stalled) and @by_machine.all(it => not it.is_empty())
 
   <div
     class="stage"
@@ -34,7 +34,9 @@ pub view Stage(chosen: Settings, frame: Frame) {
               held={held}
               tallest={@tallest}
               counts_cpu={chosen.counts_cpu()}
-              reasons={if @is_refused { words.reasons(@refusals[at], held, @version) } else { [] }}
+              reasons={
+                if @is_refused { words.reasons(@by_machine[at], held, @version) } else { [] }
+              }
             />
           }
         </div>
