@@ -4,7 +4,7 @@ import ./fleet { Refusal }
 import ./refusals { left_after_next, version_at }
 import ./rollout { Rollout }
 import ./room { room_for }
-import ./settings { Settings }
+import ./settings { LimitKind, Settings }
 
 pub table Blocker | label: Str {
   memory          | "Memory and machine sizes"
@@ -109,24 +109,37 @@ fn mildest(all: [Refusal]) -> Refusal {
   }
 }
 
-pub fn stalls_at_extra_limit(played: Rollout) -> Bool {
-  spec end = played.frames[played.frames.size - 1]
+// Whether a stall has reached a limit: no more copies may be added, or no old one may stop.
+pub fn stalls_at(played: Rollout, kind: LimitKind) -> Bool {
+  spec chosen = played.settings
+  spec end = played.frames[played.frames.size - 1].fleet
 
   claim result
-    == (played.outcome == :stalls
-      and end.fleet.copies() == played.settings.copies + played.settings.extra_copies())
-  claim if result { played.settings.extra_copies() == 0 }
+    == (played.outcome == :stalls and match kind {
+      :extra => end.copies() == chosen.copies + chosen.extra_copies()
+      :missing => end.old_serving() > 0
+    })
 
-  played.outcome == :stalls and played.last().fleet.copies() == played.settings.ceiling()
+  claim if result and kind == :extra { chosen.extra_copies() == 0 }
+  claim if result and kind == :missing { end.serving() == chosen.floor() }
+
+  state = played.last().fleet
+  played.outcome == :stalls and match kind {
+    :extra => state.copies() == played.settings.ceiling()
+    :missing => state.old_serving() > 0
+  }
 }
 
-pub fn stalls_at_missing_limit(played: Rollout) -> Bool {
-  spec end = played.frames[played.frames.size - 1]
+fn limit_blocks(played: Rollout, offered: [Change], kind: LimitKind) -> Bool {
+  played.outcome == :stalls
+    and (stalls_at(played, kind) or fixes.raised_to(offered, kind) is not none)
+}
 
-  claim result == (played.outcome == :stalls and end.fleet.old_serving() > 0)
-  claim if result { end.fleet.serving() == played.settings.floor() }
-
-  played.outcome == :stalls and played.last().fleet.old_serving() > 0
+spec fn names_limit(named: [Blocker], kind: LimitKind) -> Bool {
+  match kind {
+    :extra => named.has(:extra)
+    :missing => named.has(:missing)
+  }
 }
 
 // `offered` has the update's fixes. They're passed in, since finding them can take hundreds of
@@ -147,12 +160,12 @@ pub fn find(played: Rollout, offered: [Change]) -> List<Blocker> {
   }
 
   // A stall names each limit that it has reached or that a fix raises, and no other.
-  claim result.has(:extra)
-    == (played.outcome == :stalls
-      and (stalls_at_extra_limit(played) or offered.any(it => it is :allow_extra(_))))
-  claim result.has(:missing)
-    == (played.outcome == :stalls
-      and (stalls_at_missing_limit(played) or offered.any(it => it is :allow_missing(_))))
+  claim every kind: LimitKind {
+    names_limit(result, kind)
+      == (played.outcome == :stalls
+        and (stalls_at(played, kind)
+          or offered.any(it => it is :allow(raised, _) and raised == kind)))
+  }
 
   // The number of copies is named exactly if the machines take fewer.
   claim if played.outcome == :no_room {
@@ -194,49 +207,38 @@ pub fn find(played: Rollout, offered: [Change]) -> List<Blocker> {
   if reasons.lacks_cpu { found.push(:cpu) }
   if reasons.is_taken { found.push(:sharing) }
   if reasons.is_ahead { found.push(:spread) }
-  if played.outcome == :stalls {
-    (extra, missing) = (fixes.raised_extra(offered), fixes.raised_missing(offered))
-    if stalls_at_extra_limit(played) or extra is not none { found.push(:extra) }
-    if stalls_at_missing_limit(played) or missing is not none { found.push(:missing) }
-  }
-
+  if limit_blocks(played, offered, :extra) { found.push(:extra) }
+  if limit_blocks(played, offered, :missing) { found.push(:missing) }
   if room_for(chosen, version_at(played.last())) < chosen.copies { found.push(:copies) }
   found
 }
 
-spec fn extra_would_do(chosen: Settings, count: Int) -> Bool {
-  chosen.extra_copies() < count <= chosen.copies and fixes.works(:allow_extra(count), chosen)
-}
-
-spec fn missing_would_do(chosen: Settings, count: Int) -> Bool {
-  chosen.missing_copies() < count <= chosen.copies and fixes.works(:allow_missing(count), chosen)
+spec fn would_do(chosen: Settings, kind: LimitKind, count: Int) -> Bool {
+  chosen.allowed(kind) < count <= chosen.copies and fixes.works(:allow(kind, count), chosen)
 }
 
 // If raising one limit alone would let a stalled update finish, the stall names it, and has the
 // least count that does. So where it has no count, none would do.
-pub proof fn names_the_limit_to_raise(played: Rollout, offered: List<Change>, count: Int) {
+pub proof fn names_the_limit_to_raise(
+  played: Rollout,
+  offered: List<Change>,
+  kind: LimitKind,
+  count: Int,
+) {
   require played == Rollout(played.settings) and played.outcome == :stalls
   require offered == fixes.find(played.settings)
 
   spec chosen = played.settings
-  spec named = find(played, offered)
 
-  claim if fixes.raised_extra(offered) is some(least) { extra_would_do(chosen, least) }
-  claim if extra_would_do(chosen, count) {
-    named.has(:extra) and fixes.raised_extra(offered) is some(least) and least <= count
+  claim if fixes.raised_to(offered, kind) is some(least) { would_do(chosen, kind, least) }
+  claim if would_do(chosen, kind, count) {
+    names_limit(find(played, offered), kind)
+      and fixes.raised_to(offered, kind) is some(least)
+      and least <= count
   }
 
-  claim if fixes.raised_missing(offered) is some(least) { missing_would_do(chosen, least) }
-  claim if missing_would_do(chosen, count) {
-    named.has(:missing) and fixes.raised_missing(offered) is some(least) and least <= count
-  }
-
-  // No smaller count works than the one that a fix has. These two steps keep the search short.
-  prove if fixes.raised_extra(offered) is some(least) and count < least {
-    not extra_would_do(chosen, count)
-  }
-
-  prove if fixes.raised_missing(offered) is some(least) and count < least {
-    not missing_would_do(chosen, count)
+  // No smaller count works than the one that a fix has. This step keeps the search short.
+  prove if fixes.raised_to(offered, kind) is some(least) and count < least {
+    not would_do(chosen, kind, count)
   }
 }

@@ -6,7 +6,7 @@ import ./placement { copies_on }
 import ./refusals
 import ./rollout { Rollout }
 import ./room { room_for }
-import ./settings { Machine, Resource, Settings, Zone }
+import ./settings { LimitKind, Machine, Resource, Settings, Zone }
 import ./words
 
 pub fn headline(played: Rollout) -> Text {
@@ -41,30 +41,27 @@ fn explain(played: Rollout, offered: [Change], blocker: Blocker) -> Text {
     :cpu => explain_lack(played, :cpu)
     :sharing => "There's already a copy on {words.machines(state.hosts.count(it => it.copies() > 0))} of {state.hosts.size}."
     :spread => "A zone that leads the emptiest by {chosen.max_lead} or more takes no copy. There are {words.zone_counts(state)}."
-    :extra => explain_extra(played, offered)
-    :missing => explain_missing(played, offered)
+    :extra => explain_limit(played, offered, :extra)
+    :missing => explain_limit(played, offered, :missing)
     :copies if played.outcome == :no_room =>
       "These machines take only {room_for(chosen, :outgoing)} of the {chosen.copies}."
     :copies => "Even with every old copy gone, these machines take only {room_for(chosen, :incoming)} of the {chosen.copies}."
   }
 }
 
-fn explain_extra(played: Rollout, offered: [Change]) -> Text {
-  advice = advice_on_limit(fixes.raised_extra(offered))
-  if not blockers.stalls_at_extra_limit(played) { return advice }
-  "None are allowed, so a new copy can't start until an old one stops. {advice}"
-}
+fn explain_limit(played: Rollout, offered: [Change], kind: LimitKind) -> Text {
+  advice = match fixes.raised_to(offered, kind) {
+    some(count) => "Allowing {count} would let it finish."
+    none => "Raising it alone wouldn't let it finish."
+  }
 
-fn explain_missing(played: Rollout, offered: [Change]) -> Text {
-  advice = advice_on_limit(fixes.raised_missing(offered))
-  if not blockers.stalls_at_missing_limit(played) { return advice }
-  serving = words.copies(played.settings.floor())
-  "{serving} must keep serving, so no old copy can stop to make room. {advice}"
-}
+  if not blockers.stalls_at(played, kind) { return advice }
+  problem = match kind {
+    :extra => "None are allowed, so a new copy can't start until an old one stops."
+    :missing => "{words.copies(played.settings.floor())} must keep serving, so no old copy can stop to make room."
+  }
 
-fn advice_on_limit(enough: Int?) -> Text {
-  count = enough else return "Raising it alone wouldn't let it finish."
-  "Allowing {count} would let it finish."
+  "{problem} {advice}"
 }
 
 fn explain_lack(played: Rollout, resource: Resource) -> Text {
@@ -104,8 +101,7 @@ pub fn describe(change: Change, chosen: Settings) -> Text {
 
 fn describe_change(change: Change, chosen: Settings) -> Text {
   match change {
-    :allow_extra(count) => "Allow {count} extra"
-    :allow_missing(count) => "Allow {count} missing"
+    :allow(kind, count) => "Allow {count} {kind.name}"
     :prefer_spread => "Only prefer an even spread"
     :share_machines => "Let copies share machines"
     :add_machines(like, added) => describe_added(words.machine_name(chosen.machines, like), added)

@@ -3,7 +3,9 @@ import ./host { Host }
 import ./machines
 import ./rollout { Rollout }
 import ./room { finishing_needs_room, room_for }
-import ./settings { Limit, Machine, Settings, Zone, max_cores, max_machine_gib, max_machines }
+import ./settings {
+  Limit, LimitKind, Machine, Settings, Zone, max_cores, max_machine_gib, max_machines,
+}
 
 // Memory is suggested in round steps of this many MiB, and CPU of this many thousandths.
 const memory_step = 64
@@ -11,8 +13,7 @@ const cpu_step = 50
 
 // Those that cost the least come first.
 pub type Change =
-  | allow_extra(Int)
-  | allow_missing(Int)
+  | allow(LimitKind, Int)
   | prefer_spread
   | share_machines
   | add_machines(like: Int, added: List<Machine>)
@@ -37,8 +38,8 @@ spec fn are_grown(before: [Machine], now: [Machine], gib: Int, cores: Int) -> Bo
 pub fn Change.applied_to(self, chosen: Settings) -> Settings {
   // The setting that a change names gets the value that it names.
   claim match self {
-    :allow_extra(count) => result.extra.unit == :copies and result.extra.amount == count
-    :allow_missing(count) => result.missing.unit == :copies and result.missing.amount == count
+    :allow(:extra, count) => result.extra.unit == :copies and result.extra.amount == count
+    :allow(:missing, count) => result.missing.unit == :copies and result.missing.amount == count
     :prefer_spread => result.spread == :prefer
     :share_machines => not result.is_one_per_machine
     :add_machines(_, added) => is_permutation(result.machines, chosen.machines + added)
@@ -51,8 +52,8 @@ pub fn Change.applied_to(self, chosen: Settings) -> Settings {
 
   // No other setting changes, so putting that one back undoes it all.
   claim chosen == match self {
-    :allow_extra(_) => Settings { ..result, extra: chosen.extra }
-    :allow_missing(_) => Settings { ..result, missing: chosen.missing }
+    :allow(:extra, _) => Settings { ..result, extra: chosen.extra }
+    :allow(:missing, _) => Settings { ..result, missing: chosen.missing }
     :prefer_spread => Settings { ..result, spread: chosen.spread }
     :share_machines => Settings { ..result, is_one_per_machine: chosen.is_one_per_machine }
     :add_machines(_, _) | :grow_machines(_) | :grow_cores(_) => Settings {
@@ -65,8 +66,8 @@ pub fn Change.applied_to(self, chosen: Settings) -> Settings {
   }
 
   match self {
-    :allow_extra(amount) => Settings { ..chosen, extra: Limit { amount } }
-    :allow_missing(amount) => Settings { ..chosen, missing: Limit { amount } }
+    :allow(:extra, amount) => Settings { ..chosen, extra: Limit { amount } }
+    :allow(:missing, amount) => Settings { ..chosen, missing: Limit { amount } }
     :prefer_spread => Settings { ..chosen, spread: :prefer }
     :share_machines => Settings { ..chosen, is_one_per_machine: false }
     :add_machines(_, added) => Settings {
@@ -245,38 +246,25 @@ fn fewer_copies(chosen: Settings) -> Change? {
 // A change to a limit has to raise it, and no further than it takes. Any other change passes.
 spec fn is_least_raise(change: Change, chosen: Settings) -> Bool {
   match change {
-    :allow_extra(least) => chosen.extra_copies() < least <= chosen.copies
-      and every count in chosen.extra_copies() + 1..least { not works(:allow_extra(count), chosen) }
-    :allow_missing(least) => chosen.missing_copies() < least <= chosen.copies
-      and every count in chosen.missing_copies() + 1..least {
-        not works(:allow_missing(count), chosen)
-      }
+    :allow(kind, least) => chosen.allowed(kind) < least <= chosen.copies
+      and every count in chosen.allowed(kind) + 1..least { not works(:allow(kind, count), chosen) }
     else => true
   }
 }
 
-fn more_extra(chosen: Settings) -> Change? {
-  claim if result is some(change) { is_least_raise(change, chosen) }
-  claim every count in chosen.extra_copies() + 1..=chosen.copies {
-    if works(:allow_extra(count), chosen) {
-      result is some(:allow_extra(least)) and least <= count and works(:allow_extra(least), chosen)
-    }
-  }
-
-  first_above(chosen, chosen.extra_copies(), chosen.copies, count => :allow_extra(count))
+spec fn raises_to_at_most(change: Change, kind: LimitKind, most: Int) -> Bool {
+  change is :allow(raised, count) and raised == kind and count <= most
 }
 
-fn more_missing(chosen: Settings) -> Change? {
+fn higher_limit(chosen: Settings, kind: LimitKind) -> Change? {
   claim if result is some(change) { is_least_raise(change, chosen) }
-  claim every count in chosen.missing_copies() + 1..=chosen.copies {
-    if works(:allow_missing(count), chosen) {
-      result is some(:allow_missing(least))
-        and least <= count
-        and works(:allow_missing(least), chosen)
+  claim every count in chosen.allowed(kind) + 1..=chosen.copies {
+    if works(:allow(kind, count), chosen) {
+      result is some(change) and raises_to_at_most(change, kind, count) and works(change, chosen)
     }
   }
 
-  first_above(chosen, chosen.missing_copies(), chosen.copies, count => :allow_missing(count))
+  first_above(chosen, chosen.allowed(kind), chosen.copies, count => :allow(kind, count))
 }
 
 fn proposals(chosen: Settings) -> List<Change?> {
@@ -285,8 +273,8 @@ fn proposals(chosen: Settings) -> List<Change?> {
   }
 
   [
-    more_extra(chosen),
-    more_missing(chosen),
+    higher_limit(chosen, :extra),
+    higher_limit(chosen, :missing),
     :prefer_spread,
     :share_machines,
     more_machines(chosen),
@@ -298,24 +286,13 @@ fn proposals(chosen: Settings) -> List<Change?> {
   ]
 }
 
-// The count to which these fixes raise the extra limit, if one of them does.
-pub fn raised_extra(offered: [Change]) -> Int? {
-  claim if result is some(count) { offered.has(:allow_extra(count)) }
-  claim (result is not none) == offered.any(it => it is :allow_extra(_))
+// The count to which these fixes raise a limit, if one of them does.
+pub fn raised_to(offered: [Change], kind: LimitKind) -> Int? {
+  claim if result is some(count) { offered.has(:allow(kind, count)) }
+  claim (result is not none) == offered.any(it => it is :allow(raised, _) and raised == kind)
 
   for change in offered {
-    if change is :allow_extra(count) { return count }
-  }
-
-  none
-}
-
-pub fn raised_missing(offered: [Change]) -> Int? {
-  claim if result is some(count) { offered.has(:allow_missing(count)) }
-  claim (result is not none) == offered.any(it => it is :allow_missing(_))
-
-  for change in offered {
-    if change is :allow_missing(count) { return count }
+    if change is :allow(raised, count) and raised == kind { return count }
   }
 
   none
@@ -329,15 +306,11 @@ pub fn find(chosen: Settings) -> List<Change> {
 
   // If a higher limit or fewer copies would do, that's offered, or a smaller change of the same
   // kind.
-  claim every count in chosen.extra_copies() + 1..=chosen.copies {
-    if is_blocked and works(:allow_extra(count), chosen) {
-      any it in result { it is :allow_extra(offered) and offered <= count }
-    }
-  }
-
-  claim every count in chosen.missing_copies() + 1..=chosen.copies {
-    if is_blocked and works(:allow_missing(count), chosen) {
-      any it in result { it is :allow_missing(offered) and offered <= count }
+  claim every kind: LimitKind {
+    every count in chosen.allowed(kind) + 1..=chosen.copies {
+      if is_blocked and works(:allow(kind, count), chosen) {
+        any it in result { raises_to_at_most(it, kind, count) }
+      }
     }
   }
 

@@ -6,7 +6,7 @@ import ./model
 
 test "a full machine has five ways out, each as small as it can be" {
   expect find(service(4, [machine(:a, 4), machine(:b, 1, reserved: 512)])) == [
-    :allow_missing(1),
+    :allow(:missing, 1),
     :add_machines(0, [machine(:b, 4)]),
     :grow_machines(2),
     :shrink_memory(512),
@@ -16,7 +16,7 @@ test "a full machine has five ways out, each as small as it can be" {
 
 test "only the limits are offered when only they block" {
   chosen = Settings { ..service(4, [machine(:a, 16)]), extra: whole(0) }
-  expect find(chosen) == [:allow_extra(1), :allow_missing(1)]
+  expect find(chosen) == [:allow(:extra, 1), :allow(:missing, 1)]
 }
 
 test "a rule of placement that blocks can be relaxed" {
@@ -50,7 +50,7 @@ test "one missing copy is offered even where letting them all go would stall" {
     extra: whole(2),
   }
 
-  expect find(chosen).has(:allow_missing(1))
+  expect find(chosen).has(:allow(:missing, 1))
 }
 
 test "two extra copies are offered even where six would stall" {
@@ -63,7 +63,7 @@ test "two extra copies are offered even where six would stall" {
     extra: whole(0),
   }
 
-  expect find(chosen).has(:allow_extra(2))
+  expect find(chosen).has(:allow(:extra, 2))
 }
 
 test "sometimes no single change is enough" {
@@ -73,7 +73,7 @@ test "sometimes no single change is enough" {
 
 test "one missing copy fewer than is suggested would stall" (sample: Sample) {
   for change in find(sample.settings()) {
-    if change is :allow_missing(count) {
+    if change is :allow(:missing, count) {
       expect Rollout(Settings { ..sample.settings(), missing: whole(count - 1) }).outcome == :stalls
     }
   }
@@ -90,9 +90,9 @@ test "at full size, each fix works, and a setting is offered if easing it fully 
   }
 
   expect offered.all(change => finishes(change.applied_to(chosen)))
-  expect offered.any(it => it is :allow_extra(_))
+  expect offered.any(it => it is :allow(:extra, _))
     or not finishes(Settings { ..chosen, extra: percent(100) })
-  expect offered.any(it => it is :allow_missing(_))
+  expect offered.any(it => it is :allow(:missing, _))
     or not finishes(Settings { ..chosen, missing: percent(100) })
   expect offered.has(:prefer_spread) == finishes(Settings { ..chosen, spread: :prefer })
   expect offered.has(:share_machines) == finishes(Settings { ..chosen, is_one_per_machine: false })

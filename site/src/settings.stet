@@ -81,6 +81,7 @@ pub table Spread | label: Str {
 }
 
 pub type Unit = copies | percent
+pub type LimitKind = extra | missing
 pub data Limit { amount: Amount, unit: Unit = :copies }
 
 pub data Settings {
@@ -124,6 +125,16 @@ pub fn Settings.missing_copies(self) -> Int {
   match @missing.unit {
     :copies => min(@missing.amount, @copies)
     :percent => @copies * @missing.amount / 100
+  }
+}
+
+// The whole copies that either limit comes to.
+pub fn Settings.allowed(self, kind: LimitKind) -> Int {
+  claim result == (if kind == :extra { @extra_copies() } else { @missing_copies() })
+
+  match kind {
+    :extra => @extra_copies()
+    :missing => @missing_copies()
   }
 }
 
