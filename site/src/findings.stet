@@ -6,7 +6,7 @@ import ./placement { copies_on }
 import ./refusals
 import ./rollout { Rollout }
 import ./room { room_for }
-import ./settings { LimitKind, Machine, Resource, Settings, Zone }
+import ./settings { LimitKind, Resource }
 import ./words
 
 pub fn headline(played: Rollout) -> Text {
@@ -83,43 +83,6 @@ fn explain_lack(played: Rollout, resource: Resource) -> Text {
 }
 
 pub const no_fix = "No single change was found that's enough. Ease two of these settings together."
-
-// The fixes as plain text, which has words in place of the mark for luck.
-pub fn fix_texts(chosen: Settings, offered: [Change]) -> List<Text> {
-  offered.map(change => {
-    warning = if fixes.needs_luck(change, chosen) { " (stalls in another order)" } else { "" }
-    "{describe(change, chosen)}{warning}"
-  })
-}
-
-// A fix's words, wherever they're shown. One that causes an outage stops all the old copies at
-// once, so it never needs luck, and nothing follows that warning.
-pub fn describe(change: Change, chosen: Settings) -> Text {
-  warning = if Rollout(change.applied_to(chosen)).has_outage() { " (causes an outage)" } else { "" }
-  "{describe_change(change, chosen)}{warning}"
-}
-
-fn describe_change(change: Change, chosen: Settings) -> Text {
-  match change {
-    :allow(kind, count) => "Allow {count} {kind.name}"
-    :prefer_spread => "Only prefer an even spread"
-    :share_machines => "Let copies share machines"
-    :add_machines(like, added) => describe_added(words.machine_name(chosen.machines, like), added)
-    :grow_machines(gib) => "Grow small machines to {gib} GiB"
-    :grow_cores(count) => "Grow small machines to {words.cores(count)}"
-    :shrink_memory(mib) => "Cut memory to {words.memory(mib)}"
-    :shrink_cpu(cpu) => "Cut CPU to {words.cpu(cpu)}"
-    :run_fewer(count) => "Run {words.copies(count)}"
-  }
-}
-
-fn describe_added(model: Str, added: [Machine]) -> Text {
-  what = "Add {words.machines(added.size)} like {model}"
-  zones = Zone.all.filter(zone => added.any(it => it.zone == zone))
-  if zones is [only] { return "{what} to zone {only.letter}" }
-  shares = zones.map(zone => "{added.count(it => it.zone == zone)} to zone {zone.letter}")
-  "{what}: {words.listed(shares)}"
-}
 
 data Mismatch { at: Int, copies: Int, given: Int }
 

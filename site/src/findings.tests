@@ -3,7 +3,7 @@ import ./helpers { Sample, full_size_with_numbers, holding, machine, percent, se
 import ./host { Host, Version }
 import ./model
 import ./rollout { Outcome }
-import ./settings { Settings, Spread }
+import ./settings { Machine, Settings, Spread, Zone }
 
 fn lines_of(chosen: Settings) -> List<Fact> { blocking(Rollout(chosen), fixes.find(chosen)) }
 
@@ -163,47 +163,6 @@ test "machines that take only so many hold that many, and not one more" (sample:
       expect text.cut_text("take only ").1 == "{held} of the {chosen.copies}."
     }
   }
-}
-
-test "a fix has no warning exactly when the plain model finishes in both orders" {
-  var warned_orders = Set<Bool>()
-  for first in 1..=6 {
-    for second in 1..=6 {
-      for is_unlucky in [false, true] {
-        machines = [machine(:a, first), machine(:b, second)]
-        chosen = Settings { ..service(4, machines), new_memory: 2048, is_unlucky }
-        offered = fixes.find(chosen)
-        for at, text in fix_texts(chosen, offered) {
-          fixed = offered[at].applied_to(chosen)
-          other = Settings { ..fixed, is_unlucky: not is_unlucky }
-          is_warned = text.ends_with(" (stalls in another order)")
-          expect model.play(fixed).outcome == "finishes"
-          expect model.play(other).outcome == (if is_warned { "stalls" } else { "finishes" })
-          if is_warned { warned_orders.add(is_unlucky) }
-        }
-      }
-    }
-  }
-
-  // A fix can need luck whichever order is on show.
-  expect warned_orders.size == 2
-}
-
-fn expect_outages_as_modeled(chosen: Settings) {
-  offered = fixes.find(chosen)
-  for at, text in fix_texts(chosen, offered) {
-    moments = model.play(offered[at].applied_to(chosen)).moments
-    is_down = moments.any(now => now.copies.all(it => it.state is :stopping | :starting))
-    expect text.ends_with(" (causes an outage)") == is_down
-  }
-}
-
-test "a fix warns of an outage exactly when the plain model has a moment with none serving" (
-  sample: Sample,
-  seed: u32,
-) {
-  expect_outages_as_modeled(sample.settings())
-  expect_outages_as_modeled(full_size_with_numbers(seed))
 }
 
 fn expect_caution_as_modeled(chosen: Settings) {

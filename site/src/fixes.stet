@@ -103,19 +103,6 @@ pub fn works(change: Change, chosen: Settings) -> Bool {
   room_for(changed, :incoming) >= changed.copies and Rollout(changed).outcome == :finishes
 }
 
-pub fn needs_luck(change: Change, chosen: Settings) -> Bool {
-  spec changed = change.applied_to(chosen)
-
-  // A change that works needs no luck exactly if the update finishes in both orders.
-  claim if Rollout(changed).outcome == :finishes {
-    result != every is_unlucky: Bool {
-      Rollout(Settings { ..changed, is_unlucky }).outcome == :finishes
-    }
-  }
-
-  Rollout(change.applied_to(chosen)).needs_luck()
-}
-
 // Tries each number in turn, from the one after `current` up to `last`. None can be skipped, since
 // a larger change may stall where a smaller one finishes.
 fn first_above(chosen: Settings, current: Int, last: Int, make: fn(Int) -> Change) -> Change? {

@@ -130,14 +130,6 @@ test "the least growth and the least cut are offered, even where a little more w
     == [growths, cuts].filter_map(all => all.first_where(it => finishes(it.applied_to(chosen))))
 }
 
-test "at full size, a fix needs luck exactly if the model stalls in the other order" (seed: u32) {
-  chosen = each(full_size(seed), full_size_with_cpu(seed), full_size_with_numbers(seed))
-  for change in find(chosen) {
-    other_order = Settings { ..change.applied_to(chosen), is_unlucky: not chosen.is_unlucky }
-    expect needs_luck(change, chosen) == (model.play(other_order).outcome == "stalls")
-  }
-}
-
 test "the fewest cores and the least cut of CPU that would do are offered" (sample: Sample) {
   chosen = Settings { ..sample.settings(), new_cpu: each(50, 1500, 2251) }
   if finishes(chosen) { return }

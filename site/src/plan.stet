@@ -10,6 +10,7 @@ import ./examples
 import ./fixes
 import ./link
 import ./machines
+import ./offer { Offer }
 import ./player
 import ./rollout { Rollout }
 import ./settings { Settings }
@@ -24,6 +25,7 @@ pub live played = Rollout(@chosen)
 // The service's name is left out, so that typing it doesn't look for the fixes again.
 live unnamed = Settings { ..@chosen, name: "service" }
 pub live offered = fixes.find(@unnamed)
+pub live offers = @offered.map(change => Offer(change, @unnamed))
 pub live blocked_by = blockers.find(@played, @offered)
 
 pub fn change(make_change: fn(edit Settings)) {

@@ -3,6 +3,7 @@ import fields
 
 import ./findings { Fact }
 import ./fixes { Change }
+import ./offer { Offer }
 import ./rollout { Frame, Rollout }
 import ./settings { Limit, Settings }
 import ./words
@@ -168,7 +169,7 @@ fn fact_line(fact: Fact) -> Text { "- {fact.label}: {fact.text}" }
 fn fix_lines(played: Rollout, offered: [Change]) -> List<Text> {
   if played.outcome == :finishes { return [] }
   if offered.is_empty() { return [findings.no_fix] }
-  findings.fix_texts(played.settings, offered).map(it => "- {it}")
+  offered.map(change => "- {Offer(change, played.settings).on_sheet()}")
 }
 
 fn wave_lines(all: [Wave]) -> List<Text> {

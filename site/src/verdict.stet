@@ -2,7 +2,6 @@
 import icons { Icon }
 
 import ./findings
-import ./fixes
 import ./plan
 
 pub view Verdict(children: view()) {
@@ -38,21 +37,18 @@ pub view Verdict(children: view()) {
 }
 
 pub view FixButtons() {
-  live lucky = plan.offered.filter(change => fixes.needs_luck(change, plan.chosen))
-  live described = plan.offered.map(change => (change, findings.describe(change, plan.chosen)))
-
   <Fixes>
-    for (change, text) in @described key text {
+    for offer in plan.offers key offer.on_button() {
       <button
         class="small"
-        aria-label="{text}{if @lucky.has(change) { ", with luck" } else { "" }}"
-        on.click={plan.choose(change.applied_to(plan.chosen))}
+        aria-label={offer.spoken()}
+        on.click={plan.choose(offer.change.applied_to(plan.chosen))}
       >
-        if @lucky.has(change) { <Icon name={icons.dices}/> }
-        {text}
+        if offer.needs_luck() { <Icon name={icons.dices}/> }
+        {offer.on_button()}
       </button>
     }
-    if not @lucky.is_empty() {
+    if plan.offers.any(it => it.needs_luck()) {
       <p class="muted luck-note">
         <span role="img" aria-label="“With luck”"><Icon name={icons.dices}/></span>
         "marks a fix that stalls if the old copies stop in another order."
@@ -64,7 +60,7 @@ pub view FixButtons() {
 pub view FixList() {
   <Fixes>
     <ul>
-      for line in findings.fix_texts(plan.chosen, plan.offered) { <li>{line}</li> }
+      for offer in plan.offers key offer.on_sheet() { <li>{offer.on_sheet()}</li> }
     </ul>
   </Fixes>
 }
