@@ -142,8 +142,7 @@ spec fn names_limit(named: [Blocker], kind: LimitKind) -> Bool {
   }
 }
 
-// `offered` has the update's fixes. They're passed in, since finding them can take hundreds of
-// plays.
+// `offered` has the update's fixes, since a limit also blocks if one of them raises it.
 pub fn find(played: Rollout, offered: [Change]) -> List<Blocker> {
   spec end = played.frames[played.frames.size - 1]
   spec refused = refusals.by_machine(played.settings, end)
@@ -225,8 +224,7 @@ pub proof fn names_the_limit_to_raise(
   kind: LimitKind,
   count: Int,
 ) {
-  require played == Rollout(played.settings) and played.outcome == :stalls
-  require offered == fixes.find(played.settings)
+  require played.outcome == :stalls and offered == fixes.find(played)
 
   spec chosen = played.settings
 

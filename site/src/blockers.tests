@@ -1,6 +1,9 @@
 import ./helpers { machine, service, whole, with_cores }
 
-fn named(chosen: Settings) -> List<Blocker> { find(Rollout(chosen), fixes.find(chosen)) }
+fn named(chosen: Settings) -> List<Blocker> {
+  played = Rollout(chosen)
+  find(played, fixes.find(played))
+}
 
 test "full machines block, along with the limit that keeps the old copies on them" {
   expect named(service(2, [machine(:a, 2)])) == [:memory, :missing]

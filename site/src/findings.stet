@@ -1,6 +1,6 @@
 // Puts an update's outcome into sentences.
 import ./blockers { Blocker }
-import ./fixes { Change }
+import ./diagnosis { Diagnosis }
 import ./near_miss
 import ./placement { copies_on }
 import ./refusals
@@ -29,28 +29,27 @@ pub fn figures(played: Rollout) -> List<Fact> {
   ]
 }
 
-pub fn blocking(played: Rollout, offered: [Change]) -> List<Fact> {
-  named = blockers.find(played, offered)
-  named.map(it => Fact { label: it.label, text: explain(played, offered, it) })
+pub fn blocking(played: Rollout, diagnosis: Diagnosis) -> List<Fact> {
+  diagnosis.blocked_by.map(it => Fact { label: it.label, text: explain(played, diagnosis, it) })
 }
 
-fn explain(played: Rollout, offered: [Change], blocker: Blocker) -> Text {
+fn explain(played: Rollout, diagnosis: Diagnosis, blocker: Blocker) -> Text {
   (chosen, state) = (played.settings, played.last().fleet)
   match blocker {
     :memory => explain_lack(played, :memory)
     :cpu => explain_lack(played, :cpu)
     :sharing => "There's already a copy on {words.machines(state.hosts.count(it => it.copies() > 0))} of {state.hosts.size}."
     :spread => "A zone that leads the emptiest by {chosen.max_lead} or more takes no copy. There are {words.zone_counts(state)}."
-    :extra => explain_limit(played, offered, :extra)
-    :missing => explain_limit(played, offered, :missing)
+    :extra => explain_limit(played, diagnosis, :extra)
+    :missing => explain_limit(played, diagnosis, :missing)
     :copies if played.outcome == :no_room =>
       "These machines take only {room_for(chosen, :outgoing)} of the {chosen.copies}."
     :copies => "Even with every old copy gone, these machines take only {room_for(chosen, :incoming)} of the {chosen.copies}."
   }
 }
 
-fn explain_limit(played: Rollout, offered: [Change], kind: LimitKind) -> Text {
-  advice = match fixes.raised_to(offered, kind) {
+fn explain_limit(played: Rollout, diagnosis: Diagnosis, kind: LimitKind) -> Text {
+  advice = match diagnosis.least_raise(kind) {
     some(count) => "Allowing {count} would let it finish."
     none => "Raising it alone wouldn't let it finish."
   }

@@ -5,7 +5,10 @@ import ./model
 import ./rollout { Outcome }
 import ./settings { Machine, Settings, Spread, Zone }
 
-fn lines_of(chosen: Settings) -> List<Fact> { blocking(Rollout(chosen), fixes.find(chosen)) }
+fn lines_of(chosen: Settings) -> List<Fact> {
+  played = Rollout(chosen)
+  blocking(played, Diagnosis(played))
+}
 
 fn refill(edit held: Host, version: Version, count: Int) {
   for _ in 0..count {

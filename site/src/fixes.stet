@@ -285,8 +285,9 @@ pub fn raised_to(offered: [Change], kind: LimitKind) -> Int? {
   none
 }
 
-pub fn find(chosen: Settings) -> List<Change> {
-  spec is_blocked = Rollout(chosen).outcome != :finishes
+pub fn find(played: Rollout) -> List<Change> {
+  spec chosen = played.settings
+  spec is_blocked = played.outcome != :finishes
 
   claim every change in result { Rollout(change.applied_to(chosen)).outcome == :finishes }
   claim every change in result { is_least_raise(change, chosen) }
@@ -307,9 +308,9 @@ pub fn find(chosen: Settings) -> List<Change> {
     }
   }
 
-  if Rollout(chosen).outcome == :finishes { return [] }
-  proposed = proposals(chosen)
-  offered = proposed.filter_map(it => it).filter(change => works(change, chosen))
+  if played.outcome == :finishes { return [] }
+  proposed = proposals(played.settings)
+  offered = proposed.filter_map(it => it).filter(change => works(change, played.settings))
   prove every it in proposed {
     if it is some(change) and works(change, chosen) { offered.has(change) }
   }

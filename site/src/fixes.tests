@@ -4,8 +4,10 @@ import ./helpers {
 }
 import ./model
 
+fn fixes_for(chosen: Settings) -> List<Change> { find(Rollout(chosen)) }
+
 test "a full machine has five ways out, each as small as it can be" {
-  expect find(service(4, [machine(:a, 4), machine(:b, 1, reserved: 512)])) == [
+  expect fixes_for(service(4, [machine(:a, 4), machine(:b, 1, reserved: 512)])) == [
     :allow(:missing, 1),
     :add_machines(0, [machine(:b, 4)]),
     :grow_machines(2),
@@ -16,14 +18,14 @@ test "a full machine has five ways out, each as small as it can be" {
 
 test "only the limits are offered when only they block" {
   chosen = Settings { ..service(4, [machine(:a, 16)]), extra: whole(0) }
-  expect find(chosen) == [:allow(:extra, 1), :allow(:missing, 1)]
+  expect fixes_for(chosen) == [:allow(:extra, 1), :allow(:missing, 1)]
 }
 
 test "a rule of placement that blocks can be relaxed" {
   chosen = service(3, [machine(:a, 8), machine(:a, 8), machine(:b, 1)])
-  expect find(Settings { ..chosen, spread: :strict }).has(:prefer_spread)
-  expect find(Settings { ..chosen, is_one_per_machine: true }).has(:share_machines)
-  expect find(chosen) == []
+  expect fixes_for(Settings { ..chosen, spread: :strict }).has(:prefer_spread)
+  expect fixes_for(Settings { ..chosen, is_one_per_machine: true }).has(:share_machines)
+  expect fixes_for(chosen) == []
 }
 
 test "fewer copies are offered even where a single one would stall" {
@@ -34,7 +36,7 @@ test "fewer copies are offered even where a single one would stall" {
     missing: percent(25),
   }
 
-  expect find(chosen).has(:run_fewer(4))
+  expect fixes_for(chosen).has(:run_fewer(4))
 }
 
 test "one missing copy is offered even where letting them all go would stall" {
@@ -50,7 +52,7 @@ test "one missing copy is offered even where letting them all go would stall" {
     extra: whole(2),
   }
 
-  expect find(chosen).has(:allow(:missing, 1))
+  expect fixes_for(chosen).has(:allow(:missing, 1))
 }
 
 test "two extra copies are offered even where six would stall" {
@@ -63,16 +65,16 @@ test "two extra copies are offered even where six would stall" {
     extra: whole(0),
   }
 
-  expect find(chosen).has(:allow(:extra, 2))
+  expect fixes_for(chosen).has(:allow(:extra, 2))
 }
 
 test "sometimes no single change is enough" {
   chosen = Settings { ..service(2, [machine(:a, 2)]), new_memory: 4096, extra: whole(0) }
-  expect find(chosen) == []
+  expect fixes_for(chosen) == []
 }
 
 test "one missing copy fewer than is suggested would stall" (sample: Sample) {
-  for change in find(sample.settings()) {
+  for change in fixes_for(sample.settings()) {
     if change is :allow(:missing, count) {
       expect Rollout(Settings { ..sample.settings(), missing: whole(count - 1) }).outcome == :stalls
     }
@@ -83,7 +85,7 @@ fn finishes(chosen: Settings) -> Bool { model.play(chosen).outcome == "finishes"
 
 test "at full size, each fix works, and a setting is offered if easing it fully would" (seed: u32) {
   chosen = each(full_size(seed), full_size_with_cpu(seed), full_size_with_numbers(seed))
-  offered = find(chosen)
+  offered = fixes_for(chosen)
   if finishes(chosen) {
     expect offered == []
     return
@@ -126,7 +128,7 @@ test "the least growth and the least cut are offered, even where a little more w
   growths = List.filled_by(64, at => Change.grow_machines(at + 1))
   cuts =
     List.filled_by(chosen.new_memory / 64, at => Change.shrink_memory(chosen.new_memory - at * 64))
-  expect find(chosen).filter(it => it is :grow_machines(_) | :shrink_memory(_))
+  expect fixes_for(chosen).filter(it => it is :grow_machines(_) | :shrink_memory(_))
     == [growths, cuts].filter_map(all => all.first_where(it => finishes(it.applied_to(chosen))))
 }
 
@@ -135,19 +137,19 @@ test "the fewest cores and the least cut of CPU that would do are offered" (samp
   if finishes(chosen) { return }
   growths = List.filled_by(40, at => Change.grow_cores(at + 1))
   cuts = List.filled_by(chosen.new_cpu / 50, at => Change.shrink_cpu((at + 1) * 50)).reversed()
-  expect find(chosen).filter(it => it is :grow_cores(_) | :shrink_cpu(_))
+  expect fixes_for(chosen).filter(it => it is :grow_cores(_) | :shrink_cpu(_))
     == [growths, cuts].filter_map(all => all.first_where(it => finishes(it.applied_to(chosen))))
 }
 
 test "CPU is never cut to nothing" {
   chosen = Settings { ..service(2, [with_cores(machine(:a, 8), 1)]), old_cpu: 490, new_cpu: 100 }
   expect finishes(Settings { ..chosen, new_cpu: 0 })
-  expect not find(chosen).any(it => it is :shrink_cpu(_))
+  expect not fixes_for(chosen).any(it => it is :shrink_cpu(_))
 }
 
 test "a growth or a cut of CPU is found far beyond the nearest steps" {
   chosen = Settings { ..service(1, [with_cores(machine(:a, 8), 1)]), new_cpu: 256_000 }
-  expect find(chosen) == [:grow_cores(256), :shrink_cpu(1000)]
+  expect fixes_for(chosen) == [:grow_cores(256), :shrink_cpu(1000)]
 }
 
 test "added machines are like the one that holds most new copies in the model" (sample: Sample) {
@@ -160,7 +162,7 @@ test "added machines are like the one that holds most new copies in the model" (
     (-model.most_held(alone, :new_serving), one.reserved - one.gib * 1024)
   })
 
-  for change in find(chosen) {
+  for change in fixes_for(chosen) {
     :add_machines(like, added) = change else continue
     expect like == ranked[0]
     expect added.all(
@@ -177,7 +179,7 @@ test "of machines that fit as many, the first with the most memory beside other 
 
 test "a fix leaves each machine's number alone, and one that it adds has none" (sample: Sample) {
   chosen = sample.settings()
-  for change in find(chosen) {
+  for change in fixes_for(chosen) {
     for zone in Zone.all {
       (before, after) = (numbers_in(chosen, zone), numbers_in(change.applied_to(chosen), zone))
       expect after[..before.size] == before and after[before.size..].all(it => it is none)

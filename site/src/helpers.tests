@@ -1,5 +1,8 @@
 import random
 
+import ./diagnosis { Diagnosis }
+import ./report
+import ./rollout { Rollout }
 import ./settings {
   CopiesToday, Limit, Machine, Settings, Spread, Zone, max_copies, max_cpu, max_machines,
   max_memory, usual_cores,
@@ -23,6 +26,11 @@ pub fn percent(amount: Int) -> Limit { Limit { amount, unit: :percent } }
 // Copies of 1 GiB in both versions, with one extra allowed and none missing.
 pub fn service(copies: Int, machines: List<Machine>) -> Settings {
   Settings { machines, copies, old_memory: 1024, new_memory: 1024 }
+}
+
+pub fn markdown_for(chosen: Settings) -> Text {
+  played = Rollout(chosen)
+  report.markdown(played, Diagnosis(played))
 }
 
 type Small = Int where 0 <= it <= 3

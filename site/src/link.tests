@@ -1,6 +1,4 @@
-import ./helpers { Sample }
-import ./report
-import ./rollout { Rollout }
+import ./helpers { Sample, markdown_for }
 
 test "settings read back as they were written, with the machines by zone" (sample: Sample) {
   chosen = Settings { ..sample.settings(), name: "api-2" }
@@ -52,7 +50,7 @@ test "links that draw the same machines give the same sheet" (sample: Sample) {
   }
 
   opened = parse(write(mixed)) else panic("the link was refused")
-  expect report.markdown(Rollout(opened)) == report.markdown(Rollout(as_drawn))
+  expect markdown_for(opened) == markdown_for(as_drawn)
 }
 
 test "a link is refused wherever it's cut" (sample: Sample) {

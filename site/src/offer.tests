@@ -1,7 +1,8 @@
+import ./diagnosis { Diagnosis }
 import ./helpers { Sample, full_size, full_size_with_cpu, full_size_with_numbers, machine, service }
 import ./model
 
-fn offers_for(chosen: Settings) -> List<Offer> { fixes.find(chosen).map(it => Offer(it, chosen)) }
+fn offers_for(chosen: Settings) -> List<Offer> { Diagnosis(Rollout(chosen)).offers }
 
 test "at full size, a fix needs luck exactly if the model stalls in the other order" (seed: u32) {
   chosen = each(full_size(seed), full_size_with_cpu(seed), full_size_with_numbers(seed))

@@ -1,9 +1,12 @@
 // The panel in which the settings are chosen.
+import ./blockers { Blocker }
 import ./controls { BlockingMark, CountField, CpuField, MemoryField, Setting }
 import ./machine_editor { MachineEditor }
 import ./plan
 import ./settings { Limit, Spread, Unit, max_copies, max_cpu, max_memory }
 import ./words
+
+fn is_named(blocker: Blocker) -> Bool { plan.diagnosis.blocked_by.has(blocker) }
 
 pub view Panel() {
   <div class="panel">
@@ -14,7 +17,7 @@ pub view Panel() {
     <Changeover/>
     <section tabindex="-1">
       <h2>
-        "Machines" if plan.blocked_by.any(it => it is :memory | :cpu) { <BlockingMark/> }
+        "Machines" if is_named(:memory) or is_named(:cpu) { <BlockingMark/> }
       </h2>
       <MachineEditor/>
     </section>
@@ -27,7 +30,7 @@ view Service() {
 
   <section>
     <h2>"Service"</h2>
-    <Setting label="Number of copies" is_blocking={plan.blocked_by.has(:copies)}>
+    <Setting label="Number of copies" is_blocking={is_named(:copies)}>
       <CountField
         label="Number of copies"
         count={plan.chosen.copies}
@@ -36,7 +39,7 @@ view Service() {
         on.change={plan.change(it => it.copies = value)}
       />
     </Setting>
-    <Setting label="Old copy's memory" is_blocking={plan.blocked_by.has(:memory) and @is_today}>
+    <Setting label="Old copy's memory" is_blocking={is_named(:memory) and @is_today}>
       <MemoryField
         label="Old copy's memory"
         mib={plan.chosen.old_memory}
@@ -45,7 +48,7 @@ view Service() {
         on.change={plan.change(it => it.old_memory = value)}
       />
     </Setting>
-    <Setting label="New copy's memory" is_blocking={plan.blocked_by.has(:memory) and not @is_today}>
+    <Setting label="New copy's memory" is_blocking={is_named(:memory) and not @is_today}>
       <MemoryField
         label="New copy's memory"
         mib={plan.chosen.new_memory}
@@ -54,7 +57,7 @@ view Service() {
         on.change={plan.change(it => it.new_memory = value)}
       />
     </Setting>
-    <Setting label="Old copy's CPU" is_blocking={plan.blocked_by.has(:cpu) and @is_today}>
+    <Setting label="Old copy's CPU" is_blocking={is_named(:cpu) and @is_today}>
       <CpuField
         label="Old copy's CPU"
         cpu={plan.chosen.old_cpu}
@@ -62,7 +65,7 @@ view Service() {
         on.change={plan.change(it => it.old_cpu = value)}
       />
     </Setting>
-    <Setting label="New copy's CPU" is_blocking={plan.blocked_by.has(:cpu) and not @is_today}>
+    <Setting label="New copy's CPU" is_blocking={is_named(:cpu) and not @is_today}>
       <CpuField
         label="New copy's CPU"
         cpu={plan.chosen.new_cpu}
@@ -80,7 +83,7 @@ view Changeover() {
       label="Extra"
       limit={plan.chosen.extra}
       whole={plan.chosen.extra_copies()}
-      is_blocking={plan.blocked_by.has(:extra)}
+      is_blocking={is_named(:extra)}
       on.amount={plan.change(it => it.extra.amount = value)}
       on.unit={plan.change(it => it.count_extra_in(value))}
     />
@@ -88,7 +91,7 @@ view Changeover() {
       label="Missing"
       limit={plan.chosen.missing}
       whole={plan.chosen.missing_copies()}
-      is_blocking={plan.blocked_by.has(:missing)}
+      is_blocking={is_named(:missing)}
       on.amount={plan.change(it => it.missing.amount = value)}
       on.unit={plan.change(it => it.count_missing_in(value))}
     />
@@ -115,7 +118,7 @@ view LimitSetting(
 view Placement() {
   <section>
     <h2>"Placement"</h2>
-    <Setting label="Zone spread" is_blocking={plan.blocked_by.has(:spread)}>
+    <Setting label="Zone spread" is_blocking={is_named(:spread)}>
       <select
         aria-label="Zone spread"
         value={plan.chosen.spread}
@@ -125,11 +128,7 @@ view Placement() {
       </select>
     </Setting>
     if plan.chosen.spread == :strict {
-      <Setting
-        label="Largest lead"
-        hint="over the emptiest zone"
-        is_blocking={plan.blocked_by.has(:spread)}
-      >
+      <Setting label="Largest lead" hint="over the emptiest zone" is_blocking={is_named(:spread)}>
         <CountField
           label="Largest lead"
           count={plan.chosen.max_lead}
@@ -140,7 +139,7 @@ view Placement() {
       </Setting>
     }
     <label>
-      <Setting label="One copy per machine" is_blocking={plan.blocked_by.has(:sharing)}>
+      <Setting label="One copy per machine" is_blocking={is_named(:sharing)}>
         <input
           type="checkbox"
           role="switch"

@@ -5,12 +5,10 @@ import router
 import extra/undo
 import widgets/menus
 
-import ./blockers
+import ./diagnosis { Diagnosis }
 import ./examples
-import ./fixes
 import ./link
 import ./machines
-import ./offer { Offer }
 import ./player
 import ./rollout { Rollout }
 import ./settings { Settings }
@@ -24,9 +22,7 @@ pub live played = Rollout(@chosen)
 
 // The service's name is left out, so that typing it doesn't look for the fixes again.
 live unnamed = Settings { ..@chosen, name: "service" }
-pub live offered = fixes.find(@unnamed)
-pub live offers = @offered.map(change => Offer(change, @unnamed))
-pub live blocked_by = blockers.find(@played, @offered)
+pub live diagnosis = Diagnosis(Rollout(@unnamed))
 
 pub fn change(make_change: fn(edit Settings)) {
   var next = copy @chosen

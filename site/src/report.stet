@@ -1,8 +1,8 @@
 // What the settings sheet says, for the page to draw and as Markdown.
 import fields
 
+import ./diagnosis { Diagnosis }
 import ./findings { Fact }
-import ./fixes { Change }
 import ./offer { Offer }
 import ./rollout { Frame, Rollout }
 import ./settings { Limit, Settings }
@@ -144,13 +144,12 @@ pub fn assumptions(chosen: Settings) -> Text {
     + "It tries two orders of stopping old copies, and another order may stall."
 }
 
-pub fn markdown(played: Rollout) -> Text {
-  offered = fixes.find(played.settings)
+pub fn markdown(played: Rollout, diagnosis: Diagnosis) -> Text {
   sections = [
     "# Settings sheet for {played.settings.name}",
     section(findings.headline(played), findings.figures(played).map(fact_line)),
-    section("Blocked by", findings.blocking(played, offered).map(fact_line)),
-    section("Fix it", fix_lines(played, offered)),
+    section("Blocked by", findings.blocking(played, diagnosis).map(fact_line)),
+    section("Fix it", fix_lines(played, diagnosis.offers)),
     section("Cautions", findings.cautions(played).map(it => "- {it}")),
     section("Settings", choices(played.settings).map(fact_line)),
     section("Machines", machines(played).map(fact_line)),
@@ -166,10 +165,10 @@ fn section(title: Str, lines: [Text]) -> Text {
 
 fn fact_line(fact: Fact) -> Text { "- {fact.label}: {fact.text}" }
 
-fn fix_lines(played: Rollout, offered: [Change]) -> List<Text> {
+fn fix_lines(played: Rollout, offers: [Offer]) -> List<Text> {
   if played.outcome == :finishes { return [] }
-  if offered.is_empty() { return [findings.no_fix] }
-  offered.map(change => "- {Offer(change, played.settings).on_sheet()}")
+  if offers.is_empty() { return [findings.no_fix] }
+  offers.map(it => "- {it.on_sheet()}")
 }
 
 fn wave_lines(all: [Wave]) -> List<Text> {

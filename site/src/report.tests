@@ -1,8 +1,8 @@
-import ./helpers { Sample, full_size, full_size_with_cpu }
+import ./helpers { Sample, full_size, full_size_with_cpu, markdown_for }
 import ./model
 
 fn expect_rows_as_modeled(chosen: Settings) {
-  (text, rows) = (markdown(Rollout(chosen)), model.play(chosen).rows)
+  (text, rows) = (markdown_for(chosen), model.play(chosen).rows)
   written = text.lines().filter(it => it.starts_with("| ") and not it.starts_with("| Wave"))
   expect written.map(it => "{it}") == rows.map(row => "| {row.map(it => "{it}").join(" | ")} |")
 
@@ -32,5 +32,5 @@ test "the sheet has the plain model's figures for any settings at all" (chosen: 
 test "when neither copy asks for CPU, the cores change nothing on the sheet" (seed: u32) {
   var chosen = Settings { ..full_size_with_cpu(seed), old_cpu: 0, new_cpu: 0 }
   chosen.machines[0].reserved_cpu = chosen.machines[0].cores * 1000
-  expect markdown(Rollout(chosen)) == markdown(Rollout(full_size(seed)))
+  expect markdown_for(chosen) == markdown_for(full_size(seed))
 }

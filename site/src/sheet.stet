@@ -49,8 +49,10 @@ pub view Sheet() {
 }
 
 view Actions() {
+  fn markdown() -> Text { report.markdown(plan.played, plan.diagnosis) }
+
   fn download() {
-    Files.download(File([report.markdown(plan.played)], "{plan.chosen.name}-settings.md"))
+    Files.download(File([markdown()], "{plan.chosen.name}-settings.md"))
   }
 
   <div class="row actions">
@@ -58,10 +60,7 @@ view Actions() {
       "Service name"
       <NameField name={plan.chosen.name} on.change={plan.change(it => it.name = copy value)}/>
     </label>
-    <button
-      class="end"
-      on.click={toolbar.copy_text(report.markdown(plan.played), "The sheet is copied.")}
-    >
+    <button class="end" on.click={toolbar.copy_text(markdown(), "The sheet is copied.")}>
       <Icon name={icons.clipboard}/>"Copy as Markdown"
     </button>
     <button on.click={Window.print()}><Icon name={icons.printer}/>"Print"</button>

@@ -23,7 +23,7 @@ pub view Verdict(children: view()) {
       <div class="part">
         <h3>"Blocked by"</h3>
         <ul class="blockers">
-          for fact in findings.blocking(plan.played, plan.offered) {
+          for fact in findings.blocking(plan.played, plan.diagnosis) {
             <li><b>{fact.label}</b>". {fact.text}"</li>
           }
         </ul>
@@ -38,7 +38,7 @@ pub view Verdict(children: view()) {
 
 pub view FixButtons() {
   <Fixes>
-    for offer in plan.offers key offer.on_button() {
+    for offer in plan.diagnosis.offers key offer.on_button() {
       <button
         class="small"
         aria-label={offer.spoken()}
@@ -48,7 +48,7 @@ pub view FixButtons() {
         {offer.on_button()}
       </button>
     }
-    if plan.offers.any(it => it.needs_luck()) {
+    if plan.diagnosis.offers.any(it => it.needs_luck()) {
       <p class="muted luck-note">
         <span role="img" aria-label="“With luck”"><Icon name={icons.dices}/></span>
         "marks a fix that stalls if the old copies stop in another order."
@@ -60,7 +60,7 @@ pub view FixButtons() {
 pub view FixList() {
   <Fixes>
     <ul>
-      for offer in plan.offers key offer.on_sheet() { <li>{offer.on_sheet()}</li> }
+      for offer in plan.diagnosis.offers key offer.on_sheet() { <li>{offer.on_sheet()}</li> }
     </ul>
   </Fixes>
 }
@@ -69,7 +69,7 @@ view Fixes(children: view()) {
   <div class="part">
     <h3>"Fix it"</h3>
     <div class="fixes">
-      if plan.offered.is_empty() { {findings.no_fix} } else { children() }
+      if plan.diagnosis.offers.is_empty() { {findings.no_fix} } else { children() }
     </div>
   </div>
 }
