@@ -3,7 +3,7 @@ import ./helpers { Sample, full_size_with_numbers, holding, machine, percent, se
 import ./host { Host, Version }
 import ./model
 import ./rollout { Outcome }
-import ./settings { Machine, Settings, Spread, Zone }
+import ./settings { Machine, Settings, Spread }
 
 fn lines_of(chosen: Settings) -> List<Fact> {
   played = Rollout(chosen)
@@ -49,12 +49,10 @@ fn advice_by_trial(played: Rollout, resource: Resource) -> Text? {
   machines = played.settings.machines
   for steps in 1..16 {
     more = steps * (if resource == :memory { 256 } else { 250 })
-    for zone in Zone.all {
-      for at, it in machines {
-        if it.zone != zone or not would_take(played, at, resource, more) { continue }
-        expect not would_take(played, at, resource, more - 1)
-        return "{words.machine_name(machines, at)} would take it with {words.amount(resource, more)} more."
-      }
+    for at in 0..machines.size {
+      if not would_take(played, at, resource, more) { continue }
+      expect not would_take(played, at, resource, more - 1)
+      return "{words.machine_name(machines, at)} would take it with {words.amount(resource, more)} more."
     }
   }
 

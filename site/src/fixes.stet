@@ -72,7 +72,7 @@ pub fn Change.applied_to(self, chosen: Settings) -> Settings {
     :share_machines => Settings { ..chosen, is_one_per_machine: false }
     :add_machines(_, added) => Settings {
       ..chosen,
-      machines: machines.joined(chosen.machines, added),
+      machines: machines.in_drawn_order(chosen.machines + added),
     }
     :grow_machines(gib) => Settings {
       ..chosen,
@@ -145,7 +145,7 @@ spec fn fits_new(chosen: Settings, machine: Machine, count: Int) -> Bool {
 }
 
 // The machine that fits most new copies beside its other work. A tie goes to the most memory beside
-// that work, and then to the first as they're drawn.
+// that work, and then to the first drawn.
 fn roomiest(chosen: Settings) -> Int {
   claim 0 <= result < chosen.machines.size
   claim every other in chosen.machines {
@@ -156,7 +156,7 @@ fn roomiest(chosen: Settings) -> Int {
 
   best = List.filled_by(chosen.machines.size, at => at).max_by(at => {
     empty = Host(chosen.machines[at], chosen)
-    (empty.places(:incoming), empty.free(:memory), -Int(empty.machine.zone))
+    (empty.places(:incoming), empty.free(:memory))
   })
 
   best else panic("there's always a machine")

@@ -154,9 +154,7 @@ test "a growth or a cut of CPU is found far beyond the nearest steps" {
 
 test "added machines are like the one that holds most new copies in the model" (sample: Sample) {
   chosen = sample.settings()
-  as_drawn =
-    List.filled_by(chosen.machines.size, at => at).sorted_by(at => Int(chosen.machines[at].zone))
-  ranked = as_drawn.sorted_by(at => {
+  ranked = List.filled_by(chosen.machines.size, at => at).sorted_by(at => {
     one = chosen.machines[at]
     alone = Settings { ..chosen, machines: [one], is_one_per_machine: false }
     (-model.most_held(alone, :new_serving), one.reserved - one.gib * 1024)

@@ -20,6 +20,11 @@ pub fn holding(plain: Machine, copies_today: Int) -> Machine {
   Machine { ..plain, copies_today: CopiesToday(copies_today) }
 }
 
+// The order drawn. This doesn't call the page's own sort, since the tests of links judge that by it.
+pub fn by_zone(listed: [Machine]) -> List<Machine> {
+  Zone.all.flat_map(zone => listed.filter(it => it.zone == zone))
+}
+
 pub fn whole(amount: Int) -> Limit { Limit { amount } }
 pub fn percent(amount: Int) -> Limit { Limit { amount, unit: :percent } }
 
@@ -67,13 +72,18 @@ pub data Sample {
   has_numbers: Bool,
 }
 
-pub fn Sample.settings(self) -> Settings {
+// The machines with their zones in any order, as a link may list them.
+pub fn Sample.listed_machines(self) -> List<Machine> {
   var machines = @others
   machines.truncate(6)
   machines.push(@first)
+  machines.map(it => it.built(@has_numbers))
+}
+
+pub fn Sample.settings(self) -> Settings {
   cpu = @cpu else (0, 0)
   Settings {
-    machines: machines.map(it => it.built(@has_numbers)),
+    machines: by_zone(@listed_machines()),
     copies: @copies,
     old_memory: (@memory.0 + 1) * 512,
     new_memory: (@memory.1 + 1) * 768,
@@ -102,7 +112,7 @@ pub fn full_size(seed: u32) -> Settings {
   copies = often_the_most(edit rng, if is_one_per_machine { machines.size } else { max_copies })
   share = machines.sum(it => it.gib * 1024 - it.reserved) / copies
   Settings {
-    machines,
+    machines: by_zone(machines),
     copies,
     old_memory: (share * (20 + rng.below(90)) / 100).clamp(1, max_memory),
     new_memory: (share * (30 + rng.below(80)) / 100).clamp(1, max_memory),

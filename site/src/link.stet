@@ -1,5 +1,6 @@
 // Writes the settings as the query of an address, and reads them back. Nothing in it needs
 // escaping.
+import ./machines { in_drawn_order }
 import ./settings {
   Amount, Copies, CopiesToday, CopyMemory, Cores, Cpu, Limit, Machine, MachineGib, Machines, Memory,
   Name, Settings, Spread, Zone, cpu_per_core, mib_per_gib, usual_cores,
@@ -94,15 +95,11 @@ fn parse_limit(text: Str) -> Limit? {
   Limit { amount: try Amount.of(try text.to_int()) }
 }
 
+// A link may list its zones in any order.
 fn parse_machines(text: Str) -> Machines? {
-  // The scheduler breaks ties by position, so an order that isn't drawn mustn't get in.
-  claim if result is some(all) {
-    every at in 1..all.size { Int(all[at - 1].zone) <= Int(all[at].zone) }
-  }
-
-  var machines = List<Machine>()
-  for part in text.split('_') { machines.push(try parse_machine(part)) }
-  Machines.of(machines.sorted_by(it => Int(it.zone)))
+  var listed = List<Machine>()
+  for part in text.split('_') { listed.push(try parse_machine(part)) }
+  Machines.of(in_drawn_order(listed))
 }
 
 fn parse_machine(text: Str) -> Machine? {

@@ -1,9 +1,20 @@
 import ./helpers { Sample, markdown_for }
 
-test "settings read back as they were written, with the machines by zone" (sample: Sample) {
+// A sample's link, but with its zones in any order, which no link that the page writes has.
+fn mixed_link(sample: Sample) -> Text {
+  drawn = sample.settings().machines.map(write_machine).join("_")
+  listed = sample.listed_machines().map(write_machine).join("_")
+  write(sample.settings()).replace("&machines={drawn}&", "&machines={listed}&")
+}
+
+test "settings read back as they were written" (sample: Sample) {
   chosen = Settings { ..sample.settings(), name: "api-2" }
-  expect parse(write(chosen))
-    == Settings { ..chosen, machines: chosen.machines.sorted_by(it => Int(it.zone)) }
+  expect parse(write(chosen)) == chosen
+}
+
+test "a link's machines are put by zone, and keep their order within each" (sample: Sample) {
+  expect mixed_link(sample).contains(sample.listed_machines().map(write_machine).join("_"))
+  expect parse(mixed_link(sample)) == sample.settings()
 }
 
 test "a link with any bad setting is refused" {
@@ -43,18 +54,12 @@ test "a link with any bad setting is refused" {
 }
 
 test "links that draw the same machines give the same sheet" (sample: Sample) {
-  mixed = sample.settings()
-  as_drawn = Settings {
-    ..mixed,
-    machines: Zone.all.flat_map(zone => mixed.machines.filter(it => it.zone == zone)),
-  }
-
-  opened = parse(write(mixed)) else panic("the link was refused")
-  expect markdown_for(opened) == markdown_for(as_drawn)
+  opened = parse(mixed_link(sample)) else panic("the link was refused")
+  expect markdown_for(opened) == markdown_for(sample.settings())
 }
 
 test "a link is refused wherever it's cut" (sample: Sample) {
-  query = write(sample.settings())
+  query = mixed_link(sample)
   for kept in 0..query.size { expect parse(query[..kept]) is none }
 }
 
@@ -62,7 +67,7 @@ test "a link is refused wherever it's cut" (sample: Sample) {
 fn expect_warning(query: Str) { expect parse(query) is none and is_damaged(query) }
 
 test "a link with a space anywhere gives the sender's settings or the warning" (sample: Sample) {
-  query = write(sample.settings())
+  query = mixed_link(sample)
   space = each(" ", "%20", "+")
   for at in 0..=query.size {
     spaced = "{query[..at]}{space}{query[at..]}"
@@ -71,7 +76,7 @@ test "a link with a space anywhere gives the sender's settings or the warning" (
 }
 
 test "a link that has lost its end, or any letter of a name, gives the warning" (sample: Sample) {
-  query = write(sample.settings())
+  query = mixed_link(sample)
   for kept in 1..query.size { expect_warning(query[..kept]) }
 
   var start = 0
@@ -100,7 +105,7 @@ test "only an empty part or a tracking code may be added, wherever it goes" (sam
   )
   expect parse(added) is none and is_damaged(added) == not is_ignored
 
-  query = write(sample.settings())
+  query = mixed_link(sample)
   parts: List<Text> = query.split('&').list().map(it => "{it}")
   for at in 0..=parts.size {
     longer = (parts[..at] + ["{added}"] + parts[at..]).join("&")
@@ -113,7 +118,7 @@ test "only an empty part or a tracking code may be added, wherever it goes" (sam
 }
 
 test "any one setting, without the rest of its link, gives the warning" (sample: Sample) {
-  for part in write(sample.settings()).split('&') { expect_warning("{part}&utm_source=mail") }
+  for part in mixed_link(sample).split('&') { expect_warning("{part}&utm_source=mail") }
 }
 
 test "a link is read whatever the order of its parts" {

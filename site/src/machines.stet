@@ -5,12 +5,15 @@ import ./settings { Machine, Machines, Settings, Zone, max_machines }
 pub fn add(edit all: Machines, zone: Zone) {
   if all.size == max_machines { return }
   model = all.last_where(it => it.zone == zone) else all[all.size - 1]
-  all = joined(all, [model.twin_in(zone)])
+  all = in_drawn_order(all + [model.twin_in(zone)])
 }
 
-// The scheduler breaks ties by position, so the list is kept in the order in which it's drawn.
-pub fn joined(all: List<Machine>, added: List<Machine>) -> List<Machine> {
-  (all + added).sorted_by(it => Int(it.zone))
+// Sorts machines by zone, and leaves those of each zone in the order that they had.
+pub fn in_drawn_order(listed: [Machine]) -> List<Machine> {
+  claim is_permutation(result, listed)
+  claim every at in 1..result.size { Int(result[at - 1].zone) <= Int(result[at].zone) }
+
+  listed.sorted_by(it => Int(it.zone))
 }
 
 pub fn remove(edit all: Machines, at: Int) {

@@ -23,7 +23,7 @@ spec fn would_accept(
 pub data NearMiss { at: Int, shortfall: Int }
 
 // Of the machines that refuse the next copy for this resource alone, the one that's least short. A
-// tie goes to the first as they're drawn, which is zone by zone.
+// tie goes to the first drawn.
 pub fn nearest(chosen: Settings, frame: Frame, resource: Resource) -> NearMiss? {
   spec hosts = frame.fleet.hosts
 
@@ -45,14 +45,12 @@ pub fn nearest(chosen: Settings, frame: Frame, resource: Resource) -> NearMiss? 
     is_ahead: false,
   }
 
-  var best: NearMiss? = none, best_rank = (0, 0)
+  var best: NearMiss? = none
   for at, held in frame.fleet.hosts {
-    invariant if best is some(miss) { best_rank.0 == miss.shortfall }
-
     if refusal(chosen, leads, held, version_at(frame)) != alone { continue }
     shortfall = held.shortfall(resource, version_at(frame))
-    rank = (shortfall, Int(held.machine.zone))
-    if best is none or rank < best_rank { (best, best_rank) = (NearMiss { at, shortfall }, rank) }
+    if best is some(miss) and miss.shortfall <= shortfall { continue }
+    best = NearMiss { at, shortfall }
   }
 
   best

@@ -1,5 +1,6 @@
-import ./helpers { Sample, full_size, full_size_with_cpu, markdown_for }
+import ./helpers { Sample, by_zone, full_size, full_size_with_cpu, markdown_for }
 import ./model
+import ./settings { Machine, max_machines }
 
 fn expect_rows_as_modeled(chosen: Settings) {
   (text, rows) = (markdown_for(chosen), model.play(chosen).rows)
@@ -25,8 +26,14 @@ test "a large update's sheet has the plain model's figures" (seed: u32) {
   expect_rows_as_modeled(full_size_with_cpu(seed))
 }
 
-test "the sheet has the plain model's figures for any settings at all" (chosen: Settings) {
-  expect_rows_as_modeled(chosen)
+type AnyMachines = List<Machine> where 1 <= it.size <= max_machines
+
+// The machines are generated apart and then sorted, since few long lists are in order by chance.
+test "the sheet has the plain model's figures for any settings at all" (
+  chosen: Settings,
+  listed: AnyMachines,
+) {
+  expect_rows_as_modeled(Settings { ..chosen, machines: by_zone(listed) })
 }
 
 test "when neither copy asks for CPU, the cores change nothing on the sheet" (seed: u32) {

@@ -56,7 +56,17 @@ pub fn usual_cores(gib: MachineGib) -> Cores { gib.ceil_div(4) }
 // Another machine like this one, which nobody has said holds any of today's copies.
 pub fn Machine.twin_in(self, zone: Zone) -> Machine { Machine { ..self, zone, copies_today: none } }
 
-pub type Machines = List<Machine> where 1 <= it.size <= max_machines
+// Machines are always listed in the order drawn, which is zone by zone. So wherever a rule says
+// "the first drawn", that's the first by position.
+pub type Machines = List<Machine> where 1 <= it.size <= max_machines and is_in_drawn_order(it)
+
+fn is_in_drawn_order(all: [Machine]) -> Bool {
+  for at in 1..all.size {
+    if Int(all[at - 1].zone) > Int(all[at].zone) { return false }
+  }
+
+  true
+}
 
 pub type Resource = memory | cpu
 

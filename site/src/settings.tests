@@ -4,6 +4,12 @@ fn with_limits(copies: Int, limit: Limit) -> Settings {
   Settings { ..service(copies, [machine(:a, 8)]), extra: limit, missing: limit }
 }
 
+test "machines are only accepted in the order drawn" {
+  (first, second) = (machine(:a, 8), machine(:c, 4))
+  expect Machines.of([first, first, second]) is not none
+  expect Machines.of([first, second, first]) is none
+}
+
 test "a quarter of ten copies is three extra, but two missing" {
   chosen = with_limits(10, percent(25))
   expect (chosen.extra_copies(), chosen.missing_copies()) == (3, 2)

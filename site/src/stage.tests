@@ -209,9 +209,8 @@ fn expect_legible(query: Str, moments: Int) {
   for moment, frame in Rollout(chosen).frames[..moments] {
     tab.type("Moment of the update", "{moment}")
     expect not tab.overflows_horizontally(css("html, .machine"))
-    as_drawn = frame.fleet.hosts.sorted_by(it => Int(it.machine.zone))
-    expect_to_scale(tab, as_drawn, :memory)
-    if chosen.counts_cpu() { expect_to_scale(tab, as_drawn, :cpu) }
+    expect_to_scale(tab, frame.fleet.hosts, :memory)
+    if chosen.counts_cpu() { expect_to_scale(tab, frame.fleet.hosts, :cpu) }
     for at, held in frame.fleet.hosts {
       expect_countable(tab, words.machine_name(chosen.machines, at), held)
     }
