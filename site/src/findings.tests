@@ -12,10 +12,7 @@ fn lines_of(chosen: Settings) -> List<Fact> {
 
 fn refill(edit held: Host, version: Version, count: Int) {
   for _ in 0..count {
-    if held.shortfall(:memory, version) > 0 or held.shortfall(:cpu, version) > 0 {
-      panic("these fitted on a smaller machine")
-    }
-
+    if not held.fits(version) { panic("these fitted on a smaller machine") }
     held.add(version)
   }
 }

@@ -65,11 +65,9 @@ fn filled(chosen: Settings, machine: Machine, wanted: Int) -> Host {
   claim result.old_serving <= wanted
   claim result.old_serving == wanted or not has_space(chosen, result, :outgoing)
 
-  // The spread refuses nothing where no zone leads.
-  level = Leads { a: 0, b: 0, c: 0, d: 0 }
   var held = Host(machine, chosen)
   for _ in 0..wanted {
-    if not refusal(chosen, level, held, :outgoing).is_empty() { break }
+    if not held.fits(:outgoing) or is_taken(chosen, held) { break }
     held.add(:outgoing)
   }
 
@@ -117,6 +115,8 @@ pub fn Leads.of_zone(self, zone: Zone) -> Int {
   }
 }
 
+fn Leads.of_host(self, held: Host) -> Int { @of_zone(held.machine.zone) }
+
 pub fn Fleet.leads(self) -> Leads {
   // The leads differ just as the zones' totals do, and the least of a zone with machines is 0.
   claim every zone: Zone {
@@ -148,12 +148,16 @@ pub fn Refusal.is_empty(self) -> Bool {
   not (@lacks_memory or @lacks_cpu or @is_taken or @is_ahead)
 }
 
+fn is_taken(chosen: Settings, held: Host) -> Bool {
+  chosen.is_one_per_machine and held.copies() > 0
+}
+
 pub fn refusal(chosen: Settings, leads: Leads, candidate: Host, version: Version) -> Refusal {
   Refusal {
     lacks_memory: candidate.shortfall(:memory, version) > 0,
     lacks_cpu: candidate.shortfall(:cpu, version) > 0,
-    is_taken: chosen.is_one_per_machine and candidate.copies() > 0,
-    is_ahead: chosen.spread == :strict and leads.of_zone(candidate.machine.zone) >= chosen.max_lead,
+    is_taken: is_taken(chosen, candidate),
+    is_ahead: chosen.spread == :strict and leads.of_host(candidate) >= chosen.max_lead,
   }
 }
 
@@ -176,8 +180,29 @@ spec fn is_first_choice(
   }
 }
 
-// Picks the machine that has the most free memory, in the emptiest zone if zones matter. An old
-// copy goes to a machine with a number only if no other takes it.
+// An old copy goes to a machine with a number only if no other takes it.
+fn is_last_resort(held: Host, version: Version) -> Bool {
+  version == :outgoing and held.machine.copies_today is not none
+}
+
+// A last resort loses. Otherwise the emptier zone wins, if zones matter, and then more free memory.
+fn is_better_home(
+  one: Host,
+  other: Host,
+  chosen: Settings,
+  leads: Leads,
+  version: Version,
+) -> Bool {
+  if is_last_resort(one, version) != is_last_resort(other, version) {
+    return is_last_resort(other, version)
+  }
+
+  (lead, other_lead) = (leads.of_host(one), leads.of_host(other))
+  if chosen.spread != :anywhere and lead != other_lead { return lead < other_lead }
+  one.free(:memory) > other.free(:memory)
+}
+
+// Picks the best home among the machines that may take the copy. A tie goes to the first drawn.
 pub fn Fleet.find_room(self, chosen: Settings, version: Version) -> Int? {
   claim if result is some(at) {
     0 <= at < @hosts.size and may_take(chosen, @hosts, @hosts[at], version)
@@ -190,7 +215,7 @@ pub fn Fleet.find_room(self, chosen: Settings, version: Version) -> Int? {
   }
 
   leads = @leads()
-  var best: Int? = none, best_rank = (false, 0, 0)
+  var best: Int? = none
   for at, candidate in @hosts {
     invariant if best is some(found) {
       0 <= found < at and may_take(chosen, @hosts, @hosts[found], version)
@@ -200,21 +225,15 @@ pub fn Fleet.find_room(self, chosen: Settings, version: Version) -> Int? {
 
     invariant if best is some(found) and @is_built_from(chosen) {
       is_first_choice(chosen, @hosts, found, at, version)
-        and best_rank.0 == (version == :outgoing and has_number(@hosts[found]))
-        and best_rank.1
-          == (if chosen.spread == :anywhere {
-            0
-          } else {
-            leads.of_zone(@hosts[found].machine.zone)
-          })
-        and best_rank.2 == -@hosts[found].free(:memory)
     }
 
     if not refusal(chosen, leads, candidate, version).is_empty() { continue }
-    lead = if chosen.spread == :anywhere { 0 } else { leads.of_zone(candidate.machine.zone) }
-    is_last_resort = version == :outgoing and candidate.machine.copies_today is not none
-    rank = (is_last_resort, lead, -candidate.free(:memory))
-    if best is none or rank < best_rank { (best, best_rank) = (at, rank) }
+    if best is some(found)
+        and not is_better_home(candidate, @hosts[found], chosen, leads, version) {
+      continue
+    }
+
+    best = at
   }
 
   best
@@ -301,8 +320,29 @@ pub fn Fleet.place(edit self, chosen: Settings, version: Version, wanted: Int) -
   placed
 }
 
-// Like Kubernetes, this thins out the most crowded machine, whether or not that makes useful room.
-// With bad luck, it picks the copy whose going helps least.
+// Like Kubernetes, the usual order thins out the machine with the most copies, and then the fullest
+// zone, whether or not that makes useful room.
+fn is_more_crowded(one: Host, other: Host, leads: Leads) -> Bool {
+  if one.serving() != other.serving() { return one.serving() > other.serving() }
+  leads.of_host(one) > leads.of_host(other)
+}
+
+// The unlucky order stops a copy where that makes the least room, then where the least memory is
+// free, and then in the emptiest zone.
+fn helps_less(one: Host, other: Host, leads: Leads) -> Bool {
+  (gain, other_gain) = (one.places_gained_by_stop(), other.places_gained_by_stop())
+  if gain != other_gain { return gain < other_gain }
+
+  (free, other_free) = (one.free(:memory), other.free(:memory))
+  if free != other_free { return free < other_free }
+  leads.of_host(one) < leads.of_host(other)
+}
+
+fn stops_sooner(one: Host, other: Host, leads: Leads, is_unlucky: Bool) -> Bool {
+  if is_unlucky { helps_less(one, other, leads) } else { is_more_crowded(one, other, leads) }
+}
+
+// Picks the machine whose old copy stops next. A tie goes to the first drawn.
 fn Fleet.next_to_stop(self, is_unlucky: Bool) -> Int? {
   claim if result is some(at) {
     0 <= at < @hosts.size and @hosts[at].old_serving > 0
@@ -311,7 +351,7 @@ fn Fleet.next_to_stop(self, is_unlucky: Bool) -> Int? {
   }
 
   leads = @leads()
-  var best: Int? = none, best_rank = (0, 0, 0)
+  var best: Int? = none
   for at, candidate in @hosts {
     invariant if best is some(found) {
       0 <= found < at and @hosts[found].old_serving > 0
@@ -320,14 +360,11 @@ fn Fleet.next_to_stop(self, is_unlucky: Bool) -> Int? {
     }
 
     if candidate.old_serving == 0 { continue }
-    lead = leads.of_zone(candidate.machine.zone)
-    rank = if is_unlucky {
-      (-candidate.places_gained_by_stop(), -candidate.free(:memory), -lead)
-    } else {
-      (candidate.serving(), lead, 0)
+    if best is some(found) and not stops_sooner(candidate, @hosts[found], leads, is_unlucky) {
+      continue
     }
 
-    if best is none or rank > best_rank { (best, best_rank) = (at, rank) }
+    best = at
   }
 
   best

@@ -62,9 +62,13 @@ pub fn Host.shortfall(self, resource: Resource, version: Version) -> Int {
   @need(resource, version) - @free(resource)
 }
 
+pub fn Host.fits(self, version: Version) -> Bool {
+  @shortfall(:memory, version) <= 0 and @shortfall(:cpu, version) <= 0
+}
+
 // An old copy serves at once, since it was there before the update, and a new one is starting.
 pub fn Host.add(edit self, version: Version) {
-  proved require @shortfall(:memory, version) <= 0 and @shortfall(:cpu, version) <= 0
+  proved require @fits(version)
 
   match version {
     :outgoing => @old_serving += 1
