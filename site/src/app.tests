@@ -1,6 +1,6 @@
 import test_tabs { BrowserTab, css, open_tab }
 
-import ./tab_helpers { full_machine }
+import ./tab_helpers { copy_link, full_machine }
 
 with test_tabs
 
@@ -49,8 +49,7 @@ test "a shared link that has lost its end says so" {
   tab = open_tab("/")
   tab.click("Examples")
   tab.click("Room to spare")
-  tab.click("Copy link")
-  query = (tab.copied() else "").cut('?').1 else ""
+  query = copy_link(tab).cut('?').1 else ""
   tab.visit("/?{query[..each(query.size - 1, 20)]}")
   expect tab.is_visible(css(".bad-link"))
 }

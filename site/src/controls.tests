@@ -1,6 +1,6 @@
-import test_tabs { BrowserTab, css, open_tab, role, wait }
+import test_tabs { BrowserTab, css, open_tab, role }
 
-import ./tab_helpers { enter, full_machine }
+import ./tab_helpers { enter, full_machine, let_page_settle, reload_once_saved, saved_address }
 
 with test_tabs
 
@@ -9,8 +9,7 @@ test "a name that's typed but not entered is on the printed sheet, and survives 
   tab.click("Settings sheet")
   tab.type("Service name", "mail")
   expect tab.is_visible("Settings sheet for mail")
-  wait(400ms)
-  tab.reload()
+  reload_once_saved(tab)
   expect tab.address().contains("name=mail&")
 }
 
@@ -50,8 +49,7 @@ test "an entry in any field is saved without Enter" {
   field = each(Field.all)
   tab = open_for(field)
   tab.type(field.label, field.entry)
-  wait(400ms)
-  expect tab.address().contains(field.saved)
+  expect saved_address(tab).contains(field.saved)
 }
 
 test "a bad entry is explained once, and a good one isn't, however its field is left" {
@@ -63,7 +61,7 @@ test "a bad entry is explained once, and a good one isn't, however its field is 
     tab.type(field.label, if is_bad { "{field.entry}?" } else { "{field.entry}" })
     if not pressed.is_empty() { tab.press(pressed) }
     tab.click(css("h1"))
-    wait(400ms)
+    let_page_settle()
     expect tab.count(css(".toast")) == (if is_bad { 1 } else { 0 })
     expect tab.address().contains(field.saved) == not is_bad
     if is_bad { tab.click("Dismiss") }
@@ -76,13 +74,8 @@ test "a bad entry is explained when Escape closes a phone's drawer" {
   tab.click("Change settings")
   tab.type(css("dialog [aria-label='Extra']"), "many")
   tab.press("escape")
-  wait(400ms)
+  let_page_settle()
   expect tab.count(css(".toast"), showing: "Extra: enter a whole number") == 1
-}
-
-fn saved_address(tab: BrowserTab) -> Text {
-  wait(400ms)
-  tab.address()
 }
 
 test "in any field, the keys undo and redo just its entry, whether or not that has ended" {

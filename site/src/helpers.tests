@@ -20,7 +20,8 @@ pub fn holding(plain: Machine, copies_today: Int) -> Machine {
   Machine { ..plain, copies_today: CopiesToday(copies_today) }
 }
 
-// The order drawn. This doesn't call the page's own sort, since the tests of links judge that by it.
+// The order drawn. This doesn't call the page's own sort, since the tests of links judge that by
+// it.
 pub fn by_zone(listed: [Machine]) -> List<Machine> {
   Zone.all.flat_map(zone => listed.filter(it => it.zone == zone))
 }

@@ -1,7 +1,8 @@
 import test_tabs { BrowserTab, css, open_blank_tab, open_tab, wait }
 
 import ./tab_helpers {
-  enter, full_machine, just_enough_cpu, lopsided_with_cpu, needs_two_extra, too_many_given,
+  enter, full_machine, just_enough_cpu, let_page_settle, lopsided_with_cpu, needs_two_extra,
+  part_of, reload_once_saved, saved_address, too_many_given,
 }
 
 with test_tabs
@@ -95,12 +96,10 @@ test "other work can't be given more CPU than its machine has, from either side"
 test "added machines and those made alike get the cores and other work's CPU" {
   tab = open_tab("{full_machine}&machines=a-4-0-3-250_b-8-0-5-0")
   tab.click("Add a machine to zone A")
-  wait(400ms)
-  expect tab.address().contains("&machines=a-4-0-3-250_a-4-0-3-250_b-8-0-5-0&")
+  expect saved_address(tab).contains("&machines=a-4-0-3-250_a-4-0-3-250_b-8-0-5-0&")
   tab.click("Edit A2")
   tab.click("Make all like this")
-  wait(400ms)
-  expect tab.address().contains("&machines=a-4-0-3-250_a-4-0-3-250_b-4-0-3-250&")
+  expect saved_address(tab).contains("&machines=a-4-0-3-250_a-4-0-3-250_b-4-0-3-250&")
 }
 
 test "an older link's machines get cores by their memory, and keep them when it grows" {
@@ -113,8 +112,7 @@ test "an older link's machines get cores by their memory, and keep them when it 
   }
 
   tab.click("Grow small machines to 10 GiB, with luck")
-  wait(400ms)
-  tab.reload()
+  reload_once_saved(tab)
   tab.click("Edit B1")
   expect (tab.value("Size in GiB"), tab.value("Cores")) == ("10", "2")
 }
@@ -125,8 +123,7 @@ test "added machines have no copies today, and those made alike keep their own" 
   tab.click("Add a zone")
   tab.click("Edit A1")
   tab.click("Make all like this")
-  wait(400ms)
-  expect tab.address().contains("&machines=a-4-0-1-0-3_a-4-0-1-0_b-4-0-1-0-1_c-4-0-1-0&")
+  expect saved_address(tab).contains("&machines=a-4-0-1-0-3_a-4-0-1-0_b-4-0-1-0-1_c-4-0-1-0&")
 }
 
 // The new copies are three times as large. `sixth` is the end of A1's part of the link.
@@ -138,7 +135,7 @@ fn growing(sixth: Str = "") -> Text {
 fn drawn(tab: BrowserTab, moment: Str, state: Str) -> List<Int> {
   tab.type("Moment of the update", moment)
   names = tab.texts(css(".machine .name b"))
-  names.map(name => tab.count(css("[aria-label='Machine {name}'] .block.is-{state}")))
+  names.map(name => tab.count(part_of(name, ".block.is-{state}")))
 }
 
 fn starts(tab: BrowserTab) -> List<Int> { drawn(tab, "0", "old_serving") }
@@ -216,8 +213,7 @@ test "a machine that a fix adds takes none of the copies that were given to anot
   expect starts(tab) == [6, 0, 0] and tab.is_visible("The update finishes in 7 waves")
   tab.click("Edit A1")
   tab.click("Make all like this")
-  wait(400ms)
-  tab.reload()
+  reload_once_saved(tab)
   expect ["A1", "B1", "B2"].map(name => shown_today(tab, name)) == ["6", "Any", "Any"]
 }
 
@@ -324,7 +320,7 @@ test "no value of any field moves anything in an open form, whatever the verdict
     before = tab.bounding_boxes(form_controls)
     for entry in entries {
       enter(tab, field, entry)
-      wait(400ms)
+      let_page_settle()
       verdicts.add(tab.texts(css(".verdict h2"))[0])
       expect tab.bounding_boxes(form_controls) == before
     }

@@ -1,6 +1,8 @@
 import test_tabs { css, open_tab, wait }
 
-import ./tab_helpers { enter, full_machine, no_cpu_today, out_of_both, out_of_cpu }
+import ./tab_helpers {
+  enter, full_machine, no_cpu_today, out_of_both, out_of_cpu, reload_once_saved, saved_address,
+}
 
 with test_tabs
 
@@ -11,8 +13,7 @@ test "a change redraws the update, moves the blocking marks and survives a reloa
   expect tab.texts(css(".blocking .label")) == ["New copy's memory", "Extra", "Missing"]
   expect tab.is_disabled("Lower: Extra")
   tab.press_in("Missing", "up")
-  wait(400ms)
-  tab.reload()
+  reload_once_saved(tab)
   expect tab.count(css(".blocking")) == 0
   expect tab.texts(css(".caption")) == ["Wave 1 · 1 new copy starting."]
 }
@@ -95,8 +96,7 @@ test "a change while it's playing stops the playing" {
 test "an entry shows as it's typed, and is one step to undo" {
   tab = open_tab(full_machine)
   for text in ["5", "51", "512"] { tab.type("Old copy's memory", text) }
-  wait(400ms)
-  expect tab.value("Old copy's memory") == "512" and tab.address().contains("old=512&")
+  expect tab.value("Old copy's memory") == "512" and saved_address(tab).contains("old=512&")
   tab.click("Undo")
   expect tab.value("Old copy's memory") == "1 GiB" and tab.is_disabled("Undo")
 }

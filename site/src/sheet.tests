@@ -3,8 +3,8 @@ import test_tabs { BrowserTab, css, open_tab }
 import ./link
 import ./model
 import ./tab_helpers {
-  beyond_one_fix, enter, full_machine, lopsided_with_cpu, nearest, needs_two_extra, out_of_cpu,
-  too_many_given,
+  beyond_one_fix, copy_markdown, enter, full_machine, lopsided_with_cpu, nearest, needs_two_extra,
+  out_of_cpu, too_many_given,
 }
 
 with test_tabs
@@ -13,11 +13,6 @@ fn open_sheet(address: Str) -> BrowserTab {
   tab = open_tab(address)
   tab.click("Settings sheet")
   tab
-}
-
-fn copy_markdown(tab: BrowserTab) -> Text {
-  tab.click("Copy as Markdown")
-  tab.copied() else panic("nothing was copied")
 }
 
 const machine_cells = ".machine-table :is(td, th)"
@@ -53,7 +48,7 @@ test "the copy and the download of a stalled sheet name what blocks it" {
   tab = open_sheet(full_machine)
   enter(tab, "Service name", "mail-2")
   enter(tab, "Service name", "Not/Valid")
-  tab.click("Copy as Markdown")
+  copied = copy_markdown(tab)
   tab.click("Download")
   expected = """
     # Settings sheet for mail-2
@@ -100,7 +95,7 @@ test "the copy and the download of a stalled sheet name what blocks it" {
     This is a model. It counts only memory, and assumes that every new copy becomes ready, that a wave's copies stop and start together, and that no machine comes or goes. It tries two orders of stopping old copies, and another order may stall.
 
     """
-  expect tab.copied() == expected
+  expect copied == expected
   expect tab.downloads().map(it => (it.name, it.text())) == [("mail-2-settings.md", expected)]
 }
 
@@ -124,8 +119,7 @@ test "the Markdown follows copies that end up on other machines" {
   tab = open_sheet(
     "{full_machine}&copies=2&new=2048&machines=a-8-0_b-1-0&missing=1&spread=strict&lead=5"
   )
-  tab.click("Copy as Markdown")
-  lines = (tab.copied() else "").lines().map(it => "{it}")
+  lines = copy_markdown(tab).lines().map(it => "{it}")
   expect lines.has("- Zone spread: Require even, leading by at most 5")
   expect lines.has("- A1: 8 GiB with 0 MiB of other work, 1 → 2 copies")
   expect lines.has("| 1 | 1 | 2 | 0 | 1 | 3 | 2 |") and lines.has("| 2 | 1 | 0 | 0 | 2 | 3 | 2 |")

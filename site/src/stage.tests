@@ -2,16 +2,17 @@ import test_tabs { BoundingBox, BrowserTab, css, open_tab }
 
 import ./link
 import ./rollout { Rollout }
-import ./tab_helpers { just_enough_cpu, nearest, needs_two_extra, no_cpu_today, out_of_cpu }
+import ./tab_helpers {
+  just_enough_cpu, nearest, needs_two_extra, no_cpu_today, out_of_cpu, part_of, tally,
+}
 
 with test_tabs
 
 // Measures each block of a machine on the screen, as its bottom and top in quarters of a GiB.
 fn measured(tab: BrowserTab, name: Str, gib: Int) -> List<(Int, Int)> {
-  machine = "[aria-label='Machine {name}']"
-  tank = tab.bounding_box(css("{machine} .tank"))
+  tank = tab.bounding_box(part_of(name, ".tank"))
   (ground, quarter) = (tank.y + tank.height, tank.height / F64(gib * 4))
-  tab.bounding_boxes(css("{machine} .block"))
+  tab.bounding_boxes(part_of(name, ".block"))
     .map(it => (nearest((ground - it.y - it.height) / quarter), nearest((ground - it.y) / quarter)))
 }
 
@@ -35,8 +36,8 @@ test "at every moment, each block is inside its machine and the counts keep both
   for moment in 0..moments {
     tab.type("Moment of the update", "{moment}")
     for name in ["A1", "B1"] {
-      tank = tab.bounding_box(css("[aria-label='Machine {name}'] .tank"))
-      for block in tab.bounding_boxes(css("[aria-label='Machine {name}'] .block")) {
+      tank = tab.bounding_box(part_of(name, ".tank"))
+      for block in tab.bounding_boxes(part_of(name, ".block")) {
         expect tank.y <= block.y and block.y + block.height <= tank.y + tank.height
       }
     }
@@ -57,9 +58,6 @@ test "the labels count a stopping copy until it has gone" {
 
 const small_copies =
   "/?copies=30&old=256&new=384&machines=a-64-49152_b-64-49152_c-64-49152&extra=pc25&missing=pc25"
-
-fn part_of(name: Str, selector: Str) -> Text { css("[aria-label='Machine {name}'] {selector}") }
-fn tally(tab: BrowserTab, name: Str) -> List<Text> { tab.texts(part_of(name, ".tally li")) }
 
 test "a copy's label gives its own state and memory" {
   expect open_tab("/").texts(part_of("B1", ".block :is(b, span)"))

@@ -1,4 +1,4 @@
-import test_tabs { BrowserTab }
+import test_tabs { BrowserTab, css, wait }
 
 // Four copies fill one machine, with one extra allowed and none missing.
 pub const full_machine = "/?copies=4&old=1024&new=1024&machines=a-4-0&extra=1&missing=0"
@@ -46,5 +46,33 @@ pub fn enter(tab: BrowserTab, field: Str, text: Str) {
   tab.type(field, text)
   tab.press("enter")
 }
+
+// The address can be 350 ms behind the last change, and a drawer takes a moment to close.
+pub fn let_page_settle() { wait(400ms) }
+
+pub fn saved_address(tab: BrowserTab) -> Text {
+  let_page_settle()
+  tab.address()
+}
+
+pub fn reload_once_saved(tab: BrowserTab) {
+  let_page_settle()
+  tab.reload()
+}
+
+pub fn copy_markdown(tab: BrowserTab) -> Text {
+  tab.click("Copy as Markdown")
+  tab.copied() else panic("nothing was copied")
+}
+
+pub fn copy_link(tab: BrowserTab) -> Text {
+  tab.click("Copy link")
+  tab.copied() else panic("nothing was copied")
+}
+
+// Picks out something inside one machine's drawing.
+pub fn part_of(name: Str, selector: Str) -> Text { css("[aria-label='Machine {name}'] {selector}") }
+
+pub fn tally(tab: BrowserTab, name: Str) -> List<Text> { tab.texts(part_of(name, ".tally li")) }
 
 pub fn nearest(measure: F64) -> Int { measure.round().to_int() else panic("it has no size") }

@@ -1,4 +1,6 @@
-import test_tabs { css, open_tab, wait }
+import test_tabs { css, open_tab }
+
+import ./tab_helpers { copy_link, saved_address }
 
 with test_tabs
 
@@ -27,19 +29,16 @@ test "a fix can be undone and redone, and the address follows" {
   expect tab.is_disabled("Undo")
   tab.click("Run 11 copies")
   tab.click("Undo")
-  wait(400ms)
-  expect tab.value("Number of copies") == "12" and tab.address().contains("copies=12")
+  expect tab.value("Number of copies") == "12" and saved_address(tab).contains("copies=12")
   tab.click("Redo")
-  wait(400ms)
-  expect tab.value("Number of copies") == "11" and tab.address().contains("copies=11")
+  expect tab.value("Number of copies") == "11" and saved_address(tab).contains("copies=11")
   expect tab.is_disabled("Redo")
 }
 
 test "a copied link opens the same settings in another browser" {
   tab = open_tab("/")
   tab.click("Allow 1 missing")
-  tab.click("Copy link")
-  copied = tab.copied() else ""
+  copied = copy_link(tab)
   expect copied.starts_with("http")
   other = open_tab("/?{copied.cut('?').1 else ""}", browser: "colleague")
   expect other.value("Missing") == "1" and other.texts(css(".free")) == tab.texts(css(".free"))

@@ -4,8 +4,8 @@ import ./helpers { Sample, whole }
 import ./link
 import ./settings { Settings }
 import ./tab_helpers {
-  beyond_one_fix, full_machine, just_enough_cpu, needs_one_missing, needs_two_extra, no_cpu_today,
-  out_of_both, out_of_cpu, out_of_each,
+  beyond_one_fix, copy_markdown, full_machine, just_enough_cpu, needs_one_missing, needs_two_extra,
+  no_cpu_today, out_of_both, out_of_cpu, out_of_each, tally,
 }
 
 with test_tabs
@@ -155,10 +155,10 @@ test "the page, the sheet and its Markdown name the machine that lacks only memo
 
   tab.click("Settings sheet")
   expect tab.texts(css(".blockers li")) == lines
-  tab.click("Copy as Markdown")
+  markdown = copy_markdown(tab)
   for line in lines {
     (label, text) = line.cut_text(". ")
-    expect (tab.copied() else "").contains("- {label}: {text else ""}\n")
+    expect markdown.contains("- {label}: {text else ""}\n")
   }
 }
 
@@ -332,8 +332,8 @@ test "an update can have enough CPU in one order of stopping, and not in the oth
   expect tab.has_text(css(".caution"), "in another order")
   tab.click("Unlucky order")
   expect tab.is_visible("The update stalls in wave 3")
-  expect tab.texts(css("[aria-label='Machine A1'] .tally li")) == ["1 old", "1 new"]
-  expect tab.texts(css("[aria-label='Machine B1'] .tally li")) == ["1 new"]
+  expect tally(tab, "A1") == ["1 old", "1 new"]
+  expect tally(tab, "B1") == ["1 new"]
 }
 
 test "the fixes for CPU follow those for memory, need no luck, and each lets the update finish" {
