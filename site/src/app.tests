@@ -109,7 +109,7 @@ test "a setting that a link gives twice has its last value, and a fragment is ig
 
 test "the largest service is replaced one copy at a time" {
   machines = "a-16-0_b-16-0_c-16-0_d-16-0{"_a-16-0_b-16-0_c-16-0_d-16-0".repeat(5)}"
-  tab = open_tab("{full_machine}&copies=99&machines={machines}")
+  tab = open_tab("/?copies=99&old=1024&new=1024&machines={machines}&extra=1&missing=0")
   tab.click("Raise: Number of copies")
   expect tab.is_visible("The update finishes in 101 waves")
 }

@@ -1,12 +1,12 @@
 import test_tabs { css, open_tab }
 
-import ./tab_helpers { enter, full_machine }
+import ./tab_helpers { enter }
 
 with test_tabs
 
 test "the map has the outcome of every pair, and picking one sets both limits" {
   // There's room for one extra copy, so a second extra never helps.
-  tab = open_tab("{full_machine}&copies=2&machines=a-3-0")
+  tab = open_tab("/?copies=2&old=1024&new=1024&machines=a-3-0&extra=1&missing=0")
   expect tab.texts(css(".square")).chunks(3).map(row => row.join(", "))
     == ["stalls, 3 waves, 3 waves", "2 waves, 2 waves, 2 waves", "1 wave, 1 wave, 1 wave"]
   expect tab.texts(css(".map small")) == ["keeps 100%", "keeps 50%", "keeps 0%"]

@@ -42,7 +42,7 @@ fn is_ignored(part: Str) -> Bool {
 }
 
 // Returns none unless every part is a valid setting or is ignored, since a guess would show a
-// different update.
+// different update. A setting that's given twice has its last value.
 pub fn parse(query: Str) -> Settings? {
   var parts = Map<Text, Text>()
   for part in query.split('&') {

@@ -50,6 +50,8 @@ test "a link with any bad setting is refused" {
     "name=Two%20Words",
     "name=-a",
   )
+
+  // A setting that's given twice has its last value.
   expect parse("{good}&{bad}") is none
 }
 

@@ -58,7 +58,9 @@ test "a size that's typed but not entered is still the one that's copied to all"
 }
 
 test "adding stops at the most machines that can be drawn" {
-  tab = open_tab("{full_machine}&machines=a-4-0{"_a-4-0".repeat(22)}")
+  tab = open_tab(
+    "/?copies=4&old=1024&new=1024&machines=a-4-0{"_a-4-0".repeat(22)}&extra=1&missing=0"
+  )
   tab.click("Add a machine to zone A")
   expect tab.count(css(".machine")) == 24 and tab.is_disabled("Add a machine to zone A")
 }
@@ -94,7 +96,7 @@ test "other work can't be given more CPU than its machine has, from either side"
 }
 
 test "added machines and those made alike get the cores and other work's CPU" {
-  tab = open_tab("{full_machine}&machines=a-4-0-3-250_b-8-0-5-0")
+  tab = open_tab("/?copies=4&old=1024&new=1024&machines=a-4-0-3-250_b-8-0-5-0&extra=1&missing=0")
   tab.click("Add a machine to zone A")
   expect saved_address(tab).contains("&machines=a-4-0-3-250_a-4-0-3-250_b-8-0-5-0&")
   tab.click("Edit A2")
@@ -118,7 +120,7 @@ test "an older link's machines get cores by their memory, and keep them when it 
 }
 
 test "added machines have no copies today, and those made alike keep their own" {
-  tab = open_tab("{full_machine}&machines=a-4-0-1-0-3_b-8-0-2-0-1")
+  tab = open_tab("/?copies=4&old=1024&new=1024&machines=a-4-0-1-0-3_b-8-0-2-0-1&extra=1&missing=0")
   tab.click("Add a machine to zone A")
   tab.click("Add a zone")
   tab.click("Edit A1")
@@ -229,7 +231,9 @@ test "the rest of today's copies go to the emptiest zones, counting those that w
 }
 
 test "a required spread has no say in the numbers, but has in the first new copy" {
-  tab = open_tab("{too_many_given}&copies=7&spread=strict&machines=a-8-0-2-0-5_b-8-0-2-0_c-8-0-2-0")
+  tab = open_tab(
+    "/?copies=7&old=1024&new=1024&spread=strict&machines=a-8-0-2-0-5_b-8-0-2-0_c-8-0-2-0&extra=1&missing=0"
+  )
   expect starts(tab) == [5, 1, 1] and tab.is_visible("The update finishes in 8 waves")
   expect drawn(tab, "1", "starting") == [0, 1, 0]
 }
@@ -246,7 +250,9 @@ test "the caution comes and goes as the numbers are met" {
 }
 
 test "a machine with 0 copies today starts empty, and still takes new ones" {
-  tab = open_tab("{too_many_given}&machines=a-8-0-2-0_b-8-0-2-0_c-8-0-2-0-0")
+  tab = open_tab(
+    "/?copies=6&old=1024&new=1024&machines=a-8-0-2-0_b-8-0-2-0_c-8-0-2-0-0&extra=1&missing=0"
+  )
   expect shown_today(tab, "C1") == "0" and tab.is_visible("The update finishes in 7 waves")
   expect starts(tab) == [3, 3, 0] and ends(tab) == [3, 1, 2]
 }
@@ -289,7 +295,11 @@ test "three presses in one spot take 3 GiB off a machine, and nothing off its ot
     (Device.short_phone, "a-16-1024_a-100-1024", "97"),
     (Device.laptop, "a-16-1024_a-100-1024", "97"),
   )
-  tab = open_form(device, "{full_machine}&copies=6&machines=a-16-1024_{sizes}", "A3")
+  tab = open_form(
+    device,
+    "/?copies=6&old=1024&new=1024&machines=a-16-1024_{sizes}&extra=1&missing=0",
+    "A3",
+  )
   minus = tab.bounding_box("Lower: Size in GiB")
   for _ in 0..3 {
     press_spot(tab, device, minus.x + minus.width / 2.0, minus.y + minus.height / 2.0)
@@ -302,8 +312,8 @@ test "three presses in one spot take 3 GiB off a machine, and nothing off its ot
 const form_controls = css(".machine-form :is(input, button)")
 
 // A3 takes all six copies, so each of its values can decide the verdict.
-const hangs_on_one =
-  "{full_machine}&copies=6&oldcpu=1000&newcpu=1000" + "&machines=a-16-16384_a-16-16384_a-100-0-8-0"
+const hangs_on_one = "/?copies=6&old=1024&new=1024&oldcpu=1000&newcpu=1000"
+  + "&machines=a-16-16384_a-16-16384_a-100-0-8-0&extra=1&missing=0"
 
 test "no value of any field moves anything in an open form, whatever the verdict turns to" {
   set_time_limit(120s)
@@ -355,7 +365,8 @@ test "a form that's in use stays inside the window when the phone is turned" {
   expect tab.value("Copies today") == "0"
 }
 
-const numbered = "{full_machine}&copies=6&machines=a-8-0-2-0_b-8-0-2-0-1_b-16-0-2-0-2"
+const numbered =
+  "/?copies=6&old=1024&new=1024&machines=a-8-0-2-0_b-8-0-2-0-1_b-16-0-2-0-2&extra=1&missing=0"
 
 test "after undoing an added machine, the next key doesn't change another machine" {
   tab = open_tab(numbered)
@@ -380,7 +391,8 @@ test "undoing and redoing a machine's own value leaves its form open" {
 
 // This stalls, and has the zones of "A small zone that holds back the rest". Each machine has a
 // number of its own, by which a test knows it whatever it's called.
-const tagged = "{full_machine}&copies=6&machines=a-1-0-1-0-1_b-2-0-1-0-2_c-3-0-1-0-3"
+const tagged =
+  "/?copies=6&old=1024&new=1024&machines=a-1-0-1-0-1_b-2-0-1-0-2_c-3-0-1-0-3&extra=1&missing=0"
 
 // Each way to change the settings, as the things to click, and whether it keeps the same machines.
 const ways_to_change: List<(List<Text>, Bool)> = [

@@ -70,16 +70,22 @@ test "the rules of placement show on the machines that they close" {
 }
 
 test "each setting that a stall names is marked, and no other" {
-  (changed, marked) = each(
-    ("copies=1&alone=yes", "Missing, One copy per machine"),
-    ("copies=1&extra=0", "Extra, Missing"),
-    ("new=2048&missing=4", "Number of copies, New copy's memory, Machines"),
+  (address, marked) = each(
     (
-      "copies=3&machines=a-8-0_b-1-0&spread=strict",
+      "/?copies=1&old=1024&new=1024&alone=yes&machines=a-4-0&extra=1&missing=0",
+      "Missing, One copy per machine",
+    ),
+    ("/?copies=1&old=1024&new=1024&machines=a-4-0&extra=0&missing=0", "Extra, Missing"),
+    (
+      "/?copies=4&old=1024&new=2048&machines=a-4-0&extra=1&missing=4",
+      "Number of copies, New copy's memory, Machines",
+    ),
+    (
+      "/?copies=3&old=1024&new=1024&spread=strict&machines=a-8-0_b-1-0&extra=1&missing=0",
       "New copy's memory, Missing, Machines, Zone spread, Largest lead",
     ),
   )
-  tab = open_tab("{full_machine}&{changed}")
+  tab = open_tab(address)
   expect tab.texts(css(".panel :is(.label, h2):has(.mark)")).join(", ") == marked
 }
 
@@ -119,7 +125,7 @@ test "Play doesn't move away from a click that ends an entry" {
 }
 
 test "if today's copies don't fit, it's the old memory that's marked and measured" {
-  tab = open_tab("{full_machine}&old=1280&new=512")
+  tab = open_tab("/?copies=4&old=1280&new=512&machines=a-4-0&extra=1&missing=0")
   expect tab.texts(css(".blocking .label")) == ["Number of copies", "Old copy's memory"]
   expect tab.texts(css(".homeless")) == ["1.25 GiB"]
     and tab.texts(css(".reasons")) == ["1 GiB short"]
@@ -143,7 +149,9 @@ test "CPU is typed in cores or thousandths, and steps to a quarter of a core" {
 }
 
 test "the CPU fields line up with their neighbors, and have room for the longest amount" {
-  tab = open_tab("{out_of_both}&oldcpu=255999&machines=a-4-0-256-255999")
+  tab = open_tab(
+    "/?copies=4&old=2048&new=2048&oldcpu=255999&newcpu=1000&machines=a-4-0-256-255999&extra=1&missing=0"
+  )
   tab.click("Edit A1")
   for group in [".panel section:first-of-type", ".machine-form"] {
     boxes = tab.bounding_boxes(css("{group} .stepper"))

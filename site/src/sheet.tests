@@ -4,7 +4,7 @@ import ./link
 import ./model
 import ./tab_helpers {
   beyond_one_fix, copy_markdown, enter, full_machine, lopsided_with_cpu, nearest, needs_two_extra,
-  out_of_cpu, too_many_given,
+  out_of_cpu,
 }
 
 with test_tabs
@@ -20,6 +20,9 @@ const machine_cells = ".machine-table :is(td, th)"
 fn machine_rows(tab: BrowserTab) -> List<Text> {
   tab.texts(css(machine_cells)).chunks(7).map(row => row.join("|"))
 }
+
+// One of today's five copies has no place.
+const overfull_machine = "/?copies=5&old=1024&new=1024&machines=a-4-0&extra=1&missing=0"
 
 // There's room for six copies. Of five, two may be extra and one missing.
 const tight = "/?name=api&copies=5&old=1000&new=1024&machines=a-4-512_b-3-0&extra=pc25&missing=pc25"
@@ -100,8 +103,9 @@ test "the copy and the download of a stalled sheet name what blocks it" {
 }
 
 test "the longest update has all of its waves on the sheet, and one that can't begin has none" {
-  expect open_sheet("{full_machine}&copies=100&machines=a-128-0").count(css("tbody tr")) == 101
-  expect open_sheet("{full_machine}&copies=100").count(css("tbody tr")) == 0
+  (gib, rows) = each((128, 101), (4, 0))
+  tab = open_sheet("/?copies=100&old=1024&new=1024&machines=a-{gib}-0&extra=1&missing=0")
+  expect tab.count(css("tbody tr")) == rows
 }
 
 test "the table has the plain model's rows, for 100 copies on 24 machines" {
@@ -117,7 +121,7 @@ test "the table has the plain model's rows, for 100 copies on 24 machines" {
 test "the Markdown follows copies that end up on other machines" {
   // The new version is too large for zone B.
   tab = open_sheet(
-    "{full_machine}&copies=2&new=2048&machines=a-8-0_b-1-0&missing=1&spread=strict&lead=5"
+    "/?copies=2&old=1024&new=2048&spread=strict&lead=5&machines=a-8-0_b-1-0&extra=1&missing=1"
   )
   lines = copy_markdown(tab).lines().map(it => "{it}")
   expect lines.has("- Zone spread: Require even, leading by at most 5")
@@ -126,8 +130,7 @@ test "the Markdown follows copies that end up on other machines" {
 }
 
 test "the sheet has the update's fixes as plain text, on screen and in print" {
-  // The second doesn't fit even today.
-  tab = open_tab(each(full_machine, "{full_machine}&copies=5"))
+  tab = open_tab(each(full_machine, overfull_machine))
   offered = tab.texts(css(".fixes button"))
   expect offered.last() == "Run 3 copies"
 
@@ -144,17 +147,26 @@ test "the sheet has the update's fixes as plain text, on screen and in print" {
 test "a fix that causes an outage says so on its button, and on the sheet in every form" {
   outage = " (causes an outage)"
   (add, grow) = ("Add 1 machine like A1 to zone A", "Grow small machines to 6 GiB")
-  (changed, offered): (Str, List<Text>) = each(
-    ("copies=1&old=3072&new=3072", ["Allow 1 missing{outage}", add, grow, "Cut memory to 1 GiB"]),
-    ("copies=2&new=3072&missing=1", [add, grow, "Cut memory to 2 GiB", "Run 1 copy{outage}"]),
+  (address, offered): (Str, List<Text>) = each(
+    (
+      "/?copies=1&old=3072&new=3072&machines=a-4-0&extra=1&missing=0",
+      ["Allow 1 missing{outage}", add, grow, "Cut memory to 1 GiB"],
+    ),
+    (
+      "/?copies=2&old=1024&new=3072&machines=a-4-0&extra=1&missing=1",
+      [add, grow, "Cut memory to 2 GiB", "Run 1 copy{outage}"],
+    ),
     // These settings already cause one.
     (
-      "copies=2&new=3072&missing=pc100",
+      "/?copies=2&old=1024&new=3072&machines=a-4-0&extra=1&missing=pc100",
       ["{add}{outage}", "{grow}{outage}", "Cut memory to 2 GiB{outage}", "Run 1 copy{outage}"],
     ),
-    ("copies=2&old=2048&new=2048", ["Allow 1 missing", add, grow, "Run 1 copy"]),
+    (
+      "/?copies=2&old=2048&new=2048&machines=a-4-0&extra=1&missing=0",
+      ["Allow 1 missing", add, grow, "Run 1 copy"],
+    ),
   )
-  tab = open_tab("{full_machine}&{changed}")
+  tab = open_tab(address)
   expect tab.texts(css(".fixes button")) == offered
   for fix in offered { expect tab.name_of(css(".fixes button", text: fix)) == fix }
 
@@ -213,7 +225,7 @@ test "the sheet of an update that finishes has nothing to fix" {
 
 test "whatever the outcome, the closing note ends by saying that two orders are tried" {
   ending = "comes or goes. It tries two orders of stopping old copies, and another order may stall."
-  tab = open_sheet(each(finishes_both_ways, full_machine, "{full_machine}&copies=5"))
+  tab = open_sheet(each(finishes_both_ways, full_machine, overfull_machine))
   expect tab.texts(css(".sheet > :last-child"))[0].ends_with(ending)
   expect copy_markdown(tab).ends_with("{ending}\n")
 }
@@ -245,12 +257,14 @@ test "the sheet of an older link says nothing of CPU" {
 }
 
 test "the sheet and its Markdown say when a machine starts with other than its number" {
-  (changed, caution) = each(
-    ("copies=6", "B1 starts with 2 copies, not the 3 given."),
-    ("copies=4", "B1 starts with 0 copies, not the 3 given."),
-    ("copies=25", "A1 starts with 8 copies, not the 4 given."),
+  (copies, caution) = each(
+    (6, "B1 starts with 2 copies, not the 3 given."),
+    (4, "B1 starts with 0 copies, not the 3 given."),
+    (25, "A1 starts with 8 copies, not the 4 given."),
   )
-  tab = open_sheet("{too_many_given}&{changed}")
+  tab = open_sheet(
+    "/?copies={copies}&old=1024&new=1024&machines=a-8-0-2-0-4_b-8-0-2-0-3_c-8-0-2-0-1&extra=1&missing=0"
+  )
   expect tab.texts(css(".sheet .caution"))[0] == caution
   expect copy_markdown(tab).contains("## Cautions\n\n- {caution}\n")
 }
@@ -266,8 +280,10 @@ test "when CPU is counted, each machine's figures are in columns" {
 }
 
 test "the figures of 24 machines stay under their headings, on a phone and in print too" {
-  longest = "a-1024-1048575-256-255999"
-  tab = open_sheet("{lopsided_with_cpu}&machines={longest}{"_b-16-900-4-125".repeat(23)}")
+  machines = "a-1024-1048575-256-255999{"_b-16-900-4-125".repeat(23)}"
+  tab = open_sheet(
+    "/?copies=6&old=1024&new=1024&oldcpu=250&newcpu=250&machines={machines}&extra=1&missing=0"
+  )
   for (width, is_printing) in [
     (360, false), (700, false), (720, false), (870, false), (700, true),
   ] {

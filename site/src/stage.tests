@@ -2,9 +2,7 @@ import test_tabs { BoundingBox, BrowserTab, css, open_tab }
 
 import ./link
 import ./rollout { Rollout }
-import ./tab_helpers {
-  just_enough_cpu, nearest, needs_two_extra, no_cpu_today, out_of_cpu, part_of, tally,
-}
+import ./tab_helpers { just_enough_cpu, nearest, no_cpu_today, out_of_cpu, part_of, tally }
 
 with test_tabs
 
@@ -279,7 +277,8 @@ test "starting and stopping copies hold their CPU" {
 }
 
 test "CPU is drawn exactly when either copy asks for some" {
-  tab = open_tab(each(needs_two_extra, "{needs_two_extra}&machines=a-16-0-4-500_b-8-0-2-500"))
+  machines = each("a-16-0_b-8-0", "a-16-0-4-500_b-8-0-2-500")
+  tab = open_tab("/?copies=7&old=512&new=3072&spread=strict&machines={machines}&extra=1&missing=0")
   expect tab.count(css(".gauge")) == 0 and not tab.has_text(css("main"), "core")
   tab.click(each("Raise: Old copy's CPU", "Raise: New copy's CPU"))
   expect tab.count(css(".gauge")) == 2 and tab.has_text(css("main"), "core")

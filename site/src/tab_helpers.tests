@@ -1,5 +1,7 @@
 import test_tabs { BrowserTab, css, wait }
 
+// A link's last value wins, but don't override these. For other values, write the link out.
+
 // Four copies fill one machine, with one extra allowed and none missing.
 pub const full_machine = "/?copies=4&old=1024&new=1024&machines=a-4-0&extra=1&missing=0"
 
@@ -36,7 +38,7 @@ pub const no_cpu_today = "/?copies=5&old=1024&new=1024&oldcpu=1000&newcpu=500"
 
 // The machines are said to have 4, 3 and 1 copies today, which is two more than there are.
 pub const too_many_given =
-  "/?copies=6&old=1024&new=1024" + "&machines=a-8-0-2-0-4_b-8-0-2-0-3_c-8-0-2-0-1&extra=1&missing=0"
+  "/?copies=6&old=1024&new=1024&machines=a-8-0-2-0-4_b-8-0-2-0-3_c-8-0-2-0-1&extra=1&missing=0"
 
 // A1 has four of today's six copies and B1 has one, and CPU is counted.
 pub const lopsided_with_cpu = "/?copies=6&old=1024&new=1024&oldcpu=250&newcpu=250"

@@ -4,8 +4,8 @@ import ./helpers { Sample, whole }
 import ./link
 import ./settings { Settings }
 import ./tab_helpers {
-  beyond_one_fix, copy_markdown, full_machine, just_enough_cpu, needs_one_missing, needs_two_extra,
-  no_cpu_today, out_of_both, out_of_cpu, out_of_each, tally,
+  beyond_one_fix, copy_markdown, needs_one_missing, needs_two_extra, no_cpu_today, out_of_both,
+  out_of_cpu, out_of_each, tally,
 }
 
 with test_tabs
@@ -25,7 +25,7 @@ test "a stall names its settings, and a fix finishes at a lower capacity" {
 }
 
 test "each fix on offer lets the update finish" {
-  tab = open_tab("{full_machine}&machines=a-5-512")
+  tab = open_tab("/?copies=4&old=1024&new=1024&machines=a-5-512&extra=1&missing=0")
   offered = [
     "Allow 1 missing", "Add 1 machine like A1 to zone A", "Grow small machines to 6 GiB",
     "Cut memory to 512 MiB", "Run 3 copies",
@@ -36,14 +36,16 @@ test "each fix on offer lets the update finish" {
 }
 
 test "the rules of placement are explained with their numbers" {
-  tab = open_tab("{full_machine}&copies=3&machines=a-8-0_b-1-0&spread=strict")
+  tab = open_tab(
+    "/?copies=3&old=1024&new=1024&spread=strict&machines=a-8-0_b-1-0&extra=1&missing=0"
+  )
   expect tab.has_text(
     css(".blockers"),
     "isn't free on 1 machine of 2. B1 would take it with 1 GiB more.",
   )
   expect tab.has_text(css(".blockers"), "by 1 or more takes no copy. There are 2 in A and 1 in B.")
 
-  tab.visit("{full_machine}&copies=3&machines=a-8-0_a-8-0_b-1-1&alone=yes")
+  tab.visit("/?copies=3&old=1024&new=1024&alone=yes&machines=a-8-0_a-8-0_b-1-1&extra=1&missing=0")
   expect tab.is_visible("The service doesn't fit, even before the update")
   expect tab.texts(css(".blockers li")) == [
     "Memory and machine sizes. An old copy needs 1 GiB, which isn't free on 1 machine of 3. B1 would take it with 1 MiB more.",
@@ -52,28 +54,34 @@ test "the rules of placement are explained with their numbers" {
   ]
 }
 
+// A new copy needs twice its machine, and both limits are zero.
+const oversized_copy = "/?copies=4&old=1024&new=8192&machines=a-4-0&extra=0&missing=0"
+
 test "it says so when no single change is enough" {
-  tab = open_tab("{full_machine}&new=8192&extra=0")
+  tab = open_tab(oversized_copy)
   expect tab.has_text(css(".fixes"), "No single change")
   expect tab.has_text(css(".blockers"), "A new copy needs 8 GiB, which isn't free on any machine.")
   expect tab.has_text(css(".blockers"), "gone, these machines take only 0 of the 4.")
 }
 
 test "there's a caution for each thing that the outcome hides" {
-  (changed, caution) = each(
-    ("missing=4", "This causes an outage"),
-    ("extra=0", "both zero"),
-    ("extra=0&missing=pc20", "rounds down to zero"),
+  (address, caution) = each(
+    ("/?copies=4&old=1024&new=1024&machines=a-4-0&extra=1&missing=4", "This causes an outage"),
+    ("/?copies=4&old=1024&new=1024&machines=a-4-0&extra=0&missing=0", "both zero"),
+    ("/?copies=4&old=1024&new=1024&machines=a-4-0&extra=0&missing=pc20", "rounds down to zero"),
     (
-      "copies=3&old=2048&new=3072&machines=a-6-0_b-3-0_c-2-0&lead=2&spread=strict",
+      "/?copies=3&old=2048&new=3072&spread=strict&lead=2&machines=a-6-0_b-3-0_c-2-0&extra=1&missing=0",
       "in another order",
     ),
     // Zone B's old copy is the last to stop, so every new one has gone to A by then.
-    ("machines=a-8-0_b-1-0&missing=1", "uneven, with 4 in A and 0 in B."),
+    (
+      "/?copies=4&old=1024&new=1024&machines=a-8-0_b-1-0&extra=1&missing=1",
+      "uneven, with 4 in A and 0 in B.",
+    ),
   )
-  tab = open_tab("{full_machine}&{changed}")
+  tab = open_tab(address)
   expect tab.count(css(".caution")) == 1 and tab.has_text(css(".caution"), caution)
-  tab.visit("{full_machine}&missing=1")
+  tab.visit("/?copies=4&old=1024&new=1024&machines=a-4-0&extra=1&missing=1")
   expect tab.count(css(".caution")) == 0 and tab.is_visible("The update finishes in 4 waves")
 }
 
@@ -91,13 +99,18 @@ test "uneven zones get a caution only where they pass the lead that the spread a
 const small_zone =
   "/?copies=5&old=2048&new=4096&spread=strict&machines=a-8-1024_a-16-512_b-8-1536&extra=2&missing=1"
 
+// The same machines, with one more copy than they take.
+const small_zone_with_six =
+  "/?copies=6&old=2048&new=4096&spread=strict&machines=a-8-1024_a-16-512_b-8-1536&extra=2&missing=1"
+
 const small_third_machine =
   "/?copies=3&old=1024&new=4096&alone=yes&machines=a-16-0_b-16-0_c-2-0&extra=0&missing=1"
 
-const closed_spare =
-  "{full_machine}&copies=3&spread=strict&alone=yes&machines=a-8-0_a-8-0_a-8-0_b-1-0"
+const closed_spare = "/?copies=3&old=1024&new=1024&spread=strict&alone=yes"
+  + "&machines=a-8-0_a-8-0_a-8-0_b-1-0&extra=1&missing=0"
 
-const uneven_today = "{full_machine}&copies=6&spread=strict&machines=a-16-0_b-1-0"
+const uneven_today =
+  "/?copies=6&old=1024&new=1024&spread=strict&machines=a-16-0_b-1-0&extra=1&missing=0"
 
 test "the number of copies isn't blamed when the machines can hold them all" {
   tab = open_tab(small_zone)
@@ -112,7 +125,7 @@ test "the number of copies isn't blamed when the machines can hold them all" {
 }
 
 test "a stall says how many new copies the machines can hold" {
-  tab = open_tab("{small_zone}&copies=6")
+  tab = open_tab(small_zone_with_six)
   expect tab.is_visible("The update stalls in wave 4") and tab.is_visible("5 of 6")
   expect tab.has_text(css(".blockers"), "every old copy gone, these machines take only 5 of the 6.")
   expect tab.texts(css(".blocking .label")).has("Number of copies")
@@ -131,7 +144,7 @@ test "today's number of copies isn't blamed when the machines have memory for th
 }
 
 test "when today's copies don't fit, it says how many old ones the machines can hold" {
-  tab = open_tab("{uneven_today}&new=512&machines=a-4-0_b-1-0")
+  tab = open_tab("/?copies=6&old=1024&new=512&spread=strict&machines=a-4-0_b-1-0&extra=1&missing=0")
   expect tab.is_visible("The service doesn't fit, even before the update")
   expect tab.texts(css(".blockers li"))[2..]
     == ["Number of copies. These machines take only 5 of the 6."]
@@ -141,13 +154,16 @@ test "when today's copies don't fit, it says how many old ones the machines can 
 test "the page, the sheet and its Markdown name the machine that lacks only memory" {
   (address, ending) = each(
     (small_zone, "2 machines of 3. B1 would take it with 1.5 GiB more."),
-    ("{small_zone}&copies=6", "any machine. B1 would take it with 1.5 GiB more."),
+    (small_zone_with_six, "any machine. B1 would take it with 1.5 GiB more."),
     (small_third_machine, "1 machine of 3. C1 would take it with 2 GiB more."),
     (uneven_today, "1 machine of 2. B1 would take it with 1 GiB more."),
     // The only machine that's short of memory already has a copy.
     (closed_spare, "1 machine of 4."),
     // These two tie, and zone A is drawn first though it's listed last.
-    ("{full_machine}&machines=b-2-0_a-2-0", "any machine. A1 would take it with 1 GiB more."),
+    (
+      "/?copies=4&old=1024&new=1024&machines=b-2-0_a-2-0&extra=1&missing=0",
+      "any machine. A1 would take it with 1 GiB more.",
+    ),
   )
   tab = open_tab(address)
   lines = tab.texts(css(".blockers li"))
@@ -163,7 +179,7 @@ test "the page, the sheet and its Markdown name the machine that lacks only memo
 }
 
 test "a machine says why it would refuse the copy, even when the limits let none start" {
-  tab = open_tab("{full_machine}&new=8192&extra=0")
+  tab = open_tab(oversized_copy)
   expect tab.texts(css(".reasons .badge")) == ["8 GiB short"]
 }
 
@@ -352,7 +368,7 @@ test "the fixes for CPU follow those for memory, need no luck, and each lets the
       "Add 3 machines like A1: 2 to zone A and 1 to zone B|Grow small machines to 4 cores|Run 2 copies",
     ),
     (
-      "{just_enough_cpu}&machines=a-8-0-2-501",
+      "/?copies=2&old=1024&new=1024&oldcpu=500&newcpu=500&machines=a-8-0-2-501&extra=1&missing=0",
       "Allow 1 missing|Add 1 machine like A1 to zone A|Grow small machines to 3 cores|Cut CPU to 0.45 cores|Run 1 copy",
     ),
   )
@@ -377,7 +393,7 @@ test "the fix that adds machines follows its machine when others are removed" {
 
 test "the longest fix fits on a phone" {
   longest = "Add 17 machines like A1: 5 to zone A, 4 to zone B, 4 to zone C and 4 to zone D"
-  tab = open_tab("{full_machine}&copies=80&machines=a-4-0_b-4-0_c-4-0_d-4-0")
+  tab = open_tab("/?copies=80&old=1024&new=1024&machines=a-4-0_b-4-0_c-4-0_d-4-0&extra=1&missing=0")
   tab.resize(360, 800)
   (button, box) = (tab.bounding_box(longest), tab.bounding_box(css(".verdict")))
   expect button.x + button.width <= box.x + box.width
