@@ -77,4 +77,12 @@ pub fn part_of(name: Str, selector: Str) -> Text { css("[aria-label='Machine {na
 
 pub fn tally(tab: BrowserTab, name: Str) -> List<Text> { tab.texts(part_of(name, ".tally li")) }
 
+// What a machine's form shows for "Copies today".
+pub fn shown_today(tab: BrowserTab, name: Str) -> Text? {
+  tab.click("Edit {name}")
+  (typed, placeholder) = (tab.value("Copies today"), tab.attribute("Copies today", "placeholder"))
+  tab.press("escape")
+  if typed.is_empty() { placeholder } else { typed }
+}
+
 pub fn nearest(measure: F64) -> Int { measure.round().to_int() else panic("it has no size") }
