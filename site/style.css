@@ -20,7 +20,7 @@
 .is-old_serving, .is-new_serving { background-color: var(--tone) }
 .is-new_serving { color: var(--card) }
 .is-unplaced { background: var(--destructive-soft); outline: 1px dashed var(--destructive); outline-offset: -1px }
-.is-reserved { background-color: var(--accent) }
+.is-other_work { background-color: var(--accent) }
 
 .is-stopping, .is-starting {
   --stripe: color-mix(in srgb, var(--tone) 35%, transparent);
@@ -31,12 +31,12 @@
 /* Forced colors would take away every fill. These stand out on a light theme and on a dark one, and
    differ by brightness and pattern as well as by hue. */
 @media (forced-colors: active) {
-  .is-old_serving, .is-stopping, .is-starting, .is-new_serving, .is-reserved, .is-unplaced { forced-color-adjust: none }
+  .is-old_serving, .is-stopping, .is-starting, .is-new_serving, .is-other_work, .is-unplaced { forced-color-adjust: none }
   .is-old_serving, .is-stopping { --tone: #6c74f0 }
   .is-new_serving, .is-starting { --tone: color-mix(in srgb, #00c8a8 40%, CanvasText) }
   .is-stopping { background: repeating-linear-gradient(135deg, var(--tone) 0 2.12px, Canvas 0 4.24px) }
   .is-starting { background: repeating-linear-gradient(45deg, var(--tone) 0 2.12px, Canvas 0 4.24px) }
-  .is-reserved { background: repeating-conic-gradient(CanvasText 0 25%, Canvas 0 50%) 0 0 / 4px 4px }
+  .is-other_work { background: repeating-conic-gradient(CanvasText 0 25%, Canvas 0 50%) 0 0 / 4px 4px }
   .is-unplaced { --tone: #f0483e; background: conic-gradient(var(--tone) 25%, Canvas 0) 0 0 / 4px 4px; outline-color: var(--tone) }
 }
 

@@ -122,7 +122,7 @@ async function checkBothScreens(tab, query, device) {
 
   await tab.run(() => document.querySelector("[role=tab][aria-selected=false]").click())
   const onSheet = await checkAgainstLegend(tab, `${where}, the sheet`)
-  assert(seen.size >= 5 && new Set(onSheet).size >= 4 && !onSheet.includes("reserved"), `${where}: a state is missing`)
+  assert(seen.size >= 5 && new Set(onSheet).size >= 4 && !onSheet.includes("other_work"), `${where}: a state is missing`)
 }
 
 await withTab(async tab => {

@@ -8,7 +8,7 @@ pub table Kind | label: Str {
   stopping     | "Stopping"
   starting     | "Starting"
   new_serving  | "New"
-  reserved     | "Other work"
+  other_work   | "Other work"
 }
 
 // A block stands for `count` copies, each of which takes `amount`. That's one copy, unless they're
@@ -47,7 +47,11 @@ spec fn amount_each(held: Host, resource: Resource, kind: Kind) -> Int {
   match kind {
     :old_serving | :stopping => if resource == :memory { held.old_memory } else { held.old_cpu }
     :starting | :new_serving => if resource == :memory { held.new_memory } else { held.new_cpu }
-    :reserved => if resource == :memory { held.machine.reserved } else { held.machine.reserved_cpu }
+    :other_work => if resource == :memory {
+      held.machine.other_memory
+    } else {
+      held.machine.other_cpu
+    }
   }
 }
 
@@ -105,7 +109,7 @@ pub fn lay_out(held: Host, resource: Resource, tallest: Int) -> Layout {
   (old_each, new_each) = (held.need(resource, :outgoing), held.need(resource, :incoming))
   var blocks = List<Block>(), top = 0
   if other_work > 0 {
-    pile(edit blocks, edit top, :reserved, 1, other_work, sliver)
+    pile(edit blocks, edit top, :other_work, 1, other_work, sliver)
   }
 
   if old_each > 0 {
@@ -176,7 +180,7 @@ pub fn id_at(blocks: [Block], at: Int) -> Text {
 table group_of(kind: Kind) -> Str {
   :old_serving or :stopping => "old"
   :starting or :new_serving => "new"
-  :reserved                 => "other"
+  :other_work               => "other"
 }
 
 // A block that's lower than this has no room for a line of text.
@@ -186,7 +190,7 @@ const least_labeled_percent = 7
 const least_legible_percent = 10
 
 pub fn Block.has_label(self, tallest: Int) -> Bool {
-  @kind != :reserved and @amount * 100 >= tallest * least_labeled_percent
+  @kind != :other_work and @amount * 100 >= tallest * least_labeled_percent
 }
 
 pub fn needs_tally(held: Host, tallest: Int) -> Bool {
@@ -199,7 +203,7 @@ pub fn needs_tally(held: Host, tallest: Int) -> Bool {
 pub proof fn copies_can_be_counted(held: Host, tallest: Int) {
   require not needs_tally(held, tallest)
   claim every it in lay_out(held, :memory, tallest).blocks {
-    it.kind == :reserved or (it.count == 1 and it.has_label(tallest))
+    it.kind == :other_work or (it.count == 1 and it.has_label(tallest))
   }
 }
 
@@ -209,7 +213,7 @@ spec fn copies_of(held: Host, kind: Kind) -> Int {
     :stopping => held.stopping
     :starting => held.starting
     :new_serving => held.new_serving
-    :reserved => 0
+    :other_work => 0
   }
 }
 

@@ -3,12 +3,12 @@ import ./settings { Limit, Machine, Settings, Zone, usual_cores }
 
 pub const larger_version = Settings {
   machines: [
-    Machine { zone: :a, gib: 16, reserved: 2048, cores: 4 },
-    Machine { zone: :a, gib: 8, reserved: 1024, cores: 2 },
-    Machine { zone: :b, gib: 12, reserved: 1536, cores: 3 },
-    Machine { zone: :b, gib: 12, reserved: 1536, cores: 3 },
-    Machine { zone: :c, gib: 16, reserved: 3072, cores: 4 },
-    Machine { zone: :c, gib: 8, reserved: 1024, cores: 2 },
+    Machine { zone: :a, gib: 16, other_memory: 2048, cores: 4 },
+    Machine { zone: :a, gib: 8, other_memory: 1024, cores: 2 },
+    Machine { zone: :b, gib: 12, other_memory: 1536, cores: 3 },
+    Machine { zone: :b, gib: 12, other_memory: 1536, cores: 3 },
+    Machine { zone: :c, gib: 16, other_memory: 3072, cores: 4 },
+    Machine { zone: :c, gib: 8, other_memory: 1024, cores: 2 },
   ],
   copies: 12,
   old_memory: 3072,
@@ -21,9 +21,9 @@ const short_of_cpu = Settings {
   machines: [Zone.a, Zone.b, Zone.c].map(zone => Machine {
     zone,
     gib: 16,
-    reserved: 1024,
+    other_memory: 1024,
     cores: 4,
-    reserved_cpu: 500,
+    other_cpu: 500,
   }),
   copies: 6,
   old_memory: 1024,
@@ -33,9 +33,9 @@ const short_of_cpu = Settings {
 }
 
 // The same machines in each of three zones.
-fn three_zones(each_has: Int, gib: Int, reserved: Int) -> List<Machine> {
+fn three_zones(each_has: Int, gib: Int, other_memory: Int) -> List<Machine> {
   [Zone.a, Zone.b, Zone.c].flat_map(zone => {
-    List.filled(each_has, Machine { zone, gib, reserved, cores: usual_cores(gib) })
+    List.filled(each_has, Machine { zone, gib, other_memory, cores: usual_cores(gib) })
   })
 }
 
@@ -63,9 +63,9 @@ const one_per_machine = Settings {
 const small_zone = Settings {
   name: "search",
   machines: [
-    Machine { zone: :a, gib: 16, reserved: 2048, cores: 4 },
-    Machine { zone: :b, gib: 16, reserved: 2048, cores: 4 },
-    Machine { zone: :c, gib: 6, reserved: 1024, cores: 2 },
+    Machine { zone: :a, gib: 16, other_memory: 2048, cores: 4 },
+    Machine { zone: :b, gib: 16, other_memory: 2048, cores: 4 },
+    Machine { zone: :c, gib: 6, other_memory: 1024, cores: 2 },
   ],
   copies: 8,
   old_memory: 2048,

@@ -23,12 +23,12 @@ fn would_take(played: Rollout, at: Int, resource: Resource, more: Int) -> Bool {
   held = hosts[at]
   small = held.machine
   larger = match resource {
-    :memory => Machine { ..small, gib: small.gib + 4, reserved: small.reserved + 4096 - more }
-    :cpu => Machine {
+    :memory => Machine {
       ..small,
-      cores: small.cores + 4,
-      reserved_cpu: small.reserved_cpu + 4000 - more,
+      gib: small.gib + 4,
+      other_memory: small.other_memory + 4096 - more,
     }
+    :cpu => Machine { ..small, cores: small.cores + 4, other_cpu: small.other_cpu + 4000 - more }
   }
 
   var grown = Host(larger, played.settings)

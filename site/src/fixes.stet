@@ -27,8 +27,8 @@ pub type Change =
 spec fn are_grown(before: [Machine], now: [Machine], gib: Int, cores: Int) -> Bool {
   now.size == before.size and every at, it in before {
     now[at].zone == it.zone
-      and now[at].reserved == it.reserved
-      and now[at].reserved_cpu == it.reserved_cpu
+      and now[at].other_memory == it.other_memory
+      and now[at].other_cpu == it.other_cpu
       and now[at].copies_today == it.copies_today
       and now[at].gib == max(it.gib, gib)
       and now[at].cores == max(it.cores, cores)
@@ -140,8 +140,8 @@ fn fewest_steps(chosen: Settings, last: Int, make: fn(Int) -> Change) -> Change?
 }
 
 spec fn fits_new(chosen: Settings, machine: Machine, count: Int) -> Bool {
-  machine.reserved + count * chosen.new_memory <= machine.gib * 1024
-    and machine.reserved_cpu + count * chosen.new_cpu <= machine.cores * 1000
+  machine.other_memory + count * chosen.new_memory <= machine.gib * 1024
+    and machine.other_cpu + count * chosen.new_cpu <= machine.cores * 1000
 }
 
 // The machine that fits most new copies beside its other work. A tie goes to the most memory beside

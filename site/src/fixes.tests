@@ -7,7 +7,7 @@ import ./model
 fn fixes_for(chosen: Settings) -> List<Change> { find(Rollout(chosen)) }
 
 test "a full machine has five ways out, each as small as it can be" {
-  expect fixes_for(service(4, [machine(:a, 4), machine(:b, 1, reserved: 512)])) == [
+  expect fixes_for(service(4, [machine(:a, 4), machine(:b, 1, other_memory: 512)])) == [
     :allow(:missing, 1),
     :add_machines(0, [machine(:b, 4)]),
     :grow_machines(2),
@@ -42,9 +42,9 @@ test "fewer copies are offered even where a single one would stall" {
 test "one missing copy is offered even where letting them all go would stall" {
   chosen = Settings {
     ..service(6, [
-      machine(:b, 16, reserved: 1536),
-      machine(:c, 8, reserved: 1536),
-      machine(:c, 6, reserved: 1536),
+      machine(:b, 16, other_memory: 1536),
+      machine(:c, 8, other_memory: 1536),
+      machine(:c, 6, other_memory: 1536),
     ]),
     old_memory: 1536,
     new_memory: 3584,
@@ -57,7 +57,11 @@ test "one missing copy is offered even where letting them all go would stall" {
 
 test "two extra copies are offered even where six would stall" {
   chosen = Settings {
-    ..service(6, [machine(:a, 6, reserved: 1024), machine(:b, 16, reserved: 1024), machine(:c, 6)]),
+    ..service(6, [
+      machine(:a, 6, other_memory: 1024),
+      machine(:b, 16, other_memory: 1024),
+      machine(:c, 6),
+    ]),
     old_memory: 512,
     new_memory: 3072,
     spread: :strict,
@@ -103,14 +107,14 @@ test "at full size, each fix works, and a setting is offered if easing it fully 
 test "the least growth and the least cut are offered, even where a little more would stall" {
   machines: List<Machine> = each(
     [
-      machine(:a, 16, reserved: 1536),
-      machine(:a, 4, reserved: 1536),
-      machine(:c, 4, reserved: 1536),
+      machine(:a, 16, other_memory: 1536),
+      machine(:a, 4, other_memory: 1536),
+      machine(:c, 4, other_memory: 1536),
     ],
     [
-      machine(:a, 6, reserved: 1024),
-      machine(:b, 6, reserved: 512),
-      machine(:b, 12, reserved: 1536),
+      machine(:a, 6, other_memory: 1024),
+      machine(:b, 6, other_memory: 512),
+      machine(:b, 12, other_memory: 1536),
     ],
   )
   chosen = Settings {
@@ -157,7 +161,7 @@ test "added machines are like the one that holds most new copies in the model" (
   ranked = List.filled_by(chosen.machines.size, at => at).sorted_by(at => {
     one = chosen.machines[at]
     alone = Settings { ..chosen, machines: [one], is_one_per_machine: false }
-    (-model.most_held(alone, :new_serving), one.reserved - one.gib * 1024)
+    (-model.most_held(alone, :new_serving), one.other_memory - one.gib * 1024)
   })
 
   for change in fixes_for(chosen) {
@@ -170,7 +174,7 @@ test "added machines are like the one that holds most new copies in the model" (
 }
 
 test "of machines that fit as many, the first with the most memory beside other work is copied" {
-  machines = [machine(:a, 8), machine(:a, 16, reserved: 8192), machine(:b, 9), machine(:c, 9)]
+  machines = [machine(:a, 8), machine(:a, 16, other_memory: 8192), machine(:b, 9), machine(:c, 9)]
   chosen = Settings { ..service(9, machines.map(it => with_cores(it, 2))), new_cpu: 1000 }
   expect roomiest(chosen) == 2
 }

@@ -10,18 +10,18 @@ fn placement(chosen: Settings) -> List<Int> {
 const lopsided = service(6, [machine(:a, 16), machine(:b, 1)])
 
 test "a copy may fill a machine exactly, but not by one MiB more" {
-  expect placement(service(9, [machine(:a, 4, reserved: 1024)])) == [3]
-  expect placement(service(9, [machine(:a, 4, reserved: 1025)])) == [2]
+  expect placement(service(9, [machine(:a, 4, other_memory: 1024)])) == [3]
+  expect placement(service(9, [machine(:a, 4, other_memory: 1025)])) == [2]
 }
 
 test "a copy may take the last of the CPU, but not a thousandth more" {
-  (busy, placed) = each((500, 3), (501, 2))
-  machines = [with_cores(machine(:a, 16), 2, reserved_cpu: busy)]
+  (other_cpu, placed) = each((500, 3), (501, 2))
+  machines = [with_cores(machine(:a, 16), 2, other_cpu: other_cpu)]
   expect placement(Settings { ..service(9, machines), old_cpu: 500 }) == [placed]
 }
 
 test "a copy that asks for no CPU fits where none is free" {
-  machines = [with_cores(machine(:a, 4), 1, reserved_cpu: 1000)]
+  machines = [with_cores(machine(:a, 4), 1, other_cpu: 1000)]
   expect placement(Settings { ..service(9, machines), new_cpu: 500 }) == [4]
 }
 

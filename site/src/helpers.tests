@@ -8,12 +8,12 @@ import ./settings {
   max_memory, usual_cores,
 }
 
-pub fn machine(zone: Zone, gib: Int, reserved: Int = 0) -> Machine {
-  Machine { zone, gib, reserved, cores: usual_cores(gib) }
+pub fn machine(zone: Zone, gib: Int, other_memory: Int = 0) -> Machine {
+  Machine { zone, gib, other_memory, cores: usual_cores(gib) }
 }
 
-pub fn with_cores(plain: Machine, cores: Int, reserved_cpu: Int = 0) -> Machine {
-  Machine { ..plain, cores, reserved_cpu }
+pub fn with_cores(plain: Machine, cores: Int, other_cpu: Int = 0) -> Machine {
+  Machine { ..plain, cores, other_cpu }
 }
 
 pub fn holding(plain: Machine, copies_today: Int) -> Machine {
@@ -45,15 +45,18 @@ type Medium = Int where 1 <= it <= 8
 data SampleMachine {
   zone: Zone,
   gib: Medium,
-  taken: Small,
+  other_memory: Small,
   cores: Medium,
-  busy: Small,
+  other_cpu: Small,
   today: Medium?,
 }
 
 fn SampleMachine.built(self, has_numbers: Bool) -> Machine {
-  plain =
-    with_cores(machine(@zone, @gib, reserved: @taken * 256), @cores, reserved_cpu: @busy * 250)
+  plain = with_cores(
+    machine(@zone, @gib, other_memory: @other_memory * 256),
+    @cores,
+    other_cpu: @other_cpu * 250,
+  )
   if has_numbers and @today is some(count) { holding(plain, count - 1) } else { plain }
 }
 
@@ -106,12 +109,12 @@ pub fn full_size(seed: u32) -> Settings {
   (zones, largest) = (1 + rng.below(4), [2, 16, 64, 1024][rng.below(4)])
   machines = List.filled_by(often_the_most(edit rng, max_machines), _ => {
     gib = 1 + rng.below(largest)
-    machine(Zone.all[rng.below(zones)], gib, reserved: rng.below(gib * 512))
+    machine(Zone.all[rng.below(zones)], gib, other_memory: rng.below(gib * 512))
   })
 
   is_one_per_machine = rng.below(5) == 0
   copies = often_the_most(edit rng, if is_one_per_machine { machines.size } else { max_copies })
-  share = machines.sum(it => it.gib * 1024 - it.reserved) / copies
+  share = machines.sum(it => it.gib * 1024 - it.other_memory) / copies
   Settings {
     machines: by_zone(machines),
     copies,
@@ -132,10 +135,10 @@ pub fn full_size_with_cpu(seed: u32) -> Settings {
   largest = [2, 8, 32, 256][rng.below(4)]
   chosen.machines = chosen.machines.map(it => {
     cores = 1 + rng.below(largest)
-    with_cores(it, cores, reserved_cpu: rng.below(cores * 500))
+    with_cores(it, cores, other_cpu: rng.below(cores * 500))
   })
 
-  share = chosen.machines.sum(it => it.cores * 1000 - it.reserved_cpu) / chosen.copies
+  share = chosen.machines.sum(it => it.cores * 1000 - it.other_cpu) / chosen.copies
   idle = rng.below(8)
   if idle != 0 {
     chosen.old_cpu = min(share * (20 + rng.below(70)) / 100, max_cpu)

@@ -19,11 +19,11 @@ pub type Host {
   pub readonly new_serving: Count = 0,
 }
   // No machine ever holds more memory or CPU than it has.
-  claim @machine.reserved
+  claim @machine.other_memory
       + (@old_serving + @stopping) * @old_memory
       + (@starting + @new_serving) * @new_memory
     <= @machine.gib * 1024
-  claim @machine.reserved_cpu
+  claim @machine.other_cpu
       + (@old_serving + @stopping) * @old_cpu
       + (@starting + @new_serving) * @new_cpu
     <= @machine.cores * 1000

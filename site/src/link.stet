@@ -23,7 +23,7 @@ pub fn write(chosen: Settings) -> Text {
 
 fn write_machine(machine: Machine) -> Text {
   today = machine.copies_today.map(count => "-{count}") else ""
-  "{machine.zone.name}-{machine.gib}-{machine.reserved}-{machine.cores}-{machine.reserved_cpu}{today}"
+  "{machine.zone.name}-{machine.gib}-{machine.other_memory}-{machine.cores}-{machine.other_cpu}{today}"
 }
 
 fn write_limit(limit: Limit) -> Text {
@@ -104,14 +104,14 @@ fn parse_machines(text: Str) -> Machines? {
 
 fn parse_machine(text: Str) -> Machine? {
   parts = text.split('-').list()
-  [zone, size, taken, ..] = parts else return none
+  [zone, size, other_mib, ..] = parts else return none
   gib = try MachineGib.of(try size.to_int())
-  reserved = try Memory.of(try taken.to_int())
-  (cores, reserved_cpu) = match parts[3..] {
+  other_memory = try Memory.of(try other_mib.to_int())
+  (cores, other_cpu) = match parts[3..] {
     // Links had only three parts before CPU was counted.
     [] => (usual_cores(gib), 0)
-    [count, busy] | [count, busy, _] =>
-      (try Cores.of(try count.to_int()), try Cpu.of(try busy.to_int()))
+    [count, thousandths] | [count, thousandths, _] =>
+      (try Cores.of(try count.to_int()), try Cpu.of(try thousandths.to_int()))
     else => return none
   }
 
@@ -121,6 +121,6 @@ fn parse_machine(text: Str) -> Machine? {
     none
   }
 
-  if reserved > gib * mib_per_gib or reserved_cpu > cores * cpu_per_core { return none }
-  Machine { zone: try Zone.from_name(zone), gib, reserved, cores, reserved_cpu, copies_today }
+  if other_memory > gib * mib_per_gib or other_cpu > cores * cpu_per_core { return none }
+  Machine { zone: try Zone.from_name(zone), gib, other_memory, cores, other_cpu, copies_today }
 }

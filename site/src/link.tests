@@ -135,15 +135,14 @@ test "a link gives CPU in thousandths, and a machine's cores before its other wo
   chosen = parse(query) else panic("the link was refused")
   expect (chosen.old_cpu, chosen.new_cpu) == (250, 256_000)
   expect chosen.machines
-    == [Machine { zone: :a, gib: 8, reserved: 512, cores: 3, reserved_cpu: 3000 }]
+    == [Machine { zone: :a, gib: 8, other_memory: 512, cores: 3, other_cpu: 3000 }]
 }
 
 test "an older link uses no CPU, and has a core for each 4 GiB, rounded up" {
   query = "copies=2&old=1&new=1&machines=a-1-0_a-4-512_a-5-0_a-1024-0&extra=1&missing=0"
   chosen = parse(query) else panic("the link was refused")
   expect (chosen.old_cpu, chosen.new_cpu) == (0, 0)
-  expect chosen.machines.map(it => (it.cores, it.reserved_cpu))
-    == [(1, 0), (1, 0), (2, 0), (256, 0)]
+  expect chosen.machines.map(it => (it.cores, it.other_cpu)) == [(1, 0), (1, 0), (2, 0), (256, 0)]
 }
 
 test "a machine's sixth part is its copies today, and 0 isn't the same as none" {

@@ -69,7 +69,7 @@ view MachineChip(at: Int, name: Str, machine: Machine) {
         <CountField
           label="Size in GiB"
           count={machine.gib}
-          low={max(machine.reserved.ceil_div(mib_per_gib), 1)}
+          low={max(machine.other_memory.ceil_div(mib_per_gib), 1)}
           high={max_machine_gib}
           on.change={plan.change(it => it.machines[at].gib = value)}
         />
@@ -77,17 +77,17 @@ view MachineChip(at: Int, name: Str, machine: Machine) {
       <Setting label="Other work" hint="Memory that's taken">
         <MemoryField
           label="Other work"
-          mib={machine.reserved}
+          mib={machine.other_memory}
           low={0}
           high={machine.capacity(:memory)}
-          on.change={plan.change(it => it.machines[at].reserved = value)}
+          on.change={plan.change(it => it.machines[at].other_memory = value)}
         />
       </Setting>
       <Setting label="Cores">
         <CountField
           label="Cores"
           count={machine.cores}
-          low={max(machine.reserved_cpu.ceil_div(cpu_per_core), 1)}
+          low={max(machine.other_cpu.ceil_div(cpu_per_core), 1)}
           high={max_cores}
           on.change={plan.change(it => it.machines[at].cores = value)}
         />
@@ -95,9 +95,9 @@ view MachineChip(at: Int, name: Str, machine: Machine) {
       <Setting label="Other work's CPU">
         <CpuField
           label="Other work's CPU"
-          cpu={machine.reserved_cpu}
+          cpu={machine.other_cpu}
           high={machine.capacity(:cpu)}
-          on.change={plan.change(it => it.machines[at].reserved_cpu = value)}
+          on.change={plan.change(it => it.machines[at].other_cpu = value)}
         />
       </Setting>
       <Setting label="Copies today">

@@ -20,7 +20,7 @@ fn Cluster.in_zone_of(self, at: Int) -> Int {
 }
 
 fn Cluster.free(self, at: Int) -> Int {
-  var free = @chosen.machines[at].gib * 1024 - @chosen.machines[at].reserved
+  var free = @chosen.machines[at].gib * 1024 - @chosen.machines[at].other_memory
   for it in @copies {
     if it.machine != at { continue }
     free -= if it.state is :old_serving | :stopping {
@@ -34,7 +34,7 @@ fn Cluster.free(self, at: Int) -> Int {
 }
 
 fn Cluster.free_cpu(self, at: Int) -> Int {
-  var free = @chosen.machines[at].cores * 1000 - @chosen.machines[at].reserved_cpu
+  var free = @chosen.machines[at].cores * 1000 - @chosen.machines[at].other_cpu
   for it in @copies {
     if it.machine != at { continue }
     free -= if it.state is :old_serving | :stopping { @chosen.old_cpu } else { @chosen.new_cpu }

@@ -15,12 +15,12 @@ pub spec fn zone_total(hosts: [Host], zone: Zone) -> Int {
 pub spec fn left_over(held: Host, resource: Resource, version: Version) -> Int {
   match resource {
     :memory => held.machine.gib * 1024
-      - held.machine.reserved
+      - held.machine.other_memory
       - (held.old_serving + held.stopping) * held.old_memory
       - (held.starting + held.new_serving) * held.new_memory
       - (if version == :outgoing { held.old_memory } else { held.new_memory })
     :cpu => held.machine.cores * 1000
-      - held.machine.reserved_cpu
+      - held.machine.other_cpu
       - (held.old_serving + held.stopping) * held.old_cpu
       - (held.starting + held.new_serving) * held.new_cpu
       - (if version == :outgoing { held.old_cpu } else { held.new_cpu })

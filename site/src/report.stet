@@ -117,9 +117,9 @@ pub fn machine_rows(played: Rollout) -> List<MachineRow> {
   List.filled_by(all.size, at => MachineRow {
     name: words.machine_name(all, at),
     memory: "{all[at].gib} GiB",
-    other_memory: words.memory(all[at].reserved),
+    other_memory: words.memory(all[at].other_memory),
     cores: all[at].cores,
-    other_cpu: words.cpu(all[at].reserved_cpu),
+    other_cpu: words.cpu(all[at].other_cpu),
     before: played.frames[0].fleet.hosts[at].copies(),
     after: played.last().fleet.hosts[at].copies(),
   })

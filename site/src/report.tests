@@ -38,6 +38,6 @@ test "the sheet has the plain model's figures for any settings at all" (
 
 test "when neither copy asks for CPU, the cores change nothing on the sheet" (seed: u32) {
   var chosen = Settings { ..full_size_with_cpu(seed), old_cpu: 0, new_cpu: 0 }
-  chosen.machines[0].reserved_cpu = chosen.machines[0].cores * 1000
+  chosen.machines[0].other_cpu = chosen.machines[0].cores * 1000
   expect markdown_for(chosen) == markdown_for(full_size(seed))
 }

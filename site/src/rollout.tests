@@ -82,7 +82,7 @@ test "the order in which old copies stop can decide the outcome" {
 test "in the unlucky order, room is whole copies that fit by both memory and CPU" {
   // By memory alone the two would tie, and the first has less free. Its stop frees enough CPU for a
   // new copy, and the second's doesn't.
-  machines = [with_cores(machine(:a, 8), 2, reserved_cpu: 500), with_cores(machine(:b, 16), 1)]
+  machines = [with_cores(machine(:a, 8), 2, other_cpu: 500), with_cores(machine(:b, 16), 1)]
   chosen = Settings {
     ..service(2, machines),
     old_cpu: 500,

@@ -12,8 +12,8 @@ pub fn room_for(chosen: Settings, version: Version) -> Int {
 spec fn can_hold(chosen: Settings, machine: Machine, version: Version, count: Int) -> Bool {
   memory = if version == :outgoing { chosen.old_memory } else { chosen.new_memory }
   cpu = if version == :outgoing { chosen.old_cpu } else { chosen.new_cpu }
-  machine.reserved + count * memory <= machine.gib * 1024
-    and machine.reserved_cpu + count * cpu <= machine.cores * 1000
+  machine.other_memory + count * memory <= machine.gib * 1024
+    and machine.other_cpu + count * cpu <= machine.cores * 1000
     and (count <= 1 or not chosen.is_one_per_machine)
 }
 

@@ -39,16 +39,16 @@ pub table Zone | letter: Str {
   d            | "D"
 }
 
-// `reserved` and `reserved_cpu` are what the system and other services already take.
+// `other_memory` and `other_cpu` are what its other work takes: the system and other services.
 // `copies_today` is how many old copies it's said to have. With none, that's left to the scheduler.
 pub data Machine {
   zone: Zone,
   gib: MachineGib,
-  reserved: Memory = 0,
+  other_memory: Memory = 0,
   cores: Cores,
-  reserved_cpu: Cpu = 0,
+  other_cpu: Cpu = 0,
   copies_today: CopiesToday? = none,
-} where reserved <= gib * mib_per_gib and reserved_cpu <= cores * cpu_per_core
+} where other_memory <= gib * mib_per_gib and other_cpu <= cores * cpu_per_core
 
 // The cores of a machine of which only the memory is known.
 pub fn usual_cores(gib: MachineGib) -> Cores { gib.ceil_div(4) }
@@ -79,8 +79,8 @@ pub fn Machine.capacity(self, resource: Resource) -> Int {
 
 pub fn Machine.other_work(self, resource: Resource) -> Int {
   match resource {
-    :memory => @reserved
-    :cpu => @reserved_cpu
+    :memory => @other_memory
+    :cpu => @other_cpu
   }
 }
 

@@ -40,7 +40,7 @@ test "at every moment, each block is inside its machine and the counts keep both
       }
     }
 
-    expect tab.count(css(".block:not(.is-reserved)")) <= 7
+    expect tab.count(css(".block:not(.is-other_work)")) <= 7
     expect tab.count(css(".block.is-old_serving, .block.is-new_serving")) >= 4
   }
 }
@@ -93,7 +93,7 @@ test "a hundred tiny copies nearly fill a small machine, and stay inside it" {
   expect tab.texts(part_of("A1", ".free")) == ["4 MiB free"]
   starting = tab.bounding_box(part_of("A1", ".band.is-starting"))
   expect starting.height >= 1.0 and starting.y >= tab.bounding_box(part_of("A1", ".tank")).y
-  expect tally(tab, "B1") == [] and tab.count(part_of("B1", ".block:not(.is-reserved)")) == 0
+  expect tally(tab, "B1") == [] and tab.count(part_of("B1", ".block:not(.is-other_work)")) == 0
 }
 
 // A machine gives its counts in a tally, or else each copy has a label that fits inside it.
@@ -115,7 +115,7 @@ fn expect_countable(tab: BrowserTab, name: Str, held: Host) {
     expect labels.count(it => it.lower_ascii() == state) == count
   }
 
-  copies = tab.bounding_boxes(part_of(name, ".block:not(.is-reserved)"))
+  copies = tab.bounding_boxes(part_of(name, ".block:not(.is-other_work)"))
   for at, label in tab.bounding_boxes(part_of(name, ".block b")) {
     expect label.height <= copies[at].height and label.width <= copies[at].width
   }
@@ -151,7 +151,7 @@ fn expect_visible(tab: BrowserTab, tanks: [BoundingBox], selector: Str) {
 
 fn memory_taken(held: Host, kind: Kind) -> Int {
   match kind {
-    :reserved => held.machine.reserved
+    :other_work => held.machine.other_memory
     :old_serving => held.old_serving * held.old_memory
     :stopping => held.stopping * held.old_memory
     :starting => held.starting * held.new_memory
@@ -161,7 +161,7 @@ fn memory_taken(held: Host, kind: Kind) -> Int {
 
 fn cpu_taken(held: Host, kind: Kind) -> Int {
   match kind {
-    :reserved => held.machine.reserved_cpu
+    :other_work => held.machine.other_cpu
     :old_serving => held.old_serving * held.old_cpu
     :stopping => held.stopping * held.old_cpu
     :starting => held.starting * held.new_cpu
@@ -260,7 +260,7 @@ test "each machine has a gauge beside its memory, and its free CPU under it" {
 
 test "a screen reader gets a gauge's amounts" {
   tab = open_tab(out_of_cpu)
-  names = ["ul", ".is-reserved", ".is-old_serving", ".is-new_serving"].map(
+  names = ["ul", ".is-other_work", ".is-old_serving", ".is-new_serving"].map(
     it => tab.name_of(part_of("A1", ".gauge {it}"))
   )
   expect names
