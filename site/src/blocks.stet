@@ -56,13 +56,13 @@ spec fn amount_each(held: Host, resource: Resource, kind: Kind) -> Int {
 }
 
 // The amount that's sure to cover a pixel, even when squeezed. That relies on stage.css, where the
-// tallest machine and every gauge have at least 152 pixels, and every machine at least 24.
-fn sliver_of(capacity: Int, tallest: Int) -> Int { min(tallest / 128, capacity.ceil_div(20)) }
+// full scale has at least 152 pixels, and every machine at least 24.
+fn sliver_of(capacity: Int, full_scale: Int) -> Int { min(full_scale / 128, capacity.ceil_div(20)) }
 
-// A block is never drawn thinner than a sliver, or it wouldn't show. If a full machine has no
-// room for that, all of its blocks are squeezed a little. `tallest` is what the tallest stack at
-// this scale stands for: the largest machine's memory, or this machine's own CPU.
-pub fn lay_out(held: Host, resource: Resource, tallest: Int) -> Layout {
+// A block is never drawn thinner than a sliver, or it wouldn't show. If a full stack has no room
+// for that, all of its blocks are squeezed a little. `full_scale` is the amount that fills the whole
+// height available: for memory the largest machine's, and for CPU this machine's own.
+pub fn lay_out(held: Host, resource: Resource, full_scale: Int) -> Layout {
   spec capacity = if resource == :memory {
     held.machine.gib * 1024
   } else {
@@ -77,34 +77,34 @@ pub fn lay_out(held: Host, resource: Resource, tallest: Int) -> Layout {
     it.count > 0 and it.amount == amount_each(held, resource, it.kind)
   }
 
-  // A block is as thick as its memory, or is thickened to at most a 128th of the largest machine
-  // and a 20th of its own. No block is thinner than both of those.
+  // A block is as thick as its amount, or is thickened to at most a 128th of the full scale and
+  // a 20th of the capacity. No block is thinner than both of those.
   claim every it in result.blocks {
     it.size == it.count * it.amount
       or (it.size > it.count * it.amount
-        and it.size * 128 <= tallest
+        and it.size * 128 <= full_scale
         and (it.size - 1) * 20 < capacity)
   }
 
-  claim every it in result.blocks { (it.size + 1) * 128 > tallest or it.size * 20 >= capacity }
+  claim every it in result.blocks { (it.size + 1) * 128 > full_scale or it.size * 20 >= capacity }
 
-  // Copies only join into a band if each is under a 25th of the largest machine.
-  claim every it in result.blocks { it.count == 1 or it.amount * 25 < tallest }
+  // Copies only join into a band if each is under a 25th of the full scale.
+  claim every it in result.blocks { it.count == 1 or it.amount * 25 < full_scale }
 
-  // Nothing is drawn above the top of the machine.
+  // Nothing is drawn above the top of the stack.
   claim every it in result.blocks { it.bottom + it.size <= result.height }
 
-  // The scale is the machine's capacity, and gives way only to thickened blocks.
+  // The height is the machine's capacity, and gives way only to thickened blocks.
   claim result.height == max(capacity, filled)
   claim total_of(result.blocks) == held.used(resource) <= capacity
 
   // However many copies there are, it gives way by less than a fifth, and by no more than a 32nd of
-  // the largest machine.
+  // the full scale.
   claim if result.height > capacity {
-    (result.height - capacity) * 5 < capacity and (result.height - capacity) * 32 <= tallest
+    (result.height - capacity) * 5 < capacity and (result.height - capacity) * 32 <= full_scale
   }
 
-  sliver = sliver_of(held.machine.capacity(resource), tallest)
+  sliver = sliver_of(held.machine.capacity(resource), full_scale)
   other_work = held.machine.other_work(resource)
   (old_each, new_each) = (held.need(resource, :outgoing), held.need(resource, :incoming))
   var blocks = List<Block>(), top = 0
@@ -183,27 +183,28 @@ table group_of(kind: Kind) -> Str {
   :other_work               => "other"
 }
 
-// A block that's lower than this has no room for a line of text.
+// Only memory's blocks have labels. One that's under this share of the largest machine has no room
+// for a line of text.
 const least_labeled_percent = 7
 
 // Below this, a small screen crops the label, so the copies are counted under the machine.
 const least_legible_percent = 10
 
-pub fn Block.has_label(self, tallest: Int) -> Bool {
-  @kind != :other_work and @amount * 100 >= tallest * least_labeled_percent
+pub fn Block.has_label(self, largest_memory: Int) -> Bool {
+  @kind != :other_work and @amount * 100 >= largest_memory * least_labeled_percent
 }
 
-pub fn needs_tally(held: Host, tallest: Int) -> Bool {
-  claim result == (held.old_memory * 10 < tallest or held.new_memory * 10 < tallest)
+pub fn needs_tally(held: Host, largest_memory: Int) -> Bool {
+  claim result == (held.old_memory * 10 < largest_memory or held.new_memory * 10 < largest_memory)
 
-  min(held.old_memory, held.new_memory) * 100 < tallest * least_legible_percent
+  min(held.old_memory, held.new_memory) * 100 < largest_memory * least_legible_percent
 }
 
 // Where a machine has no counts under it, each of its copies has a block and a label to itself.
-pub proof fn copies_can_be_counted(held: Host, tallest: Int) {
-  require not needs_tally(held, tallest)
-  claim every it in lay_out(held, :memory, tallest).blocks {
-    it.kind == :other_work or (it.count == 1 and it.has_label(tallest))
+pub proof fn copies_can_be_counted(held: Host, largest_memory: Int) {
+  require not needs_tally(held, largest_memory)
+  claim every it in lay_out(held, :memory, largest_memory).blocks {
+    it.kind == :other_work or (it.count == 1 and it.has_label(largest_memory))
   }
 }
 

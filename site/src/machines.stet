@@ -1,5 +1,5 @@
 // The changes that can be made to the machines. A zone exists for as long as it has a machine.
-import ./settings { Machine, Machines, Settings, Zone, max_machines }
+import ./settings { Machine, Machines, Zone, max_machines }
 
 // The new machine is like the zone's last one, or in a new zone, like the last of all.
 pub fn add(edit all: Machines, zone: Zone) {
@@ -24,14 +24,6 @@ pub fn make_alike(edit all: Machines, model: Machine) {
   claim all.map(it => it.copies_today) == (old all).map(it => it.copies_today)
 
   all = all.map(it => Machine { ..model, zone: it.zone, copies_today: it.copies_today })
-}
-
-// Whether one change, or its undo, left the same machine at each position. Adding or removing one
-// changes the zones' list, and only opening an example changes machines and other settings at once.
-pub fn are_same(before: Settings, now: Settings) -> Bool {
-  before.machines == now.machines
-    or (before.machines.map(it => it.zone) == now.machines.map(it => it.zone)
-      and Settings { ..now, machines: before.machines } == before)
 }
 
 pub fn unused_zone(all: [Machine]) -> Zone? {

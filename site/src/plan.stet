@@ -8,7 +8,6 @@ import widgets/menus
 import ./diagnosis { Diagnosis }
 import ./examples
 import ./link
-import ./machines
 import ./player
 import ./rollout { Rollout }
 import ./settings { Settings }
@@ -49,8 +48,17 @@ pub fn go_forward() {
 
 // A machine's form belongs to a position in the list, which may now be another machine's.
 fn show_step_from(before: Settings) {
-  if not machines.are_same(before, @chosen) { menus.close_popover() }
+  if step_replaced_machines(before, @chosen) { menus.close_popover() }
   show_chosen()
+}
+
+// The history doesn't record what kind of change a step was, so this infers whether it added or
+// removed a machine, which changes the list of zones, or opened an example, which is the only way to
+// change the machines and other settings at once.
+fn step_replaced_machines(before: Settings, now: Settings) -> Bool {
+  if before.machines == now.machines { return false }
+  before.machines.map(it => it.zone) != now.machines.map(it => it.zone)
+    or Settings { ..now, machines: before.machines } != before
 }
 
 pub type Checkpoint { pub readonly chosen: Settings, history: undo.History<Settings> }

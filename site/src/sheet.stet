@@ -80,12 +80,12 @@ view Facts(title: Str, facts: List<Fact>) {
 view MachineTable() {
   live columns = [
     data_table.column("name", "Name", sortable: false),
-    count_column("memory", "Memory"),
-    count_column("other_memory", "Other work"),
-    count_column("cores", "Cores"),
-    count_column("other_cpu", "Other work's CPU"),
-    count_column("before", "Copies before"),
-    count_column("after", "Copies after"),
+    numeric_column("memory", "Memory"),
+    numeric_column("other_memory", "Other work"),
+    numeric_column("cores", "Cores"),
+    numeric_column("other_cpu", "Other work's CPU"),
+    numeric_column("before", "Copies before"),
+    numeric_column("after", "Copies after"),
   ]
 
   live one_page = data_table.Query { page_size: max_machines }
@@ -101,12 +101,12 @@ view MachineTable() {
 view WaveTable() {
   live columns = [
     data_table.column("number", "Wave", sortable: false),
-    count_column("stopped", "Stopped"),
-    count_column("started", "Started"),
-    count_column("unplaced", "No place"),
-    count_column("lowest", "Fewest serving"),
-    count_column("peak", "Most at once"),
-    count_column("updated", "Updated"),
+    numeric_column("stopped", "Stopped"),
+    numeric_column("started", "Started"),
+    numeric_column("unplaced", "No place"),
+    numeric_column("lowest", "Fewest serving"),
+    numeric_column("peak", "Most at once"),
+    numeric_column("updated", "Updated"),
   ]
 
   // All the waves are on one page, so that all of them are printed.
@@ -117,6 +117,6 @@ view WaveTable() {
   <data_table.Table table={@table} label="Waves"/>
 }
 
-fn count_column(field: Str, label: Str) -> data_table.Column {
+fn numeric_column(field: Str, label: Str) -> data_table.Column {
   data_table.column(field, label, sortable: false, numeric: true)
 }

@@ -10,7 +10,7 @@ import ./words
 const most_wide_machines = 7
 
 pub view Stage(chosen: Settings, frame: Frame) {
-  live tallest = chosen.machines.map(it => it.capacity(:memory)).max() else 1
+  live largest_memory = chosen.machines.map(it => it.capacity(:memory)).max() else 1
   live version = refusals.version_at(frame)
   live by_machine = refusals.by_machine(chosen, frame)
 
@@ -32,7 +32,7 @@ pub view Stage(chosen: Settings, frame: Frame) {
             <MachineTank
               name={words.machine_name(chosen.machines, at)}
               held={held}
-              tallest={@tallest}
+              largest_memory={@largest_memory}
               counts_cpu={chosen.counts_cpu()}
               reasons={
                 if @is_refused { words.reasons(@by_machine[at], held, @version) } else { [] }
@@ -67,13 +67,19 @@ fn describe(block: Block, resource: Resource) -> Text {
   "{block.kind.label}, {times}{words.amount(resource, block.amount)}"
 }
 
-// All machines are drawn to one scale, which is set by the `tallest`.
-view MachineTank(name: Str, held: Host, tallest: Int, counts_cpu: Bool, reasons: List<Text>) {
-  live layout = blocks.lay_out(held, :memory, tallest)
+// All machines are drawn to one scale, which is set by the largest.
+view MachineTank(
+  name: Str,
+  held: Host,
+  largest_memory: Int,
+  counts_cpu: Bool,
+  reasons: List<Text>,
+) {
+  live layout = blocks.lay_out(held, :memory, largest_memory)
 
   <div class="machine" role="group" aria-label="Machine {name}">
     <div class="bay">
-      <ul class="tank" style.height="{percent(held.machine.capacity(:memory), tallest)}%">
+      <ul class="tank" style.height="{percent(held.machine.capacity(:memory), largest_memory)}%">
         for at, block in @layout.blocks key blocks.id_at(@layout.blocks, at) {
           <li
             class="block is-{block.kind.name}"
@@ -83,7 +89,7 @@ view MachineTank(name: Str, held: Host, tallest: Int, counts_cpu: Bool, reasons:
             aria-label={describe(block, :memory)}
             data-tip={describe(block, :memory)}
           >
-            if block.has_label(tallest) {
+            if block.has_label(largest_memory) {
               <p><b>{block.kind.label}</b><span>{words.memory(block.amount)}</span></p>
             }
           </li>
@@ -95,7 +101,7 @@ view MachineTank(name: Str, held: Host, tallest: Int, counts_cpu: Bool, reasons:
     if counts_cpu { <p class="cores">{words.cores(held.machine.cores)}</p> }
     <p class="free">"{words.free_memory(held.free(:memory))} free"</p>
     if counts_cpu { <p class="free">"{words.cpu(held.free(:cpu))} free"</p> }
-    if blocks.needs_tally(held, tallest) {
+    if blocks.needs_tally(held, largest_memory) {
       <Tally held={held}/>
     }
     <div class="reasons">
