@@ -98,6 +98,8 @@ export async function withTab(use) {
     browser.kill()
     await ended
     server.close()
-    fs.rmSync(profile, { recursive: true, force: true, maxRetries: 10 })
+
+    // The helpers that Chromium started may still be writing. Only this form looks for new files as it retries.
+    await fs.promises.rm(profile, { recursive: true, force: true, maxRetries: 10 })
   }
 }
