@@ -60,8 +60,8 @@ spec fn amount_each(held: Host, resource: Resource, kind: Kind) -> Int {
 fn sliver_of(capacity: Int, full_scale: Int) -> Int { min(full_scale / 128, capacity.ceil_div(20)) }
 
 // A block is never drawn thinner than a sliver, or it wouldn't show. If a full stack has no room
-// for that, all of its blocks are squeezed a little. `full_scale` is the amount that fills the whole
-// height available: for memory the largest machine's, and for CPU this machine's own.
+// for that, all of its blocks are squeezed a little. `full_scale` is the amount that fills the
+// whole height available: for memory the largest machine's, and for CPU this machine's own.
 pub fn lay_out(held: Host, resource: Resource, full_scale: Int) -> Layout {
   spec capacity = if resource == :memory {
     held.machine.gib * 1024

@@ -6,9 +6,9 @@ import ./words
 
 // What each warning adds to a fix's words, in this order. On a button, luck has a mark in place of
 // words. A new warning needs a row here, and a case in `applies_to`.
-pub table Warning | on_button: Str        | spoken: Str           | on_sheet: Str {
-  outage          | " (causes an outage)" | " (causes an outage)" | " (causes an outage)"
-  luck            | ""                    | ", with luck"         | " (stalls in another order)"
+table Warning | on_button: Str        | spoken: Str           | on_sheet: Str {
+  outage      | " (causes an outage)" | " (causes an outage)" | " (causes an outage)"
+  luck        | ""                    | ", with luck"         | " (stalls in another order)"
 }
 
 // `fixed` is the update as it goes once the fix is picked. One with an outage stops all the old

@@ -53,8 +53,8 @@ fn show_step_from(before: Settings) {
 }
 
 // The history doesn't record what kind of change a step was, so this infers whether it added or
-// removed a machine, which changes the list of zones, or opened an example, which is the only way to
-// change the machines and other settings at once.
+// removed a machine, which changes the list of zones, or opened an example, which is the only way
+// to change the machines and other settings at once.
 fn step_replaced_machines(before: Settings, now: Settings) -> Bool {
   if before.machines == now.machines { return false }
   before.machines.map(it => it.zone) != now.machines.map(it => it.zone)
