@@ -227,13 +227,12 @@ pub fn Fleet.find_room(self, chosen: Settings, version: Version) -> Int? {
       is_first_choice(chosen, @hosts, found, at, version)
     }
 
-    if not refusal(chosen, leads, candidate, version).is_empty() { continue }
     if best is some(found)
         and not is_better_home(candidate, @hosts[found], chosen, leads, version) {
       continue
     }
 
-    best = at
+    if refusal(chosen, leads, candidate, version).is_empty() { best = at }
   }
 
   best
